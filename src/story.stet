@@ -1,0 +1,127 @@
+// A story without loops, and what it means to play one.
+import ./stats { Percent, Rounding, Stat, Value, max_stats }
+
+pub type Stats = List<Stat> where it.size <= max_stats
+pub type StatIndex = Int where 0 <= it < max_stats
+
+// A value for each of a story's traits, in order, and then zeros.
+pub type Values = [Value; max_stats]
+
+pub table Comparison | symbol: Str {
+  at_least           | ">="
+  at_most            | "<="
+  above              | ">"
+  below              | "<"
+  equal              | "="
+  unequal            | "!="
+}
+
+pub data Condition { stat: StatIndex, comparison: Comparison, bound: Value }
+
+pub data Choice {
+  label: Text,
+  line: Int,
+  from: Size,                      // The scene that offers it.
+  percents: [Percent; max_stats],  // This is 0 for a trait that it leaves alone.
+}
+
+pub data Scene {
+  name: Text,
+  line: Int,
+  is_ending: Bool,
+  conditions: List<Condition>,
+  entrances: List<Choice>,  // The choices that lead here.
+}
+
+pub type Story {
+  pub readonly stats: Stats,
+  pub readonly rounding: Rounding,
+  pub readonly scenes: List<Scene>,
+  pub readonly start: Size,
+}
+  claim @start < @scenes.size
+  // There are no loops, since every choice leads to a later scene.
+  claim leads_forward(@scenes)
+
+fn leads_forward(scenes: [Scene]) -> Bool {
+  every at, scene in scenes { scene.entrances.all(choice => choice.from < at) }
+}
+
+// Returns none unless the start is one of the scenes, and every choice leads to a later scene.
+pub fn Story.of(
+  take stats: Stats,
+  rounding: Rounding,
+  take scenes: List<Scene>,
+  start: Size,
+) -> Story? {
+  if start >= scenes.size or not leads_forward(scenes) { return none }
+  Story { stats, rounding, scenes, start }
+}
+
+pub fn Condition.allows(self, value: Value) -> Bool {
+  match @comparison {
+    :at_least => value >= @bound
+    :at_most => value <= @bound
+    :above => value > @bound
+    :below => value < @bound
+    :equal => value == @bound
+    :unequal => value != @bound
+  }
+}
+
+// Whether a player who arrives with these values is let in.
+pub fn Scene.admits(self, values: Values) -> Bool {
+  @conditions.all(condition => condition.allows(values[condition.stat]))
+}
+
+pub fn Story.start_values(self) -> Values {
+  claim every at, stat in @stats { result[at] == stat.start }
+
+  var values: Values = [0; max_stats]
+  for at, stat in @stats { values[at] = stat.start }
+  values
+}
+
+pub fn Story.after(self, choice: Choice, before: Values) -> Values {
+  claim never panics
+  claim every at, stat in @stats {
+    result[at] == stat.changed(before[at], choice.percents[at], @rounding)
+  }
+
+  var values = before
+  for at, stat in @stats {
+    percent = choice.percents[at]
+    if percent != 0 { values[at] = stat.changed(before[at], percent, @rounding) }
+  }
+
+  values
+}
+
+// One scene on a route, with the values that the player has there. `entrance` is the choice that
+// led to it, as a position in its entrances, and is none at the start.
+pub data Step { scene: Size, entrance: Size?, values: Values }
+
+// Whether a player can begin with this step.
+pub spec fn can_start(story: Story, step: Step) -> Bool {
+  step.scene == story.start
+    and step.entrance is none
+    and step.values == story.start_values()
+    and story.scenes[step.scene].admits(step.values)
+}
+
+// Whether one choice takes a player from `before` to `step`.
+pub spec fn can_follow(story: Story, before: Step, step: Step) -> Bool {
+  story.scenes.get(step.scene) is some(scene)
+    and step.entrance is some(entrance)
+    and scene.entrances.get(entrance) is some(choice)
+    and choice.from == before.scene
+    and step.values == story.after(choice, before.values)
+    and scene.admits(step.values)
+}
+
+// Whether playing the story from its start, by these choices, gives exactly these steps.
+pub spec fn replays(story: Story, route: [Step]) -> Bool {
+  route.size > 0
+    and can_start(story, route[0])
+    and every at in 1..route.size { can_follow(story, route[at - 1], route[at]) }
+}
