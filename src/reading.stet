@@ -1,0 +1,166 @@
+// Turns a story file into a Story: it looks up the names, and puts the scenes in playing order.
+import graph
+import ./stats { Percent, Rounding, Stat, max_stats }
+import ./story { Choice, Condition, Scene, StatIndex, Story }
+import ./syntax { ChoiceLine, Mistake, SceneLine }
+
+const byte_order_mark = "\u{feff}"
+
+pub data BadStory { line: Int, message: Text }
+
+// A choice whose target may be further down the file.
+data Link { choice: Choice, target: Text }
+
+// What has been read so far. Its scenes are in the file's order, and have no entrances yet.
+type Draft {
+  rounding: Rounding? = none,
+  stats: List<Stat> = [],
+  scenes: Map<Text, Scene> = Map(),
+  links: List<Link> = [],
+}
+
+pub fn read_story(file: [u8]) -> Story {
+  var draft = Draft {}, line = 0
+  for bytes in (file.strip_prefix(byte_order_mark) else file).split('\n') {
+    line += 1
+    text = bytes.utf8() else fail BadStory { line, message: "this line isn't UTF-8" }
+    draft.add_line(text, line) catch e { fail BadStory { line, message: e.message } }
+  }
+
+  if draft.scenes.is_empty() {
+    fail BadStory { line: 1, message: "the story has no scenes" }
+  }
+
+  scenes = draft.linked_scenes()
+  order = playing_order(scenes)
+
+  var positions = List.filled(scenes.size, Size(0))
+  for position, scene in order { positions[scene] = position }
+
+  var ordered = order.map(scene => scenes[scene])
+  for edit scene in ordered {
+    for edit choice in scene.entrances { choice.from = positions[choice.from] }
+  }
+
+  Story.of(draft.stats, draft.rounding else :nearest, ordered, start: positions[0])
+    else panic("the scenes are in playing order")
+}
+
+fn Draft.add_line(edit self, text: Str, line: Int) {
+  match syntax.parse_line(text) {
+    :blank => {}
+    :rounding(rounding) => @set_rounding(rounding)
+    :stat(stat) => @add_stat(stat)
+    :scene(scene) => @add_scene(scene, line)
+    :choice(choice) => @add_choice(choice, line)
+  }
+}
+
+fn Draft.set_rounding(edit self, rounding: Rounding) {
+  if not @scenes.is_empty() {
+    fail Mistake { message: "rounding goes before the first scene" }
+  }
+
+  if @rounding is not none { fail Mistake { message: "rounding has been set already" } }
+  @rounding = rounding
+}
+
+fn Draft.add_stat(edit self, stat: Stat) {
+  if not @scenes.is_empty() { fail Mistake { message: "traits go before the first scene" } }
+  if @stats.any(other => other.name == stat.name) {
+    fail Mistake { message: "there's already a trait called {stat.name}" }
+  }
+
+  if @stats.size == max_stats {
+    fail Mistake { message: "a story has at most {max_stats} traits" }
+  }
+
+  @stats.push(stat)
+}
+
+fn Draft.find_stat(self, name: Str) -> StatIndex {
+  @stats.find_where(stat => stat.name == name)
+    else fail Mistake { message: "there's no trait called {name}" }
+}
+
+fn Draft.add_scene(edit self, scene: SceneLine, line: Int) {
+  if @scenes.get(scene.name) is some(other) {
+    fail Mistake { message: "there's already a scene called {scene.name}, on line {other.line}" }
+  }
+
+  conditions = scene.requirements.map(needed => {
+    Condition { stat: @find_stat(needed.stat), comparison: needed.comparison, bound: needed.bound }
+  })
+
+  @scenes[scene.name] = Scene {
+    name: scene.name,
+    line,
+    is_ending: scene.is_ending,
+    conditions,
+    entrances: [],
+  }
+}
+
+fn Draft.add_choice(edit self, choice: ChoiceLine, line: Int) {
+  if @scenes.is_empty() { fail Mistake { message: "a choice goes below its scene" } }
+  from = @scenes.size - 1
+  if @scenes.value_at(from).is_ending { fail Mistake { message: "an ending can't have choices" } }
+
+  var percents: [Percent; max_stats] = [0; max_stats]
+  for change in choice.changes {
+    stat = @find_stat(change.stat)
+    if percents[stat] != 0 {
+      fail Mistake { message: "this choice changes {change.stat} twice" }
+    }
+
+    percents[stat] = change.percent
+  }
+
+  @links.push(Link {
+    choice: Choice { label: choice.label, line, from, percents },
+    target: choice.target,
+  })
+}
+
+// Returns the scenes in the file's order, each with the choices that lead to it.
+fn Draft.linked_scenes(self) -> List<Scene> {
+  var scenes = @scenes.values(), has_choices = List.filled(@scenes.size, false)
+  for link in @links {
+    target = @scenes.position(link.target) else fail BadStory {
+      line: link.choice.line,
+      message: "there's no scene called {link.target}",
+    }
+
+    scenes[target].entrances.push(link.choice)
+    has_choices[link.choice.from] = true
+  }
+
+  for at, scene in scenes {
+    if not scene.is_ending and not has_choices[at] {
+      message = "{scene.name} has no choices, so give it one or write `ending {scene.name}`"
+      fail BadStory { line: scene.line, message }
+    }
+  }
+
+  scenes
+}
+
+// Orders the scenes so that each comes after all those that lead to it.
+fn playing_order(scenes: [Scene]) -> List<u32> {
+  sources = graph.Graph.of(scenes, (edit edges, scene) => {
+    for choice in scene.entrances { edges.add(choice.from) }
+  })
+
+  sources.reverse_toposort() catch cycle { fail loop_through(scenes, cycle.nodes.reversed()) }
+}
+
+// Describes a loop in which each scene leads to the next. It blames the choice that's furthest down
+// the file, since that one has to lead back up.
+fn loop_through(scenes: [Scene], ring: [u32]) -> BadStory {
+  last = ring.find_max_by(scene => scene) else panic("a loop has a scene")
+  path = ring[last..] + ring[..=last]
+  choice = scenes[path[1]].entrances.first_where(entrance => entrance.from == path[0])
+    else panic("each scene in a loop leads to the next")
+  names = path.map(scene => scenes[scene].name).join(" -> ")
+  BadStory { line: choice.line, message: "this choice makes a loop: {names}" }
+}
