@@ -1,0 +1,137 @@
+// Small random stories, and a slow player that tries every way through them. It's written from
+// README.md, and uses none of the program's code.
+
+type SceneNumber = Int where 0 <= it <= 4
+type Level = Int where 0 <= it <= 12
+type Share = Int where -100 <= it <= 100
+
+pub type Mode = down | nearest | even | up
+
+pub table Sign | text: Str {
+  ge           | ">="
+  le           | "<="
+  gt           | ">"
+  lt           | "<"
+  eq           | "="
+  ne           | "!="
+}
+
+pub data Fork { from: SceneNumber, skip: Bool, x: Share, y: Share }
+pub data Gate { scene: SceneNumber, is_on_x: Bool, sign: Sign, bound: Level }
+
+// Scenes s0 to s5, of which s5 is the ending, and traits x in 0..12 and y in -3..20. Each scene has
+// a choice that leads to the next, and the forks add more.
+pub data Plan {
+  mode: Mode,
+  x: Level,
+  y: Level,
+  spine: [(Share, Share); 5],
+  forks: Forks,
+  gates: Gates,
+}
+
+type Forks = List<Fork> where it.size <= 10
+type Gates = List<Gate> where it.size <= 4
+
+pub const scene_count = 6
+
+pub data Move { label: Text, from: Int, to: Int, x: Int, y: Int }
+
+pub fn Plan.moves(self) -> List<Move> {
+  var moves = List<Move>()
+  for from, (x, y) in @spine {
+    moves.push(Move { label: "go{from}", from, to: from + 1, x, y })
+  }
+
+  for n, fork in @forks {
+    to = if fork.skip and fork.from < 4 { fork.from + 2 } else { fork.from + 1 }
+    moves.push(Move { label: "fork{n}", from: fork.from, to, x: fork.x, y: fork.y })
+  }
+
+  moves
+}
+
+fn change_text(stat: Str, percent: Int) -> List<Text> {
+  if percent == 0 { [] } else { ["{stat} {if percent > 0 { "+" } else { "" }}{percent}%"] }
+}
+
+// The file lists the start and then the other scenes backward, so that they have to be sorted.
+pub fn Plan.file(self) -> Text {
+  var file = "rounding {@mode.name}\ntrait x 0..12 starts {@x}\ntrait y -3..20 starts {@y}\n"
+  for scene in [0, 5, 4, 3, 2, 1] {
+    file.add("{if scene == 5 { "ending" } else { "scene" }} s{scene}")
+    for n, gate in @gates_of(scene) {
+      stat = if gate.is_on_x { "x" } else { "y" }
+      file.add(" {if n == 0 { "requires" } else { "and" }} {stat} {gate.sign.text} {gate.bound}")
+    }
+
+    for move in @moves().filter(move => move.from == scene) {
+      changes = (change_text("x", move.x) + change_text("y", move.y)).join(", ")
+      file.add(
+        "\nchoice {move.label} -> s{move.to}{if changes.is_empty() { "" } else { ": " }}{changes}"
+      )
+    }
+
+    file.add("\n")
+  }
+
+  file
+}
+
+fn Plan.gates_of(self, scene: Int) -> List<Gate> { @gates.filter(gate => gate.scene + 1 == scene) }
+
+fn Plan.moved(self, value: Int, percent: Int, low: Int, high: Int) -> Int {
+  hundredths = if percent > 0 { (high - value) * percent } else { (value - low) * -percent }
+  (whole, rest) = (hundredths / 100, hundredths % 100)
+  goes_up = match @mode {
+    :down => false
+    :nearest => rest >= 50
+    :even => rest > 50 or (rest == 50 and whole % 2 == 1)
+    :up => rest > 0
+  }
+
+  value + percent.sign() * (whole + Int(goes_up))
+}
+
+fn Gate.passes(self, x: Int, y: Int) -> Bool {
+  gap = (if @is_on_x { x } else { y }) - @bound
+  match @sign {
+    :ge => gap >= 0
+    :le => gap <= 0
+    :gt => gap > 0
+    :lt => gap < 0
+    :eq => gap == 0
+    :ne => gap != 0
+  }
+}
+
+pub data Player { scene: Int, x: Int, y: Int }
+
+pub fn Plan.first_player(self) -> Player { Player { scene: 0, x: @x, y: @y } }
+
+// Returns none if the player can't take this choice.
+pub fn Plan.play(self, player: Player, move: Move) -> Player? {
+  x = @moved(player.x, move.x, 0, 12)
+  y = @moved(player.y, move.y, -3, 20)
+  if move.from != player.scene or not @gates_of(move.to).all(gate => gate.passes(x, y)) {
+    return none
+  }
+
+  Player { scene: move.to, x, y }
+}
+
+// One player for each way of playing, finished or not.
+pub fn Plan.players(self) -> List<Player> {
+  moves = @moves()
+  var players: List<Player> = [@first_player()], next = 0
+  while next < players.size {
+    players.append(moves.filter_map(move => @play(players[next], move)))
+    next += 1
+  }
+
+  players
+}
+
+pub fn Plan.states_in(self, scene: Int) -> Set<(Int, Int)> {
+  Set.of(@players().filter(player => player.scene == scene).map(player => (player.x, player.y)))
+}
