@@ -1,0 +1,80 @@
+import server/scenarios { CommandResult, run_command, start_command }
+
+const fork = """
+  trait trust 0..100 starts 50
+  scene gate
+    choice Nod -> hall: trust +10%
+    choice Smile -> hall: trust +25%
+  scene hall
+    choice Stay -> friends
+  ending friends requires trust > 60
+  """
+
+fn with_tool(scene: fn()) {
+  files: [(Str, [u8])] = [("fork", fork), ("loop", "scene a\nchoice Again -> a\n")]
+  scenarios.run(main, autostart: false, files: files, scene)
+}
+
+test "a sound story exits with 0, from a file or standard input" with scenarios {
+  with_tool(() => {
+    expected = CommandResult {
+      stdout: """
+        3 scenes: 3 reachable, 0 unreachable, 0 undecided.
+        Found 4 states, with rounding nearest.
+
+        Routes to endings
+          friends (line 7)
+            start in gate: trust 50
+            "Smile" (line 4) -> hall: trust 63
+            "Stay" (line 6) -> friends: trust 63
+
+        """,
+    }
+
+    expect run_command("fork") == expected
+    expect run_command("-", input: fork) == expected
+  })
+}
+
+test "a dead scene exits with 1, even beside an undecided one" with scenarios {
+  with_tool(() => {
+    result = run_command(each("-", "- --max-states 1"), input: "{fork}\nending lost")
+    expect result.exit_code == 1 and result.stdout.contains("Dead scenes\n  lost (line 8)\n")
+  })
+}
+
+test "an undecided scene exits with 3" with scenarios {
+  with_tool(() => {
+    expect run_command("fork --max-states 1") == CommandResult {
+      exit_code: 3,
+      stdout: """
+        3 scenes: 2 reachable, 0 unreachable, 1 undecided.
+        Found 2 states, with rounding nearest.
+        The state limit of 1 was hit in hall (line 5). Raise it with --max-states.
+
+        Undecided scenes
+          friends (line 7)
+
+        """,
+    }
+  })
+}
+
+test "a story that can't be checked exits with 2" with scenarios {
+  with_tool(() => {
+    expect run_command("loop")
+      == CommandResult { exit_code: 2, stderr: "loop:2: this choice makes a loop: a -> a\n" }
+    expect run_command("none")
+      == CommandResult { exit_code: 2, stderr: "storystat: \"none\": no such file or folder\n" }
+    expect run_command("fork --max-states 0").exit_code == 2
+    expect run_command("").exit_code == 2
+  })
+}
+
+test "a report that can't be written exits with 2" with scenarios {
+  with_tool(() => {
+    process = start_command("fork")
+    process.close_output()
+    expect process.wait_for_exit(1m) == 2
+  })
+}
