@@ -2,17 +2,19 @@
 import ./story { Choice, Step, Story, Values, can_follow, can_start }
 
 // The most states that are kept for one scene.
-pub type Limit = Int where 1 <= it <= 4_000_000_000  // A Map holds no more.
+pub type Limit = Int where 1 <= it <= 4_000_000_000  // A Set holds no more.
 
 // The first way in which a state was reached: by which of its scene's entrances, and from which
 // state of the scene before.
 data Source { entrance: u32, state: u32 }
 
+pub type State { pub readonly values: Values, source: Source? }  // Only the start has no source.
+
 // What was found for one scene.
 pub type Reach {
-  pub readonly states: Map<Values, Source?> = Map(),  // Only the start has no source.
-  pub readonly hit_limit: Bool = false,               // A state was left out here.
-  pub readonly is_complete: Bool = true,              // None was left out here or on the way here.
+  pub readonly states: List<State>,
+  pub readonly hit_limit: Bool,    // A state was left out here.
+  pub readonly is_complete: Bool,  // None was left out here or on the way here.
 }
 
 pub type Search { pub readonly story: Story, pub readonly reaches: List<Reach> }
@@ -28,22 +30,23 @@ pub fn Search.run(take story: Story, limit: Limit) -> Search {
 // Works out a scene's states from those of the scenes before it.
 fn gather(story: Story, earlier: [Reach], at: Size, limit: Limit) -> Reach {
   scene = story.scenes[at]
-  var states = Map<Values, Source?>()
+  var states = List<State>(), seen = Set<Values>()
   if at == story.start and scene.admits(story.start_values()) {
-    states[story.start_values()] = none
+    states.push(State { values: story.start_values(), source: none })
+    seen.add(story.start_values())
   }
 
   for entrance, choice in scene.entrances {
-    sources = earlier[choice.from].states
-    for state in 0..sources.size {
-      values = story.after(choice, sources.key_at(state))
-      if not scene.admits(values) or states.has(values) { continue }
+    for state, before in earlier[choice.from].states {
+      values = story.after(choice, before.values)
+      if not scene.admits(values) or not seen.add(values) { continue }
       if states.size == limit { return Reach { states, hit_limit: true, is_complete: false } }
-      states[values] = Source { entrance: u32(entrance), state: u32(state) }
+      states.push(State { values, source: Source { entrance: u32(entrance), state: u32(state) } })
     }
   }
 
-  Reach { states, is_complete: scene.entrances.all(choice => earlier[choice.from].is_complete) }
+  is_complete = scene.entrances.all(choice => earlier[choice.from].is_complete)
+  Reach { states, hit_limit: false, is_complete }
 }
 
 pub fn Search.verdict(self, scene: Size) -> Verdict {
@@ -56,15 +59,13 @@ pub fn Search.verdict(self, scene: Size) -> Verdict {
 pub fn Search.route_to(self, scene: Size) -> List<Step>? {
   if @reaches[scene].states.is_empty() { return none }
 
-  var route = List<Step>(), at = scene, state = 0
-  loop {
-    states = @reaches[at].states
-    source = states.value_at(state) else {
-      route.push(Step { scene: at, entrance: none, values: states.key_at(state) })
-      return route.reversed()
-    }
-
-    route.push(Step { scene: at, entrance: source.entrance, values: states.key_at(state) })
-    (at, state) = (@story.scenes[at].entrances[source.entrance].from, source.state)
+  var route = List<Step>(), at = scene, state = @reaches[scene].states[0]
+  while state.source is some(source) {
+    route.push(Step { scene: at, entrance: source.entrance, values: state.values })
+    at = @story.scenes[at].entrances[source.entrance].from
+    state = @reaches[at].states[source.state]
   }
+
+  route.push(Step { scene: at, entrance: none, values: state.values })
+  route.reversed()
 }

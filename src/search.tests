@@ -13,7 +13,7 @@ fn Search.verdict_of(self, name: Str) -> Verdict {
 
 // A Plan's scenes have only one playing order, so scene n is at position n.
 fn Search.pairs_in(self, scene: Size) -> Set<(Int, Int)> {
-  Set.of(@reaches[scene].states.map((values, _) => (Int(values[0]), Int(values[1]))))
+  Set.of(@reaches[scene].states.map(state => (Int(state.values[0]), Int(state.values[1]))))
 }
 
 test "finds the same states as trying every way to play" (plan: Plan) {
