@@ -1,5 +1,5 @@
 // Finds each combination of trait values, or state, that a player can have in each scene.
-import ./story { Choice, Step, Story, Values, can_follow, can_start, replays }
+import ./story { Choice, Scene, Step, Story, Values, can_follow, can_start, replays }
 
 // The most states that are kept for one scene.
 pub type Limit = Int where 1 <= it <= 4_000_000_000  // A Set holds no more.
@@ -20,6 +20,7 @@ pub type Reach {
 pub type Search { pub readonly story: Story, pub readonly reaches: List<Reach> }
   claim @reaches.size == @story.scenes.size
   claim every at, reach in @reaches { is_attainable(@story, @reaches[..at], reach.states) }
+  claim every at, reach in @reaches { is_covered(@story, @reaches[..at], reach) }
 
 pub type Verdict = reachable | unreachable | undecided
 
@@ -43,13 +44,64 @@ spec fn is_attainable(story: Story, earlier: [Reach], states: [State]) -> Bool {
   every state in states { has_true_source(story, earlier, state) }
 }
 
+pub spec fn holds(states: [State], values: Values) -> Bool {
+  any state in states { state.values == values }
+}
+
+// Whether `states` has all that a choice makes of `sources`, apart from what the scene turns away.
+spec fn has_arrivals(
+  story: Story,
+  scene: Scene,
+  choice: Choice,
+  sources: [State],
+  states: [State],
+) -> Bool {
+  every before in sources {
+    values = story.after(choice, before.values)
+    if scene.admits(values) { holds(states, values) }
+  }
+}
+
+spec fn has_start(story: Story, at: Int, scene: Scene, states: [State]) -> Bool {
+  if at == story.start and scene.admits(story.start_values()) {
+    holds(states, story.start_values())
+  }
+}
+
+// Whether the scene that comes after `earlier` is only called complete if it has left nothing out,
+// and only called incomplete if the limit was hit there or on the way there.
+spec fn is_covered(story: Story, earlier: [Reach], reach: Reach) -> Bool {
+  scene = story.scenes.get(earlier.size) else return false
+  if not reach.is_complete {
+    return reach.hit_limit or any choice in scene.entrances {
+      earlier.get(choice.from) is some(source) and not source.is_complete
+    }
+  }
+
+  has_start(story, earlier.size, scene, reach.states) and every choice in scene.entrances {
+    earlier.get(choice.from) is some(source)
+      and source.is_complete
+      and has_arrivals(story, scene, choice, source.states, reach.states)
+  }
+}
+
+spec fn respects(reach: Reach, limit: Int) -> Bool {
+  if reach.hit_limit { reach.states.size == limit } else { reach.states.size <= limit }
+}
+
 pub fn Search.run(take story: Story, limit: Limit) -> Search {
   claim identical(result.story, old story)
+
+  // No scene keeps more states than the limit, and only one that's full is said to have hit it.
+  claim every reach in result.reaches { respects(reach, limit) }
 
   var reaches = List<Reach>()
   for at in 0..story.scenes.size {
     invariant reaches.size == at
     invariant every done, reach in reaches { is_attainable(story, reaches[..done], reach.states) }
+
+    invariant every done, reach in reaches { is_covered(story, reaches[..done], reach) }
+    invariant every reach in reaches { respects(reach, limit) }
 
     reaches.push(gather(story, reaches, limit))
   }
@@ -61,6 +113,8 @@ pub fn Search.run(take story: Story, limit: Limit) -> Search {
 fn gather(story: Story, earlier: [Reach], limit: Limit) -> Reach {
   require earlier.size < story.scenes.size
   claim is_attainable(story, earlier, result.states)
+  claim is_covered(story, earlier, result)
+  claim respects(result, limit)
 
   scene = story.scenes[earlier.size]
   var states = List<State>(), seen = Set<Values>()
@@ -71,9 +125,21 @@ fn gather(story: Story, earlier: [Reach], limit: Limit) -> Reach {
 
   for entrance, choice in scene.entrances {
     invariant is_attainable(story, earlier, states)
+    invariant states.size <= limit and every values in seen { holds(states, values) }
+    invariant has_start(story, earlier.size, scene, states)
+    invariant every done in scene.entrances[..entrance] {
+      has_arrivals(story, scene, done, earlier[done.from].states, states)
+    }
 
     for state, before in earlier[choice.from].states {
       invariant is_attainable(story, earlier, states)
+      invariant states.size <= limit and every values in seen { holds(states, values) }
+      invariant has_start(story, earlier.size, scene, states)
+      invariant every done in scene.entrances[..entrance] {
+        has_arrivals(story, scene, done, earlier[done.from].states, states)
+      }
+
+      invariant has_arrivals(story, scene, choice, earlier[choice.from].states[..state], states)
 
       values = story.after(choice, before.values)
       if not scene.admits(values) or not seen.add(values) { continue }
@@ -87,9 +153,43 @@ fn gather(story: Story, earlier: [Reach], limit: Limit) -> Reach {
 }
 
 pub fn Search.verdict(self, scene: Size) -> Verdict {
+  require scene < @reaches.size
+  claim never panics
+
   reach = @reaches[scene]
   if not reach.states.is_empty() { return :reachable }
   if reach.is_complete { :unreachable } else { :undecided }
+}
+
+// A scene that's complete has the state of every player who can get there.
+pub proof fn no_state_is_missed(search: Search, route: [Step]) {
+  require replays(search.story, route)
+  claim route.last() is some(end)
+    and search.reaches.get(end.scene) is some(reach)
+    and if reach.is_complete { holds(reach.states, end.values) }
+
+  if route.size > 1 { no_state_is_missed(search, route[..route.size - 1]) }
+}
+
+// No way of playing gets to a scene that's called unreachable.
+pub proof fn unreachable_has_no_route(search: Search, route: [Step]) {
+  require replays(search.story, route)
+  claim search.verdict(route[route.size - 1].scene) != :unreachable
+
+  no_state_is_missed(search, route)
+}
+
+// If no scene hit the limit, none is undecided.
+pub proof fn only_the_limit_leaves_undecided(search: Search, scene: Size) {
+  require scene < search.reaches.size, every reach in search.reaches { not reach.hit_limit }
+  claim search.reaches[scene].is_complete and search.verdict(scene) != :undecided
+  decreases scene
+
+  prove every choice in search.story.scenes[scene].entrances {
+    search.reaches[choice.from].is_complete
+  } by {
+    only_the_limit_leaves_undecided(search, choice.from)
+  }
 }
 
 // Returns a route from the start to the scene, if it was reached.
