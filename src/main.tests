@@ -50,7 +50,8 @@ test "an undecided scene exits with 3" with scenarios {
       stdout: """
         3 scenes: 2 reachable, 0 unreachable, 1 undecided.
         Found 2 states, with rounding nearest.
-        The state limit of 1 was hit in hall (line 5). Raise it with --max-states.
+        The state limit of 1 was hit in hall (line 5).
+        Some findings may be missing. Raise the limit with --max-states.
 
         Undecided scenes
           friends (line 7)

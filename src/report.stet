@@ -1,6 +1,7 @@
 // Puts what the search found into words for a writer.
 import ./search { Search, Verdict }
-import ./story { Scene, Step, Story, Values }
+import ./stalls { Extent, Stall }
+import ./story { Choice, Scene, StatIndex, Step, Story, Values }
 
 pub type Outcome = clean | has_problems | undecided
 
@@ -9,15 +10,26 @@ pub data Report { text: Text, outcome: Outcome }
 pub fn report(search: Search) -> Report {
   dead = scenes_that_are(search, :unreachable)
   undecided = scenes_that_are(search, :undecided)
+  changes = stalled_changes(search)
 
   var text = summary(search)
   add_section(edit text, "Dead scenes", dead.map(at => title(search.story.scenes[at])))
   add_section(edit text, "Undecided scenes", undecided.map(at => title(search.story.scenes[at])))
+  for extent in Extent.all {
+    entries = changes.filter(change => change.stall.extent == extent)
+    add_section(
+      edit text,
+      stall_heading(extent),
+      entries.map(change => change.describe(search.story)),
+    )
+  }
+
   add_section(edit text, "Routes to endings", ending_routes(search))
 
-  outcome: Outcome = if not dead.is_empty() {
+  extents = changes.map(change => change.stall.extent)
+  outcome: Outcome = if not dead.is_empty() or extents.has(:everyone) {
     :has_problems
-  } else if not undecided.is_empty() {
+  } else if not undecided.is_empty() or extents.has(:undecided) {
     :undecided
   } else {
     :clean
@@ -42,7 +54,7 @@ fn summary(search: Search) -> Text {
     others = (crowded.size - 1).with_noun("other scene", "other scenes")
     text.add("The state limit of {limit} was hit in {title(story.scenes[first])}")
     if crowded.size > 1 { text.add(" and {others}") }
-    text.add(". Raise it with --max-states.\n")
+    text.add(".\nSome findings may be missing. Raise the limit with --max-states.\n")
   }
 
   text
@@ -65,6 +77,40 @@ fn scenes_that_are(search: Search, verdict: Verdict) -> List<Size> {
 
 fn title(scene: Scene) -> Text { "{scene.name} (line {scene.line})" }
 
+// A choice is shown with its line, since two in one scene may have the same label.
+fn quote(choice: Choice) -> Text { "\"{choice.label}\" (line {choice.line})" }
+
+data StalledChange { choice: Choice, stat: StatIndex, stall: Stall }
+
+fn stalled_changes(search: Search) -> List<StalledChange> {
+  var changes = List<StalledChange>()
+  for target in search.story.scenes {
+    for choice in target.entrances {
+      for stat in 0..search.story.stats.size {
+        if choice.percents[stat] == 0 { continue }
+        stall = stalls.find_stall(search, target, choice, stat) else continue
+        changes.push(StalledChange { choice, stat, stall })
+      }
+    }
+  }
+
+  changes.sorted_by(change => change.choice.line)
+}
+
+table stall_heading(extent: Extent) -> Str {
+  :everyone     => "Choices that round to no effect for every player"
+  :some_players => "Choices that round to no effect for some players"
+  :undecided    => "Choices that round to no effect for every player found (undecided)"
+}
+
+fn StalledChange.describe(self, story: Story) -> Text {
+  name = story.stats[@stat].name
+  percent = @choice.percents[@stat]
+  change = "{name} {if percent > 0 { "+" } else { "" }}{percent}%"
+  upper = if @stall.highest == @stall.lowest { "" } else { " to {@stall.highest}" }
+  "{quote(@choice)}: {change} does nothing at {name} {@stall.lowest}{upper}"
+}
+
 fn ending_routes(search: Search) -> List<Text> {
   story = search.story
   in_file_order(story).filter(at => story.scenes[at].is_ending).filter_map(at => {
@@ -73,13 +119,11 @@ fn ending_routes(search: Search) -> List<Text> {
   })
 }
 
-// A choice is shown with its line, since two in one scene may have the same label.
 fn describe_step(story: Story, step: Step) -> Text {
   scene = story.scenes[step.scene]
   values = if story.stats.is_empty() { "" } else { ": {describe_values(story, step.values)}" }
   entrance = step.entrance else return "start in {scene.name}{values}"
-  choice = scene.entrances[entrance]
-  "\"{choice.label}\" (line {choice.line}) -> {scene.name}{values}"
+  "{quote(scene.entrances[entrance])} -> {scene.name}{values}"
 }
 
 fn describe_values(story: Story, values: Values) -> Text {
