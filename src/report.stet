@@ -1,4 +1,5 @@
 // Puts what the search found into words for a writer.
+import ./obstacles
 import ./search { Search, Verdict }
 import ./stalls { Extent, Stall }
 import ./story { Choice, Scene, StatIndex, Step, Story, Values }
@@ -13,7 +14,7 @@ pub fn report(search: Search) -> Report {
   changes = stalled_changes(search)
 
   var text = summary(search)
-  add_section(edit text, "Dead scenes", dead.map(at => title(search.story.scenes[at])))
+  add_section(edit text, "Dead scenes", dead.map(at => describe_dead(search, at)))
   add_section(edit text, "Undecided scenes", undecided.map(at => title(search.story.scenes[at])))
   for extent in Extent.all {
     entries = changes.filter(change => change.stall.extent == extent)
@@ -76,6 +77,24 @@ fn scenes_that_are(search: Search, verdict: Verdict) -> List<Size> {
 }
 
 fn title(scene: Scene) -> Text { "{scene.name} (line {scene.line})" }
+
+fn describe_dead(search: Search, at: Size) -> Text {
+  story = search.story
+  scene = story.scenes[at]
+  reason: Text = match obstacles.obstacle(search, at) {
+    :no_entrance => "No choice leads here."
+    :dead_entrances => "Only dead scenes lead here."
+    :requirements(closest) => {
+      needs = scene.conditions.map(condition => {
+        "{story.stats[condition.stat].name} {condition.comparison.symbol} {condition.bound}"
+      })
+
+      "It requires {needs.join(" and ")}. The closest a player comes is {describe_values(story, closest)}."
+    }
+  }
+
+  "{title(scene)}\n{reason}"
+}
 
 // A choice is shown with its line, since two in one scene may have the same label.
 fn quote(choice: Choice) -> Text { "\"{choice.label}\" (line {choice.line})" }

@@ -116,3 +116,33 @@ test "lists the same stalled changes as trying every way to play" (plan: Plan) {
   expect Set.of(found.section(stall_heading(:everyone))) == always
   expect Set.of(found.section(stall_heading(:some_players))) == sometimes
 }
+
+test "a dead scene says what keeps players out" {
+  found = report_on("""
+    trait x 0..100 starts 0
+    trait y 0..100 starts 0
+    scene a
+      choice One -> b: x +80%
+      choice Both -> b: x +45%, y +48%
+    scene b
+      choice Skip -> vault
+      choice Try -> vault: y +2%
+    scene vault requires x >= 50 and y > 50
+      choice On -> treasure
+    ending treasure
+    ending lost
+    """)
+  expect found.section("Dead scenes") == [
+    "vault (line 9)",
+    "It requires x >= 50 and y > 50. The closest a player comes is x 45, y 49.",
+    "treasure (line 11)",
+    "Only dead scenes lead here.",
+    "lost (line 12)",
+    "No choice leads here.",
+  ]
+}
+
+test "the start is dead if the first values don't meet its requirements" {
+  expect report_on("trait x 0..9 starts 3\nending a requires x != 3").section("Dead scenes")
+    == ["a (line 2)", "It requires x != 3. The closest a player comes is x 3."]
+}
