@@ -93,8 +93,8 @@ fn Plan.moved(self, value: Int, percent: Int, low: Int, high: Int) -> Int {
   value + percent.sign() * (whole + Int(goes_up))
 }
 
-fn Gate.passes(self, x: Int, y: Int) -> Bool {
-  gap = (if @is_on_x { x } else { y }) - @bound
+fn Gate.passes(self, x: Int, y: Int, one: Int = 1) -> Bool {
+  gap = (if @is_on_x { x } else { y }) - @bound * one
   match @sign {
     :ge => gap >= 0
     :le => gap <= 0
@@ -134,4 +134,27 @@ pub fn Plan.players(self) -> List<Player> {
 
 pub fn Plan.states_in(self, scene: Int) -> Set<(Int, Int)> {
   Set.of(@players().filter(player => player.scene == scene).map(player => (player.x, player.y)))
+}
+
+// Whether a player could get to each scene if nothing were rounded. No route has more than five
+// choices, so ten decimal places are exact.
+pub fn Plan.reached_without_rounding(self) -> List<Bool> {
+  one = 10_000_000_000
+  moves = @moves()
+  var players: List<Player> = [Player { scene: 0, x: one * @x, y: one * @y }], next = 0
+  while next < players.size {
+    player = players[next]
+    for move in moves.filter(move => move.from == player.scene) {
+      x = player.x + move.x * (if move.x > 0 { 12 * one - player.x } else { player.x }) / 100
+      y = player.y
+        + move.y * (if move.y > 0 { 20 * one - player.y } else { player.y + 3 * one }) / 100
+      if @gates_of(move.to).all(gate => gate.passes(x, y, one)) {
+        players.push(Player { scene: move.to, x, y })
+      }
+    }
+
+    next += 1
+  }
+
+  List.filled_by(scene_count, scene => players.any(player => player.scene == scene))
 }

@@ -3,6 +3,7 @@ import ./obstacles
 import ./search { Search, Verdict }
 import ./stalls { Extent, Stall }
 import ./story { Choice, Scene, StatIndex, Step, Story, Values }
+import ./unrounded
 
 pub type Outcome = clean | has_problems | undecided
 
@@ -14,7 +15,7 @@ pub fn report(search: Search) -> Report {
   changes = stalled_changes(search)
 
   var text = summary(search)
-  add_section(edit text, "Dead scenes", dead.map(at => describe_dead(search, at)))
+  add_section(edit text, "Dead scenes", dead_entries(search, dead))
   add_section(edit text, "Undecided scenes", undecided.map(at => title(search.story.scenes[at])))
   for extent in Extent.all {
     entries = changes.filter(change => change.stall.extent == extent)
@@ -77,6 +78,18 @@ fn scenes_that_are(search: Search, verdict: Verdict) -> List<Size> {
 }
 
 fn title(scene: Scene) -> Text { "{scene.name} (line {scene.line})" }
+
+fn dead_entries(search: Search, dead: [Size]) -> List<Text> {
+  if dead.is_empty() { return [] }
+  without_rounding = unrounded.verdicts(search.story)
+  dead.map(at => "{describe_dead(search, at)}\n{blame(without_rounding[at])}")
+}
+
+table blame(without_rounding: Verdict) -> Str {
+  :reachable   => "Rounding is the cause: without it, a player could get here."
+  :unreachable => "It would be dead without rounding too."
+  :undecided   => "Whether rounding is the cause couldn't be decided."
+}
 
 fn describe_dead(search: Search, at: Size) -> Text {
   story = search.story

@@ -135,14 +135,39 @@ test "a dead scene says what keeps players out" {
   expect found.section("Dead scenes") == [
     "vault (line 9)",
     "It requires x >= 50 and y > 50. The closest a player comes is x 45, y 49.",
+    blame(:unreachable),
     "treasure (line 11)",
     "Only dead scenes lead here.",
+    blame(:unreachable),
     "lost (line 12)",
     "No choice leads here.",
+    blame(:unreachable),
   ]
 }
 
 test "the start is dead if the first values don't meet its requirements" {
   expect report_on("trait x 0..9 starts 3\nending a requires x != 3").section("Dead scenes")
-    == ["a (line 2)", "It requires x != 3. The closest a player comes is x 3."]
+    == ["a (line 2)", "It requires x != 3. The closest a player comes is x 3.", blame(:unreachable)]
+}
+
+test "rounding is blamed for a scene that exact values would reach, and for those behind it" {
+  found = report_on("""
+    rounding down
+    trait x 0..100 starts 91
+    scene a
+      choice On -> b: x +10%
+    scene b
+      choice On -> c: x +10%
+    scene c requires x >= 92
+      choice On -> d
+    ending d
+    """)
+  expect found.section("Dead scenes") == [
+    "c (line 7)",
+    "It requires x >= 92. The closest a player comes is x 91.",
+    "Rounding is the cause: without it, a player could get here.",
+    "d (line 9)",
+    "Only dead scenes lead here.",
+    "Rounding is the cause: without it, a player could get here.",
+  ]
 }

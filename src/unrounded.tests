@@ -1,0 +1,39 @@
+import ./model { Plan }
+import ./reading
+
+type SmallSample = Int where 0 <= it <= 8
+
+test "agrees with trying every way to play, when all fit in the sample" (plan: Plan) {
+  expected: List<Verdict> = plan.reached_without_rounding()
+    .map(is_reached => if is_reached { :reachable } else { :unreachable })
+  expect verdicts(reading.read_story(plan.file())) == expected
+}
+
+test "a small sample never gives a wrong answer" (plan: Plan, sample_size: SmallSample) {
+  expected = plan.reached_without_rounding()
+  for scene, verdict in verdicts(reading.read_story(plan.file()), sample_size) {
+    expect verdict == :undecided or (verdict == :reachable) == expected[scene]
+  }
+}
+
+// Forty scenes of two choices each. The best player ends with 100 - 50 * 0.9^40, or about 99.26.
+fn last_verdict(requirement: Str) -> Verdict {
+  var file = "trait x 0..100 starts 50\n"
+  for n in 0..40 {
+    file.add("scene s{n}\nchoice Up -> s{n + 1}: x +10%\nchoice Down -> s{n + 1}: x -7%\n")
+  }
+
+  verdicts(reading.read_story("{file}ending s40 requires {requirement}"))[40]
+}
+
+test "a threshold is decided even with a trillion routes" {
+  expect last_verdict("x >= 99") == :reachable and last_verdict("x >= 100") == :unreachable
+  expect last_verdict("x <= 3") == :reachable and last_verdict("x <= 2") == :unreachable
+  expect last_verdict("x = 50") == :undecided
+}
+
+test "a value too close to its bound for twelve places is undecided" {
+  var file = "trait x 0..100 starts 50\n"
+  for n in 0..8 { file.add("scene s{n}\nchoice Up -> s{n + 1}: x +99%\n") }
+  expect verdicts(reading.read_story("{file}ending s8 requires x < 100"))[8] == :undecided
+}
