@@ -109,15 +109,16 @@ pub data Player { scene: Int, x: Int, y: Int }
 
 pub fn Plan.first_player(self) -> Player { Player { scene: 0, x: @x, y: @y } }
 
+// Where a choice would put a player, if the scene that it leads to let everyone in.
+pub fn Plan.attempt(self, player: Player, move: Move) -> Player {
+  Player { scene: move.to, x: @moved(player.x, move.x, 0, 12), y: @moved(player.y, move.y, -3, 20) }
+}
+
 // Returns none if the player can't take this choice.
 pub fn Plan.play(self, player: Player, move: Move) -> Player? {
-  x = @moved(player.x, move.x, 0, 12)
-  y = @moved(player.y, move.y, -3, 20)
-  if move.from != player.scene or not @gates_of(move.to).all(gate => gate.passes(x, y)) {
-    return none
-  }
-
-  Player { scene: move.to, x, y }
+  next = @attempt(player, move)
+  is_let_in = @gates_of(move.to).all(gate => gate.passes(next.x, next.y))
+  if move.from == player.scene and is_let_in { next } else { none }
 }
 
 // One player for each way of playing, finished or not.

@@ -82,6 +82,14 @@ test "a change is undecided if the limit may hide a player for whom it works" {
     == ["\"Hug\" (line 9): x +10% does nothing at x 96"]
 }
 
+test "a choice that nobody can take, because it rounds to nothing, is listed" {
+  found = report_on(
+    "trait x 0..100 starts 96\nscene a\nchoice Hug -> b: x +10%\nending b requires x > 96"
+  )
+  expect found.section(stall_heading(:everyone))
+    == ["\"Hug\" (line 3): x +10% does nothing at x 96"]
+}
+
 test "a trait at the end of its range has lost nothing to rounding" {
   found = report_on_hall("choice Calm -> open: y -10%")
   expect found.outcome == :clean and not found.text.contains("no effect")
@@ -92,7 +100,10 @@ test "lists the same stalled changes as trying every way to play" (plan: Plan) {
   players = plan.players()
   var always = Set<Text>(), sometimes = Set<Text>()
   for move in plan.moves() {
-    turns = players.filter_map(player => (player, try plan.play(player, move)))
+    present = players.filter(player => player.scene == move.from)
+    able = present.filter(player => plan.play(player, move) is not none)
+    judged = if able.is_empty() { present } else { able }
+    turns = judged.map(player => (player, plan.attempt(player, move)))
     for (name, percent, low, high) in [("x", move.x, 0, 12), ("y", move.y, -3, 20)] {
       pairs = turns.map(((was, now)) => if name == "x" { (was.x, now.x) } else { (was.y, now.y) })
       goal = if percent > 0 { high } else { low }

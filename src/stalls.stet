@@ -1,10 +1,10 @@
 // Finds the changes that stall, which means that there's distance left but they round to nothing.
-import ./search { Search, no_state_is_missed }
+import ./search { Search, State, no_state_is_missed }
 import ./stats { Value }
 import ./story { Choice, Scene, StatIndex, Step, Story, Values, replays }
 
-// Which of the players who can take a choice see its change do nothing. It's undecided if all that
-// were found do, but the state limit may have hidden one who doesn't.
+// For which players a change does nothing. It's undecided if that's all those who were found, but
+// the state limit may have hidden one for whom it works.
 pub type Extent = everyone | some_players | undecided
 
 // `lowest` and `highest` are the values of the trait that were seen to stall.
@@ -12,6 +12,19 @@ pub data Stall { extent: Extent, lowest: Value, highest: Value }
 
 spec fn can_take(story: Story, target: Scene, choice: Choice, values: Values) -> Bool {
   target.admits(story.after(choice, values))
+}
+
+// A choice is judged on the players who can take it. If nobody can, a stall may be the very reason,
+// so it's judged on all the players in its scene.
+spec fn counts(
+  story: Story,
+  target: Scene,
+  choice: Choice,
+  sources: [State],
+  state: State,
+) -> Bool {
+  can_take(story, target, choice, state.values)
+    or every other in sources { not can_take(story, target, choice, other.values) }
 }
 
 spec fn moves(story: Story, choice: Choice, stat: StatIndex, values: Values) -> Bool {
@@ -27,14 +40,14 @@ pub fn find_stall(search: Search, target: Scene, choice: Choice, stat: StatIndex
 
   // A change is reported just when it does nothing for a player who has distance left.
   claim (result is not none) == any state in sources {
-    can_take(search.story, target, choice, state.values)
+    counts(search.story, target, choice, sources, state)
       and not moves(search.story, choice, stat, state.values)
       and state.values[stat] != search.story.stats[stat].goal(choice.percents[stat])
   }
 
   claim if result is some(stall) {
     works = any state in sources {
-      can_take(search.story, target, choice, state.values)
+      counts(search.story, target, choice, sources, state)
         and moves(search.story, choice, stat, state.values)
     }
 
@@ -44,10 +57,11 @@ pub fn find_stall(search: Search, target: Scene, choice: Choice, stat: StatIndex
 
   reach = search.reaches[choice.from]
   goal = search.story.stats[stat].goal(choice.percents[stat])
+  is_open = reach.states.any(state => target.admits(search.story.after(choice, state.values)))
   var has_worked = false, stalled: (Value, Value)? = none
   for state in reach.states {
     after = search.story.after(choice, state.values)
-    if not target.admits(after) { continue }
+    if is_open and not target.admits(after) { continue }
 
     value = state.values[stat]
     if after[stat] != value {
