@@ -1,0 +1,73 @@
+#!/bin/sh
+# Runs the built program on a story that's crowded and on one that's long, and replays their routes.
+set -eu
+
+# Writes a story of $1 scenes and $2 traits. Rounding down stops a trait at 97, so `best` is dead.
+write_story() {
+  awk -v scenes="$1" -v traits="$2" 'BEGIN {
+    print "rounding down"
+    for (t = 0; t < traits; t++) print "trait t" t " 0..100 starts 50"
+    for (s = 0; s < scenes; s++) {
+      print "scene s" s
+      printf "choice up -> s%d: t%d +30%%, t%d -%d%%\n", s + 1, s % traits, (s + 1) % traits, 2 + s % 7
+      printf "choice down -> s%d: t%d -%d%%\n", s + 1, (s + 2) % traits, 5 + s % 23
+      printf "choice on -> s%d: t0 +%d%%\n", s + 1, 30 - s % 11
+    }
+    print "scene s" scenes "\nchoice a -> good\nchoice b -> best"
+    print "ending good\nending best requires t0 >= 98"
+  }' > story
+}
+
+check() {
+  expected_code=$1
+  shift
+  code=0
+  "$PROGRAM" story "$@" > out || code=$?
+  [ "$code" = "$expected_code" ] || { echo "expected $expected_code, but exited with $code"; exit 1; }
+}
+
+# Plays the route in the report by the story's own lines, and compares each step with what's printed.
+replay() {
+  awk '
+    NR == FNR {
+      line[FNR] = $0
+      if ($1 == "trait") value["t" traits++] = $5
+      if ($1 == "scene") scene = $2
+      scene_of[FNR] = scene
+      next
+    }
+    $1 == "start" { here = "s0" }
+    $4 == "->" {
+      number = $3 + 0
+      if (scene_of[number] != here) exit 1
+      count = split(line[number], word, /[ :,%]+/)
+      here = word[4]
+      for (w = 5; w < count; w += 2) {
+        percent = word[w + 1] + 0
+        old = value[word[w]]
+        value[word[w]] = old + int((percent > 0 ? 100 - old : old) * percent / 100)
+      }
+      expected = "    \"" word[2] "\" (line " number ") -> " here ":"
+      for (t = 0; t < traits; t++) expected = expected (t ? "," : "") " t" t " " value["t" t]
+      if ($0 != expected) { print "expected" expected; exit 1 }
+    }
+    END { if (here != "good") exit 1 }
+  ' story out
+}
+
+write_story 30 3
+check 1
+grep -q '^33 scenes: 32 reachable, 1 unreachable, 0 undecided' out
+grep -q 'The closest a player comes is t0 97,' out
+grep -q 'Rounding is the cause' out
+replay
+
+write_story 200 8
+check 3 --max-states 20000
+grep -q '^203 scenes: 202 reachable, 0 unreachable, 1 undecided' out
+replay
+
+write_story 100000 2
+check 3 --max-states 20
+grep -q '^100,003 scenes: 100,002 reachable, 0 unreachable, 1 undecided' out
+replay
