@@ -21,3 +21,17 @@
 6. Rounding is only blamed for a dead scene that could be reached without it, and only cleared of one
    that couldn't.
 7. A story with a loop or another mistake is refused, with the line at fault.
+
+## Other rules
+- Each change of a choice is judged by itself, so a choice is listed even if its other changes work.
+- A choice is judged on the players who can take it, or if nobody can, on all those in its scene.
+  Choices in dead scenes aren't listed.
+- A trait that's at its maximum or minimum already hasn't been "rounded to no effect".
+- The closest player is the one with the fewest points missing, added up over the requirements.
+- A route is the first one found, which needn't be the shortest. Findings are in the file's order.
+- The start scene's requirements apply to the first values.
+- Hitting the state limit doesn't change the exit code unless it leaves something undecided.
+- Traits and `rounding` come before the first scene. A choice changes a trait at most once, by 1% to
+  100%. A loop is refused even if no player can get to it. Only the first mistake is reported.
+- Names are case-sensitive, but the two Unicode spellings of a letter such as "ż" are the same.
+- Control characters in a label are printed as U+FFFD.

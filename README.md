@@ -1,3 +1,94 @@
 # Story Stat Reachability
 
-Finds the scenes of a branching story that integer rounding has made unreachable.
+`storystat` follows rounded percentage changes to a character's traits through a branching story.
+It reports dead scenes and whether rounding caused them, choices that round to no effect, and a
+route to each reachable ending.
+
+    stet build -o tmp/storystat
+    tmp/storystat examples/latarnia.story
+
+```text
+7 scenes: 6 reachable, 1 unreachable, 0 undecided.
+Found 15 states, with rounding down.
+
+Dead scenes
+  tajemnica (line 22)
+    It requires zaufanie >= 90. The closest a player comes is zaufanie 88, strach 6.
+    Rounding is the cause: without it, a player could get here.
+
+Choices that round to no effect for every player
+  "Pochwal zupę" (line 11): zaufanie +2% does nothing at zaufanie 63 to 86
+
+Choices that round to no effect for some players
+  "Podaj jej rękę" (line 15): zaufanie +8% does nothing at zaufanie 88
+
+Routes to endings
+  przyjaźń (line 23)
+    start in przystań: zaufanie 70, strach 8
+    "Pomóż nieść sieci" (line 7) -> kuchnia: zaufanie 86, strach 8
+    "Pochwal zupę" (line 11) -> schody: zaufanie 86, strach 8
+    "Podaj jej rękę" (line 15) -> galeria: zaufanie 87, strach 8
+    "Patrzcie na morze" (line 20) -> przyjaźń: zaufanie 87, strach 8
+  …
+```
+
+Give `-` as the file to read standard input.
+
+| Exit code | Meaning |
+|-|-|
+| 0 | Every scene is reachable, and no change was found to round to nothing for every player. |
+| 1 | There's a dead scene, or a change that rounds to nothing for every player. |
+| 2 | The story, the command line or the output failed. A mistake in the story is given with its line. |
+| 3 | Nothing is known to be wrong, but the state limit left a scene or a choice undecided. |
+
+## Writing a story
+A story is a UTF-8 text file. Indentation is optional, and a line that begins with `#` is a comment.
+
+```text
+rounding down
+trait trust 0..100 starts 50
+trait fear 0..20 starts 5
+
+scene gate
+  choice Tell the truth -> hall: trust +20%, fear -50%
+  choice Say nothing -> hall
+
+scene hall
+  choice Ask to stay -> home
+  choice Leave -> road
+
+ending home requires trust >= 60 and fear < 5
+ending road
+```
+
+- **`rounding`** is `down`, `nearest` (a half goes up), `even` (a half goes to the even number) or
+  `up`. It applies to the size of each change. It's `nearest` unless you say, so set it to what your
+  engine does.
+- **`trait`** gives a name, a range and a first value. There can be 8, within -32768..32767.
+- **`scene`** is followed by its choices, and **`ending`** has none. The first one is the start.
+  Names are made of letters, digits, `_`, `-` and `.`. A story can't have loops.
+- **`choice`** has any label, then `->` and a scene. `trust +20%` adds 20% of the distance left to
+  the maximum, and `-20%` takes away 20% of the distance to the minimum. Percentages are whole.
+- **`requires`** compares traits with numbers by `>=`, `<=`, `>`, `<`, `=` or `!=`. It's tested after
+  the choice's changes, and a player who would fail it can't take that choice.
+
+## The state limit
+A state is one combination of trait values in one scene. `--max-states N` is the most that a scene
+keeps. By default it's 50 million divided by the number of scenes, which at worst took about 20
+seconds and 1.7 GB in our trials. When a scene has more, the search goes on with those it kept. A
+scene beyond it is still reachable if a route is found, and is otherwise undecided.
+
+## What's proved, and what's tested
+These are proved, for every story once it has been read:
+- A change is its percentage of the distance left, rounded once, and stays within the trait's range.
+- Each reachable scene has a route, which passes every requirement on the way and replays to exactly
+  the values that it states.
+- No way of playing gets to a scene that's called unreachable.
+- No scene keeps more states than the limit, and a scene is only undecided if one was filled to it.
+- If a change is said to round to nothing for every player, there's no way of playing in which it
+  works.
+
+The rest is only tested, much of it against a separate player that tries every route through small
+random stories: reading the file, the meaning of the six comparisons, putting the findings into
+words, the exit codes, the closest values and the ranges that are shown, and whether rounding is the
+cause of a dead scene. In a large story, the report may say that it couldn't decide that cause.
