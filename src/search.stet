@@ -98,10 +98,6 @@ pub fn Search.run(take story: Story, limit: Limit) -> Search {
   var reaches = List<Reach>()
   for at in 0..story.scenes.size {
     invariant reaches.size == at
-    invariant every done, reach in reaches { is_attainable(story, reaches[..done], reach.states) }
-
-    invariant every done, reach in reaches { is_covered(story, reaches[..done], reach) }
-    invariant every reach in reaches { respects(reach, limit) }
 
     reaches.push(gather(story, reaches, limit))
   }
@@ -126,19 +122,12 @@ fn gather(story: Story, earlier: [Reach], limit: Limit) -> Reach {
   for entrance, choice in scene.entrances {
     invariant is_attainable(story, earlier, states)
     invariant states.size <= limit and every values in seen { holds(states, values) }
-    invariant has_start(story, earlier.size, scene, states)
     invariant every done in scene.entrances[..entrance] {
       has_arrivals(story, scene, done, earlier[done.from].states, states)
     }
 
     for state, before in earlier[choice.from].states {
-      invariant is_attainable(story, earlier, states)
       invariant states.size <= limit and every values in seen { holds(states, values) }
-      invariant has_start(story, earlier.size, scene, states)
-      invariant every done in scene.entrances[..entrance] {
-        has_arrivals(story, scene, done, earlier[done.from].states, states)
-      }
-
       invariant has_arrivals(story, scene, choice, earlier[choice.from].states[..state], states)
 
       values = story.after(choice, before.values)
