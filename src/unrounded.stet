@@ -3,7 +3,6 @@
 // Unrounded values seldom coincide, so there are far too many to keep. Each scene keeps a sample of
 // its players, which can show that a later scene is reachable, and bounds on all the others, which
 // can show that it isn't.
-import arrays
 import ./search { Verdict }
 import ./spans { Fit, Span }
 import ./stats { max_stats }
@@ -43,9 +42,7 @@ pub fn verdicts(story: Story, sample_size: Size = 256) -> List<Verdict> {
 fn gather(story: Story, earlier: [Crowd], sample_size: Size) -> Crowd {
   scene = story.scenes[earlier.size]
   var crowd = Crowd {}, seen = Set<Spans>()
-  if earlier.size == story.start {
-    crowd.let_in(scene, arrays.map(story.start_values(), value => Span.exactly(value)))
-  }
+  if earlier.size == story.start { crowd.let_in(scene, at_start(story)) }
 
   for choice in scene.entrances {
     source = earlier[choice.from]
@@ -63,6 +60,12 @@ fn gather(story: Story, earlier: [Crowd], sample_size: Size) -> Crowd {
   }
 
   crowd
+}
+
+fn at_start(story: Story) -> Spans {
+  var values: Spans = [Span.exactly(0); max_stats]
+  for at, stat in story.stats { values[at] = Span.exactly(stat.start) }
+  values
 }
 
 fn after(story: Story, choice: Choice, before: Spans) -> Spans {
