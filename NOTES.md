@@ -34,4 +34,5 @@
 - Traits and `rounding` come before the first scene. A choice changes a trait at most once, by 1% to
   100%. A loop is refused even if no player can get to it. Only the first mistake is reported.
 - Names are case-sensitive, but the two Unicode spellings of a letter such as "ż" are the same.
-- Control characters in a label are printed as U+FFFD.
+- Control characters are printed as U+FFFD: in a label, and in the text and the file name that a
+  mistake quotes.

@@ -1,5 +1,6 @@
 import cli
 import io
+import printf
 import ./reading
 import ./report { Outcome }
 import ./search { Limit, Search }
@@ -30,7 +31,8 @@ fn main() -> u8 {
   }
 
   story = reading.read_story(file) catch e {
-    io.print_error("{options.story.text()}:{e.line}: {e.message}")
+    name = printf.replace_control_chars(options.story.text())
+    io.print_error("{name}:{e.line}: {e.message}")
     return cant_check
   }
 

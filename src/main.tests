@@ -1,4 +1,4 @@
-import server/scenarios { CommandResult, run_command, start_command }
+import server/scenarios { CommandResult, run_command, start_command, write_file }
 
 const fork = """
   trait trust 0..100 starts 50
@@ -69,6 +69,16 @@ test "a story that can't be checked exits with 2" with scenarios {
       == CommandResult { exit_code: 2, stderr: "storystat: \"none\": no such file or folder\n" }
     expect run_command("fork --max-states 0").exit_code == 2
     expect run_command("").exit_code == 2
+  })
+}
+
+test "neither a mistake nor its file's name can control the terminal" with scenarios {
+  with_tool(() => {
+    write_file("a\u{1b}[8m", "scene s \u{1b}[8m")
+    expect run_command("a\u{1b}[8m") == CommandResult {
+      exit_code: 2,
+      stderr: "a\u{fffd}[8m:1: expected the end of the line, but found `\u{fffd}[8m`\n",
+    }
   })
 }
 

@@ -149,7 +149,7 @@ fn expect_end(edit input: scan.Scanner) {
 }
 
 fn expected(input: scan.Scanner, what: Str) -> Mistake {
-  found = input.rest.trim()
+  found = printf.replace_control_chars(input.rest.trim())
   if found.is_empty() { return Mistake { message: "expected {what}" } }
   Mistake { message: "expected {what}, but found `{unicode.truncate(found, 30)}`" }
 }

@@ -41,6 +41,12 @@ test "a label can't control the terminal" {
   expect parse_line("choice a\u{1b}[2J -> b") is :choice(choice) and choice.label == "a\u{fffd}[2J"
 }
 
+test "the text that a mistake quotes can't control the terminal" {
+  control = each("\u{1b}", "\u{7}", "\r", "\t", "\u{9b}", "\u{202e}")
+  expect mistake_in("scene s !{control}[8m")
+    == "expected the end of the line, but found `!\u{fffd}[8m`"
+}
+
 test "a Polish letter is the same however it's encoded" {
   expect parse_line("scene wiez\u{307}a") == parse_line("scene wie\u{17c}a")
 }
@@ -75,7 +81,7 @@ test "a percentage is whole, signed and from 1 to 100" {
     == "expected a whole percentage from 1 to 100 with its sign, such as +20%, but found `{percent}`"
 }
 
-test "no line makes it panic" (rest: Text) {
+test "no line makes it panic, or give a message that's unsafe to print" (rest: Text) {
   start = each("", "trait a ", "scene a requires ", "choice ", "choice a -> b: c")
-  _ = mistake_in("{start}{rest}")
+  expect not mistake_in("{start}{rest}").chars.any(c => c.is_unsafe_to_print())
 }
