@@ -26,6 +26,8 @@
 - Each change of a choice is judged by itself, so a choice is listed even if its other changes work.
 - A choice is judged on the players who can take it, or if nobody can, on all those in its scene.
   Choices in dead scenes aren't listed.
+- If nobody who was found can take a choice, but the state limit may hide someone who can, its change
+  is undecided if it does nothing for all who were found, and otherwise isn't listed.
 - A trait that's at its maximum or minimum already hasn't been "rounded to no effect".
 - The closest player is the one with the fewest points missing, added up over the requirements.
 - A route is the first one found, which needn't be the shortest. Findings are in the file's order.

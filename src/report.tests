@@ -1,4 +1,4 @@
-import ./model { Move, Plan, Player }
+import ./model { Fork, Gate, Move, Plan, Player, Sign }
 import ./reading
 
 type SmallLimit = Int where 1 <= it <= 6
@@ -95,37 +95,127 @@ test "a trait at the end of its range has lost nothing to rounding" {
   expect found.outcome == :clean and not found.text.contains("no effect")
 }
 
+test "a player who can't take a choice isn't counted when the limit hides one who can" {
+  file = """
+    rounding down
+    trait x 0..100 starts 50
+    scene a
+    choice high -> b: x +90%
+    choice mid -> b: x -10%
+    choice low -> b: x -60%
+    scene b
+    choice nudge -> c: x +5%
+    ending c requires x < 30
+    """
+  expect not report_on(file, each(2, 3)).text.contains("no effect")
+  expect report_on(file, 1).section(stall_heading(:undecided))
+    == ["\"nudge\" (line 8): x +5% does nothing at x 95"]
+}
+
+// What the slow player makes of one of a choice's changes, for some of the players in its scene.
+data Trial {
+  words: Text,       // The report's entry, up to its values.
+  stuck: List<Int>,  // The values, in order, at which it does nothing though there's distance left.
+  has_worked: Bool,
+}
+
+fn try_change(plan: Plan, move: Move, name: Str, players: [Player]) -> Trial {
+  (percent, low, high) = if name == "x" { (move.x, 0, 12) } else { (move.y, -3, 20) }
+  goal = if percent > 0 { high } else { low }
+  turns = players.map(player => (player, plan.attempt(player, move)))
+  pairs = turns.map(((was, now)) => if name == "x" { (was.x, now.x) } else { (was.y, now.y) })
+  stuck = pairs.filter(((was, now)) => percent != 0 and was == now and was != goal)
+  change = "{name} {if percent > 0 { "+" } else { "-" }}{percent.abs()}%"
+  Trial {
+    words: "\"{move.label}\" (line {line_of(plan.file(), move)}): {change} does nothing at {name} ",
+    stuck: stuck.map(pair => pair.0).sorted(),
+    has_worked: pairs.any(((was, now)) => was != now),
+  }
+}
+
+// The players that a choice is judged on.
+fn judged_on(plan: Plan, move: Move, present: [Player]) -> List<Player> {
+  able = present.filter(player => plan.play(player, move) is not none)
+  if able.is_empty() { present } else { able }
+}
+
+fn Trial.entry(self) -> Text? {
+  (lowest, highest) = (try @stuck.first(), try @stuck.last())
+  if lowest == highest { "{@words}{lowest}" } else { "{@words}{lowest} to {highest}" }
+}
+
+// Whether the values in an entry are ones at which the change really does nothing.
+fn Trial.confirms(self, entry: Str) -> Bool {
+  values = entry.trim_prefix(@words).split_text(" to ")
+  values.all(value => value.to_int() is some(number) and @stuck.has(number))
+}
+
 test "lists the same stalled changes as trying every way to play" (plan: Plan) {
-  file = plan.file()
   players = plan.players()
   var always = Set<Text>(), sometimes = Set<Text>()
   for move in plan.moves() {
-    present = players.filter(player => player.scene == move.from)
-    able = present.filter(player => plan.play(player, move) is not none)
-    judged = if able.is_empty() { present } else { able }
-    turns = judged.map(player => (player, plan.attempt(player, move)))
-    for (name, percent, low, high) in [("x", move.x, 0, 12), ("y", move.y, -3, 20)] {
-      pairs = turns.map(((was, now)) => if name == "x" { (was.x, now.x) } else { (was.y, now.y) })
-      goal = if percent > 0 { high } else { low }
-      stuck = pairs.filter(((was, now)) => was == now and was != goal).map(pair => pair.0).sorted()
-      if percent == 0 or stuck.is_empty() { continue }
-
-      span = if stuck[0] == stuck.last() {
-        "{stuck[0]}"
-      } else {
-        "{stuck[0]} to {stuck[stuck.size - 1]}"
-      }
-
-      change = "{name} {if percent > 0 { "+" } else { "-" }}{percent.abs()}%"
-      entry =
-        "\"{move.label}\" (line {line_of(file, move)}): {change} does nothing at {name} {span}"
-      if pairs.all(((was, now)) => was == now) { always.add(entry) } else { sometimes.add(entry) }
+    judged = judged_on(plan, move, players.filter(player => player.scene == move.from))
+    for name in ["x", "y"] {
+      trial = try_change(plan, move, name, judged)
+      entry = trial.entry() else continue
+      if trial.has_worked { sometimes.add(entry) } else { always.add(entry) }
     }
   }
 
-  found = report_on(file)
+  found = report_on(plan.file())
   expect Set.of(found.section(stall_heading(:everyone))) == always
   expect Set.of(found.section(stall_heading(:some_players))) == sometimes
+}
+
+// Under a limit, a choice whose scene fitted gets the slow player's answer. One that's further on
+// may be left out or undecided, but what's said of it has to be true.
+fn expect_true_stalls(plan: Plan, limit: Int) {
+  players = plan.players()
+  first_crowded = List
+      .filled_by(model.scene_count, scene => plan.states_in(scene).size)
+      .find_where(size => size > limit)
+    else model.scene_count
+  found = report_on(plan.file(), limit)
+  for move in plan.moves() {
+    present = players.filter(player => player.scene == move.from)
+    for name in ["x", "y"] {
+      trial = try_change(plan, move, name, judged_on(plan, move, present))
+      for extent in Extent.all {
+        listed =
+          found.section(stall_heading(extent)).first_where(entry => entry.starts_with(trial.words))
+        is_right = extent == if trial.has_worked { :some_players } else { :everyone }
+        if move.from < first_crowded {
+          expect listed == if is_right { trial.entry() } else { none }
+        } else if listed is some(entry) and extent == :undecided {
+          expect try_change(plan, move, name, present).confirms(entry)
+        } else if listed is some(entry) {
+          expect extent == :some_players and is_right and trial.confirms(entry)
+        }
+      }
+    }
+  }
+}
+
+test "a limit may hide a stalled change, but never invents one" (plan: Plan, limit: SmallLimit) {
+  expect_true_stalls(plan, limit)
+}
+
+// Three players get to s1, in every order, and a requirement on s2 lets in each one, each two, all
+// or none of them.
+test "nor does it when the players who were kept can't take the choice" {
+  cuts = [-5, -50, -90]
+  (first, turn) = (each(0..3), each(1, 2))
+  expect_true_stalls(
+    Plan {
+      mode: :down,
+      x: 11,
+      y: 0,
+      spine: [(cuts[first], 0), (20, 0), (0, 0), (0, 0), (0, 0)],
+      forks: [1, 2].map(n => Fork { from: 0, skip: false, x: cuts[(first + n * turn) % 3], y: 0 }),
+      gates: [Gate { scene: 1, is_on_x: true, sign: each(Sign.eq, :ne), bound: each(0, 4, 7, 11) }],
+    },
+    limit: each(1..=3),
+  )
 }
 
 test "a dead scene says what keeps players out" {

@@ -31,35 +31,95 @@ spec fn moves(story: Story, choice: Choice, stat: StatIndex, values: Values) -> 
   story.after(choice, values)[stat] != values[stat]
 }
 
-// Returns none if the choice's change to this trait stalls for no player that was found. A player
-// who's at the end of the range already has lost nothing to rounding.
+// A player who's at the end of the range already has lost nothing to rounding.
+spec fn is_stuck(story: Story, choice: Choice, stat: StatIndex, values: Values) -> Bool {
+  story.stats.get(stat) is some(range)
+    and not moves(story, choice, stat, values)
+    and values[stat] != if choice.percents[stat] > 0 { range.max } else { range.min }
+}
+
+spec fn stalls_at(
+  story: Story,
+  target: Scene,
+  choice: Choice,
+  stat: StatIndex,
+  sources: [State],
+  value: Value,
+) -> Bool {
+  any state in sources {
+    state.values[stat] == value
+      and counts(story, target, choice, sources, state)
+      and is_stuck(story, choice, stat, state.values)
+  }
+}
+
+// Returns none if the choice's change to this trait isn't known to stall.
 pub fn find_stall(search: Search, target: Scene, choice: Choice, stat: StatIndex) -> Stall? {
   require choice.from < search.reaches.size, stat < search.story.stats.size
   require choice.percents[stat] != 0
   spec sources = search.reaches[choice.from].states
-
-  // A change is reported just when it does nothing for a player who has distance left.
-  claim (result is not none) == any state in sources {
+  spec is_complete = search.reaches[choice.from].is_complete
+  spec works = any state in sources {
     counts(search.story, target, choice, sources, state)
-      and not moves(search.story, choice, stat, state.values)
-      and state.values[stat] != search.story.stats[stat].goal(choice.percents[stat])
+      and moves(search.story, choice, stat, state.values)
+  }
+
+  spec stalls = any state in sources {
+    counts(search.story, target, choice, sources, state)
+      and is_stuck(search.story, choice, stat, state.values)
+  }
+
+  // If no player that was found can take the choice, the limit may hide one who can.
+  spec knows_who_counts = is_complete
+    or any state in sources { can_take(search.story, target, choice, state.values) }
+
+  // A change is reported just when it does nothing for a player who has distance left, unless it
+  // works for others and they may be the wrong players to judge it on.
+  claim (result is not none) == (stalls and (knows_who_counts or not works))
+
+  claim if result is some(stall) {
+    (stall.extent == :some_players) == works
+      and (stall.extent == :everyone) == (not works and is_complete)
+  }
+
+  // The values that are shown are the lowest and the highest at which it stalls.
+  claim if result is some(stall) {
+    every state in sources {
+      if counts(search.story, target, choice, sources, state)
+          and is_stuck(search.story, choice, stat, state.values) {
+        stall.lowest <= state.values[stat] <= stall.highest
+      }
+    }
   }
 
   claim if result is some(stall) {
-    works = any state in sources {
-      counts(search.story, target, choice, sources, state)
-        and moves(search.story, choice, stat, state.values)
-    }
-
-    (stall.extent == :some_players) == works
-      and (stall.extent == :everyone) == (not works and search.reaches[choice.from].is_complete)
+    stalls_at(search.story, target, choice, stat, sources, stall.lowest)
+      and stalls_at(search.story, target, choice, stat, sources, stall.highest)
   }
 
   reach = search.reaches[choice.from]
   goal = search.story.stats[stat].goal(choice.percents[stat])
   is_open = reach.states.any(state => target.admits(search.story.after(choice, state.values)))
   var has_worked = false, stalled: (Value, Value)? = none
-  for state in reach.states {
+  for at, state in reach.states {
+    invariant every done in sources[..at] {
+      if counts(search.story, target, choice, sources, done)
+          and is_stuck(search.story, choice, stat, done.values) {
+        stalled is some((lowest, highest)) and lowest <= done.values[stat] <= highest
+      }
+    }
+
+    // The prover can find this one, but takes much longer.
+    invariant has_worked == any done in sources[..at] {
+      counts(search.story, target, choice, sources, done)
+        and moves(search.story, choice, stat, done.values)
+    }
+
+    invariant if stalled is some((lowest, highest)) {
+      stalls_at(search.story, target, choice, stat, sources, lowest)
+        and stalls_at(search.story, target, choice, stat, sources, highest)
+    }
+
     after = search.story.after(choice, state.values)
     if is_open and not target.admits(after) { continue }
 
@@ -73,6 +133,8 @@ pub fn find_stall(search: Search, target: Scene, choice: Choice, stat: StatIndex
   }
 
   (lowest, highest) = try stalled
+  if has_worked and not is_open and not reach.is_complete { return none }
+
   extent: Extent = if has_worked {
     :some_players
   } else if reach.is_complete {
@@ -96,6 +158,27 @@ pub proof fn never_works(search: Search, route: [Step], entrance: Size, stat: St
 
   claim if find_stall(search, target, choice, stat) is some(stall) and stall.extent == :everyone {
     end.values[stat] == route[route.size - 2].values[stat]
+  }
+
+  no_state_is_missed(search, route[..route.size - 1])
+}
+
+// If there's any way to take a choice, even one that the limit hid, then the values that are shown
+// for it are those of players who can take it, unless it's marked undecided.
+pub proof fn only_takers_are_shown(search: Search, route: [Step], entrance: Size, stat: StatIndex) {
+  require replays(search.story, route), route.size > 1, route[route.size - 1].entrance == entrance
+
+  spec target = search.story.scenes[route[route.size - 1].scene]
+  spec choice = target.entrances[entrance]
+
+  require stat < search.story.stats.size, choice.percents[stat] != 0
+
+  claim if find_stall(search, target, choice, stat) is some(stall) and stall.extent != :undecided {
+    every value in [stall.lowest, stall.highest] {
+      any state in search.reaches[choice.from].states {
+        state.values[stat] == value and can_take(search.story, target, choice, state.values)
+      }
+    }
   }
 
   no_state_is_missed(search, route[..route.size - 1])
