@@ -54,11 +54,33 @@ pub fn Story.of(
   take scenes: List<Scene>,
   start: Size,
 ) -> Story? {
+  claim (result is not none)
+    == (start < (old scenes).size and every at, scene in old scenes {
+      every choice in scene.entrances { choice.from < at }
+    })
+
+  claim if result is some(story) {
+    story.stats == old stats
+      and story.rounding == rounding
+      and story.scenes == old scenes
+      and story.start == start
+  }
+
   if start >= scenes.size or not leads_forward(scenes) { return none }
   Story { stats, rounding, scenes, start }
 }
 
+// What a comparison means, by the symbol that a writer uses for it.
+pub spec fn compares(left: Int, comparison: Comparison, right: Int) -> Bool {
+  if left < right { return comparison.symbol is "<" | "<=" | "!=" }
+  if left > right { return comparison.symbol is ">" | ">=" | "!=" }
+  comparison.symbol is "=" | "<=" | ">="
+}
+
 pub fn Condition.allows(self, value: Value) -> Bool {
+  claim never panics
+  claim result == compares(value, @comparison, @bound)
+
   match @comparison {
     :at_least => value >= @bound
     :at_most => value <= @bound
@@ -71,6 +93,11 @@ pub fn Condition.allows(self, value: Value) -> Bool {
 
 // Whether a player who arrives with these values is let in.
 pub fn Scene.admits(self, values: Values) -> Bool {
+  claim never panics
+  claim result == every condition in @conditions {
+    compares(values[condition.stat], condition.comparison, condition.bound)
+  }
+
   @conditions.all(condition => condition.allows(values[condition.stat]))
 }
 
