@@ -1,5 +1,5 @@
 // Finds each combination of trait values, or state, that a player can have in each scene.
-import ./story { Choice, Scene, Step, Story, Values, can_follow, can_start, replays }
+import ./story { Choice, Scene, Step, Story, Values, can_follow, can_start, is_in_range, replays }
 
 // The most states that are kept for one scene.
 pub type Limit = Int where 1 <= it <= 4_000_000_000  // A Set holds no more.
@@ -21,6 +21,7 @@ pub type Search { pub readonly story: Story, pub readonly reaches: List<Reach> }
   claim @reaches.size == @story.scenes.size
   claim every at, reach in @reaches { is_attainable(@story, @reaches[..at], reach.states) }
   claim every at, reach in @reaches { is_covered(@story, @reaches[..at], reach) }
+  claim every reach in @reaches { are_in_range(@story, reach.states) }
 
 pub type Verdict = reachable | unreachable | undecided
 
@@ -42,6 +43,10 @@ spec fn has_true_source(story: Story, earlier: [Reach], state: State) -> Bool {
 
 spec fn is_attainable(story: Story, earlier: [Reach], states: [State]) -> Bool {
   every state in states { has_true_source(story, earlier, state) }
+}
+
+spec fn are_in_range(story: Story, states: [State]) -> Bool {
+  every state in states { is_in_range(story, state.values) }
 }
 
 pub spec fn holds(states: [State], values: Values) -> Bool {
@@ -111,6 +116,9 @@ fn gather(story: Story, earlier: [Reach], limit: Limit) -> Reach {
   claim is_attainable(story, earlier, result.states)
   claim is_covered(story, earlier, result)
   claim respects(result, limit)
+  claim if every reach in earlier { are_in_range(story, reach.states) } {
+    are_in_range(story, result.states)
+  }
 
   scene = story.scenes[earlier.size]
   var states = List<State>(), seen = Set<Values>()

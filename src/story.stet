@@ -101,8 +101,21 @@ pub fn Scene.admits(self, values: Values) -> Bool {
   @conditions.all(condition => condition.allows(values[condition.stat]))
 }
 
+// Whether each trait is within its range. The places that no trait uses have to be 0, or two states
+// could differ though their traits are the same.
+pub spec fn is_in_range(story: Story, values: Values) -> Bool {
+  every at in 0..max_stats {
+    if story.stats.get(at) is some(stat) {
+      stat.min <= values[at] <= stat.max
+    } else {
+      values[at] == 0
+    }
+  }
+}
+
 pub fn Story.start_values(self) -> Values {
   claim every at, stat in @stats { result[at] == stat.start }
+  claim is_in_range(self, result)
 
   var values: Values = [0; max_stats]
   for at, stat in @stats { values[at] = stat.start }
@@ -114,6 +127,8 @@ pub fn Story.after(self, choice: Choice, before: Values) -> Values {
   claim every at, stat in @stats {
     result[at] == stat.changed(before[at], choice.percents[at], @rounding)
   }
+
+  claim if is_in_range(self, before) { is_in_range(self, result) }
 
   var values = before
   for at, stat in @stats {
@@ -151,4 +166,12 @@ pub spec fn replays(story: Story, route: [Step]) -> Bool {
   route.size > 0
     and can_start(story, route[0])
     and every at in 1..route.size { can_follow(story, route[at - 1], route[at]) }
+}
+
+// No way of playing takes a trait past its minimum or maximum.
+pub proof fn routes_stay_in_range(story: Story, route: [Step]) {
+  require replays(story, route)
+  claim every step in route { is_in_range(story, step.values) }
+
+  if route.size > 1 { routes_stay_in_range(story, route[..route.size - 1]) }
 }
