@@ -1,5 +1,8 @@
 // Finds each combination of trait values, or state, that a player can have in each scene.
-import ./story { Choice, Scene, Step, Story, Values, can_follow, can_start, is_in_range, replays }
+import ./story {
+  Choice, Route, Scene, Step, Story, Values, can_follow, can_have, can_start, is_in_range,
+  is_shown_by, one_step_on, replays,
+}
 
 // The most states that are kept for one scene.
 pub type Limit = Int where 1 <= it <= 4_000_000_000  // A Set holds no more.
@@ -21,7 +24,11 @@ pub type Search { pub readonly story: Story, pub readonly reaches: List<Reach> }
   claim @reaches.size == @story.scenes.size
   claim every at, reach in @reaches { is_attainable(@story, @reaches[..at], reach.states) }
   claim every at, reach in @reaches { is_covered(@story, @reaches[..at], reach) }
+  claim every at, reach in @reaches {
+    reach.hit_limit == leaves_out(@story, @reaches[..at], reach.states)
+  }
   claim every reach in @reaches { are_in_range(@story, reach.states) }
+  claim every reach in @reaches { are_distinct(reach.states) }
 
 pub type Verdict = reachable | unreachable | undecided
 
@@ -47,6 +54,11 @@ spec fn is_attainable(story: Story, earlier: [Reach], states: [State]) -> Bool {
 
 spec fn are_in_range(story: Story, states: [State]) -> Bool {
   every state in states { is_in_range(story, state.values) }
+}
+
+// No state uses up the limit twice.
+spec fn are_distinct(states: [State]) -> Bool {
+  every at, state in states { not holds(states[..at], state.values) }
 }
 
 pub spec fn holds(states: [State], values: Values) -> Bool {
@@ -90,6 +102,14 @@ spec fn is_covered(story: Story, earlier: [Reach], reach: Reach) -> Bool {
   }
 }
 
+// Whether a choice brings a state into the scene that comes after `earlier`, which `states` lacks.
+spec fn leaves_out(story: Story, earlier: [Reach], states: [State]) -> Bool {
+  story.scenes.get(earlier.size) is some(scene) and any choice in scene.entrances {
+    earlier.get(choice.from) is some(source)
+      and not has_arrivals(story, scene, choice, source.states, states)
+  }
+}
+
 spec fn respects(reach: Reach, limit: Int) -> Bool {
   if reach.hit_limit { reach.states.size == limit } else { reach.states.size <= limit }
 }
@@ -116,6 +136,8 @@ fn gather(story: Story, earlier: [Reach], limit: Limit) -> Reach {
   claim is_attainable(story, earlier, result.states)
   claim is_covered(story, earlier, result)
   claim respects(result, limit)
+  claim result.hit_limit == leaves_out(story, earlier, result.states)
+  claim are_distinct(result.states)
   claim if every reach in earlier { are_in_range(story, reach.states) } {
     are_in_range(story, result.states)
   }
@@ -130,12 +152,14 @@ fn gather(story: Story, earlier: [Reach], limit: Limit) -> Reach {
   for entrance, choice in scene.entrances {
     invariant is_attainable(story, earlier, states)
     invariant states.size <= limit and every values in seen { holds(states, values) }
+    invariant are_distinct(states) and every kept in states { seen.has(kept.values) }
     invariant every done in scene.entrances[..entrance] {
       has_arrivals(story, scene, done, earlier[done.from].states, states)
     }
 
     for state, before in earlier[choice.from].states {
       invariant states.size <= limit and every values in seen { holds(states, values) }
+      invariant are_distinct(states) and every kept in states { seen.has(kept.values) }
       invariant has_arrivals(story, scene, choice, earlier[choice.from].states[..state], states)
 
       values = story.after(choice, before.values)
@@ -186,6 +210,72 @@ pub proof fn only_the_limit_leaves_undecided(search: Search, scene: Size) {
     search.reaches[choice.from].is_complete
   } by {
     only_the_limit_leaves_undecided(search, choice.from)
+  }
+}
+
+// Whether the limit was hit in this scene, or in one from which some choices lead here.
+pub spec fn is_behind_limit(search: Search, at: Size) -> Bool {
+  decreases at
+
+  reach = search.reaches.get(at) else return false
+  reach.hit_limit or any choice in search.story.scenes[at].entrances {
+    choice.from < at and is_behind_limit(search, choice.from)
+  }
+}
+
+// A scene in which no player was found is undecided just when it's behind the limit.
+pub proof fn other_branches_are_decided(search: Search, scene: Size) {
+  require scene < search.reaches.size
+  claim search.reaches[scene].is_complete == not is_behind_limit(search, scene)
+  claim (search.verdict(scene) == :undecided)
+    == (search.reaches[scene].states.is_empty() and is_behind_limit(search, scene))
+  decreases scene
+
+  prove every choice in search.story.scenes[scene].entrances {
+    search.reaches[choice.from].is_complete == not is_behind_limit(search, choice.from)
+  } by {
+    other_branches_are_decided(search, choice.from)
+  }
+}
+
+// Every state that's kept, and not only the one at the end of a printed route, is a real player's.
+pub proof fn no_state_is_invented(search: Search, scene: Size, state: State) {
+  require scene < search.reaches.size, search.reaches[scene].states.has(state)
+  claim can_have(search.story, scene, state.values)
+  decreases scene
+
+  prove has_true_source(search.story, search.reaches[..scene], state)
+
+  if state.source is some(source) {
+    spec from = search.story.scenes[scene].entrances[source.entrance].from
+    spec before = search.reaches[from].states[source.state]
+    no_state_is_invented(search, from, before)
+    one_step_on(search.story, step_of(from, before), step_of(scene, state))
+  } else {
+    is_shown_by(search.story, Route { steps: [step_of(scene, state)] }, scene, state.values)
+  }
+}
+
+// The limit is only hit where a real player was left out, and so never in a scene that just fits.
+pub proof fn a_player_was_left_out(search: Search, scene: Size) {
+  require scene < search.reaches.size, search.reaches[scene].hit_limit
+
+  spec story = search.story
+  spec is_anyone_missing = any values: Values {
+    can_have(story, scene, values) and not holds(search.reaches[scene].states, values)
+  }
+
+  claim is_anyone_missing
+
+  prove every entrance, choice in story.scenes[scene].entrances {
+    every before in search.reaches[choice.from].states {
+      values = story.after(choice, before.values)
+      if story.scenes[scene].admits(values) { can_have(story, scene, values) }
+    }
+  } by {
+    spec step = Step { scene, entrance, values: story.after(choice, before.values) }
+    no_state_is_invented(search, choice.from, before)
+    one_step_on(story, step_of(choice.from, before), step)
   }
 }
 

@@ -175,3 +175,35 @@ pub proof fn routes_stay_in_range(story: Story, route: [Step]) {
 
   if route.size > 1 { routes_stay_in_range(story, route[..route.size - 1]) }
 }
+
+pub spec data Route { steps: List<Step> }
+
+spec fn ends_in(story: Story, route: Route, scene: Size, values: Values) -> Bool {
+  replays(story, route.steps)
+    and route.steps.last() is some(end)
+    and end.scene == scene
+    and end.values == values
+}
+
+// Whether some way of playing gets to the scene with these values.
+pub spec fn can_have(story: Story, scene: Size, values: Values) -> Bool {
+  any route: Route { ends_in(story, route, scene, values) }
+}
+
+pub proof fn is_shown_by(story: Story, route: Route, scene: Size, values: Values) {
+  require ends_in(story, route, scene, values)
+  claim can_have(story, scene, values)
+}
+
+pub proof fn one_step_on(story: Story, before: Step, step: Step) {
+  require can_have(story, before.scene, before.values), can_follow(story, before, step)
+  claim can_have(story, step.scene, step.values)
+
+  prove every route: Route {
+    if ends_in(story, route, before.scene, before.values) {
+      can_have(story, step.scene, step.values)
+    }
+  } by {
+    is_shown_by(story, Route { steps: route.steps + [step] }, step.scene, step.values)
+  }
+}
