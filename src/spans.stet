@@ -1,7 +1,7 @@
 // A trait's value as it would be if nothing were rounded. Each change would add two decimal places
 // to that, so it's kept as a pair of bounds, which are equal for as long as twelve places will do.
 import ./stats { Percent, Stat, Value }
-import ./story { Condition }
+import ./story { Condition, compares }
 
 const unit = 1_000_000_000_000
 
@@ -9,11 +9,43 @@ type Trillionths = Int where -32_768 * unit <= it <= 32_767 * unit
 
 pub data Span { low: Trillionths, high: Trillionths }
 
+// The exact value that a span stands for, with as many decimal places as it needs.
+pub spec data Fraction { numerator: Int, denominator: Int }
+
+pub spec fn whole(value: Int) -> Fraction { Fraction { numerator: value, denominator: 1 } }
+
+// What a change makes of a value if nothing is rounded: value + (goal - value) * percent / 100.
+pub spec fn exactly_changed(value: Fraction, stat: Stat, percent: Percent) -> Fraction {
+  goal = Int(if percent > 0 { stat.max } else { stat.min })
+  distance = goal * value.denominator - value.numerator
+  Fraction {
+    numerator: value.numerator * 100 + distance * percent.abs(),
+    denominator: value.denominator * 100,
+  }
+}
+
+pub spec fn meets(value: Fraction, condition: Condition) -> Bool {
+  compares(value.numerator, condition.comparison, condition.bound * value.denominator)
+}
+
+pub spec fn is_within(value: Fraction, span: Span) -> Bool {
+  value.denominator > 0
+    and span.low * value.denominator <= value.numerator * unit <= span.high * value.denominator
+}
+
+pub spec fn encloses(outer: Span, inner: Span) -> Bool {
+  outer.low <= inner.low and inner.high <= outer.high
+}
+
 pub fn Span.exactly(value: Value) -> Span {
+  claim is_within(whole(value), result) and result.low == result.high
+
   Span { low: unit * Int(value), high: unit * Int(value) }
 }
 
 pub fn Span.union(self, other: Span) -> Span {
+  claim encloses(result, self) and encloses(result, other)
+
   Span { low: min(@low, other.low), high: max(@high, other.high) }
 }
 
@@ -24,14 +56,45 @@ pub fn Span.changed(self, stat: Stat, percent: Percent) -> Span {
     result.low * 100 <= value * 100 + (goal - value) * percent.abs() <= result.high * 100
   }
 
+  // That holds too for a value that has more than twelve places.
+  claim every value: Fraction {
+    if is_within(value, self) { is_within(exactly_changed(value, stat, percent), result) }
+  }
+
   pull = Int(stat.goal(percent)) * unit * percent.abs()
   kept = 100 - percent.abs()
-  Span { low: (@low * kept + pull).floor_div(100), high: (@high * kept + pull).ceil_div(100) }
+  moved = Span {
+    low: (@low * kept + pull).floor_div(100),
+    high: (@high * kept + pull).ceil_div(100),
+  }
+
+  prove every value: Fraction {
+    if is_within(value, self) { is_within(exactly_changed(value, stat, percent), moved) }
+  } by {
+    spec next = exactly_changed(value, stat, percent)
+    prove next.numerator * unit == value.numerator * unit * kept + pull * value.denominator
+    mul_monotonic(@low * value.denominator, value.numerator * unit, kept)
+    mul_monotonic(value.numerator * unit, @high * value.denominator, kept)
+    mul_monotonic(moved.low * 100, @low * kept + pull, value.denominator)
+    mul_monotonic(@high * kept + pull, moved.high * 100, value.denominator)
+  }
+
+  moved
 }
 
 pub type Fit = fails_it | unclear | meets_it
 
 pub fn Span.fit(self, condition: Condition) -> Fit {
+  // An answer is true of every value that the span may stand for.
+  claim every value: Fraction {
+    if is_within(value, self) and result != :unclear {
+      meets(value, condition) == (result == :meets_it)
+    }
+  }
+
+  // A value that's known exactly always gets an answer.
+  claim if @low == @high { result != :unclear }
+
   bound = unit * Int(condition.bound)
   is_on_bound = @low == bound and @high == bound
   is_off_bound = @high < bound or @low > bound
