@@ -3,10 +3,13 @@
 // Unrounded values seldom coincide, so there are far too many to keep. Each scene keeps a sample of
 // its players, which can show that a later scene is reachable, and bounds on all the others, which
 // can show that it isn't.
+import ./exact { Playthrough, is_let_in, is_reachable_unrounded, leads_to, value_after }
 import ./search { Verdict }
-import ./spans { Fit, Span }
+import ./spans { Fit, Span, encloses, is_within }
 import ./stats { max_stats }
 import ./story { Choice, Scene, Story }
+
+part unrounded_proofs
 
 type Spans = [Span; max_stats]
 
@@ -16,21 +19,48 @@ type Crowd {
   others: Spans? = none,     // Anyone else who does is within these bounds.
 }
 
+pub spec fn is_true_verdict(story: Story, at: Int, verdict: Verdict) -> Bool {
+  match verdict {
+    :reachable => is_reachable_unrounded(story, at)
+    :unreachable => not is_reachable_unrounded(story, at)
+    :undecided => true
+  }
+}
+
 // Returns what each scene's verdict would be without rounding.
 pub fn verdicts(story: Story, sample_size: Size = 256) -> List<Verdict> {
+  claim result.size == story.scenes.size
+  claim every at, verdict in result { is_true_verdict(story, at, verdict) }
+
   var last_use = List.filled_by(story.scenes.size, at => at)
   for at, scene in story.scenes {
+    invariant every done in 0..at {
+      every choice in story.scenes[done].entrances { last_use[choice.from] >= done }
+    }
+
     for choice in scene.entrances { last_use[choice.from] = at }
   }
 
   var crowds = List<Crowd>(), found = List<Verdict>()
   for at, scene in story.scenes {
+    invariant crowds.size == at and found.size == at
+    invariant every done, verdict in found { is_true_verdict(story, done, verdict) }
+    invariant every done, kept in crowds {
+      if last_use[done] >= at { is_true_crowd(story, done, kept) }
+    }
+
     crowd = gather(story, crowds, sample_size)
+    proof crowd_is_true(story, crowds, crowd)
+    proof verdict_is_true(story, at, crowd)
     found.push(crowd.verdict())
 
     // A crowd is dropped once no later scene needs it, or a long story would hold them all.
     crowds.push(if last_use[at] == at { Crowd {} } else { crowd })
     for choice in scene.entrances {
+      invariant every done, kept in crowds {
+        if last_use[done] > at { is_true_crowd(story, done, kept) }
+      }
+
       if last_use[choice.from] == at { crowds[choice.from] = Crowd {} }
     }
   }
@@ -38,15 +68,82 @@ pub fn verdicts(story: Story, sample_size: Size = 256) -> List<Verdict> {
   found
 }
 
+// Whether the crowd has these spans, in its sample or within the bounds on the others.
+spec fn covers(crowd: Crowd, values: Spans) -> Bool {
+  crowd.sample.has(values) or is_among_others(crowd, values)
+}
+
+spec fn is_among_others(crowd: Crowd, values: Spans) -> Bool {
+  crowd.others is some(bounds) and every at in 0..max_stats { encloses(bounds[at], values[at]) }
+}
+
+spec fn is_accounted_for(scene: Scene, crowd: Crowd, values: Spans) -> Bool {
+  fit(scene, values) == :fails_it or covers(crowd, values)
+}
+
+// Whether the scene that comes after `earlier` lets this player in, from the start or a sample.
+spec fn has_arrived(story: Story, earlier: [Crowd], player: Spans) -> Bool {
+  scene = story.scenes.get(earlier.size) else return false
+  if fit(scene, player) != :meets_it { return false }
+  if earlier.size == story.start and player == at_start(story) { return true }
+  any choice in scene.entrances {
+    earlier.get(choice.from) is some(source)
+      and any before in source.sample { player == after(story, choice, before) }
+  }
+}
+
+// Whether `crowd` has all that a choice makes of `source`, apart from what the scene turns away.
+spec fn has_arrivals(
+  story: Story,
+  scene: Scene,
+  choice: Choice,
+  source: Crowd,
+  crowd: Crowd,
+) -> Bool {
+  (every before in source.sample { is_accounted_for(scene, crowd, after(story, choice, before)) })
+    and if source.others is some(before) {
+      is_accounted_for(scene, crowd, after(story, choice, before))
+    }
+}
+
+spec fn has_all_arrivals(story: Story, earlier: [Crowd], crowd: Crowd) -> Bool {
+  scene = story.scenes.get(earlier.size) else return false
+  (earlier.size != story.start or is_accounted_for(scene, crowd, at_start(story)))
+    and every choice in scene.entrances {
+      earlier.get(choice.from) is some(source) and has_arrivals(story, scene, choice, source, crowd)
+    }
+}
+
 // Works out who gets into the next scene, from who gets into the scenes before it.
 fn gather(story: Story, earlier: [Crowd], sample_size: Size) -> Crowd {
+  claim every player in result.sample { has_arrived(story, earlier, player) }
+  claim has_all_arrivals(story, earlier, result)
+
   scene = story.scenes[earlier.size]
   var crowd = Crowd {}, seen = Set<Spans>()
   if earlier.size == story.start { crowd.let_in(scene, at_start(story)) }
 
-  for choice in scene.entrances {
+  for entrance, choice in scene.entrances {
+    invariant every player in crowd.sample { has_arrived(story, earlier, player) }
+    invariant every player in seen { is_accounted_for(scene, crowd, player) }
+    invariant earlier.size != story.start or is_accounted_for(scene, crowd, at_start(story))
+    invariant every done in scene.entrances[..entrance] {
+      has_arrivals(story, scene, done, earlier[done.from], crowd)
+    }
+
     source = earlier[choice.from]
-    for before in source.sample {
+    for at, before in source.sample {
+      invariant every player in crowd.sample { has_arrived(story, earlier, player) }
+      invariant every player in seen { is_accounted_for(scene, crowd, player) }
+      invariant earlier.size != story.start or is_accounted_for(scene, crowd, at_start(story))
+      invariant every done in scene.entrances[..entrance] {
+        has_arrivals(story, scene, done, earlier[done.from], crowd)
+      }
+
+      invariant every done in source.sample[..at] {
+        is_accounted_for(scene, crowd, after(story, choice, done))
+      }
+
       player = after(story, choice, before)
       if seen.add(player) { crowd.let_in(scene, player) }
     }
@@ -63,18 +160,37 @@ fn gather(story: Story, earlier: [Crowd], sample_size: Size) -> Crowd {
 }
 
 fn at_start(story: Story) -> Spans {
+  claim never panics
+  claim stands_for(story, result, [])
+
   var values: Spans = [Span.exactly(0); max_stats]
   for at, stat in story.stats { values[at] = Span.exactly(stat.start) }
   values
 }
 
 fn after(story: Story, choice: Choice, before: Spans) -> Spans {
+  claim never panics
+  claim every at in 0..max_stats {
+    result[at]
+      == if story.stats.get(at) is some(stat) {
+        before[at].changed(stat, choice.percents[at])
+      } else {
+        before[at]
+      }
+  }
+
   var values = before
   for at, stat in story.stats { values[at] = before[at].changed(stat, choice.percents[at]) }
   values
 }
 
 fn fit(scene: Scene, values: Spans) -> Fit {
+  claim never panics
+  claim (result == :meets_it)
+    == every condition in scene.conditions { values[condition.stat].fit(condition) == :meets_it }
+  claim (result == :fails_it)
+    == any condition in scene.conditions { values[condition.stat].fit(condition) == :fails_it }
+
   var overall: Fit = :meets_it
   for condition in scene.conditions {
     match values[condition.stat].fit(condition) {
@@ -88,6 +204,14 @@ fn fit(scene: Scene, values: Spans) -> Fit {
 }
 
 fn Crowd.let_in(edit self, scene: Scene, player: Spans) {
+  claim is_accounted_for(scene, self, player)
+  claim every values: Spans {
+    if covers(old self, values) { covers(self, values) }
+  }
+
+  claim @sample
+    == if fit(scene, player) == :meets_it { old @sample + [player] } else { old @sample }
+
   match fit(scene, player) {
     :meets_it => @sample.push(player)
     :unclear => @add_others(player)
@@ -96,6 +220,11 @@ fn Crowd.let_in(edit self, scene: Scene, player: Spans) {
 }
 
 fn Crowd.add_others(edit self, bounds: Spans) {
+  claim is_among_others(self, bounds) and @sample == old @sample
+  claim every values: Spans {
+    if is_among_others(old self, values) { is_among_others(self, values) }
+  }
+
   var merged = @others else bounds
   for at in 0..max_stats { merged[at] = merged[at].union(bounds[at]) }
   @others = merged
@@ -104,6 +233,12 @@ fn Crowd.add_others(edit self, bounds: Spans) {
 // Keeps the players with the lowest and highest values of each trait, since a requirement that's
 // hard to meet is usually near one end.
 fn Crowd.thin_out(edit self, stat_count: Size, sample_size: Size) {
+  claim every values: Spans {
+    if covers(old self, values) { covers(self, values) }
+  }
+
+  claim every player in @sample { (old @sample).has(player) }
+
   players = replace(edit @sample, [])
   var is_kept = List.filled(players.size, false), ranking = List.filled_by(players.size, at => at)
   for stat in 0..stat_count {
@@ -115,6 +250,12 @@ fn Crowd.thin_out(edit self, stat_count: Size, sample_size: Size) {
   }
 
   for at, player in players {
+    invariant every kept in @sample { players.has(kept) }
+    invariant every done in players[..at] { covers(self, done) }
+    invariant every values: Spans {
+      if is_among_others(old self, values) { is_among_others(self, values) }
+    }
+
     if is_kept[at] { @sample.push(player) } else { @add_others(player) }
   }
 }
