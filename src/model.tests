@@ -56,9 +56,11 @@ fn change_text(stat: Str, percent: Int) -> List<Text> {
 }
 
 // The file lists the start and then the other scenes backward, so that they have to be sorted.
+pub const file_order: List<Int> = [0, 5, 4, 3, 2, 1]
+
 pub fn Plan.file(self) -> Text {
   var file = "rounding {@mode.name}\ntrait x 0..12 starts {@x}\ntrait y -3..20 starts {@y}\n"
-  for scene in [0, 5, 4, 3, 2, 1] {
+  for scene in file_order {
     file.add("{if scene == 5 { "ending" } else { "scene" }} s{scene}")
     for n, gate in @gates_of(scene) {
       stat = if gate.is_on_x { "x" } else { "y" }
@@ -78,7 +80,9 @@ pub fn Plan.file(self) -> Text {
   file
 }
 
-fn Plan.gates_of(self, scene: Int) -> List<Gate> { @gates.filter(gate => gate.scene + 1 == scene) }
+pub fn Plan.gates_of(self, scene: Int) -> List<Gate> {
+  @gates.filter(gate => gate.scene + 1 == scene)
+}
 
 fn Plan.moved(self, value: Int, percent: Int, low: Int, high: Int) -> Int {
   hundredths = if percent > 0 { (high - value) * percent } else { (value - low) * -percent }
@@ -103,6 +107,13 @@ fn Gate.passes(self, x: Int, y: Int, one: Int = 1) -> Bool {
     :eq => gap == 0
     :ne => gap != 0
   }
+}
+
+// How far the trait would have to move to pass, found by trying each distance in turn.
+pub fn Gate.points_missing(self, x: Int, y: Int) -> Int {
+  var points = 0
+  while not @passes(x + points, y + points) and not @passes(x - points, y - points) { points += 1 }
+  points
 }
 
 pub data Player { scene: Int, x: Int, y: Int }
@@ -135,6 +146,12 @@ pub fn Plan.players(self) -> List<Player> {
 
 pub fn Plan.states_in(self, scene: Int) -> Set<(Int, Int)> {
   Set.of(@players().filter(player => player.scene == scene).map(player => (player.x, player.y)))
+}
+
+// The first scene that has more states than the limit, or `scene_count` if they all fit.
+pub fn Plan.first_crowded(self, limit: Int) -> Int {
+  List.filled_by(scene_count, scene => @states_in(scene).size).find_where(size => size > limit)
+    else scene_count
 }
 
 // Whether a player could get to each scene if nothing were rounded. No route has more than five

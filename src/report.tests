@@ -171,10 +171,7 @@ test "lists the same stalled changes as trying every way to play" (plan: Plan) {
 // may be left out or undecided, but what's said of it has to be true.
 fn expect_true_stalls(plan: Plan, limit: Int) {
   players = plan.players()
-  first_crowded = List
-      .filled_by(model.scene_count, scene => plan.states_in(scene).size)
-      .find_where(size => size > limit)
-    else model.scene_count
+  first_crowded = plan.first_crowded(limit)
   found = report_on(plan.file(), limit)
   for move in plan.moves() {
     present = players.filter(player => player.scene == move.from)
@@ -271,4 +268,85 @@ test "rounding is blamed for a scene that exact values would reach, and for thos
     "Only dead scenes lead here.",
     "Rounding is the cause: without it, a player could get here.",
   ]
+}
+
+test "rounding is neither blamed nor cleared when twelve places can't tell" {
+  var file = "trait x 0..100 starts 50\n"
+  for n in 0..8 { file.add("scene s{n}\nchoice Up -> s{n + 1}: x +99%\n") }
+  expect report_on("{file}ending s8 requires x < 100").section("Dead scenes") == [
+    "s8 (line 18)",
+    "It requires x < 100. The closest a player comes is x 100.",
+    "Whether rounding is the cause couldn't be decided.",
+  ]
+}
+
+// Each reason that the slow player would accept for a dead scene. Several players may be closest.
+fn reasons_for(plan: Plan, scene: Int) -> List<Text> {
+  arrivals = plan.players().flat_map(player => {
+    moves = plan.moves().filter(move => move.from == player.scene and move.to == scene)
+    moves.map(move => plan.attempt(player, move))
+  })
+
+  gates = plan.gates_of(scene)
+  misses =
+    arrivals.map(player => (player, gates.sum(gate => gate.points_missing(player.x, player.y))))
+  fewest = misses.map(miss => miss.1).min() else return ["Only dead scenes lead here."]
+  needs = gates.map(gate => "{if gate.is_on_x { "x" } else { "y" }} {gate.sign.text} {gate.bound}")
+  misses.filter(miss => miss.1 == fewest).map(((player, _)) => {
+    "It requires {needs.join(" and ")}. The closest a player comes is x {player.x}, y {player.y}."
+  })
+}
+
+fn title_of(plan: Plan, scene: Int) -> Text {
+  at = plan.file().lines().find_where(line => line.words().get(1) == "s{scene}")
+    else panic("the file has each scene")
+  "s{scene} (line {at + 1})"
+}
+
+test "explains the same dead scenes as trying every way to play" (plan: Plan, limit: SmallLimit?) {
+  first_crowded = plan.first_crowded(limit else 1000)
+  could_be_reached = plan.reached_without_rounding()
+  dead =
+    model.file_order.filter(scene => scene < first_crowded and plan.states_in(scene).is_empty())
+  printed = report_on(plan.file(), limit else 1000).section("Dead scenes")
+  expect printed.size == 3 * dead.size
+  for n, scene in dead {
+    expect printed[3 * n] == title_of(plan, scene)
+    expect reasons_for(plan, scene).has(printed[3 * n + 1])
+    expect printed[3 * n + 2]
+      == if could_be_reached[scene] {
+        "Rounding is the cause: without it, a player could get here."
+      } else {
+        "It would be dead without rounding too."
+      }
+  }
+}
+
+test "the counts and the outcome agree with what's listed" (plan: Plan, limit: SmallLimit?) {
+  found = report_on(plan.file(), limit else 1000)
+  dead = found.section("Dead scenes").size / 3
+  undecided = found.section("Undecided scenes")
+  reached = model.scene_count - dead - undecided.size
+  expect found.text.starts_with(
+    "6 scenes: {reached} reachable, {dead} unreachable, {undecided.size} undecided.\n"
+  )
+
+  first_crowded = plan.first_crowded(limit else 1000)
+  expect found.text.contains("state limit") == (first_crowded < model.scene_count)
+  for scene in 0..model.scene_count {
+    if scene <= first_crowded {
+      expect not undecided.has(title_of(plan, scene))
+    } else if plan.states_in(scene).is_empty() {
+      expect undecided.has(title_of(plan, scene))
+    }
+  }
+
+  expect found.outcome
+    == if dead > 0 or found.text.contains("no effect for every player\n") {
+      :has_problems
+    } else if not undecided.is_empty() or found.text.contains("(undecided)") {
+      :undecided
+    } else {
+      :clean
+    }
 }
