@@ -1,3 +1,6 @@
+import ./model { Plan }
+import ./stats { Value }
+
 // Reads a story whose lines are separated by semicolons.
 fn read_lines(lines: Str) -> Story { read_story(lines.replace(";", "\n")) }
 
@@ -71,4 +74,101 @@ test "there can be eight traits, but not nine" {
   eight = List.filled_by(8, n => "trait t{n} 0..9 starts 0;").join("")
   expect read_lines("{eight} ending a requires t7 = 0").stats.size == 8
   expect mistake_in("{eight} trait t8 0..9 starts 0") == "9: a story has at most 8 traits"
+}
+
+test "a mistake is blamed on its own line, wherever that is" (plan: Plan, place: u8) {
+  lines = plan.file().lines().map(line => "{line}")
+  at = 4 + Int(place) % (lines.size - 3)  // Anywhere below the first scene's line.
+  bad = each("scena", "rounding up", "choice a -> nowhere", "choice a -> s5: z +1%", "scene s0")
+  file = (lines[..at] + ["", "# A note", bad] + lines[at..]).join(each("\n", "\r\n"))
+  expect read_story(file) fails BadStory { line: at + 3, .. }
+}
+
+const room_count = 6
+
+type Room = Int where 0 <= it < room_count
+type Change = Percent where it != 0
+
+data Door { from: Room, to: Room, stat: StatIndex, percent: Change }
+
+// A story of any shape, with eight traits. Unlike a Plan, it may have loops, several endings, and
+// scenes that nothing leads to.
+data Maze { doors: Doors, locks: [Condition; room_count] }
+
+type Doors = List<Door> where it.size <= 8
+
+// A choice's label is its position in `doors`.
+fn Maze.file_lines(self) -> List<Text> {
+  var lines = List.filled_by(max_stats, n => "trait t{n} -{n + 1}..{n + 10} starts {n}")
+  for room, lock in @locks {
+    kind = if @doors.any(door => door.from == room) { "scene" } else { "ending" }
+    lines.push("{kind} r{room} requires t{lock.stat} {lock.comparison.symbol} {lock.bound}")
+    for n, door in @doors {
+      if door.from != room { continue }
+      sign = if door.percent > 0 { "+" } else { "" }
+      lines.push("choice {n} -> r{door.to}: t{door.stat} {sign}{door.percent}%")
+    }
+  }
+
+  lines
+}
+
+fn Maze.line_of(self, start: Str) -> Int {
+  1 + (@file_lines().find_where(line => line.starts_with(start)) else panic("the file has it"))
+}
+
+fn Maze.is_on_loop(self, door: Door) -> Bool {
+  var rooms = Set.of([door.to])
+  for _ in 0..room_count {
+    for next in @doors {
+      if rooms.has(next.from) { rooms.add(next.to) }
+    }
+  }
+
+  rooms.has(door.from)
+}
+
+test "a story is refused just when it has a loop, at a choice on that loop" (maze: Maze) {
+  var on_loop = List<Int>()
+  for n, door in maze.doors {
+    if maze.is_on_loop(door) { on_loop.push(maze.line_of("choice {n} ")) }
+  }
+
+  _ = read_story(maze.file_lines().join("\n")) catch e {
+    expect on_loop.has(e.line) and e.message.starts_with("this choice makes a loop: ")
+    return
+  }
+
+  expect on_loop.is_empty()
+}
+
+// The proofs start from a Story, so they'd hold just as well of one that was read wrongly.
+test "a story has just what its file says, however its scenes have to be sorted" (drawn: Maze) {
+  maze = Maze { ..drawn, doors: drawn.doors.filter(door => not drawn.is_on_loop(door)) }
+  story = read_story(maze.file_lines().join("\n"))
+  expect story.stats == List.filled_by(max_stats, n => {
+    Stat { name: "t{n}", min: Value(-n - 1), max: Value(n + 10), start: Value(n) }
+  })
+
+  names = story.scenes.map(scene => scene.name)
+  expect names.size == room_count and names[story.start] == "r0"
+  for room, lock in maze.locks {
+    var entrances = List<Choice>()
+    for n, door in maze.doors {
+      if door.to != room { continue }
+      var percents: [Percent; max_stats] = [0; max_stats]
+      percents[door.stat] = door.percent
+      from = names.find("r{door.from}") else panic("each room is a scene")
+      entrances.push(Choice { label: "{n}", line: maze.line_of("choice {n} "), from, percents })
+    }
+
+    is_ending = not maze.doors.any(door => door.from == room)
+    expect story.scenes.has(Scene {
+      name: "r{room}",
+      line: maze.line_of("{if is_ending { "ending" } else { "scene" }} r{room} "),
+      is_ending,
+      conditions: [lock],
+      entrances: entrances.sorted_by(choice => choice.line),
+    })
+  }
 }
