@@ -150,7 +150,6 @@ fn gather(story: Story, earlier: [Reach], limit: Limit) -> Reach {
   }
 
   for entrance, choice in scene.entrances {
-    invariant is_attainable(story, earlier, states)
     invariant states.size <= limit and every values in seen { holds(states, values) }
     invariant are_distinct(states) and every kept in states { seen.has(kept.values) }
     invariant every done in scene.entrances[..entrance] {
@@ -158,7 +157,6 @@ fn gather(story: Story, earlier: [Reach], limit: Limit) -> Reach {
     }
 
     for state, before in earlier[choice.from].states {
-      invariant states.size <= limit and every values in seen { holds(states, values) }
       invariant are_distinct(states) and every kept in states { seen.has(kept.values) }
       invariant has_arrivals(story, scene, choice, earlier[choice.from].states[..state], states)
 

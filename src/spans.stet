@@ -73,8 +73,12 @@ pub fn Span.changed(self, stat: Stat, percent: Percent) -> Span {
   } by {
     spec next = exactly_changed(value, stat, percent)
     prove next.numerator * unit == value.numerator * unit * kept + pull * value.denominator
+
+    // Scaling keeps the value between the ends.
     mul_monotonic(@low * value.denominator, value.numerator * unit, kept)
     mul_monotonic(value.numerator * unit, @high * value.denominator, kept)
+
+    // The low end is rounded down, and the high end up.
     mul_monotonic(moved.low * 100, @low * kept + pull, value.denominator)
     mul_monotonic(@high * kept + pull, moved.high * 100, value.denominator)
   }

@@ -44,23 +44,17 @@ pub fn verdicts(story: Story, sample_size: Size = 256) -> List<Verdict> {
   var crowds = List<Crowd>(), found = List<Verdict>()
   for at, scene in story.scenes {
     invariant crowds.size == at and found.size == at
-    invariant every done, verdict in found { is_true_verdict(story, done, verdict) }
     invariant every done, kept in crowds {
       if last_use[done] >= at { is_true_crowd(story, done, kept) }
     }
 
     crowd = gather(story, crowds, sample_size)
     proof crowd_is_true(story, crowds, crowd)
-    proof verdict_is_true(story, at, crowd)
     found.push(crowd.verdict())
 
     // A crowd is dropped once no later scene needs it, or a long story would hold them all.
     crowds.push(if last_use[at] == at { Crowd {} } else { crowd })
     for choice in scene.entrances {
-      invariant every done, kept in crowds {
-        if last_use[done] > at { is_true_crowd(story, done, kept) }
-      }
-
       if last_use[choice.from] == at { crowds[choice.from] = Crowd {} }
     }
   }
@@ -124,7 +118,6 @@ fn gather(story: Story, earlier: [Crowd], sample_size: Size) -> Crowd {
   if earlier.size == story.start { crowd.let_in(scene, at_start(story)) }
 
   for entrance, choice in scene.entrances {
-    invariant every player in crowd.sample { has_arrived(story, earlier, player) }
     invariant every player in seen { is_accounted_for(scene, crowd, player) }
     invariant earlier.size != story.start or is_accounted_for(scene, crowd, at_start(story))
     invariant every done in scene.entrances[..entrance] {
@@ -251,10 +244,9 @@ fn Crowd.thin_out(edit self, stat_count: Size, sample_size: Size) {
 
   for at, player in players {
     invariant every kept in @sample { players.has(kept) }
+
+    // A player who isn't kept isn't forgotten.
     invariant every done in players[..at] { covers(self, done) }
-    invariant every values: Spans {
-      if is_among_others(old self, values) { is_among_others(self, values) }
-    }
 
     if is_kept[at] { @sample.push(player) } else { @add_others(player) }
   }

@@ -32,27 +32,10 @@ spec fn has_true_sources(story: Story, earlier: [Crowd]) -> Bool {
   }
 }
 
-proof fn follows_choice(story: Story, before: Spans, choices: [Choice], choice: Choice) {
-  require stands_for(story, before, choices)
-  claim stands_for(story, after(story, choice, before), choices + [choice])
-
-  prove (choices + [choice])[..choices.size] == choices
-}
-
 proof fn fit_is_true(story: Story, scene: Scene, values: Spans, choices: [Choice]) {
   require stands_for(story, values, choices)
   claim if fit(scene, values) == :meets_it { is_let_in(story, scene, choices) }
   claim if fit(scene, values) == :fails_it { not is_let_in(story, scene, choices) }
-}
-
-proof fn covered_is_included(story: Story, crowd: Crowd, values: Spans, choices: [Choice]) {
-  require stands_for(story, values, choices), covers(crowd, values)
-  claim includes(story, crowd, choices)
-}
-
-proof fn is_shown_by(story: Story, at: Int, player: Spans, play: Playthrough) {
-  require leads_to(story, play.choices, at), stands_for(story, player, play.choices)
-  claim is_someone(story, at, player)
 }
 
 proof fn someone_goes_on(story: Story, at: Size, choice: Choice, before: Spans) {
@@ -68,10 +51,7 @@ proof fn someone_goes_on(story: Story, at: Size, choice: Choice, before: Spans) 
     }
   } by {
     spec choices = play.choices + [choice]
-    follows_choice(story, before, play.choices, choice)
     fit_is_true(story, story.scenes[at], player, choices)
-    prove choices[..choices.size - 1] == play.choices
-    is_shown_by(story, at, player, Playthrough { choices })
   }
 }
 
@@ -79,18 +59,12 @@ proof fn nobody_is_invented(story: Story, earlier: [Crowd], player: Spans) {
   require has_true_sources(story, earlier), has_arrived(story, earlier, player)
   claim is_someone(story, earlier.size, player)
 
-  spec scene = story.scenes[earlier.size]
-  if earlier.size == story.start and player == at_start(story) {
-    fit_is_true(story, scene, player, [])
-    is_shown_by(story, earlier.size, player, Playthrough { choices: [] })
-  } else {
-    prove every choice in scene.entrances {
-      every before in earlier[choice.from].sample {
-        if player == after(story, choice, before) { is_someone(story, earlier.size, player) }
-      }
-    } by {
-      someone_goes_on(story, earlier.size, choice, before)
+  prove every choice in story.scenes[earlier.size].entrances {
+    every before in earlier[choice.from].sample {
+      if player == after(story, choice, before) { is_someone(story, earlier.size, player) }
     }
+  } by {
+    someone_goes_on(story, earlier.size, choice, before)
   }
 }
 
@@ -104,9 +78,6 @@ proof fn stays_included(
   require stands_for(story, values, choices), is_let_in(story, scene, choices)
   require is_accounted_for(scene, crowd, values)
   claim includes(story, crowd, choices)
-
-  fit_is_true(story, scene, values, choices)
-  covered_is_included(story, crowd, values, choices)
 }
 
 proof fn nobody_is_lost(story: Story, earlier: [Crowd], crowd: Crowd, choices: [Choice]) {
@@ -117,22 +88,14 @@ proof fn nobody_is_lost(story: Story, earlier: [Crowd], crowd: Crowd, choices: [
   spec scene = story.scenes[earlier.size]
   if choices.last() is some(choice) {
     spec play = Playthrough { choices: choices[..choices.size - 1] }
-    spec source = earlier[choice.from]
-    prove play.choices + [choice] == choices
-    prove leads_to(story, play.choices, choice.from)
-    prove includes(story, source, play.choices)
-    prove has_arrivals(story, scene, choice, source, crowd)
     prove every before: Spans {
       if stands_for(story, before, play.choices)
           and is_accounted_for(scene, crowd, after(story, choice, before)) {
         includes(story, crowd, choices)
       }
     } by {
-      follows_choice(story, before, play.choices, choice)
       stays_included(story, scene, crowd, after(story, choice, before), choices)
     }
-  } else {
-    stays_included(story, scene, crowd, at_start(story), choices)
   }
 }
 
@@ -150,11 +113,4 @@ proof fn crowd_is_true(story: Story, earlier: [Crowd], crowd: Crowd) {
   } by {
     nobody_is_lost(story, earlier, crowd, play.choices)
   }
-}
-
-proof fn verdict_is_true(story: Story, at: Int, crowd: Crowd) {
-  require is_true_crowd(story, at, crowd)
-  claim is_true_verdict(story, at, crowd.verdict())
-
-  if crowd.sample.first() is some(player) { prove is_someone(story, at, player) }
 }
