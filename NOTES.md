@@ -17,7 +17,8 @@
    the limit didn't affect still get an answer.
 4. A change moves a trait by its percentage of the distance left, rounded once, and never takes it
    past its minimum or maximum.
-5. I'm never told that a change always rounds to no effect if some player would see it work.
+5. I'm never told that a change always rounds to no effect if some player would see it work. A change
+   that's listed under a state limit would be listed without it too, unless it's marked undecided.
 6. Rounding is only blamed for a dead scene that could be reached without it, and only cleared of one
    that couldn't.
 7. A story with a loop or another mistake is refused, with the line at fault.

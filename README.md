@@ -80,15 +80,34 @@ scene beyond it is still reachable if a route is found, and is otherwise undecid
 
 ## What's proved, and what's tested
 These are proved, for every story once it has been read:
-- A change is its percentage of the distance left, rounded once, and stays within the trait's range.
-- Each reachable scene has a route, which passes every requirement on the way and replays to exactly
-  the values that it states.
+- A change is its percentage of the distance left, rounded once. No way of playing, and no state that
+  the search keeps, has a trait outside its range.
+- A scene lets a player in just when all of its requirements hold, and each of the six comparisons
+  means what its symbol says.
+- Each scene that's called reachable has a route, which passes every requirement on the way and
+  replays to exactly the values that it states.
 - No way of playing gets to a scene that's called unreachable.
-- No scene keeps more states than the limit, and a scene is only undecided if one was filled to it.
+- A scene's states are all different, and a player can really have each one. There are no more than
+  the limit, and the limit is only said to be hit where the scene is full and a real player's state
+  was left out. A scene is undecided just when no player was found in it, and some choices lead to it
+  from such a scene.
 - If a change is said to round to nothing for every player, there's no way of playing in which it
-  works.
+  works. The values shown for a change are the lowest and highest at which it was found to do
+  nothing. Unless it's marked undecided, they belong to players who can take the choice, if anyone
+  can.
+- If rounding is called the cause of a dead scene, some way of playing gets there with exact
+  fractions. If it "would be dead without rounding too", none does.
 
-The rest is only tested, much of it against a separate player that tries every route through small
-random stories: reading the file, the meaning of the six comparisons, putting the findings into
-words, the exit codes, the closest values and the ranges that are shown, and whether rounding is the
-cause of a dead scene. In a large story, the report may say that it couldn't decide that cause.
+The proofs start from the story as it was read, and stop at the findings, before they're put into
+words. They don't rule out a crash, or running out of memory. They also allow the answer that the
+cause of a dead scene couldn't be decided, which a large story may get. That small stories get a
+definite answer is only tested.
+
+The rest is only tested:
+- Reading the file, and the line that a mistake or a loop is blamed on, by examples and by random
+  stories of any shape.
+- The report's words and which findings go under each heading, the closest values for a dead scene,
+  and whether the outcome is a problem. These are compared with a separate player that tries every
+  route through small random stories, with and without a state limit.
+- The exit codes, and that a label or a mistake can't control the terminal.
+- Large stories, which the scripts in test/ run through the built program.
