@@ -61,6 +61,25 @@ test "an undecided scene exits with 3" with scenarios {
   })
 }
 
+test "a problem that the limit hides doesn't exit with 0" with scenarios {
+  with_tool(() => {
+    // The player who's kept either can't hug, or has all the trust there is already.
+    (percent, requirement) = each((10, "requires trust > 90"), (100, ""))
+    file = """
+      trait trust 0..100 starts 0
+      scene gate
+        choice Kept -> hall: trust +{percent}%
+        choice Left out -> hall: trust +96%
+      scene hall
+        choice Hug -> home: trust +10%
+        choice Swear -> home: trust +100%
+      ending home {requirement}
+      """
+    expect run_command("-", input: file).exit_code == 1
+    expect run_command("- --max-states 1", input: file).exit_code == 3
+  })
+}
+
 test "a story that can't be checked exits with 2" with scenarios {
   with_tool(() => {
     expect run_command("loop")
