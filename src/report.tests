@@ -168,11 +168,12 @@ test "lists the same stalled changes as trying every way to play" (plan: Plan) {
 }
 
 // Under a limit, a choice whose scene fitted gets the slow player's answer. One that's further on
-// may be left out or undecided, but what's said of it has to be true.
+// may be left out or undecided, but what's said of it has to be true, and so does the outcome.
 fn expect_true_stalls(plan: Plan, limit: Int) {
   players = plan.players()
   first_crowded = plan.first_crowded(limit)
   found = report_on(plan.file(), limit)
+  if found.outcome != :undecided { expect found.outcome == report_on(plan.file()).outcome }
   for move in plan.moves() {
     present = players.filter(player => player.scene == move.from)
     for name in ["x", "y"] {

@@ -1,6 +1,6 @@
 // Finds each combination of trait values, or state, that a player can have in each scene.
 import ./story {
-  Choice, Route, Scene, Step, Story, Values, can_follow, can_have, can_start, is_in_range,
+  Choice, Route, Scene, Step, Story, Values, can_follow, can_have, can_start, ends_in, is_in_range,
   is_shown_by, one_step_on, replays,
 }
 
@@ -251,6 +251,24 @@ pub proof fn no_state_is_invented(search: Search, scene: Size, state: State) {
     one_step_on(search.story, step_of(from, before), step_of(scene, state))
   } else {
     is_shown_by(search.story, Route { steps: [step_of(scene, state)] }, scene, state.values)
+  }
+}
+
+// A scene that's complete has every state that a search with any other limit finds there.
+pub proof fn has_all_of(search: Search, other: Search, scene: Size) {
+  require identical(search.story, other.story)
+  require scene < search.reaches.size, search.reaches[scene].is_complete
+  claim every state in other.reaches[scene].states {
+    holds(search.reaches[scene].states, state.values)
+  } by {
+    no_state_is_invented(other, scene, state)
+    prove every route: Route {
+      if ends_in(search.story, route, scene, state.values) {
+        holds(search.reaches[scene].states, state.values)
+      }
+    } by {
+      no_state_is_missed(search, route.steps)
+    }
   }
 }
 

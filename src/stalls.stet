@@ -1,5 +1,5 @@
 // Finds the changes that stall, which means that there's distance left but they round to nothing.
-import ./search { Search, State, no_state_is_missed }
+import ./search { Search, State, has_all_of, no_state_is_missed }
 import ./stats { Value }
 import ./story { Choice, Scene, StatIndex, Step, Story, Values, replays }
 
@@ -182,4 +182,23 @@ pub proof fn only_takers_are_shown(search: Search, route: [Step], entrance: Size
   }
 
   no_state_is_missed(search, route[..route.size - 1])
+}
+
+// A limit never hides a problem. If one search finds that a change does nothing for everyone, then
+// with any other limit it's listed as that or as undecided, or else its whole scene is undecided.
+pub proof fn no_problem_is_hidden(
+  full: Search,
+  limited: Search,
+  target: Scene,
+  choice: Choice,
+  stat: StatIndex,
+) {
+  require identical(full.story, limited.story)
+  require choice.from < full.reaches.size, stat < full.story.stats.size, choice.percents[stat] != 0
+  require find_stall(full, target, choice, stat) is some(problem) and problem.extent == :everyone
+  claim limited.verdict(choice.from) == :undecided
+    or (find_stall(limited, target, choice, stat) is some(stall) and stall.extent != :some_players)
+
+  has_all_of(full, limited, choice.from)
+  if limited.reaches[choice.from].is_complete { has_all_of(limited, full, choice.from) }
 }

@@ -178,7 +178,7 @@ pub proof fn routes_stay_in_range(story: Story, route: [Step]) {
 
 pub spec data Route { steps: List<Step> }
 
-spec fn ends_in(story: Story, route: Route, scene: Size, values: Values) -> Bool {
+pub spec fn ends_in(story: Story, route: Route, scene: Size, values: Values) -> Bool {
   replays(story, route.steps)
     and route.steps.last() is some(end)
     and end.scene == scene
