@@ -19,6 +19,7 @@
    past its minimum or maximum.
 5. I'm never told that a change always rounds to no effect if some player would see it work. A change
    that's listed under a state limit would be listed without it too, unless it's marked undecided.
+   A limit never makes a story pass that would fail without it.
 6. Rounding is only blamed for a dead scene that could be reached without it, and only cleared of one
    that couldn't.
 7. A story with a loop or another mistake is refused, with the line at fault.
@@ -27,8 +28,10 @@
 - Each change of a choice is judged by itself, so a choice is listed even if its other changes work.
 - A choice is judged on the players who can take it, or if nobody can, on all those in its scene.
   Choices in dead scenes aren't listed.
-- If nobody who was found can take a choice, but the state limit may hide someone who can, its change
-  is undecided if it does nothing for all who were found, and otherwise isn't listed.
+- Behind the state limit, a change is undecided until it's seen to work for a player who can take the
+  choice, unless it can't round to nothing at any value. It's shown with values if it does nothing
+  for all who were found and some have distance left, and otherwise as one that "couldn't be
+  checked". Choices in undecided scenes aren't listed.
 - A trait that's at its maximum or minimum already hasn't been "rounded to no effect".
 - The closest player is the one with the fewest points missing, added up over the requirements.
 - A route is the first one found, which needn't be the shortest. Findings are in the file's order.

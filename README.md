@@ -36,7 +36,7 @@ Give `-` as the file to read standard input.
 
 | Exit code | Meaning |
 |-|-|
-| 0 | Every scene is reachable, and no change was found to round to nothing for every player. |
+| 0 | Every scene is reachable, and no change rounds to nothing for every player. |
 | 1 | There's a dead scene, or a change that rounds to nothing for every player. |
 | 2 | The story, the command line or the output failed. A mistake in the story is given with its line. |
 | 3 | Nothing is known to be wrong, but the state limit left a scene or a choice undecided. |
@@ -76,7 +76,8 @@ ending road
 A state is one combination of trait values in one scene. `--max-states N` is the most that a scene
 keeps. By default it's 50 million divided by the number of scenes, which at worst took about 20
 seconds and 1.7 GB in our trials. When a scene has more, the search goes on with those it kept. A
-scene beyond it is still reachable if a route is found, and is otherwise undecided.
+scene beyond it is still reachable if a route is found, and is otherwise undecided. A change is
+undecided too if the players who were left out could make it one that does nothing for everyone.
 
 ## What's proved, and what's tested
 These are proved, for every story once it has been read:
@@ -95,6 +96,8 @@ These are proved, for every story once it has been read:
   works. The values shown for a change are the lowest and highest at which it was found to do
   nothing. Unless it's marked undecided, they belong to players who can take the choice, if anyone
   can.
+- If a full search finds that a change does nothing for every player, then with any limit it's still
+  listed as that or as undecided, or else its scene is undecided.
 - If rounding is called the cause of a dead scene, some way of playing gets there with exact
   fractions. If it "would be dead without rounding too", none does.
 

@@ -31,7 +31,7 @@ pub fn report(search: Search) -> Report {
   extents = changes.map(change => change.stall.extent)
   outcome: Outcome = if not dead.is_empty() or extents.has(:everyone) {
     :has_problems
-  } else if not undecided.is_empty() or extents.has(:undecided) {
+  } else if not undecided.is_empty() or extents.has(:undecided) or extents.has(:unchecked) {
     :undecided
   } else {
     :clean
@@ -133,14 +133,16 @@ table stall_heading(extent: Extent) -> Str {
   :everyone     => "Choices that round to no effect for every player"
   :some_players => "Choices that round to no effect for some players"
   :undecided    => "Choices that round to no effect for every player found (undecided)"
+  :unchecked    => "Choices that couldn't be checked within the state limit (undecided)"
 }
 
 fn StalledChange.describe(self, story: Story) -> Text {
   name = story.stats[@stat].name
   percent = @choice.percents[@stat]
-  change = "{name} {if percent > 0 { "+" } else { "" }}{percent}%"
-  upper = if @stall.highest == @stall.lowest { "" } else { " to {@stall.highest}" }
-  "{quote(@choice)}: {change} does nothing at {name} {@stall.lowest}{upper}"
+  change = "{quote(@choice)}: {name} {if percent > 0 { "+" } else { "" }}{percent}%"
+  (lowest, highest) = @stall.range else return change
+  upper = if highest == lowest { "" } else { " to {highest}" }
+  "{change} does nothing at {name} {lowest}{upper}"
 }
 
 fn ending_routes(search: Search) -> List<Text> {

@@ -82,6 +82,21 @@ test "a change is undecided if the limit may hide a player for whom it works" {
     == ["\"Hug\" (line 9): x +10% does nothing at x 96"]
 }
 
+test "a change is unchecked if nobody who was found can take it, unless it can't stall" {
+  found = report_on_hall("choice Hug -> low: x -10%, y +50%; ending low requires x < 50", limit: 1)
+  expect found.section(stall_heading(:unchecked)) == ["\"Hug\" (line 9): x -10%"]
+}
+
+test "a change is unchecked if all who were found are at the end of its range" {
+  found = report_on_hall("choice Calm -> open: y -10%", limit: 1)
+  expect found.outcome == :undecided
+  expect found.section(stall_heading(:unchecked)) == ["\"Calm\" (line 9): y -10%"]
+}
+
+test "a limit doesn't put a change in doubt once it's seen to work" {
+  expect report_on_hall("choice Hug -> open: y +10%", limit: 1).outcome == :clean
+}
+
 test "a choice that nobody can take, because it rounds to nothing, is listed" {
   found = report_on(
     "trait x 0..100 starts 96\nscene a\nchoice Hug -> b: x +10%\nending b requires x > 96"

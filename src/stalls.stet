@@ -4,11 +4,12 @@ import ./stats { Value }
 import ./story { Choice, Scene, StatIndex, Step, Story, Values, replays }
 
 // For which players a change does nothing. It's undecided if that's all those who were found, but
-// the state limit may have hidden one for whom it works.
-pub type Extent = everyone | some_players | undecided
+// the state limit may have hidden one for whom it works. It's unchecked if those who were found
+// show nothing either way, so that it may yet do nothing for everyone.
+pub type Extent = everyone | some_players | undecided | unchecked
 
-// `lowest` and `highest` are the values of the trait that were seen to stall.
-pub data Stall { extent: Extent, lowest: Value, highest: Value }
+// `range` is the lowest and the highest value of the trait that were seen to stall.
+pub data Stall { extent: Extent, range: (Value, Value)? }
 
 spec fn can_take(story: Story, target: Scene, choice: Choice, values: Values) -> Bool {
   target.admits(story.after(choice, values))
@@ -53,7 +54,7 @@ spec fn stalls_at(
   }
 }
 
-// Returns none if the choice's change to this trait isn't known to stall.
+// Returns none if there's nothing to report about the choice's change to this trait.
 pub fn find_stall(search: Search, target: Scene, choice: Choice, stat: StatIndex) -> Stall? {
   require choice.from < search.reaches.size, stat < search.story.stats.size
   require choice.percents[stat] != 0
@@ -73,28 +74,38 @@ pub fn find_stall(search: Search, target: Scene, choice: Choice, stat: StatIndex
   spec knows_who_counts = is_complete
     or any state in sources { can_take(search.story, target, choice, state.values) }
 
-  // A change is reported just when it does nothing for a player who has distance left, unless it
-  // works for others and they may be the wrong players to judge it on.
-  claim (result is not none) == (stalls and (knows_who_counts or not works))
+  // A change is said to stall just when it does nothing for a player who has distance left, unless
+  // it works for others and they may be the wrong players to judge it on.
+  spec is_shown = stalls and (knows_who_counts or not works)
+
+  // Any other is only reported if the players that the limit hid could make it a problem.
+  spec is_in_doubt = not is_complete
+    and not sources.is_empty()
+    and not (works and knows_who_counts)
+    and search.story.stats[stat].can_stall(choice.percents[stat], search.story.rounding)
+
+  claim (result is not none) == (is_shown or is_in_doubt)
 
   claim if result is some(stall) {
-    (stall.extent == :some_players) == works
+    (stall.extent != :unchecked) == is_shown
+      and (stall.range is not none) == is_shown
+      and (stall.extent == :some_players) == (is_shown and works)
       and (stall.extent == :everyone) == (not works and is_complete)
   }
 
   // The values that are shown are the lowest and the highest at which it stalls.
-  claim if result is some(stall) {
+  claim if result is some(stall) and stall.range is some((lowest, highest)) {
     every state in sources {
       if counts(search.story, target, choice, sources, state)
           and is_stuck(search.story, choice, stat, state.values) {
-        stall.lowest <= state.values[stat] <= stall.highest
+        lowest <= state.values[stat] <= highest
       }
     }
   }
 
-  claim if result is some(stall) {
-    stalls_at(search.story, target, choice, stat, sources, stall.lowest)
-      and stalls_at(search.story, target, choice, stat, sources, stall.highest)
+  claim if result is some(stall) and stall.range is some((lowest, highest)) {
+    stalls_at(search.story, target, choice, stat, sources, lowest)
+      and stalls_at(search.story, target, choice, stat, sources, highest)
   }
 
   reach = search.reaches[choice.from]
@@ -132,18 +143,17 @@ pub fn find_stall(search: Search, target: Scene, choice: Choice, stat: StatIndex
     }
   }
 
-  (lowest, highest) = try stalled
-  if has_worked and not is_open and not reach.is_complete { return none }
-
-  extent: Extent = if has_worked {
-    :some_players
-  } else if reach.is_complete {
-    :everyone
-  } else {
-    :undecided
+  // Nobody that the limit hid could undo its having worked for a player who can take it.
+  if reach.is_complete or (has_worked and is_open) {
+    if stalled is none { return none }
+    return Stall { extent: if has_worked { :some_players } else { :everyone }, range: stalled }
   }
 
-  Stall { extent, lowest, highest }
+  if stalled is not none and not has_worked { return Stall { extent: :undecided, range: stalled } }
+
+  can_stall = search.story.stats[stat].can_stall(choice.percents[stat], search.story.rounding)
+  if reach.states.is_empty() or not can_stall { return none }
+  Stall { extent: :unchecked, range: none }
 }
 
 // If a change is said to do nothing for everyone, there's no way of playing in which it works.
@@ -173,8 +183,10 @@ pub proof fn only_takers_are_shown(search: Search, route: [Step], entrance: Size
 
   require stat < search.story.stats.size, choice.percents[stat] != 0
 
-  claim if find_stall(search, target, choice, stat) is some(stall) and stall.extent != :undecided {
-    every value in [stall.lowest, stall.highest] {
+  claim if find_stall(search, target, choice, stat) is some(stall)
+      and stall.extent != :undecided
+      and stall.range is some((lowest, highest)) {
+    every value in [lowest, highest] {
       any state in search.reaches[choice.from].states {
         state.values[stat] == value and can_take(search.story, target, choice, state.values)
       }
@@ -185,7 +197,7 @@ pub proof fn only_takers_are_shown(search: Search, route: [Step], entrance: Size
 }
 
 // A limit never hides a problem. If one search finds that a change does nothing for everyone, then
-// with any other limit it's listed as that or as undecided, or else its whole scene is undecided.
+// with any other limit it's listed as that, undecided or unchecked, or else its scene is undecided.
 pub proof fn no_problem_is_hidden(
   full: Search,
   limited: Search,

@@ -61,3 +61,15 @@ pub fn Stat.changed(self, value: Value, percent: Percent, rounding: Rounding) ->
   change = distance.mul_div(percent.abs(), 100, rounding.mode()) else panic("a share fits")
   Value(value + change)
 }
+
+// Whether a change can round to nothing while there's distance left. If it can anywhere, it does so
+// one point from the end.
+pub fn Stat.can_stall(self, percent: Percent, rounding: Rounding) -> Bool {
+  require percent != 0
+  claim result == any value in @min..=@max {
+    value != @goal(percent) and @changed(Value(value), percent, rounding) == value
+  }
+
+  nearest = if percent > 0 { @max - 1 } else { @min + 1 }
+  @changed(nearest, percent, rounding) == nearest
+}

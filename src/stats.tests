@@ -28,3 +28,12 @@ test "the widest range can be crossed in one step" {
   expect outcomes(wide, -32768, 100) == [32767, 32767, 32767, 32767]
   expect outcomes(wide, 32767, -100) == [-32768, -32768, -32768, -32768]
 }
+
+test "a change can only stall if its share of one point rounds to nothing" {
+  sign = each(1, -1)
+  stalls = [1, 49, 50, 99, 100].map(size => {
+    Rounding.all.filter(rounding => trust().can_stall(sign * size, rounding))
+  })
+
+  expect stalls == [[:down, :nearest, :even], [:down, :nearest, :even], [:down, :even], [:down], []]
+}
