@@ -33,6 +33,8 @@
   for all who were found and some have distance left, and otherwise as one that "couldn't be
   checked". Choices in undecided scenes aren't listed.
 - A trait that's at its maximum or minimum already hasn't been "rounded to no effect".
+- Rounding's blame is judged on up to 256 players for each scene, whatever the state limit. That's
+  cut, to as few as 16, where more than about 2,000 scenes at once have choices that lead further on.
 - The closest player is the one with the fewest points missing, added up over the requirements.
 - A route is the first one found, which needn't be the shortest. Findings are in the file's order.
 - The start scene's requirements apply to the first values.

@@ -11,6 +11,9 @@ import ./story { Choice, Scene, Story }
 
 part unrounded_proofs
 
+// The scenes whose samples are held at once share this many players, of 128 bytes each.
+const total_sample_size = 500_000
+
 type Spans = [Span; max_stats]
 
 // Who gets into one scene.
@@ -28,7 +31,7 @@ pub spec fn is_true_verdict(story: Story, at: Int, verdict: Verdict) -> Bool {
 }
 
 // Returns what each scene's verdict would be without rounding.
-pub fn verdicts(story: Story, sample_size: Size = 256) -> List<Verdict> {
+pub fn verdicts(story: Story, max_sample_size: Size = 256) -> List<Verdict> {
   claim result.size == story.scenes.size
   claim every at, verdict in result { is_true_verdict(story, at, verdict) }
 
@@ -41,6 +44,7 @@ pub fn verdicts(story: Story, sample_size: Size = 256) -> List<Verdict> {
     for choice in scene.entrances { last_use[choice.from] = at }
   }
 
+  sample_size = min(max_sample_size, share_of_players(last_use))
   var crowds = List<Crowd>(), found = List<Verdict>()
   for at, scene in story.scenes {
     invariant crowds.size == at and found.size == at
@@ -60,6 +64,20 @@ pub fn verdicts(story: Story, sample_size: Size = 256) -> List<Verdict> {
   }
 
   found
+}
+
+// How many players each scene can keep, if it's held until the scene at its `last_use`. There's
+// always room for the lowest and the highest of each trait.
+fn share_of_players(last_use: [Int]) -> Size {
+  var dropped = List.filled(last_use.size, 0), held = 0, most_held = 1
+  for at, last in last_use {
+    held += 1
+    most_held = max(most_held, held)
+    dropped[last] += 1
+    held -= dropped[at]
+  }
+
+  max(total_sample_size / most_held, 2 * max_stats)
 }
 
 // Whether the crowd has these spans, in its sample or within the bounds on the others.
@@ -114,16 +132,17 @@ fn gather(story: Story, earlier: [Crowd], sample_size: Size) -> Crowd {
   claim has_all_arrivals(story, earlier, result)
 
   scene = story.scenes[earlier.size]
-  var crowd = Crowd {}, seen = Set<Spans>()
+  var crowd = Crowd {}
   if earlier.size == story.start { crowd.let_in(scene, at_start(story)) }
 
   for entrance, choice in scene.entrances {
-    invariant every player in seen { is_accounted_for(scene, crowd, player) }
     invariant earlier.size != story.start or is_accounted_for(scene, crowd, at_start(story))
     invariant every done in scene.entrances[..entrance] {
       has_arrivals(story, scene, done, earlier[done.from], crowd)
     }
 
+    // This starts again for each entrance, or it would hold all those who were thinned out.
+    var seen = Set.of(crowd.sample)
     source = earlier[choice.from]
     for at, before in source.sample {
       invariant every player in crowd.sample { has_arrived(story, earlier, player) }

@@ -37,3 +37,9 @@ test "a value too close to its bound for twelve places is undecided" {
   for n in 0..8 { file.add("scene s{n}\nchoice Up -> s{n + 1}: x +99%\n") }
   expect verdicts(reading.read_story("{file}ending s8 requires x < 100"))[8] == :undecided
 }
+
+test "scenes share the players only while they're held at once" {
+  expect share_of_players(List.filled_by(10_000, at => min(at + 1, 9_999))) == 250_000
+  expect share_of_players(List.filled(10_000, 9_999)) == 50
+  expect share_of_players(List.filled(100_000, 99_999)) == 16
+}
