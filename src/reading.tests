@@ -40,6 +40,12 @@ test "a file saved on Windows is read, unless it isn't UTF-8" {
   }
 }
 
+test "a choice after a lone carriage return isn't lost" {
+  before = each("# A note", "choice Stay -> b")
+  expect mistake_in("scene a; choice Go -> b; {before}\rchoice Run -> c; ending b; ending c")
+    == "3: this line has a carriage return in it, so save the file with LF or CR LF line ends"
+}
+
 test "a loop is refused at the choice that leads back" {
   expect mistake_in("scene a; choice x -> a") == "2: this choice makes a loop: a -> a"
   expect mistake_in("scene a; choice x -> b; scene b; choice x -> c; scene c; choice x -> a")
