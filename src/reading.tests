@@ -90,6 +90,27 @@ test "a mistake is blamed on its own line, wherever that is" (plan: Plan, place:
   expect read_story(file) fails BadStory { line: at + 3, .. }
 }
 
+type LineEnd = lf | crlf | cr | cr_crlf
+
+table line_end(end: LineEnd) -> Str {
+  :lf      => "\n"
+  :crlf    => "\r\n"
+  :cr      => "\r"
+  :cr_crlf => "\r\r\n"
+}
+
+test "however a line ends, a story is read whole or refused" (plan: Plan, place: u8, end: LineEnd) {
+  lines = plan.file().lines().flat_map(line => ["# A note", "{line}"])
+  at = 1 + Int(place) % (lines.size - 1)
+  file = "{lines[..at].join("\n")}{line_end(end)}{lines[at..].join("\n")}"
+  story = read_story(file) catch e {
+    expect end == :cr and e.line == at
+    return
+  }
+
+  expect story == read_story(lines.join("\n"))
+}
+
 const room_count = 6
 
 type Room = Int where 0 <= it < room_count
