@@ -42,7 +42,8 @@ Give `-` as the file to read standard input.
 | 3 | Nothing is known to be wrong, but the state limit left a scene or a choice undecided. |
 
 ## Writing a story
-A story is a UTF-8 text file. Indentation is optional, and a line that begins with `#` is a comment.
+A story is a UTF-8 text file, whose lines end with LF or CR LF. Indentation is optional, and a line
+that begins with `#` is a comment.
 
 ```text
 rounding down

@@ -47,6 +47,13 @@ pub fn read_story(file: [u8]) -> Story {
 }
 
 fn Draft.add_line(edit self, text: Str, line: Int) {
+  // An editor would show two lines, and the second would be lost in a comment or a label.
+  if text.trim().has('\r') {
+    fail Mistake {
+      message: "this line has a carriage return in it, so save the file with LF or CR LF line ends",
+    }
+  }
+
   match syntax.parse_line(text) {
     :blank => {}
     :rounding(rounding) => @set_rounding(rounding)
