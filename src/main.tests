@@ -1,5 +1,9 @@
 import server/scenarios { CommandResult, run_command, start_command, write_file }
 
+// It has every kind of line, so `stet test --thorough` damages each of them.
+const example: [u8] = embed "../examples/latarnia.story"
+const example_report: [u8] = embed "../examples/latarnia.report"
+
 const fork = """
   trait trust 0..100 starts 50
   scene gate
@@ -33,6 +37,14 @@ test "a sound story exits with 0, from a file or standard input" with scenarios 
 
     expect run_command("fork") == expected
     expect run_command("-", input: fork) == expected
+  })
+}
+
+test "the example gets its report" with scenarios {
+  with_tool(() => {
+    write_file("example", example)
+    result = run_command("example")
+    expect result.exit_code == 1 and result.stdout.bytes == example_report
   })
 }
 

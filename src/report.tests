@@ -21,7 +21,10 @@ fn line_of(file: Str, move: Move) -> Int {
 
 test "a printed route replays to the printed values" (plan: Plan, limit: SmallLimit?) {
   file = plan.file()
-  printed = report_on(file, limit else 1000).section("Routes to endings")
+  found = report_on(file, limit else 1000)
+  printed = found.section("Routes to endings")
+  unreached = found.section("Dead scenes") + found.section("Undecided scenes")
+  expect printed.is_empty() == unreached.has(title_of(plan, 5))
   if limit is none { expect printed.is_empty() == plan.states_in(5).is_empty() }
   if printed.is_empty() { return }
 
@@ -105,6 +108,14 @@ test "a choice that nobody can take, because it rounds to nothing, is listed" {
     == ["\"Hug\" (line 3): x +10% does nothing at x 96"]
 }
 
+test "each of eight traits is judged" {
+  traits = List.filled_by(8, n => "trait t{n} 0..9 starts {n}\n").join("")
+  n = each(0..8)
+  found = report_on("{traits}scene a\nchoice Go -> b: t{n} +1%\nending b")
+  expect found.section(stall_heading(:everyone))
+    == ["\"Go\" (line 10): t{n} +1% does nothing at t{n} {n}"]
+}
+
 test "a trait at the end of its range has lost nothing to rounding" {
   found = report_on_hall("choice Calm -> open: y -10%")
   expect found.outcome == :clean and not found.text.contains("no effect")
@@ -167,19 +178,19 @@ fn Trial.confirms(self, entry: Str) -> Bool {
 
 test "lists the same stalled changes as trying every way to play" (plan: Plan) {
   players = plan.players()
-  var always = Set<Text>(), sometimes = Set<Text>()
-  for move in plan.moves() {
+  var always = List<Text>(), sometimes = List<Text>()
+  for move in plan.moves().sorted_by(move => line_of(plan.file(), move)) {
     judged = judged_on(plan, move, players.filter(player => player.scene == move.from))
     for name in ["x", "y"] {
       trial = try_change(plan, move, name, judged)
       entry = trial.entry() else continue
-      if trial.has_worked { sometimes.add(entry) } else { always.add(entry) }
+      if trial.has_worked { sometimes.push(entry) } else { always.push(entry) }
     }
   }
 
   found = report_on(plan.file())
-  expect Set.of(found.section(stall_heading(:everyone))) == always
-  expect Set.of(found.section(stall_heading(:some_players))) == sometimes
+  expect found.section(stall_heading(:everyone)) == always
+  expect found.section(stall_heading(:some_players)) == sometimes
 }
 
 // Under a limit, a choice whose scene fitted gets the slow player's answer. One that's further on
@@ -349,6 +360,13 @@ test "the counts and the outcome agree with what's listed" (plan: Plan, limit: S
 
   first_crowded = plan.first_crowded(limit else 1000)
   expect found.text.contains("state limit") == (first_crowded < model.scene_count)
+  if first_crowded == model.scene_count {
+    states = model.file_order.sum(scene => plan.states_in(scene).size)
+    expect found.text.contains("\nFound {states} state")
+  }
+
+  titles = model.file_order.map(scene => title_of(plan, scene))
+  expect undecided == titles.filter(title => undecided.has(title))
   for scene in 0..model.scene_count {
     if scene <= first_crowded {
       expect not undecided.has(title_of(plan, scene))
@@ -365,4 +383,16 @@ test "the counts and the outcome agree with what's listed" (plan: Plan, limit: S
     } else {
       :clean
     }
+}
+
+test "the summary names the first crowded scene in the file, and counts the others" {
+  lines = """
+    trait x 0..100 starts 0
+    scene a; choice 1 -> b: x +10%; choice 2 -> b: x +20%
+    ending c
+    scene b; choice 1 -> c: x +10%; choice 2 -> c: x +20%
+    """
+  found = report_on(lines.replace(";", "\n"), limit: 1)
+  expect found.text.contains("The state limit of 1 was hit in c (line 5) and 1 other scene.\n")
+  expect found.section("Routes to endings").first() == "c (line 5)"
 }

@@ -16,6 +16,20 @@ test "a small sample never gives a wrong answer" (plan: Plan, sample_size: Small
   }
 }
 
+// Four choices in each of four scenes, of which each changes a trait of its own.
+test "each of 256 ways to play is remembered" {
+  var file = List.filled_by(4, n => "trait t{n} 0..100 starts 0\n").join("")
+  for n in 0..4 {
+    file.add("scene s{n}\n")
+    for size in 1..=4 { file.add("choice Up -> s{n + 1}: t{n} +{size}%\n") }
+  }
+
+  (last, expected) = each((2, Verdict.reachable), (0, :unreachable))
+  gate = "t0 = 2 and t1 = 3 and t2 = 2 and t3 = {last}"
+  story = reading.read_story("{file}scene s4\nchoice On -> s5\nending s5 requires {gate}")
+  expect verdicts(story)[5] == expected
+}
+
 // Forty scenes of two choices each. The best player ends with 100 - 50 * 0.9^40, or about 99.26.
 fn last_verdict(requirement: Str) -> Verdict {
   var file = "trait x 0..100 starts 50\n"

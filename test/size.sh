@@ -71,3 +71,10 @@ write_story 100000 2
 check 3 --max-states 20
 grep -q '^100,003 scenes: 100,002 reachable, 0 unreachable, 1 undecided' out
 replay
+
+# By default, 100,000 scenes get 500 states each. Only the first 33 of these can be reached.
+write_story 30 3
+awk 'BEGIN { for (n = 33; n < 100000; n++) print "ending spare" n }' >> story
+check 1
+grep -q '^The state limit of 500 was hit' out
+replay
