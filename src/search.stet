@@ -152,6 +152,8 @@ fn gather(story: Story, earlier: [Reach], limit: Limit) -> Reach {
   for entrance, choice in scene.entrances {
     invariant states.size <= limit and every values in seen { holds(states, values) }
     invariant are_distinct(states) and every kept in states { seen.has(kept.values) }
+
+    // Nobody who came by an earlier entrance is missing.
     invariant every done in scene.entrances[..entrance] {
       has_arrivals(story, scene, done, earlier[done.from].states, states)
     }

@@ -72,10 +72,14 @@ pub fn Span.changed(self, stat: Stat, percent: Percent) -> Span {
     if is_within(value, self) { is_within(exactly_changed(value, stat, percent), moved) }
   } by {
     spec next = exactly_changed(value, stat, percent)
+
+    // A change scales the value, and then adds a fixed amount.
     prove next.numerator * unit == value.numerator * unit * kept + pull * value.denominator
 
-    // Scaling keeps the value between the ends.
+    // Scaling keeps the value above the low end.
     mul_monotonic(@low * value.denominator, value.numerator * unit, kept)
+
+    // The same goes for the high end.
     mul_monotonic(value.numerator * unit, @high * value.denominator, kept)
 
     // The low end is rounded down, and the high end up.

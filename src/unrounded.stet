@@ -262,8 +262,6 @@ fn Crowd.thin_out(edit self, stat_count: Size, sample_size: Size) {
   }
 
   for at, player in players {
-    invariant every kept in @sample { players.has(kept) }
-
     // A player who isn't kept isn't forgotten.
     invariant every done in players[..at] { covers(self, done) }
 
