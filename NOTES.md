@@ -3,7 +3,14 @@
 ## Open questions about the spec
 - **How does the studio's engine round?** The spec doesn't say, and the answers depend on it. A story
   can choose with a `rounding` line. Without one, a change goes to the nearest whole number, and a
-  half goes up. It's the size of the change that's rounded, and not the new value.
+  half goes up. It's the size of the change that's rounded, and not the new value. An engine that
+  rounds the new value differs: of 0..100, 25 -10% with `down` is 23 here and 22 there, and 75 +10%
+  with `even` is 77 here and 78 there. No `rounding` line matches such an engine in every case.
+- **Must every dead scene be told whether rounding caused it?** Here it may be undecided (README.md
+  says when). In random stories of 12 scenes that trade two traits, 350 of 477 dead scenes were. An
+  answer for more of them needs a search of unrounded values that's much larger, or a new method.
+- **May a label have `->` in it?** Here it may, so `choice Go -> hall # was -> cellar` leads to the
+  cellar, with no warning. Refusing such labels would catch that slip.
 - **Can a trait be lowered?** The spec only describes raising. Here `-20%` is its mirror image, and
   takes away a fifth of the distance left to the minimum.
 - **What are "a few small traits"?** Here, up to 8, with values from -32,768 to 32,767.
@@ -36,11 +43,13 @@
 - Rounding's blame is judged on up to 256 players for each scene, whatever the state limit. That's
   cut, to as few as 16, where more than about 2,000 scenes at once have choices that lead further on.
 - The closest player is the one with the fewest points missing, added up over the requirements.
-- A route is the first one found, which needn't be the shortest. Findings are in the file's order.
+- A route is the first one found, which needn't be the shortest. Findings are in the file's order,
+  and one choice's changes are in the order of the traits.
 - The start scene's requirements apply to the first values.
 - Hitting the state limit doesn't change the exit code unless it leaves something undecided.
 - Traits and `rounding` come before the first scene. A choice changes a trait at most once, by 1% to
-  100%. A loop is refused even if no player can get to it. Only the first mistake is reported.
+  100%. A loop is refused even if no player can get to it. Only one mistake is reported, and one
+  within a line comes before an unknown scene, a scene with no choices or a loop.
 - Names are case-sensitive, but the two Unicode spellings of a letter such as "ż" are the same.
 - Control characters are printed as U+FFFD: in a label, and in the text and the file name that a
   mistake quotes.

@@ -70,15 +70,29 @@ ending road
   Names are made of letters, digits, `_`, `-` and `.`. A story can't have loops.
 - **`choice`** has any label, then `->` and a scene. `trust +20%` adds 20% of the distance left to
   the maximum, and `-20%` takes away 20% of the distance to the minimum. Percentages are whole.
+  The last `->` is the one that counts, so don't put a comment after a choice.
 - **`requires`** compares traits with numbers by `>=`, `<=`, `>`, `<`, `=` or `!=`. It's tested after
   the choice's changes, and a player who would fail it can't take that choice.
 
 ## The state limit
 A state is one combination of trait values in one scene. `--max-states N` is the most that a scene
-keeps. By default it's 50 million divided by the number of scenes, which at worst took about 20
-seconds and 1.7 GB in our trials. When a scene has more, the search goes on with those it kept. A
-scene beyond it is still reachable if a route is found, and is otherwise undecided. A change is
-undecided too if the players who were left out could make it one that does nothing for everyone.
+keeps. When a scene has more, the search goes on with those it kept. A scene beyond it is still
+reachable if a route is found, and is otherwise undecided. A change is undecided too if the players
+who were left out could make it one that does nothing for everyone.
+
+By default the limit is 50 million divided by the number of scenes, which took up to 1.7 GB in our
+trials. The time grows with the changes that each scene offers. It was about 20 seconds with four
+choices of two changes each, and over two minutes with ten choices of eight.
+
+## When rounding's blame is undecided
+Unrounded values are too many to keep, so they're sampled, and `--max-states` has no effect on that.
+The cause of a dead scene may be undecided in two cases:
+- There are more than 256 ways to get to it, or to a scene before it (fewer in a story of thousands
+  of scenes). Six scenes of three choices are enough, and it's common then if the dead scene
+  requires two traits that are traded against each other.
+- A trait has been changed more than six times, and comes within about a trillionth of a requirement.
+
+The scene is dead either way.
 
 ## What's proved, and what's tested
 These are proved, for every story once it has been read:
@@ -104,8 +118,8 @@ These are proved, for every story once it has been read:
 
 The proofs start from the story as it was read, and stop at the findings, before they're put into
 words. They don't rule out a crash, or running out of memory. They also allow the answer that the
-cause of a dead scene couldn't be decided, which a large story may get. That small stories get a
-definite answer is only tested.
+cause of a dead scene couldn't be decided. That it's decided outside the two cases above is only
+tested.
 
 The rest is only tested:
 - Reading the file, and the line that a mistake or a loop is blamed on, by examples and by random
@@ -113,5 +127,6 @@ The rest is only tested:
 - The report's words and which findings go under each heading, the closest values for a dead scene,
   and whether the outcome is a problem. These are compared with a separate player that tries every
   route through small random stories, with and without a state limit.
-- The exit codes, and that a label or a mistake can't control the terminal.
-- Large stories, which the scripts in test/ run through the built program.
+- The exit codes, the default limit, and that a label or a mistake can't control the terminal.
+- Large stories, which the scripts in test/ run through the built program. slow/memory.sh measures
+  the memory that a dead scene adds, and is run by hand.
