@@ -103,6 +103,58 @@ test "a story that can't be checked exits with 2" with scenarios {
   })
 }
 
+test "a choice with a second arrow is refused, but other punctuation isn't" with scenarios {
+  with_tool(() => {
+    write_file(
+      "gate.story",
+      """
+        rounding down
+        trait trust 0..100 starts 50
+        scene gate
+          choice Go -> home: trust +30% # was -> home: trust +10%
+        ending home requires trust >= 60
+        """,
+    )
+    write_file(
+      "map.story",
+      """
+        scene gate
+          choice Wait -> hall
+          choice Walk north->south -> hall
+        ending hall
+        """,
+    )
+    write_file(
+      "door.story",
+      """
+        trait trust 0..100 starts 50
+        scene gate
+          # was: gate -> cellar -> hall
+          choice Door #2 - say: 3 > 2 -> hall: trust +30%
+        ending hall requires trust >= 60
+        """,
+    )
+
+    message = "a choice has exactly one `->`, but this line has more\n"
+    expect run_command("gate.story")
+      == CommandResult { exit_code: 2, stderr: "gate.story:4: {message}" }
+    expect run_command("map.story")
+      == CommandResult { exit_code: 2, stderr: "map.story:3: {message}" }
+    expect run_command("door.story") == CommandResult {
+      stdout: """
+        2 scenes: 2 reachable, 0 unreachable, 0 undecided.
+        Found 2 states, with rounding nearest.
+
+        Routes to endings
+          hall (line 5)
+            start in gate: trust 50
+            "Door #2 - say: 3 > 2" (line 4) -> hall: trust 65
+
+        """,
+    }
+  })
+}
+
 test "neither a mistake nor its file's name can control the terminal" with scenarios {
   with_tool(() => {
     write_file("a\u{1b}[8m", "scene s \u{1b}[8m")
