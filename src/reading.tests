@@ -111,6 +111,41 @@ test "however a line ends, a story is read whole or refused" (plan: Plan, place:
   expect story == read_story(lines.join("\n"))
 }
 
+table Piece | text: Str {
+  word      | "s5"
+  space     | " "
+  hash      | "#"
+  colon     | ":"
+  dash      | "-"
+  angle     | ">"
+  arrow     | "->"
+  target    | " -> s5"
+  change    | ": x +5%"
+}
+
+fn joined(pieces: [Piece]) -> Text { pieces.map(piece => piece.text).join("") }
+
+// The pieces make a label before a choice's arrow, and a remark after its changes.
+test "a choice is what follows its only arrow, or else is refused" (
+  label: List<Piece>,
+  remark: List<Piece>,
+) {
+  words = "Go{joined(label)}"
+  line = "choice {words} -> s1: x +30%{joined(remark)}"
+  file = "trait x 0..9 starts 0\n# {line}\nscene s0\n{line}\nending s1\nending s5"
+  has_second_arrow = line.count("->") > 1
+  story = read_story(file) catch e {
+    expect e.line == 4 and e.message.contains("exactly one `->`") == has_second_arrow
+    expect has_second_arrow or not joined(remark).is_blank()
+    return
+  }
+
+  expect not has_second_arrow and joined(remark).is_blank()
+  expect story.scenes.first_where(scene => scene.name == "s1")?.entrances == [
+    Choice { label: words.trim(), line: 4, from: story.start, percents: [30, 0, 0, 0, 0, 0, 0, 0] },
+  ]
+}
+
 const room_count = 6
 
 type Room = Int where 0 <= it < room_count
