@@ -9,8 +9,6 @@
 - **Must every dead scene be told whether rounding caused it?** Here it may be undecided (README.md
   says when). In random stories of 12 scenes that trade two traits, 350 of 477 dead scenes were. An
   answer for more of them needs a search of unrounded values that's much larger, or a new method.
-- **May a label have `->` in it?** Here it may, so `choice Go -> hall # was -> cellar` leads to the
-  cellar, with no warning. Refusing such labels would catch that slip.
 - **Can a trait be lowered?** The spec only describes raising. Here `-20%` is its mirror image, and
   takes away a fifth of the distance left to the minimum.
 - **What are "a few small traits"?** Here, up to 8, with values from -32,768 to 32,767.
@@ -30,6 +28,7 @@
 6. Rounding is only blamed for a dead scene that could be reached without it, and only cleared of one
    that couldn't.
 7. A story with a loop or another mistake is refused, with the line at fault.
+8. A choice's line with a second `->` is refused, with its line.
 
 ## Other rules
 - Each change of a choice is judged by itself, so a choice is listed even if its other changes work.

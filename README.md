@@ -68,9 +68,10 @@ ending road
 - **`trait`** gives a name, a range and a first value. There can be 8, within -32768..32767.
 - **`scene`** is followed by its choices, and **`ending`** has none. The first one is the start.
   Names are made of letters, digits, `_`, `-` and `.`. A story can't have loops.
-- **`choice`** has any label, then `->` and a scene. `trust +20%` adds 20% of the distance left to
+- **`choice`** has a label, then `->` and a scene. `trust +20%` adds 20% of the distance left to
   the maximum, and `-20%` takes away 20% of the distance to the minimum. Percentages are whole.
-  The last `->` is the one that counts, so don't put a comment after a choice.
+  A label may have `#`, `:`, `-` and `>`, but a line with a second `->` is a mistake. A comment goes
+  on a line of its own, where it may have anything.
 - **`requires`** compares traits with numbers by `>=`, `<=`, `>`, `<`, `=` or `!=`. It's tested after
   the choice's changes, and a player who would fail it can't take that choice.
 

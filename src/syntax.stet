@@ -86,10 +86,14 @@ fn read_comparison(edit input: scan.Scanner) -> Comparison {
   fail expected(input, "one of >=, <=, >, <, = and !=")
 }
 
-// Parses `Tell the truth -> hall: trust +20%, fear -5%`. The label may have arrows of its own.
+// Parses `Tell the truth -> hall: trust +20%, fear -5%`.
 fn parse_choice(text: Str) -> ChoiceLine {
-  (words, some(rest)) = text.cut_last_text("->")
+  (words, some(rest)) = text.cut_text("->")
     else fail Mistake { message: "a choice needs `->` and the scene that it leads to" }
+  if rest.contains("->") {
+    fail Mistake { message: "a choice has exactly one `->`, but this line has more" }
+  }
+
   label = printf.replace_control_chars(unicode.trim(words))
   if label.is_empty() {
     fail Mistake { message: "a choice needs some words before `->`" }

@@ -28,10 +28,10 @@ test "every comparison and bound reads back" (comparison: Comparison, bound: Val
     and scene.requirements == [Requirement { stat: "x", comparison, bound }]
 }
 
-test "a label can hold any punctuation" {
-  expect parse_line("choice „Tak”: #1 -> 2, 5% -> sala: trust +20%, fear -100%")
+test "a label can hold any punctuation but an arrow" {
+  expect parse_line("choice „Tak”: #1 - > 2, 5% -> sala: trust +20%, fear -100%")
     == :choice(ChoiceLine {
-      label: "„Tak”: #1 -> 2, 5%",
+      label: "„Tak”: #1 - > 2, 5%",
       target: "sala",
       changes: [Change { stat: "trust", percent: 20 }, Change { stat: "fear", percent: -100 }],
     })
