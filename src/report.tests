@@ -307,6 +307,19 @@ test "rounding is neither blamed nor cleared when twelve places can't tell" {
   ]
 }
 
+const examples = embed "../examples/"
+
+fn example(name: Str) -> Text {
+  (_, bytes) = examples.first_where(file => file.0 == name) else panic("there's such an example")
+  bytes.utf8_lossy()
+}
+
+test "an ending that needs two traded traits is told why it's dead" {
+  name = each("crown", "crown-lost", "voyage", "seesaw")
+  expect report_on(example("{name}.story"), limit: 1_000_000)
+    == Report { text: example("{name}.report"), outcome: :has_problems }
+}
+
 // Each reason that the slow player would accept for a dead scene. Several players may be closest.
 fn reasons_for(plan: Plan, scene: Int) -> List<Text> {
   arrivals = plan.players().flat_map(player => {

@@ -1,0 +1,10 @@
+10 scenes: 9 reachable, 1 unreachable, 0 undecided.
+Found 3,474 states, with rounding down.
+
+Dead scenes
+  crown (line 40)
+    It requires trust >= 72 and honour >= 55. The closest a player comes is trust 71, honour 55.
+    Rounding is the cause: without it, a player could get here.
+
+Choices that round to no effect for some players
+  "Listen" (line 39): honour +5% does nothing at honour 81 to 87
