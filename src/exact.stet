@@ -1,7 +1,8 @@
 // What it means to play a story without rounding. Only claims use this, so its fractions are exact
 // however long the story is.
 import ./spans { Fraction, exactly_changed, meets, whole }
-import ./story { Choice, Scene, StatIndex, Story }
+import ./stats { Stat }
+import ./story { Choice, Condition, Scene, StatIndex, Story, compares }
 
 pub spec data Playthrough { choices: List<Choice> }
 
@@ -28,4 +29,37 @@ pub spec fn leads_to(story: Story, choices: [Choice], at: Int) -> Bool {
 
 pub spec fn is_reachable_unrounded(story: Story, at: Int) -> Bool {
   any play: Playthrough { leads_to(story, play.choices, at) }
+}
+
+// Whether a value meets a floor that's lowered, or a ceiling that's raised, by some thousandths of
+// its trait's range. A negative ease tightens it.
+pub spec fn meets_eased(value: Fraction, stat: Stat, condition: Condition, ease: Int) -> Bool {
+  shift = (stat.max - stat.min)
+    * if condition.comparison.symbol is ">=" | ">" { -ease } else { ease }
+  bound = condition.bound * 1000 + shift
+  compares(value.numerator * 1000, condition.comparison, bound * value.denominator)
+}
+
+pub spec fn is_let_in_eased(story: Story, scene: Scene, choices: [Choice], ease: Int) -> Bool {
+  every condition in scene.conditions {
+    story.stats.get(condition.stat) is some(stat)
+      and meets_eased(value_after(story, choices, condition.stat), stat, condition, ease)
+  }
+}
+
+pub spec fn leads_to_eased(story: Story, choices: [Choice], at: Int, ease: Int) -> Bool {
+  scene = story.scenes.get(at) else return false
+  if not is_let_in_eased(story, scene, choices, ease) { return false }
+  last = choices.last() else return at == story.start
+  scene.entrances.has(last) and leads_to_eased(story, choices[..choices.size - 1], last.from, ease)
+}
+
+pub spec fn is_reachable_eased(story: Story, at: Int, ease: Int) -> Bool {
+  any play: Playthrough { leads_to_eased(story, play.choices, at, ease) }
+}
+
+// Whether a player gets to the scene with every requirement eased by a thousandth of its trait's
+// range, and none does with them all tightened by as much.
+pub spec fn hangs_on_a_thousandth(story: Story, at: Int) -> Bool {
+  is_reachable_eased(story, at, 1) and not is_reachable_eased(story, at, -1)
 }

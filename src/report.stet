@@ -1,9 +1,9 @@
 // Puts what the search found into words for a writer.
+import ./causes
 import ./obstacles
 import ./search { Search, Verdict }
 import ./stalls { Extent, Stall }
 import ./story { Choice, Scene, StatIndex, Step, Story, Values }
-import ./unrounded
 
 pub type Outcome = clean | has_problems | undecided
 
@@ -81,7 +81,7 @@ fn title(scene: Scene) -> Text { "{scene.name} (line {scene.line})" }
 
 fn dead_entries(search: Search, dead: [Size]) -> List<Text> {
   if dead.is_empty() { return [] }
-  without_rounding = unrounded.verdicts(search.story)
+  without_rounding = causes.without_rounding(search.story, dead)
   dead.map(at => "{describe_dead(search, at)}\n{blame(without_rounding[at])}")
 }
 

@@ -1,5 +1,6 @@
 import ./model { Fork, Gate, Move, Plan, Player, Sign }
 import ./reading
+import ./sagas { Answer, Saga }
 
 type SmallLimit = Int where 1 <= it <= 6
 
@@ -318,6 +319,22 @@ test "an ending that needs two traded traits is told why it's dead" {
   name = each("crown", "crown-lost", "voyage", "seesaw")
   expect report_on(example("{name}.story"), limit: 1_000_000)
     == Report { text: example("{name}.report"), outcome: :has_problems }
+}
+
+table words_for(answer: Answer) -> Str {
+  :blamed    => "Rounding is the cause: without it, a player could get here."
+  :cleared   => "It would be dead without rounding too."
+  :undecided => "Whether rounding is the cause couldn't be decided."
+}
+
+test "so is one in a drawn story, unless that hangs on a thousandth of a range" (seed: u64) {
+  saga = Saga.draw(seed, max_scenes: 14, ranges: [(0, 100)])
+  fair = saga.fair_answers()
+  for entry in report_on(saga.file(), limit: 1_000_000).section("Dead scenes").chunks(3) {
+    if fair.get(entry[0].cut(' ').0) is some(answers) {
+      expect answers.any(answer => entry[2] == words_for(answer))
+    }
+  }
 }
 
 // Each reason that the slow player would accept for a dead scene. Several players may be closest.

@@ -1,0 +1,159 @@
+// Long random stories that trade two traits, and a slow player that plays them without rounding.
+// It's written from README.md, and uses none of the program's code.
+import random { Rng }
+
+// A trait that scenes ask to be high, by floors, or else to be low, by ceilings.
+data Virtue { name: Text, min: Int, max: Int, start: Int, has_floors: Bool }
+
+data Need { virtue: Int, is_strict: Bool, bound: Int }
+data Turn { from: Int, percents: [Int; 2] }
+data Stage { needs: List<Need>, turns: List<Turn> }  // The turns are those that lead here.
+
+// Scenes s0, s1 and so on, of which the last few are endings. A third trait, mood, is only required
+// in a side ending.
+pub type Saga { virtues: List<Virtue>, stages: List<Stage> }
+
+type Player = [F64; 2]
+
+const ending_count = 8
+
+// Each ending asks for about as much as one of the best players has.
+pub fn Saga.draw(seed: u64, max_scenes: Int, ranges: [(Int, Int)]) -> Saga {
+  var rng = random.new(seed)
+  virtues = ["trust", "honour"].map(name => {
+    (min, max) = ranges[rng.below(ranges.size)]
+    Virtue { name, min, max, start: rng.between(min, max), has_floors: rng.chance(0.5) }
+  })
+
+  var saga = Saga { virtues, stages: [Stage { needs: [], turns: [] }] }
+  last = rng.between(8, max_scenes) - 1
+  for at in 1..=last { saga.add_scene(edit rng, at) }
+
+  best = saga.best_players(0.0)[last]
+  for _ in 0..ending_count {
+    player = rng.choice(best) else [0.0, 0.0]
+    needs = [0, 1].map(virtue => saga.need_near(edit rng, virtue, player[virtue]))
+    saga.stages.push(Stage { needs, turns: [Turn { from: last, percents: [0, 0] }] })
+  }
+
+  saga
+}
+
+fn Saga.add_scene(edit self, edit rng: Rng, at: Int) {
+  (x, y) = (@virtues[0].sign(), @virtues[1].sign())
+  turns: List<Turn> = [
+    Turn { from: at - 1, percents: [x * rng.between(1, 30), -y * rng.between(1, 30)] },
+    Turn { from: at - 1, percents: [-x * rng.between(1, 30), y * rng.between(1, 30)] },
+    Turn { from: max(at - rng.between(1, 2), 0), percents: [rng.between(-10, 10), 0] },
+  ]
+
+  var needs = List<Need>()
+  if rng.chance(0.15) {
+    virtue = rng.below(2)
+    needs.push(@need_near(edit rng, virtue, F64(@virtues[virtue].start)))
+  }
+
+  @stages.push(Stage { needs, turns })
+}
+
+fn Saga.need_near(self, edit rng: Rng, virtue: Int, value: F64) -> Need {
+  offset = (rng.float() - 0.5) * 6.0 * @virtues[virtue].thousandth()
+  bound = (value + offset).round().to_int_clamped(-32_768, 32_767)
+  Need { virtue, is_strict: rng.chance(0.5), bound }
+}
+
+fn Virtue.sign(self) -> Int {
+  if @has_floors { 1 } else { -1 }
+}
+
+fn Virtue.thousandth(self) -> F64 { F64(@max - @min) / 1000.0 }
+
+fn Virtue.moved(self, value: F64, percent: Int) -> F64 {
+  value + F64(percent) / 100.0 * if percent > 0 { F64(@max) - value } else { value - F64(@min) }
+}
+
+pub fn Saga.file(self) -> Text {
+  var file = "rounding down\ntrait mood 0..1 starts 0\n"
+  for virtue in @virtues {
+    file.add("trait {virtue.name} {virtue.min}..{virtue.max} starts {virtue.start}\n")
+  }
+
+  for at, stage in @stages {
+    file.add("{if at < @stages.size - ending_count { "scene" } else { "ending" }} s{at}")
+    for n, need in stage.needs {
+      virtue = @virtues[need.virtue]
+      symbol = "{if virtue.has_floors { ">" } else { "<" }}{if need.is_strict { "" } else { "=" }}"
+      file.add(" {if n == 0 { "requires" } else { "and" }} {virtue.name} {symbol} {need.bound}")
+    }
+
+    if at == 1 { file.add("\nchoice Sulk -> aside") }
+    for to, target in @stages {
+      for n, turn in target.turns {
+        if turn.from != at { continue }
+        file.add("\nchoice Go -> s{to}: mood {if n == 0 { "+" } else { "-" }}100%")
+        for virtue, percent in turn.percents {
+          if percent == 0 { continue }
+          file.add(", {@virtues[virtue].name} {if percent > 0 { "+" } else { "" }}{percent}%")
+        }
+      }
+    }
+
+    file.add("\n")
+  }
+
+  "{file}ending aside requires mood = 1 and trust != 3 and honour > 1 and honour < 90\n"
+}
+
+// The players in each scene whom no other beats on both traits, if every requirement is eased by
+// some thousandths of its trait's range.
+fn Saga.best_players(self, ease: F64) -> List<List<Player>> {
+  (x, y) = (F64(@virtues[0].sign()), F64(@virtues[1].sign()))
+  var best: List<List<Player>> = [[[F64(@virtues[0].start), F64(@virtues[1].start)]]]
+  for stage in @stages[1..] {
+    var arrivals = List<Player>(), kept = List<Player>()
+    for turn in stage.turns {
+      for before in best[turn.from] {
+        player: Player = [
+          @virtues[0].moved(before[0], turn.percents[0]),
+          @virtues[1].moved(before[1], turn.percents[1]),
+        ]
+        if stage.needs.all(need => @meets(player, need, ease)) { arrivals.push(player) }
+      }
+    }
+
+    for player in arrivals.sorted_by(player => -x * player[0]) {
+      if kept.last() is some(rival) and y * rival[1] >= y * player[1] { continue }
+      kept.push(player)
+    }
+
+    best.push(kept)
+  }
+
+  best
+}
+
+fn Saga.meets(self, player: Player, need: Need, ease: F64) -> Bool {
+  virtue = @virtues[need.virtue]
+  lead = F64(virtue.sign()) * (player[need.virtue] - F64(need.bound)) + ease * virtue.thousandth()
+  if need.is_strict { lead > 0.0 } else { lead >= 0.0 }
+}
+
+pub type Answer = blamed | cleared | undecided
+
+// The answers that each scene may get, by its name, if it's dead.
+pub fn Saga.fair_answers(self) -> Map<Text, List<Answer>> {
+  noise = 0.000_001  // In thousandths of a range, this is far more than floats lose.
+  [tightened, surely, maybe, eased] = [-1.0, -noise, noise, 1.0].map(
+    ease => @best_players(ease).map(players => not players.is_empty())
+  ) else panic("four")
+
+  Map.of_pairs(List.filled_by(@stages.size, at => {
+    fair = Answer.all.filter(answer => match answer {
+      :blamed => maybe[at]
+      :cleared => not surely[at]
+      :undecided => eased[at] and not tightened[at]
+    })
+
+    ("s{at}", fair)
+  }))
+}
