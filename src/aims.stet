@@ -32,3 +32,46 @@ pub spec fn asks_only_for(story: Story, at: Size, first: Aim, second: Aim) -> Bo
       choice.from < at and asks_only_for(story, choice.from, first, second)
     }
 }
+
+pub fn Aim.is_asked_by(self, condition: Condition) -> Bool {
+  claim never panics
+  claim result == asks_for(condition, self)
+
+  condition.stat == @stat and match condition.comparison {
+    :at_least | :above => @is_high
+    :at_most | :below => not @is_high
+    :equal | :unequal => false
+  }
+}
+
+// Each way to aim for one or two of a story's traits.
+pub fn pairs(story: Story) -> List<(Aim, Aim)> {
+  claim every pair in result { is_pair(story, pair.0, pair.1) }
+  claim every first: Aim {
+    every second: Aim {
+      if is_pair(story, first, second) { result.has((first, second)) }
+    }
+  }
+
+  aims = List.filled_by(2 * story.stats.size, n => Aim { stat: n / 2, is_high: n % 2 == 0 })
+  aims
+    .flat_map(first => aims.map(second => (first, second)))
+    .filter(((first, second)) => first.stat != second.stat or first == second)
+}
+
+// Whether each scene asks only for these aims, on the way there too.
+pub fn scenes_asking_only_for(story: Story, first: Aim, second: Aim) -> List<Bool> {
+  claim result.size == story.scenes.size
+  claim every at, answer in result { answer == asks_only_for(story, at, first, second) }
+
+  var answers = List<Bool>()
+  for scene in story.scenes {
+    answers.push(
+      scene.conditions.all(
+        condition => first.is_asked_by(condition) or second.is_asked_by(condition)
+      ) and scene.entrances.all(choice => answers[choice.from])
+    )
+  }
+
+  answers
+}

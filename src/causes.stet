@@ -1,9 +1,14 @@
 // Tells whether rounding is what made a scene dead.
 import ./exact { hangs_on_a_thousandth }
+import ./grid
 import ./search { Verdict }
 import ./story { Story }
 import ./aims { Aim, asks_only_for, is_pair }
 import ./unrounded { is_true_verdict }
+
+// A larger story isn't played on the grid, which would cost it time and memory.
+const max_grid_scenes = 100
+const max_grid_choices = 400
 
 // Whether a scene has to be told its cause, unless that hangs on a thousandth of a range.
 spec fn is_owed_a_cause(story: Story, at: Size) -> Bool {
@@ -24,6 +29,23 @@ pub fn without_rounding(story: Story, dead: [Size]) -> List<Verdict> {
     if is_owed_a_cause(story, at) and result[at] == :undecided { hangs_on_a_thousandth(story, at) }
   }
 
-  _ = dead
-  unrounded.verdicts(story)
+  var verdicts = unrounded.verdicts(story)
+  choice_count = story.scenes.sum(scene => scene.entrances.size)
+  if story.scenes.size > max_grid_scenes or choice_count > max_grid_choices { return verdicts }
+
+  // Scenes that ask for the same aims share one play, and none is tried twice.
+  var waiting = dead.filter(at => verdicts[at] == :undecided)
+  for (first, second) in aims.pairs(story) {
+    is_suited = aims.scenes_asking_only_for(story, first, second)
+    if not waiting.any(at => is_suited[at]) { continue }
+
+    on_grid = grid.verdicts(story, first, second)
+    for at in waiting {
+      if is_suited[at] { verdicts[at] = on_grid[at] }
+    }
+
+    waiting.retain(at => not is_suited[at])
+  }
+
+  verdicts
 }
