@@ -21,8 +21,13 @@ spec fn is_owed_a_cause(story: Story, at: Size) -> Bool {
     }
 }
 
+spec fn is_settled(story: Story, at: Size, verdict: Verdict) -> Bool {
+  verdict != :undecided or hangs_on_a_thousandth(story, at)
+}
+
 // Returns what each scene's verdict would be without rounding.
 pub fn without_rounding(story: Story, dead: [Size]) -> List<Verdict> {
+  require every at in dead { at < story.scenes.size }
   claim result.size == story.scenes.size
   claim every at, verdict in result { is_true_verdict(story, at, verdict) }
   claim every at in dead {
@@ -35,12 +40,31 @@ pub fn without_rounding(story: Story, dead: [Size]) -> List<Verdict> {
 
   // Scenes that ask for the same aims share one play, and none is tried twice.
   var waiting = dead.filter(at => verdicts[at] == :undecided)
-  for (first, second) in aims.pairs(story) {
+  pairs = aims.pairs(story)
+  for n, (first, second) in pairs {
+    invariant verdicts.size == story.scenes.size
+    invariant every at, verdict in verdicts { is_true_verdict(story, at, verdict) }
+    invariant every at in waiting { at < story.scenes.size }
+    invariant every at in dead { waiting.has(at) or is_settled(story, at, verdicts[at]) }
+    invariant every at in waiting {
+      every done in pairs[..n] { not asks_only_for(story, at, done.0, done.1) }
+    }
+
     is_suited = aims.scenes_asking_only_for(story, first, second)
     if not waiting.any(at => is_suited[at]) { continue }
 
     on_grid = grid.verdicts(story, first, second)
-    for at in waiting {
+    for m, at in waiting {
+      invariant verdicts.size == story.scenes.size
+      invariant every scene, verdict in verdicts { is_true_verdict(story, scene, verdict) }
+      invariant every scene in dead {
+        waiting.has(scene) or is_settled(story, scene, verdicts[scene])
+      }
+
+      invariant every done in waiting[..m] {
+        if is_suited[done] { is_settled(story, done, verdicts[done]) }
+      }
+
       if is_suited[at] { verdicts[at] = on_grid[at] }
     }
 

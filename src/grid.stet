@@ -5,10 +5,18 @@
 // have to be rounded too, so the story is played twice: always in the player's favour, and always
 // against.
 import parallel
-import ./aims { Aim }
+import ./aims { Aim, asks_for, asks_only_for }
+import ./exact {
+  Playthrough, hangs_on_a_thousandth, is_let_in, is_let_in_eased, is_reachable_eased,
+  is_reachable_unrounded, leads_to, leads_to_eased, meets_eased, value_after,
+}
 import ./search { Verdict }
+import ./spans { Fraction, exactly_changed, meets, whole }
 import ./stats { Percent, Stat, Value }
-import ./story { Choice, Scene, Story }
+import ./story { Choice, Condition, Scene, Story }
+import ./unrounded { is_true_verdict }
+
+part grid_proofs
 
 // Rounding adds less than one level of error, and only in a change, which takes away at least 1% of
 // the error so far. So however long the story is, the error stays under 100 levels, which is a
@@ -17,6 +25,7 @@ const top = 100_000
 
 // How far a trait is from the worse end of its range.
 type Level = u32 where 0 <= it <= top
+type Height = i32 where -1 <= it <= top  // A level, or -1 for nobody.
 
 type Lean = generous | harsh
 
@@ -28,10 +37,31 @@ data Player { x: Level, y: Level }
 // Returns what each scene's verdict would be without rounding. That only holds for the scenes that
 // ask for nothing but these aims.
 pub fn verdicts(story: Story, first: Aim, second: Aim) -> List<Verdict> {
+  require first.stat < story.stats.size, second.stat < story.stats.size
+  claim result.size == story.scenes.size
+  claim every at, verdict in result {
+    if asks_only_for(story, at, first, second) {
+      is_true_verdict(story, at, verdict)
+        and (verdict != :undecided or hangs_on_a_thousandth(story, at))
+    }
+  }
+
   (maybe, surely) = parallel.both_complete(
     () => scenes_reached(story, axis(story, first, :generous), axis(story, second, :generous)),
     () => scenes_reached(story, axis(story, first, :harsh), axis(story, second, :harsh)),
   )
+
+  prove every at in 0..story.scenes.size {
+    if asks_only_for(story, at, first, second) {
+      (not is_reachable_unrounded(story, at) or maybe[at])
+        and (not maybe[at] or is_reachable_eased(story, at, 1))
+        and (not is_reachable_eased(story, at, -1) or surely[at])
+        and (not surely[at] or is_reachable_unrounded(story, at))
+    }
+  } by {
+    reach_is_close(story, axis(story, first, :generous), axis(story, second, :generous), at)
+    reach_is_close(story, axis(story, first, :harsh), axis(story, second, :harsh), at)
+  }
 
   List.filled_by(story.scenes.size, at => {
     if surely[at] { :reachable } else if maybe[at] { :undecided } else { :unreachable }
@@ -43,35 +73,122 @@ fn axis(story: Story, aim: Aim, lean: Lean) -> Axis {
 }
 
 fn scenes_reached(story: Story, x: Axis, y: Axis) -> List<Bool> {
+  claim result.size == story.scenes.size
+  claim every at, is_reached in result { is_reached == is_reachable_on_grid(story, x, y, at) }
+
   var best = List<List<Player>>()
-  for _ in story.scenes { best.push(best_players(story, x, y, best)) }
+  for at in 0..story.scenes.size {
+    invariant best.size == at
+    invariant every done, players in best { are_the_best(story, x, y, done, players) }
+
+    players = best_players(story, x, y, best)
+    proof best_are_found(story, x, y, best, players)
+    best.push(players)
+  }
+
+  prove every at, players in best {
+    (players.size > 0) == is_reachable_on_grid(story, x, y, at)
+  } by {
+    best_show_reach(story, x, y, at, players)
+  }
+
   best.map(players => not players.is_empty())
 }
 
 // Works out the next scene's best players from those of the scenes before it.
 fn best_players(story: Story, x: Axis, y: Axis, earlier: [List<Player>]) -> List<Player> {
-  scene = story.scenes[earlier.size]
+  require earlier.size < story.scenes.size
+  claim every player in result {
+    arrives(story, x, y, earlier, player) and is_admitted(story.scenes[earlier.size], x, y, player)
+  }
 
-  // For each level of x, this has the highest y that anyone arrives with, or -1.
-  var highest = List.filled(top + 1, i32(-1))
-  if earlier.size == story.start { highest[x.start()] = i32(y.start()) }
-  for choice in scene.entrances {
-    (x_gain, y_gain) = (x.gain(choice), y.gain(choice))
-    for before in earlier[choice.from] {
-      level = moved(before.x, x_gain, x.lean)
-      highest[level] = max(highest[level], i32(moved(before.y, y_gain, y.lean)))
+  claim every player: Player {
+    if arrives(story, x, y, earlier, player)
+        and is_admitted(story.scenes[earlier.size], x, y, player) {
+      is_matched(result, player)
     }
   }
 
-  var best = List<Player>(), least_y = y.needed(scene)
-  for level in reverse x.needed(scene)..top + 1 {
-    if highest[level] >= least_y {
+  scene = story.scenes[earlier.size]
+  unbeaten(arrivals(story, x, y, earlier), x.needed(scene), y.needed(scene))
+}
+
+// For each level of x, returns the highest y that anyone brings to the next scene, or -1.
+fn arrivals(story: Story, x: Axis, y: Axis, earlier: [List<Player>]) -> List<Height> {
+  require earlier.size < story.scenes.size
+  claim result.size == top + 1
+  claim has_only_arrivals(story, x, y, earlier, result)
+  claim every player: Player {
+    if arrives(story, x, y, earlier, player) { result[player.x] >= player.y }
+  }
+
+  scene = story.scenes[earlier.size]
+  var highest = List.filled(top + 1, Height(-1))
+  if earlier.size == story.start { highest[x.start()] = Height(y.start()) }
+  for entrance, choice in scene.entrances {
+    invariant highest.size == top + 1 and has_only_arrivals(story, x, y, earlier, highest)
+    invariant earlier.size != story.start or highest[x.start()] >= y.start()
+    invariant every done in scene.entrances[..entrance] {
+      has_arrivals(x, y, done, earlier[done.from], highest)
+    }
+
+    for at, before in earlier[choice.from] {
+      invariant highest.size == top + 1 and has_only_arrivals(story, x, y, earlier, highest)
+      invariant earlier.size != story.start or highest[x.start()] >= y.start()
+      invariant every done in scene.entrances[..entrance] {
+        has_arrivals(x, y, done, earlier[done.from], highest)
+      }
+
+      invariant has_arrivals(x, y, choice, earlier[choice.from][..at], highest)
+
+      player = after(x, y, choice, before)
+      prove arrives(story, x, y, earlier, player)
+      highest[player.x] = max(highest[player.x], Height(player.y))
+    }
+  }
+
+  highest
+}
+
+// The players who have at least these levels, and whom no other beats on both.
+fn unbeaten(highest: [Height], least_x: Size, least_y: Size) -> List<Player> {
+  require highest.size == top + 1
+  claim every player in result {
+    highest[player.x] == player.y and player.x >= least_x and player.y >= least_y
+  }
+
+  claim every player: Player {
+    if player.x >= least_x and least_y <= player.y <= highest[player.x] {
+      is_matched(result, player)
+    }
+  }
+
+  var best = List<Player>(), to_beat = least_y - 1
+  for level in reverse least_x..top + 1 {
+    invariant to_beat >= least_y - 1
+    invariant every player in best {
+      highest[player.x] == player.y and player.x >= least_x and player.y >= least_y
+    }
+
+    invariant to_beat < least_y
+      or (best.last() is some(last) and last.y == to_beat and last.x >= level)
+    invariant every player: Player {
+      if player.x >= level and least_y <= player.y <= highest[player.x] { is_matched(best, player) }
+    }
+
+    if highest[level] > to_beat {
       best.push(Player { x: Level(level), y: Level(highest[level]) })
-      least_y = highest[level] + 1
+      to_beat = highest[level]
     }
   }
 
   best
+}
+
+fn after(x: Axis, y: Axis, choice: Choice, before: Player) -> Player {
+  claim never panics
+
+  Player { x: moved(before.x, x.gain(choice), x.lean), y: moved(before.y, y.gain(choice), y.lean) }
 }
 
 fn Axis.range(self) -> Int { Int(@stat.max) - @stat.min }
@@ -82,6 +199,8 @@ fn Axis.points(self, value: Value) -> Int {
 }
 
 fn Axis.start(self) -> Level {
+  claim never panics
+
   scaled = @points(@stat.start) * top
   Level(if @lean == :generous { scaled.ceil_div(@range()) } else { scaled.floor_div(@range()) })
 }
@@ -93,19 +212,39 @@ fn Axis.gain(self, choice: Choice) -> Percent {
 }
 
 fn moved(level: Level, gain: Percent, lean: Lean) -> Level {
+  claim never panics
+
   kept = u32(100 - gain.abs())
   added = u32(top * max(gain, 0) + if lean == :generous { 99 } else { 0 })
   (level * kept + added) / 100
 }
 
 // The lowest level that meets all that a scene asks of this aim. It may be above the top.
-fn Axis.needed(self, scene: Scene) -> Int {
-  var needed = 0
-  for condition in scene.conditions {
-    if not @aim.is_asked_by(condition) { continue }
-    is_strict = condition.comparison is :above | :below
-    needed = max(needed, (@points(condition.bound) * top + Int(is_strict)).ceil_div(@range()))
+fn Axis.needed(self, scene: Scene) -> Size {
+  claim never panics
+  claim every level: Level {
+    (level >= result) == every condition in scene.conditions { passes(self, level, condition) }
+  }
+
+  var needed: Size = 0
+  for at, condition in scene.conditions {
+    invariant every level: Level {
+      (level >= needed) == every done in scene.conditions[..at] { passes(self, level, done) }
+    }
+
+    if @aim.is_asked_by(condition) { needed = max(needed, @threshold(condition)) }
   }
 
   needed
+}
+
+fn Axis.threshold(self, condition: Condition) -> Int {
+  claim never panics
+  claim result <= 65_536 * top
+  claim every level: Level {
+    if asks_for(condition, @aim) { (level >= result) == passes(self, level, condition) }
+  }
+
+  is_strict = condition.comparison is :above | :below
+  (@points(condition.bound) * top + Int(is_strict)).ceil_div(@range())
 }

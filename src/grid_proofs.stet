@@ -1,0 +1,437 @@
+// Why the verdicts of grid.stet are true, and when they're undecided.
+part of grid
+
+// What it means to play on the grid.
+
+spec fn passes(axis: Axis, level: Level, condition: Condition) -> Bool {
+  lead = level * axis.range() - axis.points(condition.bound) * top
+  if asks_for(condition, axis.aim) {
+    if condition.comparison is :above | :below { lead > 0 } else { lead >= 0 }
+  }
+}
+
+spec fn is_admitted(scene: Scene, x: Axis, y: Axis, player: Player) -> Bool {
+  player.x >= x.needed(scene) and player.y >= y.needed(scene)
+}
+
+spec fn level_after(axis: Axis, choices: [Choice]) -> Level {
+  last = choices.last() else return axis.start()
+  moved(level_after(axis, choices[..choices.size - 1]), axis.gain(last), axis.lean)
+}
+
+spec fn player_after(x: Axis, y: Axis, choices: [Choice]) -> Player {
+  Player { x: level_after(x, choices), y: level_after(y, choices) }
+}
+
+spec fn leads_on_grid(story: Story, x: Axis, y: Axis, choices: [Choice], at: Int) -> Bool {
+  scene = story.scenes.get(at) else return false
+  if not is_admitted(scene, x, y, player_after(x, y, choices)) { return false }
+  last = choices.last() else return at == story.start
+  scene.entrances.has(last) and leads_on_grid(story, x, y, choices[..choices.size - 1], last.from)
+}
+
+spec fn is_reachable_on_grid(story: Story, x: Axis, y: Axis, at: Int) -> Bool {
+  any play: Playthrough { leads_on_grid(story, x, y, play.choices, at) }
+}
+
+// The best players are enough to tell which scenes that reaches.
+
+spec fn arrives(story: Story, x: Axis, y: Axis, earlier: [List<Player>], player: Player) -> Bool {
+  scene = story.scenes.get(earlier.size) else return false
+  if earlier.size == story.start and player.x == x.start() and player.y == y.start() { return true }
+  any choice in scene.entrances {
+    earlier.get(choice.from) is some(source)
+      and any before in source { player == after(x, y, choice, before) }
+  }
+}
+
+spec fn has_only_arrivals(
+  story: Story,
+  x: Axis,
+  y: Axis,
+  earlier: [List<Player>],
+  highest: [Height],
+) -> Bool {
+  every player: Player {
+    if highest.get(player.x) is some(height) and height == player.y {
+      arrives(story, x, y, earlier, player)
+    }
+  }
+}
+
+spec fn has_arrivals(
+  x: Axis,
+  y: Axis,
+  choice: Choice,
+  source: [Player],
+  highest: [Height],
+) -> Bool {
+  every before in source {
+    player = after(x, y, choice, before)
+    highest.get(player.x) is some(height) and height >= player.y
+  }
+}
+
+// Whether one of these is at least as good as the player on both traits.
+spec fn is_matched(players: [Player], player: Player) -> Bool {
+  any rival in players { rival.x >= player.x and rival.y >= player.y }
+}
+
+spec fn is_someone(story: Story, x: Axis, y: Axis, at: Int, player: Player) -> Bool {
+  any play: Playthrough {
+    leads_on_grid(story, x, y, play.choices, at) and player == player_after(x, y, play.choices)
+  }
+}
+
+// Whether these players all get to the scene, and one of them matches anyone who does.
+spec fn are_the_best(story: Story, x: Axis, y: Axis, at: Int, players: [Player]) -> Bool {
+  opaque
+  (every player in players { is_someone(story, x, y, at, player) }) and every play: Playthrough {
+    if leads_on_grid(story, x, y, play.choices, at) {
+      is_matched(players, player_after(x, y, play.choices))
+    }
+  }
+}
+
+spec fn has_best_sources(story: Story, x: Axis, y: Axis, earlier: [List<Player>]) -> Bool {
+  story.scenes.get(earlier.size) is some(scene) and every choice in scene.entrances {
+    earlier.get(choice.from) is some(source) and are_the_best(story, x, y, choice.from, source)
+  }
+}
+
+spec fn matches_all_arrivals(
+  story: Story,
+  x: Axis,
+  y: Axis,
+  earlier: [List<Player>],
+  players: [Player],
+) -> Bool {
+  story.scenes.get(earlier.size) is some(scene) and every player: Player {
+    if arrives(story, x, y, earlier, player) and is_admitted(scene, x, y, player) {
+      is_matched(players, player)
+    }
+  }
+}
+
+proof fn is_shown_by(story: Story, x: Axis, y: Axis, at: Int, play: Playthrough) {
+  require leads_on_grid(story, x, y, play.choices, at)
+  claim is_someone(story, x, y, at, player_after(x, y, play.choices))
+}
+
+proof fn someone_goes_on(story: Story, x: Axis, y: Axis, at: Size, choice: Choice, before: Player) {
+  require at < story.scenes.size, story.scenes[at].entrances.has(choice)
+  require is_someone(story, x, y, choice.from, before)
+  require is_admitted(story.scenes[at], x, y, after(x, y, choice, before))
+  claim is_someone(story, x, y, at, after(x, y, choice, before))
+
+  prove every play: Playthrough {
+    if leads_on_grid(story, x, y, play.choices, choice.from)
+        and before == player_after(x, y, play.choices) {
+      is_someone(story, x, y, at, after(x, y, choice, before))
+    }
+  } by {
+    spec choices = play.choices + [choice]
+    prove choices[..choices.size - 1] == play.choices
+    prove player_after(x, y, choices) == after(x, y, choice, before)
+    is_shown_by(story, x, y, at, Playthrough { choices })
+  }
+}
+
+proof fn nobody_is_invented(
+  story: Story,
+  x: Axis,
+  y: Axis,
+  earlier: [List<Player>],
+  player: Player,
+) {
+  require has_best_sources(story, x, y, earlier), arrives(story, x, y, earlier, player)
+  require is_admitted(story.scenes[earlier.size], x, y, player)
+  claim is_someone(story, x, y, earlier.size, player)
+
+  if earlier.size == story.start and player.x == x.start() and player.y == y.start() {
+    is_shown_by(story, x, y, earlier.size, Playthrough { choices: [] })
+  }
+
+  prove every choice in story.scenes[earlier.size].entrances {
+    every before in earlier[choice.from] {
+      if player == after(x, y, choice, before) { is_someone(story, x, y, earlier.size, player) }
+    }
+  } by {
+    someone_goes_on(story, x, y, earlier.size, choice, before)
+  }
+}
+
+proof fn a_lead_is_kept(low: Level, high: Level, gain: Percent, lean: Lean) {
+  require low <= high
+  claim moved(low, gain, lean) <= moved(high, gain, lean)
+
+  mul_monotonic(low, high, 100 - gain.abs())
+}
+
+proof fn nobody_is_lost(
+  story: Story,
+  x: Axis,
+  y: Axis,
+  earlier: [List<Player>],
+  players: [Player],
+  choices: [Choice],
+) {
+  require has_best_sources(story, x, y, earlier),
+    matches_all_arrivals(story, x, y, earlier, players)
+  require leads_on_grid(story, x, y, choices, earlier.size)
+  claim is_matched(players, player_after(x, y, choices))
+
+  if choices.last() is some(choice) {
+    spec play = Playthrough { choices: choices[..choices.size - 1] }
+    spec before = player_after(x, y, play.choices)
+    prove is_matched(earlier[choice.from], before)
+    prove every rival in earlier[choice.from] {
+      if rival.x >= before.x and rival.y >= before.y {
+        is_matched(players, player_after(x, y, choices))
+      }
+    } by {
+      a_lead_is_kept(before.x, rival.x, x.gain(choice), x.lean)
+      a_lead_is_kept(before.y, rival.y, y.gain(choice), y.lean)
+      prove arrives(story, x, y, earlier, after(x, y, choice, rival))
+      prove is_matched(players, after(x, y, choice, rival))
+    }
+  } else {
+    prove arrives(story, x, y, earlier, player_after(x, y, choices))
+  }
+}
+
+proof fn best_are_found(
+  story: Story,
+  x: Axis,
+  y: Axis,
+  earlier: [List<Player>],
+  players: [Player],
+) {
+  require has_best_sources(story, x, y, earlier),
+    matches_all_arrivals(story, x, y, earlier, players)
+  require every player in players {
+    arrives(story, x, y, earlier, player) and is_admitted(story.scenes[earlier.size], x, y, player)
+  }
+
+  claim are_the_best(story, x, y, earlier.size, players)
+
+  prove every player in players { is_someone(story, x, y, earlier.size, player) } by {
+    nobody_is_invented(story, x, y, earlier, player)
+  }
+
+  prove every play: Playthrough {
+    if leads_on_grid(story, x, y, play.choices, earlier.size) {
+      is_matched(players, player_after(x, y, play.choices))
+    }
+  } by {
+    nobody_is_lost(story, x, y, earlier, players, play.choices)
+  }
+}
+
+proof fn best_show_reach(story: Story, x: Axis, y: Axis, at: Int, players: [Player]) {
+  require are_the_best(story, x, y, at, players)
+  claim (players.size > 0) == is_reachable_on_grid(story, x, y, at)
+
+  if players.size > 0 { prove is_someone(story, x, y, at, players[0]) }
+}
+
+// A level stays within a thousandth of the range of the exact value.
+
+spec fn is_axis_of(story: Story, axis: Axis) -> Bool {
+  story.stats.get(axis.aim.stat) is some(stat) and stat == axis.stat
+}
+
+// The level that an exact value would have if levels weren't whole.
+spec fn exact_level(axis: Axis, value: Fraction) -> Fraction {
+  points = if axis.aim.is_high {
+    value.numerator - axis.stat.min * value.denominator
+  } else {
+    axis.stat.max * value.denominator - value.numerator
+  }
+
+  Fraction { numerator: points * top, denominator: axis.range() * value.denominator }
+}
+
+// Whether a level is off by less than 100, and only in the way that it leans.
+spec fn is_close(level: Level, exact: Fraction, lean: Lean) -> Bool {
+  excess = level * exact.denominator - exact.numerator
+  exact.denominator > 0
+    and 0 <= (if lean == :generous { excess } else { -excess }) < 100 * exact.denominator
+}
+
+spec fn exactly_moved(exact: Fraction, gain: Percent) -> Fraction {
+  Fraction {
+    numerator: exact.numerator * (100 - gain.abs()) + top * max(gain, 0) * exact.denominator,
+    denominator: exact.denominator * 100,
+  }
+}
+
+proof fn error_is_bounded(error: Int, slip: Int, kept: Int, unit: Int) {
+  require unit > 0,
+    0 <= error < 100 * unit,
+    0 <= slip <= 99,
+    0 <= kept <= 100,
+    kept < 100 or slip == 0
+  claim 0 <= error * kept + slip * unit < 10_000 * unit
+
+  mul_nonnegative(error, kept)
+  mul_nonnegative(slip, unit)
+  if kept < 100 {
+    mul_monotonic(kept, 99, error)
+    mul_monotonic(slip, 99, unit)
+  }
+}
+
+proof fn move_stays_close(level: Level, exact: Fraction, gain: Percent, lean: Lean) {
+  require is_close(level, exact, lean)
+  claim is_close(moved(level, gain, lean), exactly_moved(exact, gain), lean)
+
+  spec kept = 100 - gain.abs()
+  spec next = exactly_moved(exact, gain)
+  spec error = level * exact.denominator - exact.numerator
+  spec slip = moved(level, gain, lean) * 100 - level * kept - top * max(gain, 0)
+  prove moved(level, gain, lean) * next.denominator - next.numerator
+    == error * kept + slip * exact.denominator
+  if lean == :generous {
+    error_is_bounded(error, slip, kept, exact.denominator)
+  } else {
+    error_is_bounded(-error, -slip, kept, exact.denominator)
+  }
+}
+
+proof fn a_change_moves_the_level(axis: Axis, value: Fraction, choice: Choice) {
+  claim exact_level(axis, exactly_changed(value, axis.stat, choice.percents[axis.aim.stat]))
+    == exactly_moved(exact_level(axis, value), axis.gain(choice))
+}
+
+proof fn level_stays_close(story: Story, axis: Axis, choices: [Choice]) {
+  require is_axis_of(story, axis)
+  claim value_after(story, choices, axis.aim.stat).denominator > 0
+  claim is_close(
+    level_after(axis, choices),
+    exact_level(axis, value_after(story, choices, axis.aim.stat)),
+    axis.lean,
+  )
+
+  if choices.last() is some(last) {
+    spec before = choices[..choices.size - 1]
+    spec value = value_after(story, before, axis.aim.stat)
+    level_stays_close(story, axis, before)
+    a_change_moves_the_level(axis, value, last)
+    move_stays_close(
+      level_after(axis, before),
+      exact_level(axis, value),
+      axis.gain(last),
+      axis.lean,
+    )
+  }
+}
+
+// Whether the grid's answer lies between the exact one and the one that's eased, if it's generous,
+// or tightened.
+spec fn is_between(lean: Lean, on_grid: Bool, tightened: Bool, exact: Bool, eased: Bool) -> Bool {
+  (stricter, looser) = if lean == :generous { (exact, eased) } else { (tightened, exact) }
+  (on_grid or not stricter) and (looser or not on_grid)
+}
+
+proof fn condition_is_close(axis: Axis, level: Level, value: Fraction, condition: Condition) {
+  require value.denominator > 0, is_close(level, exact_level(axis, value), axis.lean)
+  require asks_for(condition, axis.aim)
+  claim is_between(
+    axis.lean,
+    passes(axis, level, condition),
+    meets_eased(value, axis.stat, condition, -1),
+    meets(value, condition),
+    meets_eased(value, axis.stat, condition, 1),
+  )
+
+  spec lead = level * axis.range() - axis.points(condition.bound) * top
+  spec exact = exact_level(axis, value)
+  prove lead * value.denominator
+    == level * exact.denominator - axis.points(condition.bound) * value.denominator * top
+  if lead > 0 { mul_monotonic(1, lead, value.denominator) }
+  if lead < 0 { mul_monotonic(lead, -1, value.denominator) }
+}
+
+spec fn is_game_for(story: Story, x: Axis, y: Axis, at: Size) -> Bool {
+  is_axis_of(story, x)
+    and is_axis_of(story, y)
+    and x.lean == y.lean
+    and asks_only_for(story, at, x.aim, y.aim)
+}
+
+proof fn admission_is_close(story: Story, x: Axis, y: Axis, at: Size, choices: [Choice]) {
+  require at < story.scenes.size, is_game_for(story, x, y, at)
+
+  spec scene = story.scenes[at]
+  claim is_between(
+    x.lean,
+    is_admitted(scene, x, y, player_after(x, y, choices)),
+    is_let_in_eased(story, scene, choices, -1),
+    is_let_in(story, scene, choices),
+    is_let_in_eased(story, scene, choices, 1),
+  )
+
+  level_stays_close(story, x, choices)
+  level_stays_close(story, y, choices)
+  prove every condition in scene.conditions {
+    story.stats.get(condition.stat) is some(stat)
+      and is_between(
+        x.lean,
+        passes(x, level_after(x, choices), condition)
+          and passes(y, level_after(y, choices), condition),
+        meets_eased(value_after(story, choices, condition.stat), stat, condition, -1),
+        meets(value_after(story, choices, condition.stat), condition),
+        meets_eased(value_after(story, choices, condition.stat), stat, condition, 1),
+      )
+  } by {
+    spec value = value_after(story, choices, condition.stat)
+    if asks_for(condition, x.aim) {
+      condition_is_close(x, level_after(x, choices), value, condition)
+    }
+
+    if asks_for(condition, y.aim) {
+      condition_is_close(y, level_after(y, choices), value, condition)
+    }
+  }
+}
+
+proof fn route_is_close(story: Story, x: Axis, y: Axis, at: Size, choices: [Choice]) {
+  require is_game_for(story, x, y, at)
+  claim is_between(
+    x.lean,
+    leads_on_grid(story, x, y, choices, at),
+    leads_to_eased(story, choices, at, -1),
+    leads_to(story, choices, at),
+    leads_to_eased(story, choices, at, 1),
+  )
+  decreases choices.size
+
+  admission_is_close(story, x, y, at, choices)
+  if choices.last() is some(last) and story.scenes[at].entrances.has(last) {
+    route_is_close(story, x, y, last.from, choices[..choices.size - 1])
+  }
+}
+
+proof fn reach_is_close(story: Story, x: Axis, y: Axis, at: Size) {
+  require is_game_for(story, x, y, at)
+  claim is_between(
+    x.lean,
+    is_reachable_on_grid(story, x, y, at),
+    is_reachable_eased(story, at, -1),
+    is_reachable_unrounded(story, at),
+    is_reachable_eased(story, at, 1),
+  )
+
+  prove every play: Playthrough {
+    is_between(
+      x.lean,
+      leads_on_grid(story, x, y, play.choices, at),
+      leads_to_eased(story, play.choices, at, -1),
+      leads_to(story, play.choices, at),
+      leads_to_eased(story, play.choices, at, 1),
+    )
+  } by {
+    route_is_close(story, x, y, at, play.choices)
+  }
+}
