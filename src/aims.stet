@@ -56,13 +56,6 @@ pub fn pairs(story: Story) -> List<(Aim, Aim)> {
   aims = aims_of(story)
   var found = List<(Aim, Aim)>()
   for n, first in aims {
-    invariant every pair in found { is_pair(story, pair.0, pair.1) }
-    invariant every done in aims[..n] {
-      every other in aims {
-        if is_pair(story, done, other) { found.has((done, other)) }
-      }
-    }
-
     for m, second in aims {
       invariant every pair in found { is_pair(story, pair.0, pair.1) }
       invariant every done in aims[..n] {
@@ -85,12 +78,7 @@ pub fn pairs(story: Story) -> List<(Aim, Aim)> {
 fn aims_of(story: Story) -> List<Aim> {
   claim every aim: Aim { result.has(aim) == (aim.stat < story.stats.size) }
 
-  aims = List.filled_by(2 * story.stats.size, n => Aim { stat: n / 2, is_high: n % 2 == 1 })
-  prove every aim: Aim {
-    if aim.stat < story.stats.size { aims[2 * aim.stat + Int(aim.is_high)] == aim }
-  }
-
-  aims
+  List.filled_by(2 * story.stats.size, n => Aim { stat: n / 2, is_high: n % 2 == 1 })
 }
 
 // Whether each scene asks only for these aims, on the way there too.

@@ -25,7 +25,8 @@ spec fn is_settled(story: Story, at: Size, verdict: Verdict) -> Bool {
   verdict != :undecided or hangs_on_a_thousandth(story, at)
 }
 
-// Returns what each scene's verdict would be without rounding.
+// Returns what each scene's verdict would be without rounding. A sample of its players usually
+// tells, and the grid is played for those of the dead scenes where it doesn't.
 pub fn without_rounding(story: Story, dead: [Size]) -> List<Verdict> {
   require every at in dead { at < story.scenes.size }
   claim result.size == story.scenes.size
@@ -42,9 +43,6 @@ pub fn without_rounding(story: Story, dead: [Size]) -> List<Verdict> {
   var waiting = dead.filter(at => verdicts[at] == :undecided)
   pairs = aims.pairs(story)
   for n, (first, second) in pairs {
-    invariant verdicts.size == story.scenes.size
-    invariant every at, verdict in verdicts { is_true_verdict(story, at, verdict) }
-    invariant every at in waiting { at < story.scenes.size }
     invariant every at in dead { waiting.has(at) or is_settled(story, at, verdicts[at]) }
     invariant every at in waiting {
       every done in pairs[..n] { not asks_only_for(story, at, done.0, done.1) }
@@ -55,8 +53,6 @@ pub fn without_rounding(story: Story, dead: [Size]) -> List<Verdict> {
 
     on_grid = grid.verdicts(story, first, second)
     for m, at in waiting {
-      invariant verdicts.size == story.scenes.size
-      invariant every scene, verdict in verdicts { is_true_verdict(story, scene, verdict) }
       invariant every scene in dead {
         waiting.has(scene) or is_settled(story, scene, verdicts[scene])
       }

@@ -51,6 +51,7 @@ pub fn verdicts(story: Story, first: Aim, second: Aim) -> List<Verdict> {
     () => scenes_reached(story, axis(story, first, :harsh), axis(story, second, :harsh)),
   )
 
+  // Each of these implies the next: tightened, harsh, exact, generous and eased.
   prove every at in 0..story.scenes.size {
     if asks_only_for(story, at, first, second) {
       (not is_reachable_unrounded(story, at) or maybe[at])
@@ -126,14 +127,9 @@ fn arrivals(story: Story, x: Axis, y: Axis, earlier: [List<Player>]) -> List<Hei
   var highest = List.filled(top + 1, Height(-1))
   if earlier.size == story.start { highest[x.start()] = Height(y.start()) }
   for entrance, choice in scene.entrances {
-    invariant highest.size == top + 1 and has_only_arrivals(story, x, y, earlier, highest)
     invariant earlier.size != story.start or highest[x.start()] >= y.start()
-    invariant every done in scene.entrances[..entrance] {
-      has_arrivals(x, y, done, earlier[done.from], highest)
-    }
 
     for at, before in earlier[choice.from] {
-      invariant highest.size == top + 1 and has_only_arrivals(story, x, y, earlier, highest)
       invariant earlier.size != story.start or highest[x.start()] >= y.start()
       invariant every done in scene.entrances[..entrance] {
         has_arrivals(x, y, done, earlier[done.from], highest)
@@ -165,16 +161,8 @@ fn unbeaten(highest: [Height], least_x: Size, least_y: Size) -> List<Player> {
 
   var best = List<Player>(), to_beat = least_y - 1
   for level in reverse least_x..top + 1 {
-    invariant to_beat >= least_y - 1
-    invariant every player in best {
-      highest[player.x] == player.y and player.x >= least_x and player.y >= least_y
-    }
-
     invariant to_beat < least_y
       or (best.last() is some(last) and last.y == to_beat and last.x >= level)
-    invariant every player: Player {
-      if player.x >= level and least_y <= player.y <= highest[player.x] { is_matched(best, player) }
-    }
 
     if highest[level] > to_beat {
       best.push(Player { x: Level(level), y: Level(highest[level]) })
@@ -227,17 +215,14 @@ fn Axis.needed(self, scene: Scene) -> Size {
   }
 
   var needed: Size = 0
-  for at, condition in scene.conditions {
-    invariant every level: Level {
-      (level >= needed) == every done in scene.conditions[..at] { passes(self, level, done) }
-    }
-
+  for condition in scene.conditions {
     if @aim.is_asked_by(condition) { needed = max(needed, @threshold(condition)) }
   }
 
   needed
 }
 
+// The lowest level that meets a condition, which asks for this aim.
 fn Axis.threshold(self, condition: Condition) -> Int {
   claim never panics
   claim result <= 65_536 * top

@@ -1,8 +1,9 @@
 // Why the verdicts of grid.stet are true, and when they're undecided.
 part of grid
 
-// What it means to play on the grid.
+// First, what it means to play on the grid.
 
+// Whether a level meets a condition. One that asks for another aim is ignored.
 spec fn passes(axis: Axis, level: Level, condition: Condition) -> Bool {
   lead = level * axis.range() - axis.points(condition.bound) * top
   if asks_for(condition, axis.aim) {
@@ -34,8 +35,9 @@ spec fn is_reachable_on_grid(story: Story, x: Axis, y: Axis, at: Int) -> Bool {
   any play: Playthrough { leads_on_grid(story, x, y, play.choices, at) }
 }
 
-// The best players are enough to tell which scenes that reaches.
+// Second, the best players are enough to tell which scenes can be reached there.
 
+// Whether a player comes to the scene after `earlier`, from the start or from one of their best.
 spec fn arrives(story: Story, x: Axis, y: Axis, earlier: [List<Player>], player: Player) -> Bool {
   scene = story.scenes.get(earlier.size) else return false
   if earlier.size == story.start and player.x == x.start() and player.y == y.start() { return true }
@@ -164,8 +166,6 @@ proof fn nobody_is_invented(
 proof fn a_lead_is_kept(low: Level, high: Level, gain: Percent, lean: Lean) {
   require low <= high
   claim moved(low, gain, lean) <= moved(high, gain, lean)
-
-  mul_monotonic(low, high, 100 - gain.abs())
 }
 
 proof fn nobody_is_lost(
@@ -184,7 +184,6 @@ proof fn nobody_is_lost(
   if choices.last() is some(choice) {
     spec play = Playthrough { choices: choices[..choices.size - 1] }
     spec before = player_after(x, y, play.choices)
-    prove is_matched(earlier[choice.from], before)
     prove every rival in earlier[choice.from] {
       if rival.x >= before.x and rival.y >= before.y {
         is_matched(players, player_after(x, y, choices))
@@ -193,10 +192,7 @@ proof fn nobody_is_lost(
       a_lead_is_kept(before.x, rival.x, x.gain(choice), x.lean)
       a_lead_is_kept(before.y, rival.y, y.gain(choice), y.lean)
       prove arrives(story, x, y, earlier, after(x, y, choice, rival))
-      prove is_matched(players, after(x, y, choice, rival))
     }
-  } else {
-    prove arrives(story, x, y, earlier, player_after(x, y, choices))
   }
 }
 
@@ -231,11 +227,9 @@ proof fn best_are_found(
 proof fn best_show_reach(story: Story, x: Axis, y: Axis, at: Int, players: [Player]) {
   require are_the_best(story, x, y, at, players)
   claim (players.size > 0) == is_reachable_on_grid(story, x, y, at)
-
-  if players.size > 0 { prove is_someone(story, x, y, at, players[0]) }
 }
 
-// A level stays within a thousandth of the range of the exact value.
+// Third, a level stays within a thousandth of the range of the exact value.
 
 spec fn is_axis_of(story: Story, axis: Axis) -> Bool {
   story.stats.get(axis.aim.stat) is some(stat) and stat == axis.stat
@@ -273,13 +267,6 @@ proof fn error_is_bounded(error: Int, slip: Int, kept: Int, unit: Int) {
     0 <= kept <= 100,
     kept < 100 or slip == 0
   claim 0 <= error * kept + slip * unit < 10_000 * unit
-
-  mul_nonnegative(error, kept)
-  mul_nonnegative(slip, unit)
-  if kept < 100 {
-    mul_monotonic(kept, 99, error)
-    mul_monotonic(slip, 99, unit)
-  }
 }
 
 proof fn move_stays_close(level: Level, exact: Fraction, gain: Percent, lean: Lean) {
@@ -287,11 +274,14 @@ proof fn move_stays_close(level: Level, exact: Fraction, gain: Percent, lean: Le
   claim is_close(moved(level, gain, lean), exactly_moved(exact, gain), lean)
 
   spec kept = 100 - gain.abs()
-  spec next = exactly_moved(exact, gain)
   spec error = level * exact.denominator - exact.numerator
   spec slip = moved(level, gain, lean) * 100 - level * kept - top * max(gain, 0)
+
+  // The old error shrinks with the change, and rounding adds its slip.
+  spec next = exactly_moved(exact, gain)
   prove moved(level, gain, lean) * next.denominator - next.numerator
     == error * kept + slip * exact.denominator
+
   if lean == :generous {
     error_is_bounded(error, slip, kept, exact.denominator)
   } else {
@@ -344,15 +334,9 @@ proof fn condition_is_close(axis: Axis, level: Level, value: Fraction, condition
     meets(value, condition),
     meets_eased(value, axis.stat, condition, 1),
   )
-
-  spec lead = level * axis.range() - axis.points(condition.bound) * top
-  spec exact = exact_level(axis, value)
-  prove lead * value.denominator
-    == level * exact.denominator - axis.points(condition.bound) * value.denominator * top
-  if lead > 0 { mul_monotonic(1, lead, value.denominator) }
-  if lead < 0 { mul_monotonic(lead, -1, value.denominator) }
 }
 
+// Whether these axes lean the same way, and cover all that's asked on the way to the scene.
 spec fn is_game_for(story: Story, x: Axis, y: Axis, at: Size) -> Bool {
   is_axis_of(story, x)
     and is_axis_of(story, y)
