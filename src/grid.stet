@@ -4,7 +4,6 @@
 // another on either trait can be forgotten. That leaves at most one player for each level. Levels
 // have to be rounded too, so the story is played twice: always in the player's favour, and always
 // against.
-import parallel
 import ./aims { Aim, asks_for, asks_only_for }
 import ./exact {
   Playthrough, hangs_on_a_thousandth, is_let_in, is_let_in_eased, is_reachable_eased,
@@ -46,10 +45,8 @@ pub fn verdicts(story: Story, first: Aim, second: Aim) -> List<Verdict> {
     }
   }
 
-  (maybe, surely) = parallel.both_complete(
-    () => scenes_reached(story, axis(story, first, :generous), axis(story, second, :generous)),
-    () => scenes_reached(story, axis(story, first, :harsh), axis(story, second, :harsh)),
-  )
+  maybe = scenes_reached(story, axis(story, first, :generous), axis(story, second, :generous))
+  surely = scenes_reached(story, axis(story, first, :harsh), axis(story, second, :harsh))
 
   // Each of these implies the next: tightened, harsh, exact, generous and eased.
   prove every at in 0..story.scenes.size {
