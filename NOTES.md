@@ -1,19 +1,7 @@
 # Notes
 
 ## Open questions about the spec
-- **How does the studio's engine round?** The spec doesn't say, and the answers depend on it. A story
-  can choose with a `rounding` line. Without one, a change goes to the nearest whole number, and a
-  half goes up. It's the size of the change that's rounded, and not the new value. An engine that
-  rounds the new value differs: of 0..100, 25 -10% with `down` is 23 here and 22 there, and 75 +10%
-  with `even` is 77 here and 78 there. No `rounding` line matches such an engine in every case.
-- **Must every dead scene be told whether rounding caused it?** Here it may be undecided (README.md
-  says when). In random stories of 12 scenes that trade two traits, 350 of 477 dead scenes were. An
-  answer for more of them needs a search of unrounded values that's much larger, or a new method.
-- **Can a trait be lowered?** The spec only describes raising. Here `-20%` is its mirror image, and
-  takes away a fifth of the distance left to the minimum.
-- **What are "a few small traits"?** Here, up to 8, with values from -32,768 to 32,767.
-- **What does the state limit count?** Here, the combinations of values that are kept for one scene.
-  So a crowded scene leaves other branches decided, and routes are still found beyond it.
+None.
 
 ## Rules that must always hold
 1. If I follow a printed route, I get into each scene on it, with exactly the trait values shown.
@@ -29,8 +17,16 @@
    that couldn't.
 7. A story with a loop or another mistake is refused, with the line at fault.
 8. A choice's line with a second `->` is refused, with its line.
+9. In a story of up to 100 scenes and 400 choices, a dead scene is told its cause if it and the scenes
+   that can lead to it require at most two traits, each with only floors or only ceilings. The one
+   exception is an answer that hangs on a thousandth of a trait's range.
 
 ## Other rules
+- It's the size of a change that's rounded, and not the new value. A story chooses its rounding, and
+  the default is nearest.
+- Lowering mirrors raising: `-20%` takes away a fifth of the distance left to the minimum.
+- There are up to 8 traits, of 16 bits each.
+- The state limit is for each scene. A change that couldn't be checked within it gives exit 3.
 - Each change of a choice is judged by itself, so a choice is listed even if its other changes work.
 - A choice is judged on the players who can take it, or if nobody can, on all those in its scene.
   Choices in dead scenes aren't listed.
@@ -39,8 +35,9 @@
   for all who were found and some have distance left, and otherwise as one that "couldn't be
   checked". Choices in undecided scenes aren't listed.
 - A trait that's at its maximum or minimum already hasn't been "rounded to no effect".
-- Rounding's blame is judged on up to 256 players for each scene, whatever the state limit. That's
-  cut, to as few as 16, where more than about 2,000 scenes at once have choices that lead further on.
+- Outside rule 9, rounding's blame is judged on up to 256 players for each scene, whatever the state
+  limit. That's cut, to as few as 16, where more than about 2,000 scenes at once have choices that
+  lead further on.
 - The closest player is the one with the fewest points missing, added up over the requirements.
 - A route is the first one found, which needn't be the shortest. Findings are in the file's order,
   and one choice's changes are in the order of the traits.

@@ -64,7 +64,8 @@ ending road
 
 - **`rounding`** is `down`, `nearest` (a half goes up), `even` (a half goes to the even number) or
   `up`. It applies to the size of each change. It's `nearest` unless you say, so set it to what your
-  engine does.
+  engine does. **An engine that rounds the new value can differ,** and no setting matches it in every
+  case. In 0..100 with `down`, 25 -10% is 23 here and 22 there.
 - **`trait`** gives a name, a range and a first value. There can be 8, within -32768..32767.
 - **`scene`** is followed by its choices, and **`ending`** has none. The first one is the start.
   Names are made of letters, digits, `_`, `-` and `.`. A story can't have loops.
@@ -85,12 +86,26 @@ By default the limit is 50 million divided by the number of scenes, which took u
 trials. The time grows with the changes that each scene offers. It was about 20 seconds with four
 choices of two changes each, and over two minutes with ten choices of eight.
 
-## When rounding's blame is undecided
-Unrounded values are too many to keep, so they're sampled, and `--max-states` has no effect on that.
-The cause of a dead scene may be undecided in two cases:
+## When a dead scene is told its cause
+The cause is always told if both of these hold:
+- The story has up to 100 scenes and 400 choices.
+- The requirements of the dead scene, and of every scene from which choices can lead to it, name at
+  most two traits between them. Each of the two has only floors (`>=`, `>`) or only ceilings (`<=`,
+  `<`). Other traits, and requirements elsewhere in the story, make no difference.
+
+The one exception is an answer that hangs on a thousandth of a trait's range, which is a tenth of a
+point in 0..100. That means that an unrounded player gets there with all those requirements eased by
+that much, and none does with them all tightened by that much.
+
+This takes up to about 0.2 seconds for each pair of traits. The slowest story that we could make, with
+56 dead endings that each set a different pair against each other, took about 8 seconds.
+`--max-states` has no effect on a dead scene's cause.
+
+For any other dead scene, unrounded values are too many to keep, so they're sampled. Its cause may be
+undecided in two cases:
 - There are more than 256 ways to get to it, or to a scene before it (fewer in a story of thousands
   of scenes). Six scenes of three choices are enough, and it's common then if the dead scene
-  requires two traits that are traded against each other.
+  requires traits that are traded against each other.
 - A trait has been changed more than six times, and comes within about a trillionth of a requirement.
 
 The scene is dead either way.
@@ -116,18 +131,21 @@ These are proved, for every story once it has been read:
   listed as that or as undecided, or else its scene is undecided.
 - If rounding is called the cause of a dead scene, some way of playing gets there with exact
   fractions. If it "would be dead without rounding too", none does.
+- In a story that has traits, a dead scene that meets the two conditions above is told its cause,
+  unless that hangs on a thousandth of a range.
 
 The proofs start from the story as it was read, and stop at the findings, before they're put into
-words. They don't rule out a crash, or running out of memory. They also allow the answer that the
-cause of a dead scene couldn't be decided. That it's decided outside the two cases above is only
-tested.
+words. They don't rule out a crash, or running out of memory. For any other dead scene, they allow
+the answer that its cause couldn't be decided. That it's decided outside the sample's two cases, and
+in a story with no traits, is only tested.
 
 The rest is only tested:
 - Reading the file, and the line that a mistake or a loop is blamed on, by examples and by random
-  stories of any shape.
+  stories of any shape. That includes refusing a second `->`.
 - The report's words and which findings go under each heading, the closest values for a dead scene,
   and whether the outcome is a problem. These are compared with a separate player that tries every
-  route through small random stories, with and without a state limit.
+  route through small random stories, with and without a state limit. The causes are also compared
+  with a separate player's, on random stories of up to 40 scenes that trade two traits.
 - The exit codes, the default limit, and that a label or a mistake can't control the terminal.
 - Large stories, which the scripts in test/ run through the built program. slow/memory.sh measures
   the memory that a dead scene adds, and is run by hand.

@@ -1,9 +1,9 @@
 // Tells whether rounding is what made a scene dead.
+import ./aims { Aim, asks_only_for, is_pair }
 import ./exact { hangs_on_a_thousandth }
 import ./grid
 import ./search { Verdict }
 import ./story { Story }
-import ./aims { Aim, asks_only_for, is_pair }
 import ./unrounded { is_true_verdict }
 
 // A larger story isn't played on the grid, which would cost it time and memory.

@@ -49,3 +49,9 @@ test "the grid is for stories of up to 100 scenes and 400 choices" {
   expect verdict_on_seesaw(100, 400) == :unreachable
   expect verdict_on_seesaw(101, 400) == :undecided and verdict_on_seesaw(100, 401) == :undecided
 }
+
+test "a story with no traits is decided, however many ways there are to play it" {
+  scenes = List.filled_by(20, n => "scene s{n}\n{"choice On -> s{n + 1}\n".repeat(3)}").join("")
+  verdicts = verdicts_on(reading.read_story("{scenes}ending s20\nending lost"))
+  expect verdicts.count(verdict => verdict == :unreachable) == 1 and not verdicts.has(:undecided)
+}
