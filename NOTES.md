@@ -17,9 +17,9 @@ None.
    that couldn't.
 7. A story with a loop or another mistake is refused, with the line at fault.
 8. A choice's line with a second `->` is refused, with its line.
-9. In a story of up to 100 scenes and 400 choices, a dead scene is told its cause if it and the scenes
-   that can lead to it require at most two traits, each with only floors or only ceilings. The one
-   exception is an answer that hangs on a thousandth of a trait's range.
+9. In a story of up to 100 scenes and 400 choices, a dead scene is told its cause if it and the
+   scenes that can lead to it require at most two traits, each with only floors or only ceilings.
+   The one exception is an answer that hangs on a thousandth of a trait's range.
 
 ## Other rules
 - It's the size of a change that's rounded, and not the new value. A story chooses its rounding, and

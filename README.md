@@ -71,8 +71,8 @@ ending road
   Names are made of letters, digits, `_`, `-` and `.`. A story can't have loops.
 - **`choice`** has a label, then `->` and a scene. `trust +20%` adds 20% of the distance left to
   the maximum, and `-20%` takes away 20% of the distance to the minimum. Percentages are whole.
-  A label may have `#`, `:`, `-` and `>`, but a line with a second `->` is a mistake. A comment goes
-  on a line of its own, where it may have anything.
+  A label may have `#`, `:`, `-` and `>`, but a choice with a second `->` is a mistake. A comment
+  goes on a line of its own, where it may have anything.
 - **`requires`** compares traits with numbers by `>=`, `<=`, `>`, `<`, `=` or `!=`. It's tested after
   the choice's changes, and a player who would fail it can't take that choice.
 
