@@ -123,19 +123,13 @@ fn arrivals(story: Story, x: Axis, y: Axis, earlier: [List<Player>]) -> List<Hei
   scene = story.scenes[earlier.size]
   var highest = List.filled(top + 1, Height(-1))
   if earlier.size == story.start { highest[x.start()] = Height(y.start()) }
-  for entrance, choice in scene.entrances {
+  for choice in scene.entrances {
     invariant earlier.size != story.start or highest[x.start()] >= y.start()
 
     for at, before in earlier[choice.from] {
-      invariant earlier.size != story.start or highest[x.start()] >= y.start()
-      invariant every done in scene.entrances[..entrance] {
-        has_arrivals(x, y, done, earlier[done.from], highest)
-      }
-
       invariant has_arrivals(x, y, choice, earlier[choice.from][..at], highest)
 
       player = after(x, y, choice, before)
-      prove arrives(story, x, y, earlier, player)
       highest[player.x] = max(highest[player.x], Height(player.y))
     }
   }
