@@ -7,7 +7,7 @@ import ./story { Story }
 import ./unrounded { is_true_verdict }
 
 // A larger story isn't played on the grid, which would cost it time and memory.
-const max_grid_scenes = 100
+const max_grid_scenes = grid.max_scenes
 const max_grid_choices = 400
 
 // Whether a scene has to be told its cause, unless that hangs on a thousandth of a range.

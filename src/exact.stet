@@ -1,6 +1,6 @@
 // What it means to play a story without rounding. Only claims use this, so its fractions are exact
 // however long the story is.
-import ./spans { Fraction, exactly_changed, meets, whole }
+import ./spans { Fraction, exactly_after, meets, whole }
 import ./stats { Stat }
 import ./story { Choice, Condition, Scene, StatIndex, Story, compares }
 
@@ -10,7 +10,7 @@ pub spec data Playthrough { choices: List<Choice> }
 pub spec fn value_after(story: Story, choices: [Choice], at: StatIndex) -> Fraction {
   stat = story.stats.get(at) else return whole(0)
   last = choices.last() else return whole(stat.start)
-  exactly_changed(value_after(story, choices[..choices.size - 1], at), stat, last.percents[at])
+  exactly_after(value_after(story, choices[..choices.size - 1], at), stat, last.changes[at])
 }
 
 pub spec fn is_let_in(story: Story, scene: Scene, choices: [Choice]) -> Bool {

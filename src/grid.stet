@@ -10,16 +10,16 @@ import ./exact {
   is_reachable_unrounded, leads_to, leads_to_eased, meets_eased, value_after,
 }
 import ./search { Verdict }
-import ./spans { Fraction, exactly_changed, meets, whole }
-import ./stats { Percent, Stat, Value }
+import ./spans { Fraction, exactly_after, meets, whole }
+import ./stats { Stat, Value }
 import ./story { Choice, Condition, Scene, Story }
 import ./unrounded { is_true_verdict }
 
 part grid_proofs
 
-// Rounding adds less than one level of error, and only in a change, which takes away at least 1% of
-// the error so far. So however long the story is, the error stays under 100 levels, which is a
-// thousandth of the range.
+// Rounding adds less than one level of error at the start and in each choice. So in a story of up
+// to 100 scenes, the error stays under 100 levels, which is a thousandth of the range.
+pub const max_scenes = 100
 const top = 100_000
 
 // How far a trait is from the worse end of its range.
@@ -33,10 +33,17 @@ data Axis { aim: Aim, stat: Stat, lean: Lean }
 
 data Player { x: Level, y: Level }
 
+// What a choice does to a level: it keeps a percentage of it, and then adds some levels.
+data Shift { kept: Share, added: Levels }
+
+type Share = Int where 0 <= it <= 100
+type Levels = Int where -65_535 * top <= it <= 65_535 * top
+
 // Returns what each scene's verdict would be without rounding. That only holds for the scenes that
 // ask for nothing but these aims.
 pub fn verdicts(story: Story, first: Aim, second: Aim) -> List<Verdict> {
   require first.stat < story.stats.size, second.stat < story.stats.size
+  require story.scenes.size <= max_scenes
   claim result.size == story.scenes.size
   claim every at, verdict in result {
     if asks_only_for(story, at, first, second) {
@@ -126,10 +133,11 @@ fn arrivals(story: Story, x: Axis, y: Axis, earlier: [List<Player>]) -> List<Hei
   for choice in scene.entrances {
     invariant earlier.size != story.start or highest[x.start()] >= y.start()
 
+    (x_shift, y_shift) = (x.shift(choice), y.shift(choice))
     for at, before in earlier[choice.from] {
       invariant has_arrivals(x, y, choice, earlier[choice.from][..at], highest)
 
-      player = after(x, y, choice, before)
+      player = Player { x: moved(before.x, x_shift, x.lean), y: moved(before.y, y_shift, y.lean) }
       highest[player.x] = max(highest[player.x], Height(player.y))
     }
   }
@@ -164,12 +172,6 @@ fn unbeaten(highest: [Height], least_x: Size, least_y: Size) -> List<Player> {
   best
 }
 
-fn after(x: Axis, y: Axis, choice: Choice, before: Player) -> Player {
-  claim never panics
-
-  Player { x: moved(before.x, x.gain(choice), x.lean), y: moved(before.y, y.gain(choice), y.lean) }
-}
-
 fn Axis.range(self) -> Int { Int(@stat.max) - @stat.min }
 
 // How many points a value is from the worse end of the range.
@@ -177,25 +179,41 @@ fn Axis.points(self, value: Value) -> Int {
   if @aim.is_high { Int(value) - @stat.min } else { Int(@stat.max) - value }
 }
 
+// How many levels there are in some points.
+fn Axis.levels(self, points: Int) -> Levels {
+  require -65_535 <= points <= 65_535
+
+  scaled = points * top
+  if @lean == :generous { scaled.ceil_div(@range()) } else { scaled.floor_div(@range()) }
+}
+
 fn Axis.start(self) -> Level {
   claim never panics
 
-  scaled = @points(@stat.start) * top
-  Level(if @lean == :generous { scaled.ceil_div(@range()) } else { scaled.floor_div(@range()) })
+  Level(@levels(@points(@stat.start)))
 }
 
-// A choice's change to the trait, which is positive if it's toward the better end.
-fn Axis.gain(self, choice: Choice) -> Percent {
-  percent = choice.percents[@aim.stat]
-  if @aim.is_high { percent } else { -percent }
-}
-
-fn moved(level: Level, gain: Percent, lean: Lean) -> Level {
+fn Axis.shift(self, choice: Choice) -> Shift {
   claim never panics
 
-  kept = u32(100 - gain.abs())
-  added = u32(top * max(gain, 0) + if lean == :generous { 99 } else { 0 })
-  (level * kept + added) / 100
+  sign = if @aim.is_high { 1 } else { -1 }
+  match choice.changes[@aim.stat] {
+    :keep => Shift { kept: 100, added: 0 }
+    :percent(percent) => Shift {
+      kept: 100 - percent.abs(),
+      added: top / 100 * max(sign * percent, 0),
+    }
+    :points(points) => Shift { kept: 100, added: @levels(sign * Int(points)) }
+    :set(value) => Shift { kept: 0, added: @levels(@points(value)) }
+  }
+}
+
+// Points stop at the end of the range.
+fn moved(level: Level, shift: Shift, lean: Lean) -> Level {
+  claim never panics
+
+  kept = (level * u32(shift.kept) + if lean == :generous { 99 } else { 0 }) / 100
+  Level((shift.added + kept).clamp(0, top))
 }
 
 // The lowest level that meets all that a scene asks of this aim. It may be above the top.

@@ -17,7 +17,14 @@ spec fn is_admitted(scene: Scene, x: Axis, y: Axis, player: Player) -> Bool {
 
 spec fn level_after(axis: Axis, choices: [Choice]) -> Level {
   last = choices.last() else return axis.start()
-  moved(level_after(axis, choices[..choices.size - 1]), axis.gain(last), axis.lean)
+  moved(level_after(axis, choices[..choices.size - 1]), axis.shift(last), axis.lean)
+}
+
+spec fn after(x: Axis, y: Axis, choice: Choice, before: Player) -> Player {
+  Player {
+    x: moved(before.x, x.shift(choice), x.lean),
+    y: moved(before.y, y.shift(choice), y.lean),
+  }
 }
 
 spec fn player_after(x: Axis, y: Axis, choices: [Choice]) -> Player {
@@ -163,9 +170,9 @@ proof fn nobody_is_invented(
   }
 }
 
-proof fn a_lead_is_kept(low: Level, high: Level, gain: Percent, lean: Lean) {
+proof fn a_lead_is_kept(low: Level, high: Level, shift: Shift, lean: Lean) {
   require low <= high
-  claim moved(low, gain, lean) <= moved(high, gain, lean)
+  claim moved(low, shift, lean) <= moved(high, shift, lean)
 }
 
 proof fn nobody_is_lost(
@@ -189,8 +196,8 @@ proof fn nobody_is_lost(
         is_matched(players, player_after(x, y, choices))
       }
     } by {
-      a_lead_is_kept(before.x, rival.x, x.gain(choice), x.lean)
-      a_lead_is_kept(before.y, rival.y, y.gain(choice), y.lean)
+      a_lead_is_kept(before.x, rival.x, x.shift(choice), x.lean)
+      a_lead_is_kept(before.y, rival.y, y.shift(choice), y.lean)
       prove arrives(story, x, y, earlier, after(x, y, choice, rival))
     }
   }
@@ -246,73 +253,52 @@ spec fn exact_level(axis: Axis, value: Fraction) -> Fraction {
   Fraction { numerator: points * top, denominator: axis.range() * value.denominator }
 }
 
-// Whether a level is off by less than 100, and only in the way that it leans.
-spec fn is_close(level: Level, exact: Fraction, lean: Lean) -> Bool {
+// Whether a level is off by less than the margin, and only in the way that it leans.
+spec fn is_close(level: Level, exact: Fraction, lean: Lean, margin: Int) -> Bool {
   excess = level * exact.denominator - exact.numerator
   exact.denominator > 0
-    and 0 <= (if lean == :generous { excess } else { -excess }) < 100 * exact.denominator
+    and 0 <= (if lean == :generous { excess } else { -excess }) < margin * exact.denominator
 }
 
-spec fn exactly_moved(exact: Fraction, gain: Percent) -> Fraction {
-  Fraction {
-    numerator: exact.numerator * (100 - gain.abs()) + top * max(gain, 0) * exact.denominator,
-    denominator: exact.denominator * 100,
-  }
-}
+proof fn move_stays_close(axis: Axis, level: Level, value: Fraction, choice: Choice, margin: Int) {
+  require value.denominator > 0, axis.stat.accepts(choice.changes[axis.aim.stat])
+  require is_close(level, exact_level(axis, value), axis.lean, margin)
 
-proof fn error_is_bounded(error: Int, slip: Int, kept: Int, unit: Int) {
-  require unit > 0,
-    0 <= error < 100 * unit,
-    0 <= slip <= 99,
-    0 <= kept <= 100,
-    kept < 100 or slip == 0
-  claim 0 <= error * kept + slip * unit < 10_000 * unit
-}
-
-proof fn move_stays_close(level: Level, exact: Fraction, gain: Percent, lean: Lean) {
-  require is_close(level, exact, lean)
-  claim is_close(moved(level, gain, lean), exactly_moved(exact, gain), lean)
-
-  spec kept = 100 - gain.abs()
-  spec error = level * exact.denominator - exact.numerator
-  spec slip = moved(level, gain, lean) * 100 - level * kept - top * max(gain, 0)
-
-  // The old error shrinks with the change, and rounding adds its slip.
-  spec next = exactly_moved(exact, gain)
-  prove moved(level, gain, lean) * next.denominator - next.numerator
-    == error * kept + slip * exact.denominator
-
-  if lean == :generous {
-    error_is_bounded(error, slip, kept, exact.denominator)
-  } else {
-    error_is_bounded(-error, -slip, kept, exact.denominator)
-  }
-}
-
-proof fn a_change_moves_the_level(axis: Axis, value: Fraction, choice: Choice) {
-  claim exact_level(axis, exactly_changed(value, axis.stat, choice.percents[axis.aim.stat]))
-    == exactly_moved(exact_level(axis, value), axis.gain(choice))
-}
-
-proof fn level_stays_close(story: Story, axis: Axis, choices: [Choice]) {
-  require is_axis_of(story, axis)
-  claim value_after(story, choices, axis.aim.stat).denominator > 0
+  spec next = exactly_after(value, axis.stat, choice.changes[axis.aim.stat])
+  claim next.denominator > 0
   claim is_close(
-    level_after(axis, choices),
-    exact_level(axis, value_after(story, choices, axis.aim.stat)),
+    moved(level, axis.shift(choice), axis.lean),
+    exact_level(axis, next),
     axis.lean,
+    margin + 1,
   )
+}
+
+// Whether these choices lead from the start to a scene, if nothing is required on the way.
+spec fn is_way_to(story: Story, choices: [Choice], at: Int) -> Bool {
+  scene = story.scenes.get(at) else return false
+  last = choices.last() else return at == story.start
+  scene.entrances.has(last) and is_way_to(story, choices[..choices.size - 1], last.from)
+}
+
+proof fn level_stays_close(story: Story, axis: Axis, at: Size, choices: [Choice]) {
+  require is_axis_of(story, axis), is_way_to(story, choices, at)
+
+  spec value = value_after(story, choices, axis.aim.stat)
+  claim choices.size <= at and value.denominator > 0
+  claim is_close(level_after(axis, choices), exact_level(axis, value), axis.lean, choices.size + 1)
+
+  decreases choices.size
 
   if choices.last() is some(last) {
     spec before = choices[..choices.size - 1]
-    spec value = value_after(story, before, axis.aim.stat)
-    level_stays_close(story, axis, before)
-    a_change_moves_the_level(axis, value, last)
+    level_stays_close(story, axis, last.from, before)
     move_stays_close(
+      axis,
       level_after(axis, before),
-      exact_level(axis, value),
-      axis.gain(last),
-      axis.lean,
+      value_after(story, before, axis.aim.stat),
+      last,
+      choices.size,
     )
   }
 }
@@ -325,7 +311,7 @@ spec fn is_between(lean: Lean, on_grid: Bool, tightened: Bool, exact: Bool, ease
 }
 
 proof fn condition_is_close(axis: Axis, level: Level, value: Fraction, condition: Condition) {
-  require value.denominator > 0, is_close(level, exact_level(axis, value), axis.lean)
+  require value.denominator > 0, is_close(level, exact_level(axis, value), axis.lean, 100)
   require asks_for(condition, axis.aim)
   claim is_between(
     axis.lean,
@@ -338,14 +324,15 @@ proof fn condition_is_close(axis: Axis, level: Level, value: Fraction, condition
 
 // Whether these axes lean the same way, and cover all that's asked on the way to the scene.
 spec fn is_game_for(story: Story, x: Axis, y: Axis, at: Size) -> Bool {
-  is_axis_of(story, x)
+  story.scenes.size <= max_scenes
+    and is_axis_of(story, x)
     and is_axis_of(story, y)
     and x.lean == y.lean
     and asks_only_for(story, at, x.aim, y.aim)
 }
 
 proof fn admission_is_close(story: Story, x: Axis, y: Axis, at: Size, choices: [Choice]) {
-  require at < story.scenes.size, is_game_for(story, x, y, at)
+  require is_game_for(story, x, y, at), is_way_to(story, choices, at)
 
   spec scene = story.scenes[at]
   claim is_between(
@@ -356,8 +343,8 @@ proof fn admission_is_close(story: Story, x: Axis, y: Axis, at: Size, choices: [
     is_let_in_eased(story, scene, choices, 1),
   )
 
-  level_stays_close(story, x, choices)
-  level_stays_close(story, y, choices)
+  level_stays_close(story, x, at, choices)
+  level_stays_close(story, y, at, choices)
   prove every condition in scene.conditions {
     story.stats.get(condition.stat) is some(stat)
       and is_between(
@@ -389,9 +376,16 @@ proof fn route_is_close(story: Story, x: Axis, y: Axis, at: Size, choices: [Choi
     leads_to(story, choices, at),
     leads_to_eased(story, choices, at, 1),
   )
+
+  // This is for the induction, since levels are only known to be close on a real way there.
+  claim is_way_to(story, choices, at)
+    or not (leads_on_grid(story, x, y, choices, at)
+      or leads_to_eased(story, choices, at, -1)
+      or leads_to(story, choices, at)
+      or leads_to_eased(story, choices, at, 1))
   decreases choices.size
 
-  admission_is_close(story, x, y, at, choices)
+  if is_way_to(story, choices, at) { admission_is_close(story, x, y, at, choices) }
   if choices.last() is some(last) and story.scenes[at].entrances.has(last) {
     route_is_close(story, x, y, last.from, choices[..choices.size - 1])
   }

@@ -155,6 +155,36 @@ test "a choice with a second arrow is refused, but other punctuation isn't" with
   })
 }
 
+test "a value outside its range, or a second change to a trait, is refused" with scenarios {
+  with_tool(() => {
+    write_file(
+      "key.story",
+      """
+        trait key 0..1 starts 0
+        scene hall
+          choice Take one -> door: key = 1
+          choice Take both -> door: key = 2
+        ending door
+        """,
+    )
+    write_file(
+      "purse.story",
+      """
+        trait gold 0..50 starts 10
+        scene hall
+          choice Beg -> door: gold +5
+          choice Gamble -> door: gold = 0, gold +5
+        ending door
+        """,
+    )
+
+    expect run_command("key.story")
+      == CommandResult { exit_code: 2, stderr: "key.story:4: this choice sets key outside 0..1\n" }
+    expect run_command("purse.story")
+      == CommandResult { exit_code: 2, stderr: "purse.story:4: this choice changes gold twice\n" }
+  })
+}
+
 test "neither a mistake nor its file's name can control the terminal" with scenarios {
   with_tool(() => {
     write_file("a\u{1b}[8m", "scene s \u{1b}[8m")

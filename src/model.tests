@@ -4,6 +4,7 @@
 type SceneNumber = Int where 0 <= it <= 4
 type Level = Int where 0 <= it <= 12
 type Share = Int where -100 <= it <= 100
+type Amount = Int where -14 <= it <= 14
 
 pub type Mode = down | nearest | even | up
 
@@ -19,6 +20,11 @@ pub table Sign | text: Str {
 pub data Fork { from: SceneNumber, skip: Bool, x: Share, y: Share }
 pub data Gate { scene: SceneNumber, is_on_x: Bool, sign: Sign, bound: Level }
 
+pub type Effect = percent(Share) | points(Amount) | set(Level)
+
+// Gives one of the choices another effect on a trait. Choices are counted round and round.
+pub data Deal { choice: u8, is_on_x: Bool, effect: Effect }
+
 // Scenes s0 to s5, of which s5 is the ending, and traits x in 0..12 and y in -3..20. Each scene has
 // a choice that leads to the next, and the forks add more.
 pub data Plan {
@@ -28,31 +34,51 @@ pub data Plan {
   spine: [(Share, Share); 5],
   forks: Forks,
   gates: Gates,
+  deals: Deals = [],
 }
 
 type Forks = List<Fork> where it.size <= 10
 type Gates = List<Gate> where it.size <= 4
+type Deals = List<Deal> where it.size <= 8
 
 pub const scene_count = 6
 
-pub data Move { label: Text, from: Int, to: Int, x: Int, y: Int }
+pub data Move { label: Text, from: Int, to: Int, x: Effect, y: Effect }
 
 pub fn Plan.moves(self) -> List<Move> {
   var moves = List<Move>()
   for from, (x, y) in @spine {
-    moves.push(Move { label: "go{from}", from, to: from + 1, x, y })
+    moves.push(Move { label: "go{from}", from, to: from + 1, x: :percent(x), y: :percent(y) })
   }
 
   for n, fork in @forks {
     to = if fork.skip and fork.from < 4 { fork.from + 2 } else { fork.from + 1 }
-    moves.push(Move { label: "fork{n}", from: fork.from, to, x: fork.x, y: fork.y })
+    moves.push(Move {
+      label: "fork{n}",
+      from: fork.from,
+      to,
+      x: :percent(fork.x),
+      y: :percent(fork.y),
+    })
+  }
+
+  for deal in @deals {
+    edit move = moves[Int(deal.choice) % moves.size]
+    if deal.is_on_x { move.x = deal.effect } else { move.y = deal.effect }
   }
 
   moves
 }
 
-fn change_text(stat: Str, percent: Int) -> List<Text> {
-  if percent == 0 { [] } else { ["{stat} {if percent > 0 { "+" } else { "" }}{percent}%"] }
+fn signed(number: Int) -> Text { "{if number > 0 { "+" } else { "" }}{number}" }
+
+fn change_text(stat: Str, effect: Effect) -> List<Text> {
+  match effect {
+    :percent(0) | :points(0) => []
+    :percent(percent) => ["{stat} {signed(percent)}%"]
+    :points(points) => ["{stat} {signed(points)}"]
+    :set(value) => ["{stat} = {value}"]
+  }
 }
 
 // The file lists the start and then the other scenes backward, so that they have to be sorted.
@@ -84,7 +110,19 @@ pub fn Plan.gates_of(self, scene: Int) -> List<Gate> {
   @gates.filter(gate => gate.scene + 1 == scene)
 }
 
-fn Plan.moved(self, value: Int, percent: Int, low: Int, high: Int) -> Int {
+// The value and the result are in parts of `one`, which has to be fine enough to need no rounding.
+fn exactly_moved(value: Int, effect: Effect, low: Int, high: Int, one: Int) -> Int {
+  match effect {
+    :percent(percent) if percent > 0 => value + (high * one - value) * percent / 100
+    :percent(percent) => value + (value - low * one) * percent / 100
+    :points(points) if points > 0 => min(value + points * one, high * one)
+    :points(points) => max(value + points * one, low * one)
+    :set(chosen) => chosen * one
+  }
+}
+
+fn Plan.moved(self, value: Int, effect: Effect, low: Int, high: Int) -> Int {
+  :percent(percent) = effect else return exactly_moved(value, effect, low, high, one: 1)
   hundredths = if percent > 0 { (high - value) * percent } else { (value - low) * -percent }
   (whole, rest) = (hundredths / 100, hundredths % 100)
   goes_up = match @mode {
@@ -163,9 +201,8 @@ pub fn Plan.reached_without_rounding(self) -> List<Bool> {
   while next < players.size {
     player = players[next]
     for move in moves.filter(move => move.from == player.scene) {
-      x = player.x + move.x * (if move.x > 0 { 12 * one - player.x } else { player.x }) / 100
-      y = player.y
-        + move.y * (if move.y > 0 { 20 * one - player.y } else { player.y + 3 * one }) / 100
+      x = exactly_moved(player.x, move.x, 0, 12, one)
+      y = exactly_moved(player.y, move.y, -3, 20, one)
       if @gates_of(move.to).all(gate => gate.passes(x, y, one)) {
         players.push(Player { scene: move.to, x, y })
       }

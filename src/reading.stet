@@ -1,6 +1,6 @@
 // Turns a story file into a Story: it looks up the names, and puts the scenes in playing order.
 import graph
-import ./stats { Percent, Rounding, Stat, max_stats }
+import ./stats { Change, Rounding, Stat, max_stats }
 import ./story { Choice, Condition, Scene, StatIndex, Story }
 import ./syntax { ChoiceLine, Mistake, SceneLine }
 
@@ -43,7 +43,7 @@ pub fn read_story(file: [u8]) -> Story {
   }
 
   Story.of(draft.stats, draft.rounding else :nearest, ordered, start: positions[0])
-    else panic("the scenes are in playing order")
+    else panic("the scenes are in playing order, and each set value was checked")
 }
 
 fn Draft.add_line(edit self, text: Str, line: Int) {
@@ -113,18 +113,23 @@ fn Draft.add_choice(edit self, choice: ChoiceLine, line: Int) {
   from = @scenes.size - 1
   if @scenes.value_at(from).is_ending { fail Mistake { message: "an ending can't have choices" } }
 
-  var percents: [Percent; max_stats] = [0; max_stats]
-  for change in choice.changes {
-    stat = @find_stat(change.stat)
-    if percents[stat] != 0 {
-      fail Mistake { message: "this choice changes {change.stat} twice" }
+  var changes: [Change; max_stats] = [:keep; max_stats]
+  for effect in choice.effects {
+    at = @find_stat(effect.stat)
+    stat = @stats[at]
+    if changes[at] != :keep {
+      fail Mistake { message: "this choice changes {stat.name} twice" }
     }
 
-    percents[stat] = change.percent
+    if not stat.accepts(effect.change) {
+      fail Mistake { message: "this choice sets {stat.name} outside {stat.min}..{stat.max}" }
+    }
+
+    changes[at] = effect.change
   }
 
   @links.push(Link {
-    choice: Choice { label: choice.label, line, from, percents },
+    choice: Choice { label: choice.label, line, from, changes },
     target: choice.target,
   })
 }

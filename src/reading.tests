@@ -1,5 +1,5 @@
 import ./model { Plan }
-import ./stats { Value }
+import ./stats { Percent, Value }
 
 // Reads a story whose lines are separated by semicolons.
 fn read_lines(lines: Str) -> Story { read_story(lines.replace(";", "\n")) }
@@ -7,6 +7,12 @@ fn read_lines(lines: Str) -> Story { read_story(lines.replace(";", "\n")) }
 fn mistake_in(lines: Str) -> Text {
   _ = read_lines(lines) catch e { return "{e.line}: {e.message}" }
   "no mistake"
+}
+
+fn only(stat: StatIndex, change: Change) -> [Change; max_stats] {
+  var changes: [Change; max_stats] = [:keep; max_stats]
+  changes[stat] = change
+  changes
 }
 
 test "scenes are put in playing order, and the first in the file is the start" {
@@ -24,7 +30,7 @@ test "traits are looked up by name" {
   )
   expect story.scenes[1].conditions == [Condition { stat: 1, comparison: :below, bound: 2 }]
   expect story.scenes[1].entrances
-    == [Choice { label: "Go", line: 4, from: 0, percents: [0, -5, 0, 0, 0, 0, 0, 0] }]
+    == [Choice { label: "Go", line: 4, from: 0, changes: only(1, :percent(-5)) }]
 }
 
 test "rounding is to the nearest unless the story says otherwise" {
@@ -74,6 +80,14 @@ test "a mistake names its line" {
   expect mistake_in("ending a; choice Go -> a") == "2: an ending can't have choices"
   expect mistake_in("scene a; choice Go -> b") == "2: there's no scene called b"
   expect mistake_in("scene a") == "1: a has no choices, so give it one or write `ending a`"
+}
+
+test "a trait is only set within its range, and changed once in any way" {
+  start = "trait x -2..9 starts 0; scene a; choice Go -> b:"
+  expect mistake_in("{start} x = {each(-2, 9)}; ending b") == "no mistake"
+  expect mistake_in("{start} x = {each(-3, 10)}") == "3: this choice sets x outside -2..9"
+  expect mistake_in("{start} x {each("= 0", "+5", "+5%")}, x {each("= 0", "+5", "+5%")}")
+    == "3: this choice changes x twice"
 }
 
 test "there can be eight traits, but not nine" {
@@ -141,17 +155,16 @@ test "a choice is what follows its only arrow, or else is refused" (
   }
 
   expect not has_second_arrow and joined(remark).is_blank()
-  expect story.scenes.first_where(scene => scene.name == "s1")?.entrances == [
-    Choice { label: words.trim(), line: 4, from: story.start, percents: [30, 0, 0, 0, 0, 0, 0, 0] },
-  ]
+  expect story.scenes.first_where(scene => scene.name == "s1")?.entrances
+    == [Choice { label: words.trim(), line: 4, from: story.start, changes: only(0, :percent(30)) }]
 }
 
 const room_count = 6
 
 type Room = Int where 0 <= it < room_count
-type Change = Percent where it != 0
+type Share = Percent where it != 0
 
-data Door { from: Room, to: Room, stat: StatIndex, percent: Change }
+data Door { from: Room, to: Room, stat: StatIndex, percent: Share }
 
 // A story of any shape, with eight traits. Unlike a Plan, it may have loops, several endings, and
 // scenes that nothing leads to.
@@ -218,10 +231,9 @@ test "a story has just what its file says, however its scenes have to be sorted"
     var entrances = List<Choice>()
     for n, door in maze.doors {
       if door.to != room { continue }
-      var percents: [Percent; max_stats] = [0; max_stats]
-      percents[door.stat] = door.percent
+      changes = only(door.stat, :percent(door.percent))
       from = names.find("r{door.from}") else panic("each room is a scene")
-      entrances.push(Choice { label: "{n}", line: maze.line_of("choice {n} "), from, percents })
+      entrances.push(Choice { label: "{n}", line: maze.line_of("choice {n} "), from, changes })
     }
 
     is_ending = not maze.doors.any(door => door.from == room)

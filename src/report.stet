@@ -119,7 +119,7 @@ fn stalled_changes(search: Search) -> List<StalledChange> {
   for target in search.story.scenes {
     for choice in target.entrances {
       for stat in 0..search.story.stats.size {
-        if choice.percents[stat] == 0 { continue }
+        if choice.percent(stat) == 0 { continue }
         stall = stalls.find_stall(search, target, choice, stat) else continue
         changes.push(StalledChange { choice, stat, stall })
       }
@@ -138,7 +138,7 @@ table stall_heading(extent: Extent) -> Str {
 
 fn StalledChange.describe(self, story: Story) -> Text {
   name = story.stats[@stat].name
-  percent = @choice.percents[@stat]
+  percent = @choice.percent(@stat)
   change = "{quote(@choice)}: {name} {if percent > 0 { "+" } else { "" }}{percent}%"
   (lowest, highest) = @stall.range else return change
   upper = if highest == lowest { "" } else { " to {highest}" }

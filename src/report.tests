@@ -122,6 +122,12 @@ test "a trait at the end of its range has lost nothing to rounding" {
   expect found.outcome == :clean and not found.text.contains("no effect")
 }
 
+test "points and set values are never listed as doing nothing, or put in doubt" {
+  found = report_on_hall("choice Pay -> open: {each("y -10", "y = 0", "x = 96")}", each(1, 1000))
+  expect not found.text.contains("no effect") and not found.text.contains("couldn't be checked")
+  expect found.outcome == :clean
+}
+
 test "a player who can't take a choice isn't counted when the limit hides one who can" {
   file = """
     rounding down
@@ -147,7 +153,8 @@ data Trial {
 }
 
 fn try_change(plan: Plan, move: Move, name: Str, players: [Player]) -> Trial {
-  (percent, low, high) = if name == "x" { (move.x, 0, 12) } else { (move.y, -3, 20) }
+  (effect, low, high) = if name == "x" { (move.x, 0, 12) } else { (move.y, -3, 20) }
+  percent = if effect is :percent(share) { share } else { 0 }
   goal = if percent > 0 { high } else { low }
   turns = players.map(player => (player, plan.attempt(player, move)))
   pairs = turns.map(((was, now)) => if name == "x" { (was.x, now.x) } else { (was.y, now.y) })

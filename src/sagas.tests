@@ -6,7 +6,9 @@ import random { Rng }
 data Virtue { name: Text, min: Int, max: Int, start: Int, has_floors: Bool }
 
 data Need { virtue: Int, is_strict: Bool, bound: Int }
-data Turn { from: Int, percents: [Int; 2] }
+type Effect = percent(Int) | points(Int) | set(Int)
+
+data Turn { from: Int, effects: [Effect; 2] }
 data Stage { needs: List<Need>, turns: List<Turn> }  // The turns are those that lead here.
 
 // Scenes s0, s1 and so on, of which the last few are endings. A third trait, mood, is only required
@@ -27,25 +29,43 @@ pub fn Saga.draw(seed: u64, max_scenes: Int, ranges: [(Int, Int)]) -> Saga {
 
   var saga = Saga { virtues, stages: [Stage { needs: [], turns: [] }] }
   last = rng.between(8, max_scenes) - 1
-  for at in 1..=last { saga.add_scene(edit rng, at) }
+  has_prices = rng.chance(0.5)
+  for at in 1..=last { saga.add_scene(edit rng, at, has_prices) }
 
   best = saga.best_players(0.0)[last]
   for _ in 0..ending_count {
     player = rng.choice(best) else [0.0, 0.0]
     needs = [0, 1].map(virtue => saga.need_near(edit rng, virtue, player[virtue]))
-    saga.stages.push(Stage { needs, turns: [Turn { from: last, percents: [0, 0] }] })
+    saga.stages.push(Stage { needs, turns: [Turn { from: last, effects: [:percent(0); 2] }] })
   }
 
   saga
 }
 
-fn Saga.add_scene(edit self, edit rng: Rng, at: Int) {
+fn Saga.add_scene(edit self, edit rng: Rng, at: Int, has_prices: Bool) {
   (x, y) = (@virtues[0].sign(), @virtues[1].sign())
-  turns: List<Turn> = [
-    Turn { from: at - 1, percents: [x * rng.between(1, 30), -y * rng.between(1, 30)] },
-    Turn { from: at - 1, percents: [-x * rng.between(1, 30), y * rng.between(1, 30)] },
-    Turn { from: max(at - rng.between(1, 2), 0), percents: [rng.between(-10, 10), 0] },
+  var turns: List<Turn> = [
+    Turn {
+      from: at - 1,
+      effects: [:percent(x * rng.between(1, 30)), :percent(-y * rng.between(1, 30))],
+    },
+    Turn {
+      from: at - 1,
+      effects: [:percent(-x * rng.between(1, 30)), :percent(y * rng.between(1, 30))],
+    },
+    Turn {
+      from: max(at - rng.between(1, 2), 0),
+      effects: [:percent(rng.between(-10, 10)), :percent(0)],
+    },
   ]
+
+  for edit turn in turns {
+    for n, virtue in @virtues {
+      if has_prices and rng.chance(0.25) {
+        turn.effects[n] = virtue.price(edit rng, turn.effects[n])
+      }
+    }
+  }
 
   var needs = List<Need>()
   if rng.chance(0.15) {
@@ -68,8 +88,31 @@ fn Virtue.sign(self) -> Int {
 
 fn Virtue.thousandth(self) -> F64 { F64(@max - @min) / 1000.0 }
 
-fn Virtue.moved(self, value: F64, percent: Int) -> F64 {
-  value + F64(percent) / 100.0 * if percent > 0 { F64(@max) - value } else { value - F64(@min) }
+// Points that do about as much as a percentage, or now and then a set value.
+fn Virtue.price(self, edit rng: Rng, effect: Effect) -> Effect {
+  if effect is :percent(percent) and rng.chance(0.9) {
+    return :points(percent.sign() * (percent.abs() * (@max - @min)).ceil_div(200))
+  }
+
+  :set(rng.between(@min, @max))
+}
+
+fn Virtue.moved(self, value: F64, effect: Effect) -> F64 {
+  match effect {
+    :percent(percent) if percent > 0 => value + F64(percent) / 100.0 * (F64(@max) - value)
+    :percent(percent) => value + F64(percent) / 100.0 * (value - F64(@min))
+    :points(points) => (value + F64(points)).clamp(F64(@min), F64(@max))
+    :set(chosen) => F64(chosen)
+  }
+}
+
+fn Virtue.change_text(self, effect: Effect) -> Text {
+  match effect {
+    :percent(0) | :points(0) => ""
+    :percent(percent) => ", {@name} {if percent > 0 { "+" } else { "" }}{percent}%"
+    :points(points) => ", {@name} {if points > 0 { "+" } else { "" }}{points}"
+    :set(value) => ", {@name} = {value}"
+  }
 }
 
 pub fn Saga.file(self) -> Text {
@@ -91,10 +134,7 @@ pub fn Saga.file(self) -> Text {
       for n, turn in target.turns {
         if turn.from != at { continue }
         file.add("\nchoice Go -> s{to}: mood {if n == 0 { "+" } else { "-" }}100%")
-        for virtue, percent in turn.percents {
-          if percent == 0 { continue }
-          file.add(", {@virtues[virtue].name} {if percent > 0 { "+" } else { "" }}{percent}%")
-        }
+        for virtue, effect in turn.effects { file.add(@virtues[virtue].change_text(effect)) }
       }
     }
 
@@ -114,8 +154,8 @@ fn Saga.best_players(self, ease: F64) -> List<List<Player>> {
     for turn in stage.turns {
       for before in best[turn.from] {
         player: Player = [
-          @virtues[0].moved(before[0], turn.percents[0]),
-          @virtues[1].moved(before[1], turn.percents[1]),
+          @virtues[0].moved(before[0], turn.effects[0]),
+          @virtues[1].moved(before[1], turn.effects[1]),
         ]
         if stage.needs.all(need => @meets(player, need, ease)) { arrivals.push(player) }
       }

@@ -1,6 +1,6 @@
-// A trait's value as it would be if nothing were rounded. Each change would add two decimal places
-// to that, so it's kept as a pair of bounds, which are equal for as long as twelve places will do.
-import ./stats { Percent, Stat, Value }
+// A trait's value as it would be if nothing were rounded. Each percentage would add two decimal
+// places to that, so it's kept as a pair of bounds, which are equal while twelve places will do.
+import ./stats { Change, Percent, Points, Stat, Value }
 import ./story { Condition, compares }
 
 const unit = 1_000_000_000_000
@@ -14,13 +14,26 @@ pub spec data Fraction { numerator: Int, denominator: Int }
 
 pub spec fn whole(value: Int) -> Fraction { Fraction { numerator: value, denominator: 1 } }
 
-// What a change makes of a value if nothing is rounded: value + (goal - value) * percent / 100.
+// What a percentage makes of a value if nothing is rounded: value + (goal - value) * percent / 100.
 pub spec fn exactly_changed(value: Fraction, stat: Stat, percent: Percent) -> Fraction {
   goal = Int(if percent > 0 { stat.max } else { stat.min })
   distance = goal * value.denominator - value.numerator
   Fraction {
     numerator: value.numerator * 100 + distance * percent.abs(),
     denominator: value.denominator * 100,
+  }
+}
+
+pub spec fn exactly_after(value: Fraction, stat: Stat, change: Change) -> Fraction {
+  match change {
+    :keep => value
+    :percent(percent) => exactly_changed(value, stat, percent)
+    :points(points) => {
+      one = value.denominator
+      numerator = max(min(value.numerator + points * one, stat.max * one), stat.min * one)
+      Fraction { numerator, denominator: one }
+    }
+    :set(chosen) => whole(chosen)
   }
 }
 
@@ -49,7 +62,25 @@ pub fn Span.union(self, other: Span) -> Span {
   Span { low: min(@low, other.low), high: max(@high, other.high) }
 }
 
-pub fn Span.changed(self, stat: Stat, percent: Percent) -> Span {
+pub fn Span.after(self, stat: Stat, change: Change) -> Span {
+  // Whatever value the span stood for, the new one has what that becomes without rounding.
+  claim every value: Fraction {
+    if is_within(value, self) { is_within(exactly_after(value, stat, change), result) }
+  }
+
+  match change {
+    :keep => self
+    :percent(percent) => @changed(stat, percent)
+    :points(points) => Span { low: moved(@low, stat, points), high: moved(@high, stat, points) }
+    :set(value) => Span.exactly(value)
+  }
+}
+
+fn moved(value: Trillionths, stat: Stat, points: Points) -> Trillionths {
+  (value + unit * Int(points)).clamp(unit * Int(stat.min), unit * Int(stat.max))
+}
+
+fn Span.changed(self, stat: Stat, percent: Percent) -> Span {
   // Whatever value the span stood for, the new one has what that becomes without rounding.
   claim every value in @low..=@high {
     goal = Int(if percent > 0 { stat.max } else { stat.min }) * unit

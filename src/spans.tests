@@ -23,6 +23,13 @@ test "a span stays tight around the exact value" (percents: Percents) {
   }
 }
 
+test "points move each end of a span, up to the end of the range" {
+  span = Span { low: -19 * unit - 1, high: 99 * unit + 1 }
+  expect span.after(trust(), :points(1)) == Span { low: -18 * unit - 1, high: 100 * unit }
+  expect span.after(trust(), :points(-1)) == Span { low: -20 * unit, high: 98 * unit + 1 }
+  expect span.after(trust(), :set(7)) == Span.exactly(7)
+}
+
 // The span's ends are halves and the bound is whole, so the halves between them show every outcome.
 test "a span meets or fails a condition only if all of it does" (a: Small, b: Small) {
   comparison = each(Comparison.all)

@@ -1,4 +1,4 @@
-// Finds the changes that stall, which means that there's distance left but they round to nothing.
+// Finds the percentages that stall, which means there's distance left but they round to nothing.
 import ./search { Search, State, has_all_of, no_state_is_missed }
 import ./stats { Value }
 import ./story { Choice, Scene, StatIndex, Step, Story, Values, replays }
@@ -36,7 +36,7 @@ spec fn moves(story: Story, choice: Choice, stat: StatIndex, values: Values) -> 
 spec fn is_stuck(story: Story, choice: Choice, stat: StatIndex, values: Values) -> Bool {
   story.stats.get(stat) is some(range)
     and not moves(story, choice, stat, values)
-    and values[stat] != if choice.percents[stat] > 0 { range.max } else { range.min }
+    and values[stat] != if choice.percent(stat) > 0 { range.max } else { range.min }
 }
 
 spec fn stalls_at(
@@ -57,7 +57,7 @@ spec fn stalls_at(
 // Returns none if there's nothing to report about the choice's change to this trait.
 pub fn find_stall(search: Search, target: Scene, choice: Choice, stat: StatIndex) -> Stall? {
   require choice.from < search.reaches.size, stat < search.story.stats.size
-  require choice.percents[stat] != 0
+  require choice.percent(stat) != 0
   spec sources = search.reaches[choice.from].states
   spec is_complete = search.reaches[choice.from].is_complete
   spec works = any state in sources {
@@ -82,7 +82,7 @@ pub fn find_stall(search: Search, target: Scene, choice: Choice, stat: StatIndex
   spec is_in_doubt = not is_complete
     and not sources.is_empty()
     and not (works and knows_who_counts)
-    and search.story.stats[stat].can_stall(choice.percents[stat], search.story.rounding)
+    and search.story.stats[stat].can_stall(choice.percent(stat), search.story.rounding)
 
   claim (result is not none) == (is_shown or is_in_doubt)
 
@@ -109,7 +109,7 @@ pub fn find_stall(search: Search, target: Scene, choice: Choice, stat: StatIndex
   }
 
   reach = search.reaches[choice.from]
-  goal = search.story.stats[stat].goal(choice.percents[stat])
+  goal = search.story.stats[stat].goal(choice.percent(stat))
   is_open = reach.states.any(state => target.admits(search.story.after(choice, state.values)))
   var has_worked = false, stalled: (Value, Value)? = none
   for at, state in reach.states {
@@ -151,7 +151,7 @@ pub fn find_stall(search: Search, target: Scene, choice: Choice, stat: StatIndex
 
   if stalled is not none and not has_worked { return Stall { extent: :undecided, range: stalled } }
 
-  can_stall = search.story.stats[stat].can_stall(choice.percents[stat], search.story.rounding)
+  can_stall = search.story.stats[stat].can_stall(choice.percent(stat), search.story.rounding)
   if reach.states.is_empty() or not can_stall { return none }
   Stall { extent: :unchecked, range: none }
 }
@@ -164,7 +164,7 @@ pub proof fn never_works(search: Search, route: [Step], entrance: Size, stat: St
   spec target = search.story.scenes[end.scene]
   spec choice = target.entrances[entrance]
 
-  require stat < search.story.stats.size, choice.percents[stat] != 0
+  require stat < search.story.stats.size, choice.percent(stat) != 0
 
   claim if find_stall(search, target, choice, stat) is some(stall) and stall.extent == :everyone {
     end.values[stat] == route[route.size - 2].values[stat]
@@ -181,7 +181,7 @@ pub proof fn only_takers_are_shown(search: Search, route: [Step], entrance: Size
   spec target = search.story.scenes[route[route.size - 1].scene]
   spec choice = target.entrances[entrance]
 
-  require stat < search.story.stats.size, choice.percents[stat] != 0
+  require stat < search.story.stats.size, choice.percent(stat) != 0
 
   claim if find_stall(search, target, choice, stat) is some(stall)
       and stall.extent != :undecided
@@ -206,7 +206,7 @@ pub proof fn no_problem_is_hidden(
   stat: StatIndex,
 ) {
   require identical(full.story, limited.story)
-  require choice.from < full.reaches.size, stat < full.story.stats.size, choice.percents[stat] != 0
+  require choice.from < full.reaches.size, stat < full.story.stats.size, choice.percent(stat) != 0
   require find_stall(full, target, choice, stat) is some(problem) and problem.extent == :everyone
   claim limited.verdict(choice.from) == :undecided
     or (find_stall(limited, target, choice, stat) is some(stall) and stall.extent != :some_players)

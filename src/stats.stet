@@ -1,4 +1,4 @@
-// A character's traits, and how a percentage changes one. The code calls a trait a stat, since
+// A character's traits, and how a choice changes one. The code calls a trait a stat, since
 // `trait` is a keyword.
 
 pub const max_stats = 8  // The spec's "a few small traits" are up to eight, of 16 bits each.
@@ -7,6 +7,11 @@ pub type Value = i16
 
 // A share of the distance left to the maximum, or if it's negative, to the minimum.
 pub type Percent = Int where -100 <= it <= 100
+
+pub type Points = i32 where -65_535 <= it <= 65_535
+
+// What a choice does to one trait.
+pub type Change = keep | percent(Percent) | points(Points) | set(Value)
 
 pub data Stat { name: Text, min: Value, max: Value, start: Value }
   where min < max and min <= start <= max
@@ -62,8 +67,32 @@ pub fn Stat.changed(self, value: Value, percent: Percent, rounding: Rounding) ->
   Value(value + change)
 }
 
-// Whether a change can round to nothing while there's distance left. If it can anywhere, it does so
-// one point from the end.
+// Whether a story may make this change. It can't set a value that's out of range.
+pub fn Stat.accepts(self, change: Change) -> Bool {
+  if change is :set(value) { @min <= value <= @max } else { true }
+}
+
+pub fn Stat.after(self, change: Change, value: Value, rounding: Rounding) -> Value {
+  claim never panics
+  claim match change {
+    :keep => result == value
+    :percent(percent) => result == @changed(value, percent, rounding)
+    :points(points) => result == max(min(value + points, @max), @min)
+    :set(chosen) => result == chosen
+  }
+
+  claim if @min <= value <= @max and @accepts(change) { @min <= result <= @max }
+
+  match change {
+    :keep => value
+    :percent(percent) => @changed(value, percent, rounding)
+    :points(points) => Value((Int(value) + points).clamp(@min, @max))
+    :set(chosen) => chosen
+  }
+}
+
+// Whether a percentage can round to nothing while there's distance left. If it can anywhere, it
+// does so one point from the end.
 pub fn Stat.can_stall(self, percent: Percent, rounding: Rounding) -> Bool {
   require percent != 0
   claim result == any value in @min..=@max {

@@ -37,3 +37,12 @@ test "a change can only stall if its share of one point rounds to nothing" {
 
   expect stalls == [[:down, :nearest, :even], [:down, :nearest, :even], [:down, :even], [:down], []]
 }
+
+test "points stop at the end of the range, and a set value isn't rounded" {
+  rounding = each(Rounding.all)
+  changes: List<Change> = [:keep, :points(1), :points(-30), :points(71), :points(-65_535), :set(7)]
+  expect changes.map(change => trust().after(change, 30, rounding)) == [30, 31, 0, 100, 0, 7]
+
+  wide = Stat { name: "wide", min: -32768, max: 32767, start: 0 }
+  expect wide.after(:points(65_535), each(-32768, 32767), rounding) == 32767
+}

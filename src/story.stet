@@ -1,5 +1,5 @@
 // A story without loops, and what it means to play one.
-import ./stats { Percent, Rounding, Stat, Value, max_stats }
+import ./stats { Change, Percent, Rounding, Stat, Value, max_stats }
 
 pub type Stats = List<Stat> where it.size <= max_stats
 pub type StatIndex = Int where 0 <= it < max_stats
@@ -21,8 +21,17 @@ pub data Condition { stat: StatIndex, comparison: Comparison, bound: Value }
 pub data Choice {
   label: Text,
   line: Int,
-  from: Size,                      // The scene that offers it.
-  percents: [Percent; max_stats],  // This is 0 for a trait that it leaves alone.
+  from: Size,  // The scene that offers it.
+  changes: [Change; max_stats],
+}
+
+// Returns 0 unless the choice changes this trait by a percentage.
+pub fn Choice.percent(self, stat: StatIndex) -> Percent {
+  if @changes[stat] is :percent(percent) { percent } else { 0 }
+}
+
+pub fn Choice.suits(self, stats: [Stat]) -> Bool {
+  every at, stat in stats { at < max_stats and stat.accepts(@changes[at]) }
 }
 
 pub data Scene {
@@ -42,12 +51,18 @@ pub type Story {
   claim @start < @scenes.size
   // There are no loops, since every choice leads to a later scene.
   claim leads_forward(@scenes)
+  claim sets_values_in_range(@stats, @scenes)
 
 fn leads_forward(scenes: [Scene]) -> Bool {
   every at, scene in scenes { scene.entrances.all(choice => choice.from < at) }
 }
 
-// Returns none unless the start is one of the scenes, and every choice leads to a later scene.
+fn sets_values_in_range(stats: Stats, scenes: [Scene]) -> Bool {
+  scenes.all(scene => scene.entrances.all(choice => choice.suits(stats)))
+}
+
+// Returns none unless the start is one of the scenes, and every choice leads to a later scene and
+// sets no trait outside its range.
 pub fn Story.of(
   take stats: Stats,
   rounding: Rounding,
@@ -56,7 +71,7 @@ pub fn Story.of(
 ) -> Story? {
   claim (result is not none)
     == (start < (old scenes).size and every at, scene in old scenes {
-      every choice in scene.entrances { choice.from < at }
+      every choice in scene.entrances { choice.from < at and choice.suits(old stats) }
     })
 
   claim if result is some(story) {
@@ -67,6 +82,7 @@ pub fn Story.of(
   }
 
   if start >= scenes.size or not leads_forward(scenes) { return none }
+  if not sets_values_in_range(stats, scenes) { return none }
   Story { stats, rounding, scenes, start }
 }
 
@@ -125,15 +141,15 @@ pub fn Story.start_values(self) -> Values {
 pub fn Story.after(self, choice: Choice, before: Values) -> Values {
   claim never panics
   claim every at, stat in @stats {
-    result[at] == stat.changed(before[at], choice.percents[at], @rounding)
+    result[at] == stat.after(choice.changes[at], before[at], @rounding)
   }
 
-  claim if is_in_range(self, before) { is_in_range(self, result) }
+  claim if is_in_range(self, before) and choice.suits(@stats) { is_in_range(self, result) }
 
   var values = before
   for at, stat in @stats {
-    percent = choice.percents[at]
-    if percent != 0 { values[at] = stat.changed(before[at], percent, @rounding) }
+    change = choice.changes[at]
+    if change != :keep { values[at] = stat.after(change, before[at], @rounding) }
   }
 
   values

@@ -1,7 +1,10 @@
 fn values(trust: Value, fear: Value) -> Values { [trust, fear, 0, 0, 0, 0, 0, 0] }
 
 fn choice(from: Size, trust: Percent = 0, fear: Percent = 0) -> Choice {
-  Choice { label: "Go", line: 0, from, percents: [trust, fear, 0, 0, 0, 0, 0, 0] }
+  var changes: [Change; max_stats] = [:keep; max_stats]
+  changes[0] = :percent(trust)
+  changes[1] = :percent(fear)
+  Choice { label: "Go", line: 0, from, changes }
 }
 
 fn scene(take entrances: List<Choice> = [], take conditions: List<Condition> = []) -> Scene {
@@ -47,4 +50,11 @@ test "a story has a start, and only leads forward" {
   expect story_of([scene(), scene([choice(1)])]) is none
   expect story_of([scene([choice(1)]), scene()]) is none
   expect story_of([scene()], start: 1) is none
+}
+
+test "a story only sets a trait within its range" {
+  (fear, is_in_range) = each((-11, false), (-10, true), (10, true), (11, false))
+  var scare = choice(0)
+  scare.changes[1] = :set(Value(fear))
+  expect (story_of([scene(), scene([scare])]) is not none) == is_in_range
 }

@@ -2,15 +2,15 @@
 import printf
 import scan
 import unicode
-import ./stats { Percent, Rounding, Stat, Value }
+import ./stats { Change, Percent, Points, Rounding, Stat, Value }
 import ./story { Comparison }
 
 pub type Line = blank | rounding(Rounding) | stat(Stat) | scene(SceneLine) | choice(ChoiceLine)
 
 pub data SceneLine { name: Text, is_ending: Bool, requirements: List<Requirement> }
 pub data Requirement { stat: Text, comparison: Comparison, bound: Value }
-pub data ChoiceLine { label: Text, target: Text, changes: List<Change> }
-pub data Change { stat: Text, percent: Percent }
+pub data ChoiceLine { label: Text, target: Text, effects: List<Effect> }
+pub data Effect { stat: Text, change: Change }
 
 pub data Mistake { message: Text }
 
@@ -86,7 +86,7 @@ fn read_comparison(edit input: scan.Scanner) -> Comparison {
   fail expected(input, "one of >=, <=, >, <, = and !=")
 }
 
-// Parses `Tell the truth -> hall: trust +20%, fear -5%`.
+// Parses `Tell the truth -> hall: trust +20%, gold -5, key = 1`.
 fn parse_choice(text: Str) -> ChoiceLine {
   (words, some(rest)) = text.cut_text("->")
     else fail Mistake { message: "a choice needs `->` and the scene that it leads to" }
@@ -99,25 +99,43 @@ fn parse_choice(text: Str) -> ChoiceLine {
     fail Mistake { message: "a choice needs some words before `->`" }
   }
 
-  var input = scan.new(rest), changes = List<Change>()
+  var input = scan.new(rest), effects = List<Effect>()
   target = read_name(edit input, "a scene's name")
-  while input.eat_token(if changes.is_empty() { ":" } else { "," }) {
+  while input.eat_token(if effects.is_empty() { ":" } else { "," }) {
     stat = read_name(edit input, "a trait's name")
-    changes.push(Change { stat, percent: read_percent(edit input) })
+    effects.push(Effect { stat, change: read_change(edit input) })
   }
 
   expect_end(edit input)
-  ChoiceLine { label, target, changes }
+  ChoiceLine { label, target, effects }
 }
 
-// The sign is required, since `trust 20%` could be read as setting the trait.
+fn read_change(edit input: scan.Scanner) -> Change {
+  if input.eat_token("=") { return :set(read_value(edit input)) }
+  is_percentage = input.rest.cut(',').0.contains("%")
+  if is_percentage { :percent(read_percent(edit input)) } else { :points(read_points(edit input)) }
+}
+
 fn read_percent(edit input: scan.Scanner) -> Percent {
   _ = input.skip_to_token()
   problem = expected(input, "a whole percentage from 1 to 100 with its sign, such as +20%")
-  sign = if input.eat("+") { 1 } else if input.eat("-") { -1 } else { fail problem }
-  size = input.eat_while(digits).to_int() else fail problem
-  if not 1 <= size <= 100 or not input.eat_token("%") { fail problem }
-  sign * size
+  percent = Percent.of(read_signed(edit input) else fail problem) else fail problem
+  if not input.eat_token("%") { fail problem }
+  percent
+}
+
+fn read_points(edit input: scan.Scanner) -> Points {
+  _ = input.skip_to_token()
+  problem = expected(input, "a change such as +20%, = 1 or -10, of 1 to 65535 points")
+  Points.of(read_signed(edit input) else fail problem) else fail problem
+}
+
+// Reads a number other than 0. The sign is required, since `trust 20` could be read as setting the
+// trait.
+fn read_signed(edit input: scan.Scanner) -> Int? {
+  sign = if input.eat("+") { 1 } else if input.eat("-") { -1 } else { return none }
+  size = try input.eat_while(digits).to_int()
+  if size == 0 { none } else { sign * size }
 }
 
 fn read_value(edit input: scan.Scanner) -> Value {

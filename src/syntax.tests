@@ -33,7 +33,10 @@ test "a label can hold any punctuation but an arrow" {
     == :choice(ChoiceLine {
       label: "„Tak”: #1 - > 2, 5%",
       target: "sala",
-      changes: [Change { stat: "trust", percent: 20 }, Change { stat: "fear", percent: -100 }],
+      effects: [
+        Effect { stat: "trust", change: :percent(20) },
+        Effect { stat: "fear", change: :percent(-100) },
+      ],
     })
 }
 
@@ -76,9 +79,23 @@ test "a number out of range is refused" {
 }
 
 test "a percentage is whole, signed and from 1 to 100" {
-  percent = each("20%", "+20", "+0%", "+101%", "-101%", "+2.5%", "+99999999999999999999%")
+  percent = each("20%", "+0%", "+101%", "-101%", "+2.5%", "+99999999999999999999%")
   expect mistake_in("choice Go -> a: x {percent}")
     == "expected a whole percentage from 1 to 100 with its sign, such as +20%, but found `{percent}`"
+}
+
+test "points and set values, beside a percentage" {
+  expect parse_line("choice Go -> a: gold -10, pass=-1, age+65535, trust +5 %") is :choice(choice)
+    and choice.effects.map(effect => effect.change)
+      == [:points(-10), :set(-1), :points(65_535), :percent(5)]
+}
+
+test "points are whole, signed and from 1 to 65535" {
+  points = each("20", "+0", "-0", "+65536", "-65536", "+ 5", "+99999999999999999999")
+  expect mistake_in("choice Go -> a: x {points}")
+    == "expected a change such as +20%, = 1 or -10, of 1 to 65535 points, but found `{points}`"
+  expect mistake_in("choice Go -> a: x +2.5") == "expected the end of the line, but found `.5`"
+  expect mistake_in("choice Go -> a: x = 5%") == "expected the end of the line, but found `%`"
 }
 
 test "no line makes it panic, or give a message that's unsafe to print" (rest: Text) {

@@ -185,14 +185,14 @@ fn after(story: Story, choice: Choice, before: Spans) -> Spans {
   claim every at in 0..max_stats {
     result[at]
       == if story.stats.get(at) is some(stat) {
-        before[at].changed(stat, choice.percents[at])
+        before[at].after(stat, choice.changes[at])
       } else {
         before[at]
       }
   }
 
   var values = before
-  for at, stat in story.stats { values[at] = before[at].changed(stat, choice.percents[at]) }
+  for at, stat in story.stats { values[at] = before[at].after(stat, choice.changes[at]) }
   values
 }
 
