@@ -20,17 +20,20 @@ pub spec fn is_pair(story: Story, first: Aim, second: Aim) -> Bool {
     and (first.stat != second.stat or first == second)
 }
 
-// Whether a scene, and every scene from which choices can lead to it, requires nothing else.
+pub spec fn ask_for_either(conditions: [Condition], first: Aim, second: Aim) -> Bool {
+  every condition in conditions { asks_for(condition, first) or asks_for(condition, second) }
+}
+
+// Whether a scene, and every scene and choice that can lead to it, requires nothing else.
 pub spec fn asks_only_for(story: Story, at: Size, first: Aim, second: Aim) -> Bool {
   decreases at
 
   scene = story.scenes.get(at) else return false
-  (every condition in scene.conditions {
-    asks_for(condition, first) or asks_for(condition, second)
-  })
-    and every choice in scene.entrances {
-      choice.from < at and asks_only_for(story, choice.from, first, second)
-    }
+  ask_for_either(scene.conditions, first, second) and every choice in scene.entrances {
+    ask_for_either(choice.conditions, first, second)
+      and choice.from < at
+      and asks_only_for(story, choice.from, first, second)
+  }
 }
 
 pub fn Aim.is_asked_by(self, condition: Condition) -> Bool {
@@ -89,11 +92,18 @@ pub fn scenes_asking_only_for(story: Story, first: Aim, second: Aim) -> List<Boo
   var answers = List<Bool>()
   for scene in story.scenes {
     answers.push(
-      scene.conditions.all(
-        condition => first.is_asked_by(condition) or second.is_asked_by(condition)
-      ) and scene.entrances.all(choice => answers[choice.from])
+      are_all_for(scene.conditions, first, second)
+        and scene.entrances.all(
+          choice => answers[choice.from] and are_all_for(choice.conditions, first, second)
+        )
     )
   }
 
   answers
+}
+
+fn are_all_for(conditions: [Condition], first: Aim, second: Aim) -> Bool {
+  claim result == ask_for_either(conditions, first, second)
+
+  conditions.all(condition => first.is_asked_by(condition) or second.is_asked_by(condition))
 }

@@ -2,7 +2,7 @@
 // however long the story is.
 import ./spans { Fraction, exactly_after, meets, whole }
 import ./stats { Stat }
-import ./story { Choice, Condition, Scene, StatIndex, Story, compares }
+import ./story { Choice, Condition, StatIndex, Story, compares }
 
 pub spec data Playthrough { choices: List<Choice> }
 
@@ -13,18 +13,22 @@ pub spec fn value_after(story: Story, choices: [Choice], at: StatIndex) -> Fract
   exactly_after(value_after(story, choices[..choices.size - 1], at), stat, last.changes[at])
 }
 
-pub spec fn is_let_in(story: Story, scene: Scene, choices: [Choice]) -> Bool {
-  every condition in scene.conditions {
+pub spec fn meets_all(story: Story, conditions: [Condition], choices: [Choice]) -> Bool {
+  every condition in conditions {
     meets(value_after(story, choices, condition.stat), condition)
   }
 }
 
-// Whether these choices lead from the start to a scene, and meet every requirement on the way.
+// Whether these choices lead from the start to a scene, and meet every requirement and `if` on
+// the way.
 pub spec fn leads_to(story: Story, choices: [Choice], at: Int) -> Bool {
   scene = story.scenes.get(at) else return false
-  if not is_let_in(story, scene, choices) { return false }
+  if not meets_all(story, scene.conditions, choices) { return false }
   last = choices.last() else return at == story.start
-  scene.entrances.has(last) and leads_to(story, choices[..choices.size - 1], last.from)
+  before = choices[..choices.size - 1]
+  scene.entrances.has(last)
+    and meets_all(story, last.conditions, before)
+    and leads_to(story, before, last.from)
 }
 
 pub spec fn is_reachable_unrounded(story: Story, at: Int) -> Bool {
@@ -40,8 +44,13 @@ pub spec fn meets_eased(value: Fraction, stat: Stat, condition: Condition, ease:
   compares(value.numerator * 1000, condition.comparison, bound * value.denominator)
 }
 
-pub spec fn is_let_in_eased(story: Story, scene: Scene, choices: [Choice], ease: Int) -> Bool {
-  every condition in scene.conditions {
+pub spec fn meets_all_eased(
+  story: Story,
+  conditions: [Condition],
+  choices: [Choice],
+  ease: Int,
+) -> Bool {
+  every condition in conditions {
     story.stats.get(condition.stat) is some(stat)
       and meets_eased(value_after(story, choices, condition.stat), stat, condition, ease)
   }
@@ -49,17 +58,20 @@ pub spec fn is_let_in_eased(story: Story, scene: Scene, choices: [Choice], ease:
 
 pub spec fn leads_to_eased(story: Story, choices: [Choice], at: Int, ease: Int) -> Bool {
   scene = story.scenes.get(at) else return false
-  if not is_let_in_eased(story, scene, choices, ease) { return false }
+  if not meets_all_eased(story, scene.conditions, choices, ease) { return false }
   last = choices.last() else return at == story.start
-  scene.entrances.has(last) and leads_to_eased(story, choices[..choices.size - 1], last.from, ease)
+  before = choices[..choices.size - 1]
+  scene.entrances.has(last)
+    and meets_all_eased(story, last.conditions, before, ease)
+    and leads_to_eased(story, before, last.from, ease)
 }
 
 pub spec fn is_reachable_eased(story: Story, at: Int, ease: Int) -> Bool {
   any play: Playthrough { leads_to_eased(story, play.choices, at, ease) }
 }
 
-// Whether a player gets to the scene with every requirement eased by a thousandth of its trait's
-// range, and none does with them all tightened by as much.
+// Whether a player gets to the scene with every requirement and `if` eased by a thousandth of its
+// trait's range, and none does with them all tightened by as much.
 pub spec fn hangs_on_a_thousandth(story: Story, at: Int) -> Bool {
   is_reachable_eased(story, at, 1) and not is_reachable_eased(story, at, -1)
 }

@@ -4,15 +4,15 @@
 // another on either trait can be forgotten. That leaves at most one player for each level. Levels
 // have to be rounded too, so the story is played twice: always in the player's favour, and always
 // against.
-import ./aims { Aim, asks_for, asks_only_for }
+import ./aims { Aim, ask_for_either, asks_for, asks_only_for }
 import ./exact {
-  Playthrough, hangs_on_a_thousandth, is_let_in, is_let_in_eased, is_reachable_eased,
+  Playthrough, hangs_on_a_thousandth, meets_all, meets_all_eased, is_reachable_eased,
   is_reachable_unrounded, leads_to, leads_to_eased, meets_eased, value_after,
 }
 import ./search { Verdict }
 import ./spans { Fraction, exactly_after, meets, whole }
 import ./stats { Stat, Value }
-import ./story { Choice, Condition, Scene, Story }
+import ./story { Choice, Condition, Story }
 import ./unrounded { is_true_verdict }
 
 part grid_proofs
@@ -104,18 +104,19 @@ fn scenes_reached(story: Story, x: Axis, y: Axis) -> List<Bool> {
 fn best_players(story: Story, x: Axis, y: Axis, earlier: [List<Player>]) -> List<Player> {
   require earlier.size < story.scenes.size
   claim every player in result {
-    arrives(story, x, y, earlier, player) and is_admitted(story.scenes[earlier.size], x, y, player)
+    arrives(story, x, y, earlier, player)
+      and is_admitted(story.scenes[earlier.size].conditions, x, y, player)
   }
 
   claim every player: Player {
     if arrives(story, x, y, earlier, player)
-        and is_admitted(story.scenes[earlier.size], x, y, player) {
+        and is_admitted(story.scenes[earlier.size].conditions, x, y, player) {
       is_matched(result, player)
     }
   }
 
   scene = story.scenes[earlier.size]
-  unbeaten(arrivals(story, x, y, earlier), x.needed(scene), y.needed(scene))
+  unbeaten(arrivals(story, x, y, earlier), x.needed(scene.conditions), y.needed(scene.conditions))
 }
 
 // For each level of x, returns the highest y that anyone brings to the next scene, or -1.
@@ -133,10 +134,12 @@ fn arrivals(story: Story, x: Axis, y: Axis, earlier: [List<Player>]) -> List<Hei
   for choice in scene.entrances {
     invariant earlier.size != story.start or highest[x.start()] >= y.start()
 
+    (least_x, least_y) = (x.needed(choice.conditions), y.needed(choice.conditions))
     (x_shift, y_shift) = (x.shift(choice), y.shift(choice))
     for at, before in earlier[choice.from] {
       invariant has_arrivals(x, y, choice, earlier[choice.from][..at], highest)
 
+      if before.x < least_x or before.y < least_y { continue }
       player = Player { x: moved(before.x, x_shift, x.lean), y: moved(before.y, y_shift, y.lean) }
       highest[player.x] = max(highest[player.x], Height(player.y))
     }
@@ -216,15 +219,15 @@ fn moved(level: Level, shift: Shift, lean: Lean) -> Level {
   Level((shift.added + kept).clamp(0, top))
 }
 
-// The lowest level that meets all that a scene asks of this aim. It may be above the top.
-fn Axis.needed(self, scene: Scene) -> Size {
+// The lowest level that meets all that these conditions ask of this aim. It may be above the top.
+fn Axis.needed(self, conditions: [Condition]) -> Size {
   claim never panics
   claim every level: Level {
-    (level >= result) == every condition in scene.conditions { passes(self, level, condition) }
+    (level >= result) == every condition in conditions { passes(self, level, condition) }
   }
 
   var needed: Size = 0
-  for condition in scene.conditions {
+  for condition in conditions {
     if @aim.is_asked_by(condition) { needed = max(needed, @threshold(condition)) }
   }
 

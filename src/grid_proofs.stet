@@ -11,8 +11,8 @@ spec fn passes(axis: Axis, level: Level, condition: Condition) -> Bool {
   }
 }
 
-spec fn is_admitted(scene: Scene, x: Axis, y: Axis, player: Player) -> Bool {
-  player.x >= x.needed(scene) and player.y >= y.needed(scene)
+spec fn is_admitted(conditions: [Condition], x: Axis, y: Axis, player: Player) -> Bool {
+  player.x >= x.needed(conditions) and player.y >= y.needed(conditions)
 }
 
 spec fn level_after(axis: Axis, choices: [Choice]) -> Level {
@@ -33,9 +33,12 @@ spec fn player_after(x: Axis, y: Axis, choices: [Choice]) -> Player {
 
 spec fn leads_on_grid(story: Story, x: Axis, y: Axis, choices: [Choice], at: Int) -> Bool {
   scene = story.scenes.get(at) else return false
-  if not is_admitted(scene, x, y, player_after(x, y, choices)) { return false }
+  if not is_admitted(scene.conditions, x, y, player_after(x, y, choices)) { return false }
   last = choices.last() else return at == story.start
-  scene.entrances.has(last) and leads_on_grid(story, x, y, choices[..choices.size - 1], last.from)
+  before = choices[..choices.size - 1]
+  scene.entrances.has(last)
+    and is_admitted(last.conditions, x, y, player_after(x, y, before))
+    and leads_on_grid(story, x, y, before, last.from)
 }
 
 spec fn is_reachable_on_grid(story: Story, x: Axis, y: Axis, at: Int) -> Bool {
@@ -49,8 +52,9 @@ spec fn arrives(story: Story, x: Axis, y: Axis, earlier: [List<Player>], player:
   scene = story.scenes.get(earlier.size) else return false
   if earlier.size == story.start and player.x == x.start() and player.y == y.start() { return true }
   any choice in scene.entrances {
-    earlier.get(choice.from) is some(source)
-      and any before in source { player == after(x, y, choice, before) }
+    earlier.get(choice.from) is some(source) and any before in source {
+      is_admitted(choice.conditions, x, y, before) and player == after(x, y, choice, before)
+    }
   }
 }
 
@@ -77,7 +81,9 @@ spec fn has_arrivals(
 ) -> Bool {
   every before in source {
     player = after(x, y, choice, before)
-    highest.get(player.x) is some(height) and height >= player.y
+    if is_admitted(choice.conditions, x, y, before) {
+      highest.get(player.x) is some(height) and height >= player.y
+    }
   }
 }
 
@@ -116,7 +122,7 @@ spec fn matches_all_arrivals(
   players: [Player],
 ) -> Bool {
   story.scenes.get(earlier.size) is some(scene) and every player: Player {
-    if arrives(story, x, y, earlier, player) and is_admitted(scene, x, y, player) {
+    if arrives(story, x, y, earlier, player) and is_admitted(scene.conditions, x, y, player) {
       is_matched(players, player)
     }
   }
@@ -129,8 +135,8 @@ proof fn is_shown_by(story: Story, x: Axis, y: Axis, at: Int, play: Playthrough)
 
 proof fn someone_goes_on(story: Story, x: Axis, y: Axis, at: Size, choice: Choice, before: Player) {
   require at < story.scenes.size, story.scenes[at].entrances.has(choice)
-  require is_someone(story, x, y, choice.from, before)
-  require is_admitted(story.scenes[at], x, y, after(x, y, choice, before))
+  require is_someone(story, x, y, choice.from, before), is_admitted(choice.conditions, x, y, before)
+  require is_admitted(story.scenes[at].conditions, x, y, after(x, y, choice, before))
   claim is_someone(story, x, y, at, after(x, y, choice, before))
 
   prove every play: Playthrough {
@@ -154,7 +160,7 @@ proof fn nobody_is_invented(
   player: Player,
 ) {
   require has_best_sources(story, x, y, earlier), arrives(story, x, y, earlier, player)
-  require is_admitted(story.scenes[earlier.size], x, y, player)
+  require is_admitted(story.scenes[earlier.size].conditions, x, y, player)
   claim is_someone(story, x, y, earlier.size, player)
 
   if earlier.size == story.start and player.x == x.start() and player.y == y.start() {
@@ -163,7 +169,9 @@ proof fn nobody_is_invented(
 
   prove every choice in story.scenes[earlier.size].entrances {
     every before in earlier[choice.from] {
-      if player == after(x, y, choice, before) { is_someone(story, x, y, earlier.size, player) }
+      if is_admitted(choice.conditions, x, y, before) and player == after(x, y, choice, before) {
+        is_someone(story, x, y, earlier.size, player)
+      }
     }
   } by {
     someone_goes_on(story, x, y, earlier.size, choice, before)
@@ -213,7 +221,8 @@ proof fn best_are_found(
   require has_best_sources(story, x, y, earlier),
     matches_all_arrivals(story, x, y, earlier, players)
   require every player in players {
-    arrives(story, x, y, earlier, player) and is_admitted(story.scenes[earlier.size], x, y, player)
+    arrives(story, x, y, earlier, player)
+      and is_admitted(story.scenes[earlier.size].conditions, x, y, player)
   }
 
   claim are_the_best(story, x, y, earlier.size, players)
@@ -331,21 +340,27 @@ spec fn is_game_for(story: Story, x: Axis, y: Axis, at: Size) -> Bool {
     and asks_only_for(story, at, x.aim, y.aim)
 }
 
-proof fn admission_is_close(story: Story, x: Axis, y: Axis, at: Size, choices: [Choice]) {
+proof fn admission_is_close(
+  story: Story,
+  x: Axis,
+  y: Axis,
+  at: Size,
+  choices: [Choice],
+  conditions: [Condition],
+) {
   require is_game_for(story, x, y, at), is_way_to(story, choices, at)
-
-  spec scene = story.scenes[at]
+  require ask_for_either(conditions, x.aim, y.aim)
   claim is_between(
     x.lean,
-    is_admitted(scene, x, y, player_after(x, y, choices)),
-    is_let_in_eased(story, scene, choices, -1),
-    is_let_in(story, scene, choices),
-    is_let_in_eased(story, scene, choices, 1),
+    is_admitted(conditions, x, y, player_after(x, y, choices)),
+    meets_all_eased(story, conditions, choices, -1),
+    meets_all(story, conditions, choices),
+    meets_all_eased(story, conditions, choices, 1),
   )
 
   level_stays_close(story, x, at, choices)
   level_stays_close(story, y, at, choices)
-  prove every condition in scene.conditions {
+  prove every condition in conditions {
     story.stats.get(condition.stat) is some(stat)
       and is_between(
         x.lean,
@@ -385,9 +400,16 @@ proof fn route_is_close(story: Story, x: Axis, y: Axis, at: Size, choices: [Choi
       or leads_to_eased(story, choices, at, 1))
   decreases choices.size
 
-  if is_way_to(story, choices, at) { admission_is_close(story, x, y, at, choices) }
+  if is_way_to(story, choices, at) {
+    admission_is_close(story, x, y, at, choices, story.scenes[at].conditions)
+  }
+
   if choices.last() is some(last) and story.scenes[at].entrances.has(last) {
-    route_is_close(story, x, y, last.from, choices[..choices.size - 1])
+    spec before = choices[..choices.size - 1]
+    route_is_close(story, x, y, last.from, before)
+    if is_way_to(story, before, last.from) {
+      admission_is_close(story, x, y, last.from, before, last.conditions)
+    }
   }
 }
 

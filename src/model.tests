@@ -18,12 +18,16 @@ pub table Sign | text: Str {
 }
 
 pub data Fork { from: SceneNumber, skip: Bool, x: Share, y: Share }
-pub data Gate { scene: SceneNumber, is_on_x: Bool, sign: Sign, bound: Level }
+pub data Need { is_on_x: Bool, sign: Sign, bound: Level }
+pub data Gate { scene: SceneNumber, need: Need }
 
 pub type Effect = percent(Share) | points(Amount) | set(Level)
 
 // Gives one of the choices another effect on a trait. Choices are counted round and round.
 pub data Deal { choice: u8, is_on_x: Bool, effect: Effect }
+
+// Adds to the `if` of one of the choices.
+pub data Lock { choice: u8, need: Need }
 
 // Scenes s0 to s5, of which s5 is the ending, and traits x in 0..12 and y in -3..20. Each scene has
 // a choice that leads to the next, and the forks add more.
@@ -35,15 +39,17 @@ pub data Plan {
   forks: Forks,
   gates: Gates,
   deals: Deals = [],
+  locks: Locks = [],
 }
 
 type Forks = List<Fork> where it.size <= 10
 type Gates = List<Gate> where it.size <= 4
 type Deals = List<Deal> where it.size <= 8
+type Locks = List<Lock> where it.size <= 4
 
 pub const scene_count = 6
 
-pub data Move { label: Text, from: Int, to: Int, x: Effect, y: Effect }
+pub data Move { label: Text, from: Int, to: Int, x: Effect, y: Effect, needs: List<Need> = [] }
 
 pub fn Plan.moves(self) -> List<Move> {
   var moves = List<Move>()
@@ -67,6 +73,8 @@ pub fn Plan.moves(self) -> List<Move> {
     if deal.is_on_x { move.x = deal.effect } else { move.y = deal.effect }
   }
 
+  for lock in @locks { moves[Int(lock.choice) % moves.size].needs.push(lock.need) }
+
   moves
 }
 
@@ -81,6 +89,16 @@ fn change_text(stat: Str, effect: Effect) -> List<Text> {
   }
 }
 
+pub fn needs_text(needs: [Need]) -> Text {
+  needs
+    .map(need => "{if need.is_on_x { "x" } else { "y" }} {need.sign.text} {need.bound}")
+    .join(" and ")
+}
+
+fn clause(keyword: Str, needs: [Need]) -> Text {
+  if needs.is_empty() { "" } else { " {keyword} {needs_text(needs)}" }
+}
+
 // The file lists the start and then the other scenes backward, so that they have to be sorted.
 pub const file_order: List<Int> = [0, 5, 4, 3, 2, 1]
 
@@ -88,15 +106,11 @@ pub fn Plan.file(self) -> Text {
   var file = "rounding {@mode.name}\ntrait x 0..12 starts {@x}\ntrait y -3..20 starts {@y}\n"
   for scene in file_order {
     file.add("{if scene == 5 { "ending" } else { "scene" }} s{scene}")
-    for n, gate in @gates_of(scene) {
-      stat = if gate.is_on_x { "x" } else { "y" }
-      file.add(" {if n == 0 { "requires" } else { "and" }} {stat} {gate.sign.text} {gate.bound}")
-    }
-
+    file.add(clause("requires", @gates_of(scene)))
     for move in @moves().filter(move => move.from == scene) {
       changes = (change_text("x", move.x) + change_text("y", move.y)).join(", ")
       file.add(
-        "\nchoice {move.label} -> s{move.to}{if changes.is_empty() { "" } else { ": " }}{changes}"
+        "\nchoice {move.label} -> s{move.to}{clause("if", move.needs)}{if changes.is_empty() { "" } else { ": " }}{changes}"
       )
     }
 
@@ -106,8 +120,8 @@ pub fn Plan.file(self) -> Text {
   file
 }
 
-pub fn Plan.gates_of(self, scene: Int) -> List<Gate> {
-  @gates.filter(gate => gate.scene + 1 == scene)
+pub fn Plan.gates_of(self, scene: Int) -> List<Need> {
+  @gates.filter(gate => gate.scene + 1 == scene).map(gate => gate.need)
 }
 
 // The value and the result are in parts of `one`, which has to be fine enough to need no rounding.
@@ -135,7 +149,7 @@ fn Plan.moved(self, value: Int, effect: Effect, low: Int, high: Int) -> Int {
   value + percent.sign() * (whole + Int(goes_up))
 }
 
-fn Gate.passes(self, x: Int, y: Int, one: Int = 1) -> Bool {
+fn Need.passes(self, x: Int, y: Int, one: Int = 1) -> Bool {
   gap = (if @is_on_x { x } else { y }) - @bound * one
   match @sign {
     :ge => gap >= 0
@@ -148,7 +162,7 @@ fn Gate.passes(self, x: Int, y: Int, one: Int = 1) -> Bool {
 }
 
 // How far the trait would have to move to pass, found by trying each distance in turn.
-pub fn Gate.points_missing(self, x: Int, y: Int) -> Int {
+pub fn Need.points_missing(self, x: Int, y: Int) -> Int {
   var points = 0
   while not @passes(x + points, y + points) and not @passes(x - points, y - points) { points += 1 }
   points
@@ -157,6 +171,10 @@ pub fn Gate.points_missing(self, x: Int, y: Int) -> Int {
 pub data Player { scene: Int, x: Int, y: Int }
 
 pub fn Plan.first_player(self) -> Player { Player { scene: 0, x: @x, y: @y } }
+
+pub fn Move.is_offered_to(self, player: Player, one: Int = 1) -> Bool {
+  @from == player.scene and @needs.all(need => need.passes(player.x, player.y, one))
+}
 
 // Where a choice would put a player, if the scene that it leads to let everyone in.
 pub fn Plan.attempt(self, player: Player, move: Move) -> Player {
@@ -167,7 +185,7 @@ pub fn Plan.attempt(self, player: Player, move: Move) -> Player {
 pub fn Plan.play(self, player: Player, move: Move) -> Player? {
   next = @attempt(player, move)
   is_let_in = @gates_of(move.to).all(gate => gate.passes(next.x, next.y))
-  if move.from == player.scene and is_let_in { next } else { none }
+  if move.is_offered_to(player) and is_let_in { next } else { none }
 }
 
 // One player for each way of playing, finished or not.
@@ -200,7 +218,7 @@ pub fn Plan.reached_without_rounding(self) -> List<Bool> {
   var players: List<Player> = [Player { scene: 0, x: one * @x, y: one * @y }], next = 0
   while next < players.size {
     player = players[next]
-    for move in moves.filter(move => move.from == player.scene) {
+    for move in moves.filter(move => move.is_offered_to(player, one)) {
       x = exactly_moved(player.x, move.x, 0, 12, one)
       y = exactly_moved(player.y, move.y, -3, 20, one)
       if @gates_of(move.to).all(gate => gate.passes(x, y, one)) {

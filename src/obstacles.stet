@@ -1,10 +1,11 @@
 // Explains what keeps players out of a dead scene.
 import ./search { Search }
-import ./story { Condition, Scene, Values }
+import ./story { Choice, Condition, Scene, Values }
 
 pub type Obstacle =
   | no_entrance
   | dead_entrances
+  | dead_choices  // Players come to a choice that leads here, but none meets its `if`.
   | requirements(closest: Values)  // The values of the arrival that misses them by the least.
 
 pub fn obstacle(search: Search, at: Size) -> Obstacle {
@@ -15,18 +16,35 @@ pub fn obstacle(search: Search, at: Size) -> Obstacle {
   if at == story.start { return :requirements(story.start_values()) }
   if scene.entrances.is_empty() { return :no_entrance }
 
-  nearest_misses = scene.entrances.filter_map(choice => {
-    states = search.reaches[choice.from].states
-    best = try states.min_by(state => shortfall(scene, story.after(choice, state.values)))
-    story.after(choice, best.values)
-  })
+  if scene.entrances.all(choice => search.verdict(choice.from) == :unreachable) {
+    return :dead_entrances
+  }
 
-  closest = nearest_misses.min_by(values => shortfall(scene, values)) else return :dead_entrances
+  nearest_misses = scene.entrances.filter_map(choice => closest_arrival(search, scene, choice))
+  closest =
+    nearest_misses.min_by(values => shortfall(scene.conditions, values)) else return :dead_choices
   :requirements(closest)
 }
 
-fn shortfall(scene: Scene, values: Values) -> Int {
-  scene.conditions.sum(condition => points_short(condition, values))
+// The values, after its changes, of the player who meets a choice's `if` and misses its target's
+// requirements by the least.
+fn closest_arrival(search: Search, target: Scene, choice: Choice) -> Values? {
+  var closest: Values? = none, least = Int.max_value()
+  for state in search.reaches[choice.from].states {
+    if not choice.is_offered(state.values) { continue }
+    values = search.story.after(choice, state.values)
+    missing = shortfall(target.conditions, values)
+    if missing < least {
+      closest = values
+      least = missing
+    }
+  }
+
+  closest
+}
+
+fn shortfall(conditions: [Condition], values: Values) -> Int {
+  conditions.sum(condition => points_short(condition, values))
 }
 
 // How far a trait would have to move to meet the condition.

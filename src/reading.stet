@@ -2,7 +2,7 @@
 import graph
 import ./stats { Change, Rounding, Stat, max_stats }
 import ./story { Choice, Condition, Scene, StatIndex, Story }
-import ./syntax { ChoiceLine, Mistake, SceneLine }
+import ./syntax { ChoiceLine, Mistake, Requirement, SceneLine }
 
 const byte_order_mark = "\u{feff}"
 
@@ -90,15 +90,18 @@ fn Draft.find_stat(self, name: Str) -> StatIndex {
     else fail Mistake { message: "there's no trait called {name}" }
 }
 
+fn Draft.conditions(self, requirements: [Requirement]) -> List<Condition> {
+  requirements.map(needed => {
+    Condition { stat: @find_stat(needed.stat), comparison: needed.comparison, bound: needed.bound }
+  })
+}
+
 fn Draft.add_scene(edit self, scene: SceneLine, line: Int) {
   if @scenes.get(scene.name) is some(other) {
     fail Mistake { message: "there's already a scene called {scene.name}, on line {other.line}" }
   }
 
-  conditions = scene.requirements.map(needed => {
-    Condition { stat: @find_stat(needed.stat), comparison: needed.comparison, bound: needed.bound }
-  })
-
+  conditions = @conditions(scene.requirements)
   @scenes[scene.name] = Scene {
     name: scene.name,
     line,
@@ -113,6 +116,7 @@ fn Draft.add_choice(edit self, choice: ChoiceLine, line: Int) {
   from = @scenes.size - 1
   if @scenes.value_at(from).is_ending { fail Mistake { message: "an ending can't have choices" } }
 
+  conditions = @conditions(choice.requirements)
   var changes: [Change; max_stats] = [:keep; max_stats]
   for effect in choice.effects {
     at = @find_stat(effect.stat)
@@ -129,7 +133,7 @@ fn Draft.add_choice(edit self, choice: ChoiceLine, line: Int) {
   }
 
   @links.push(Link {
-    choice: Choice { label: choice.label, line, from, changes },
+    choice: Choice { label: choice.label, line, from, conditions, changes },
     target: choice.target,
   })
 }

@@ -30,7 +30,7 @@ test "traits are looked up by name" {
   )
   expect story.scenes[1].conditions == [Condition { stat: 1, comparison: :below, bound: 2 }]
   expect story.scenes[1].entrances
-    == [Choice { label: "Go", line: 4, from: 0, changes: only(1, :percent(-5)) }]
+    == [Choice { label: "Go", line: 4, from: 0, conditions: [], changes: only(1, :percent(-5)) }]
 }
 
 test "rounding is to the nearest unless the story says otherwise" {
@@ -74,6 +74,7 @@ test "a mistake names its line" {
   expect mistake_in("ending a; ending a") == "2: there's already a scene called a, on line 1"
   expect mistake_in("ending a requires x > 1") == "1: there's no trait called x"
   expect mistake_in("scene a; choice Go -> b: x +1%") == "2: there's no trait called x"
+  expect mistake_in("scene a; choice Go -> b if x > 1") == "2: there's no trait called x"
   expect mistake_in("{x}; scene a; choice Go -> b: x +1%, x -1%")
     == "3: this choice changes x twice"
   expect mistake_in("choice Go -> a") == "1: a choice goes below its scene"
@@ -155,8 +156,15 @@ test "a choice is what follows its only arrow, or else is refused" (
   }
 
   expect not has_second_arrow and joined(remark).is_blank()
-  expect story.scenes.first_where(scene => scene.name == "s1")?.entrances
-    == [Choice { label: words.trim(), line: 4, from: story.start, changes: only(0, :percent(30)) }]
+  expect story.scenes.first_where(scene => scene.name == "s1")?.entrances == [
+    Choice {
+      label: words.trim(),
+      line: 4,
+      from: story.start,
+      conditions: [],
+      changes: only(0, :percent(30)),
+    },
+  ]
 }
 
 const room_count = 6
@@ -164,7 +172,7 @@ const room_count = 6
 type Room = Int where 0 <= it < room_count
 type Share = Percent where it != 0
 
-data Door { from: Room, to: Room, stat: StatIndex, percent: Share }
+data Door { from: Room, to: Room, stat: StatIndex, percent: Share, latch: Condition? }
 
 // A story of any shape, with eight traits. Unlike a Plan, it may have loops, several endings, and
 // scenes that nothing leads to.
@@ -181,7 +189,10 @@ fn Maze.file_lines(self) -> List<Text> {
     for n, door in @doors {
       if door.from != room { continue }
       sign = if door.percent > 0 { "+" } else { "" }
-      lines.push("choice {n} -> r{door.to}: t{door.stat} {sign}{door.percent}%")
+      latch = door.latch.map(
+        needed => " if t{needed.stat} {needed.comparison.symbol} {needed.bound}"
+      ) else ""
+      lines.push("choice {n} -> r{door.to}{latch}: t{door.stat} {sign}{door.percent}%")
     }
   }
 
@@ -231,9 +242,16 @@ test "a story has just what its file says, however its scenes have to be sorted"
     var entrances = List<Choice>()
     for n, door in maze.doors {
       if door.to != room { continue }
+      conditions: List<Condition> = if door.latch is some(latch) { [latch] } else { [] }
       changes = only(door.stat, :percent(door.percent))
       from = names.find("r{door.from}") else panic("each room is a scene")
-      entrances.push(Choice { label: "{n}", line: maze.line_of("choice {n} "), from, changes })
+      entrances.push(Choice {
+        label: "{n}",
+        line: maze.line_of("choice {n} "),
+        from,
+        conditions,
+        changes,
+      })
     }
 
     is_ending = not maze.doors.any(door => door.from == room)

@@ -97,6 +97,7 @@ fn describe_dead(search: Search, at: Size) -> Text {
   reason: Text = match obstacles.obstacle(search, at) {
     :no_entrance => "No choice leads here."
     :dead_entrances => "Only dead scenes lead here."
+    :dead_choices => "Only dead choices lead here."
     :requirements(closest) => {
       needs = scene.conditions.map(condition => {
         "{story.stats[condition.stat].name} {condition.comparison.symbol} {condition.bound}"

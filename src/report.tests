@@ -1,4 +1,4 @@
-import ./model { Fork, Gate, Move, Plan, Player, Sign }
+import ./model { Fork, Gate, Move, Need, Plan, Player, Sign }
 import ./reading
 import ./sagas { Answer, Saga }
 
@@ -109,6 +109,13 @@ test "a choice that nobody can take, because it rounds to nothing, is listed" {
     == ["\"Hug\" (line 3): x +10% does nothing at x 96"]
 }
 
+test "such a choice is only judged on the players who meet its `if`" {
+  high = report_on_hall("choice Hug -> top if x > 90: x +10%; ending top requires x = 100")
+  expect high.section(stall_heading(:everyone)) == ["\"Hug\" (line 9): x +10% does nothing at x 96"]
+  expect not report_on_hall("choice Hug -> close if x {each("= 50", "= 0")}: x +10%").text
+    .contains("no effect")
+}
+
 test "each of eight traits is judged" {
   traits = List.filled_by(8, n => "trait t{n} 0..9 starts {n}\n").join("")
   n = each(0..8)
@@ -170,7 +177,7 @@ fn try_change(plan: Plan, move: Move, name: Str, players: [Player]) -> Trial {
 // The players that a choice is judged on.
 fn judged_on(plan: Plan, move: Move, present: [Player]) -> List<Player> {
   able = present.filter(player => plan.play(player, move) is not none)
-  if able.is_empty() { present } else { able }
+  if able.is_empty() { present.filter(player => move.is_offered_to(player)) } else { able }
 }
 
 fn Trial.entry(self) -> Text? {
@@ -219,7 +226,8 @@ fn expect_true_stalls(plan: Plan, limit: Int) {
         if move.from < first_crowded {
           expect listed == if is_right { trial.entry() } else { none }
         } else if listed is some(entry) and extent == :undecided {
-          expect try_change(plan, move, name, present).confirms(entry)
+          offered = present.filter(player => move.is_offered_to(player))
+          expect try_change(plan, move, name, offered).confirms(entry)
         } else if listed is some(entry) {
           expect extent == :some_players and is_right and trial.confirms(entry)
         }
@@ -244,7 +252,12 @@ test "nor does it when the players who were kept can't take the choice" {
       y: 0,
       spine: [(cuts[first], 0), (20, 0), (0, 0), (0, 0), (0, 0)],
       forks: [1, 2].map(n => Fork { from: 0, skip: false, x: cuts[(first + n * turn) % 3], y: 0 }),
-      gates: [Gate { scene: 1, is_on_x: true, sign: each(Sign.eq, :ne), bound: each(0, 4, 7, 11) }],
+      gates: [
+        Gate {
+          scene: 1,
+          need: Need { is_on_x: true, sign: each(Sign.eq, :ne), bound: each(0, 4, 7, 11) },
+        },
+      ],
     },
     limit: each(1..=3),
   )
@@ -322,6 +335,11 @@ fn example(name: Str) -> Text {
   bytes.utf8_lossy()
 }
 
+test "a story with prices, a pass and an `if` on each way out is sound" {
+  expect report_on(example("market.story"))
+    == Report { text: example("market.report"), outcome: :clean }
+}
+
 test "an ending that needs two traded traits is told why it's dead" {
   name = each("crown", "crown-lost", "voyage", "seesaw")
   expect report_on(example("{name}.story"), limit: 1_000_000)
@@ -344,21 +362,30 @@ test "so is one in a drawn story, unless that hangs on a thousandth of a range" 
   }
 }
 
-// Each reason that the slow player would accept for a dead scene. Several players may be closest.
-fn reasons_for(plan: Plan, scene: Int) -> List<Text> {
-  arrivals = plan.players().flat_map(player => {
-    moves = plan.moves().filter(move => move.from == player.scene and move.to == scene)
-    moves.map(move => plan.attempt(player, move))
-  })
-
-  gates = plan.gates_of(scene)
+// Each way to name these needs and the player who's closest to them. Several may be closest.
+fn near_misses(start: Str, needs: [Need], players: [Player]) -> List<Text> {
   misses =
-    arrivals.map(player => (player, gates.sum(gate => gate.points_missing(player.x, player.y))))
-  fewest = misses.map(miss => miss.1).min() else return ["Only dead scenes lead here."]
-  needs = gates.map(gate => "{if gate.is_on_x { "x" } else { "y" }} {gate.sign.text} {gate.bound}")
+    players.map(player => (player, needs.sum(need => need.points_missing(player.x, player.y))))
+  fewest = misses.map(miss => miss.1).min() else return []
   misses.filter(miss => miss.1 == fewest).map(((player, _)) => {
-    "It requires {needs.join(" and ")}. The closest a player comes is x {player.x}, y {player.y}."
+    "{start} {model.needs_text(needs)}. The closest a player comes is x {player.x}, y {player.y}."
   })
+}
+
+// Where a choice would put each player who meets its `if`.
+fn arrivals_by(plan: Plan, move: Move) -> List<Player> {
+  plan.players()
+    .filter(player => move.is_offered_to(player))
+    .map(player => plan.attempt(player, move))
+}
+
+// Each reason that the slow player would accept for a dead scene.
+fn reasons_for(plan: Plan, scene: Int) -> List<Text> {
+  moves = plan.moves().filter(move => move.to == scene and not plan.states_in(move.from).is_empty())
+  if moves.is_empty() { return ["Only dead scenes lead here."] }
+  arrivals = moves.flat_map(move => arrivals_by(plan, move))
+  if arrivals.is_empty() { return ["Only dead choices lead here."] }
+  near_misses("It requires", plan.gates_of(scene), arrivals)
 }
 
 fn title_of(plan: Plan, scene: Int) -> Text {

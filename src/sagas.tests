@@ -8,7 +8,7 @@ data Virtue { name: Text, min: Int, max: Int, start: Int, has_floors: Bool }
 data Need { virtue: Int, is_strict: Bool, bound: Int }
 type Effect = percent(Int) | points(Int) | set(Int)
 
-data Turn { from: Int, effects: [Effect; 2] }
+data Turn { from: Int, effects: [Effect; 2], needs: List<Need> = [] }
 data Stage { needs: List<Need>, turns: List<Turn> }  // The turns are those that lead here.
 
 // Scenes s0, s1 and so on, of which the last few are endings. A third trait, mood, is only required
@@ -29,20 +29,22 @@ pub fn Saga.draw(seed: u64, max_scenes: Int, ranges: [(Int, Int)]) -> Saga {
 
   var saga = Saga { virtues, stages: [Stage { needs: [], turns: [] }] }
   last = rng.between(8, max_scenes) - 1
-  has_prices = rng.chance(0.5)
-  for at in 1..=last { saga.add_scene(edit rng, at, has_prices) }
+  has_shops = rng.chance(0.5)  // Without them there are no points, set values or `if`s.
+  for at in 1..=last { saga.add_scene(edit rng, at, has_shops) }
 
   best = saga.best_players(0.0)[last]
   for _ in 0..ending_count {
     player = rng.choice(best) else [0.0, 0.0]
     needs = [0, 1].map(virtue => saga.need_near(edit rng, virtue, player[virtue]))
-    saga.stages.push(Stage { needs, turns: [Turn { from: last, effects: [:percent(0); 2] }] })
+    in_if = if has_shops { rng.below(3) } else { 0 }
+    turn = Turn { from: last, effects: [:percent(0); 2], needs: needs[..in_if] }
+    saga.stages.push(Stage { needs: needs[in_if..], turns: [turn] })
   }
 
   saga
 }
 
-fn Saga.add_scene(edit self, edit rng: Rng, at: Int, has_prices: Bool) {
+fn Saga.add_scene(edit self, edit rng: Rng, at: Int, has_shops: Bool) {
   (x, y) = (@virtues[0].sign(), @virtues[1].sign())
   var turns: List<Turn> = [
     Turn {
@@ -61,7 +63,11 @@ fn Saga.add_scene(edit self, edit rng: Rng, at: Int, has_prices: Bool) {
 
   for edit turn in turns {
     for n, virtue in @virtues {
-      if has_prices and rng.chance(0.25) {
+      if has_shops and rng.chance(0.1) {
+        turn.needs.push(@need_near(edit rng, n, F64(virtue.start)))
+      }
+
+      if has_shops and rng.chance(0.25) {
         turn.effects[n] = virtue.price(edit rng, turn.effects[n])
       }
     }
@@ -115,6 +121,17 @@ fn Virtue.change_text(self, effect: Effect) -> Text {
   }
 }
 
+fn Saga.clause(self, keyword: Str, needs: [Need]) -> Text {
+  var text = ""
+  for n, need in needs {
+    virtue = @virtues[need.virtue]
+    symbol = "{if virtue.has_floors { ">" } else { "<" }}{if need.is_strict { "" } else { "=" }}"
+    text.add(" {if n == 0 { keyword } else { "and" }} {virtue.name} {symbol} {need.bound}")
+  }
+
+  text
+}
+
 pub fn Saga.file(self) -> Text {
   var file = "rounding down\ntrait mood 0..1 starts 0\n"
   for virtue in @virtues {
@@ -123,17 +140,14 @@ pub fn Saga.file(self) -> Text {
 
   for at, stage in @stages {
     file.add("{if at < @stages.size - ending_count { "scene" } else { "ending" }} s{at}")
-    for n, need in stage.needs {
-      virtue = @virtues[need.virtue]
-      symbol = "{if virtue.has_floors { ">" } else { "<" }}{if need.is_strict { "" } else { "=" }}"
-      file.add(" {if n == 0 { "requires" } else { "and" }} {virtue.name} {symbol} {need.bound}")
-    }
-
+    file.add(@clause("requires", stage.needs))
     if at == 1 { file.add("\nchoice Sulk -> aside") }
     for to, target in @stages {
       for n, turn in target.turns {
         if turn.from != at { continue }
-        file.add("\nchoice Go -> s{to}: mood {if n == 0 { "+" } else { "-" }}100%")
+        file.add(
+          "\nchoice Go -> s{to}{@clause("if", turn.needs)}: mood {if n == 0 { "+" } else { "-" }}100%"
+        )
         for virtue, effect in turn.effects { file.add(@virtues[virtue].change_text(effect)) }
       }
     }
@@ -153,6 +167,7 @@ fn Saga.best_players(self, ease: F64) -> List<List<Player>> {
     var arrivals = List<Player>(), kept = List<Player>()
     for turn in stage.turns {
       for before in best[turn.from] {
+        if not turn.needs.all(need => @meets(before, need, ease)) { continue }
         player: Player = [
           @virtues[0].moved(before[0], turn.effects[0]),
           @virtues[1].moved(before[1], turn.effects[1]),

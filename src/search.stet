@@ -65,7 +65,7 @@ pub spec fn holds(states: [State], values: Values) -> Bool {
   any state in states { state.values == values }
 }
 
-// Whether `states` has all that a choice makes of `sources`, apart from what the scene turns away.
+// Whether `states` has all that a choice makes of those `sources` who can take it.
 spec fn has_arrivals(
   story: Story,
   scene: Scene,
@@ -74,8 +74,9 @@ spec fn has_arrivals(
   states: [State],
 ) -> Bool {
   every before in sources {
-    values = story.after(choice, before.values)
-    if scene.admits(values) { holds(states, values) }
+    if story.can_take(scene, choice, before.values) {
+      holds(states, story.after(choice, before.values))
+    }
   }
 }
 
@@ -162,6 +163,7 @@ fn gather(story: Story, earlier: [Reach], limit: Limit) -> Reach {
       invariant are_distinct(states) and every kept in states { seen.has(kept.values) }
       invariant has_arrivals(story, scene, choice, earlier[choice.from].states[..state], states)
 
+      if not choice.is_offered(before.values) { continue }
       values = story.after(choice, before.values)
       if not scene.admits(values) or not seen.add(values) { continue }
       if states.size == limit { return Reach { states, hit_limit: true, is_complete: false } }
@@ -288,7 +290,9 @@ pub proof fn a_player_was_left_out(search: Search, scene: Size) {
   prove every entrance, choice in story.scenes[scene].entrances {
     every before in search.reaches[choice.from].states {
       values = story.after(choice, before.values)
-      if story.scenes[scene].admits(values) { can_have(story, scene, values) }
+      if story.can_take(story.scenes[scene], choice, before.values) {
+        can_have(story, scene, values)
+      }
     }
   } by {
     spec step = Step { scene, entrance, values: story.after(choice, before.values) }

@@ -11,12 +11,8 @@ pub type Extent = everyone | some_players | undecided | unchecked
 // `range` is the lowest and the highest value of the trait that were seen to stall.
 pub data Stall { extent: Extent, range: (Value, Value)? }
 
-spec fn can_take(story: Story, target: Scene, choice: Choice, values: Values) -> Bool {
-  target.admits(story.after(choice, values))
-}
-
 // A choice is judged on the players who can take it. If nobody can, a stall may be the very reason,
-// so it's judged on all the players in its scene.
+// so it's judged on all the players who meet its `if`.
 spec fn counts(
   story: Story,
   target: Scene,
@@ -24,8 +20,9 @@ spec fn counts(
   sources: [State],
   state: State,
 ) -> Bool {
-  can_take(story, target, choice, state.values)
-    or every other in sources { not can_take(story, target, choice, other.values) }
+  story.can_take(target, choice, state.values)
+    or (choice.is_offered(state.values)
+      and every other in sources { not story.can_take(target, choice, other.values) })
 }
 
 spec fn moves(story: Story, choice: Choice, stat: StatIndex, values: Values) -> Bool {
@@ -72,7 +69,7 @@ pub fn find_stall(search: Search, target: Scene, choice: Choice, stat: StatIndex
 
   // If no player that was found can take the choice, the limit may hide one who can.
   spec knows_who_counts = is_complete
-    or any state in sources { can_take(search.story, target, choice, state.values) }
+    or any state in sources { search.story.can_take(target, choice, state.values) }
 
   // A change is said to stall just when it does nothing for a player who has distance left, unless
   // it works for others and they may be the wrong players to judge it on.
@@ -110,7 +107,7 @@ pub fn find_stall(search: Search, target: Scene, choice: Choice, stat: StatIndex
 
   reach = search.reaches[choice.from]
   goal = search.story.stats[stat].goal(choice.percent(stat))
-  is_open = reach.states.any(state => target.admits(search.story.after(choice, state.values)))
+  is_open = reach.states.any(state => search.story.can_take(target, choice, state.values))
   var has_worked = false, stalled: (Value, Value)? = none
   for at, state in reach.states {
     invariant every done in sources[..at] {
@@ -131,6 +128,7 @@ pub fn find_stall(search: Search, target: Scene, choice: Choice, stat: StatIndex
         and stalls_at(search.story, target, choice, stat, sources, highest)
     }
 
+    if not choice.is_offered(state.values) { continue }
     after = search.story.after(choice, state.values)
     if is_open and not target.admits(after) { continue }
 
@@ -188,7 +186,7 @@ pub proof fn only_takers_are_shown(search: Search, route: [Step], entrance: Size
       and stall.range is some((lowest, highest)) {
     every value in [lowest, highest] {
       any state in search.reaches[choice.from].states {
-        state.values[stat] == value and can_take(search.story, target, choice, state.values)
+        state.values[stat] == value and search.story.can_take(target, choice, state.values)
       }
     }
   }

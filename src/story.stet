@@ -21,7 +21,8 @@ pub data Condition { stat: StatIndex, comparison: Comparison, bound: Value }
 pub data Choice {
   label: Text,
   line: Int,
-  from: Size,  // The scene that offers it.
+  from: Size,                   // The scene that offers it.
+  conditions: List<Condition>,  // Its `if`.
   changes: [Change; max_stats],
 }
 
@@ -117,6 +118,16 @@ pub fn Scene.admits(self, values: Values) -> Bool {
   @conditions.all(condition => condition.allows(values[condition.stat]))
 }
 
+// Whether a player meets the choice's `if`, with the values that he has before its changes.
+pub fn Choice.is_offered(self, before: Values) -> Bool {
+  claim never panics
+  claim result == every condition in @conditions {
+    compares(before[condition.stat], condition.comparison, condition.bound)
+  }
+
+  @conditions.all(condition => condition.allows(before[condition.stat]))
+}
+
 // Whether each trait is within its range. The places that no trait uses have to be 0, or two states
 // could differ though their traits are the same.
 pub spec fn is_in_range(story: Story, values: Values) -> Bool {
@@ -155,6 +166,13 @@ pub fn Story.after(self, choice: Choice, before: Values) -> Values {
   values
 }
 
+// Whether a player can take a choice, which leads to `target`.
+pub fn Story.can_take(self, target: Scene, choice: Choice, before: Values) -> Bool {
+  claim never panics
+
+  choice.is_offered(before) and target.admits(@after(choice, before))
+}
+
 // One scene on a route, with the values that the player has there. `entrance` is the choice that
 // led to it, as a position in its entrances, and is none at the start.
 pub data Step { scene: Size, entrance: Size?, values: Values }
@@ -173,6 +191,7 @@ pub spec fn can_follow(story: Story, before: Step, step: Step) -> Bool {
     and step.entrance is some(entrance)
     and scene.entrances.get(entrance) is some(choice)
     and choice.from == before.scene
+    and choice.is_offered(before.values)
     and step.values == story.after(choice, before.values)
     and scene.admits(step.values)
 }

@@ -4,7 +4,7 @@ fn choice(from: Size, trust: Percent = 0, fear: Percent = 0) -> Choice {
   var changes: [Change; max_stats] = [:keep; max_stats]
   changes[0] = :percent(trust)
   changes[1] = :percent(fear)
-  Choice { label: "Go", line: 0, from, changes }
+  Choice { label: "Go", line: 0, from, conditions: [], changes }
 }
 
 fn scene(take entrances: List<Choice> = [], take conditions: List<Condition> = []) -> Scene {
@@ -43,6 +43,16 @@ test "a scene needs all of its conditions" {
   ])
   expect guarded.admits(values(60, -1))
   expect not guarded.admits(values(59, -1)) and not guarded.admits(values(60, 0))
+}
+
+test "an `if` is tested before the changes, and the target's requirements after them" {
+  story = story_of([scene()]) else panic("one scene is a story")
+  low = Condition { stat: 0, comparison: :at_most, bound: 50 }
+  high = Condition { stat: 0, comparison: :at_least, bound: 75 }
+  boast = Choice { ..choice(0, trust: 50), conditions: [low] }
+  around: List<Value> = [49, 50, 51]
+  expect around.filter(trust => story.can_take(scene(conditions: [high]), boast, values(trust, 0)))
+    == [50]
 }
 
 test "a story has a start, and only leads forward" {

@@ -9,7 +9,14 @@ pub type Line = blank | rounding(Rounding) | stat(Stat) | scene(SceneLine) | cho
 
 pub data SceneLine { name: Text, is_ending: Bool, requirements: List<Requirement> }
 pub data Requirement { stat: Text, comparison: Comparison, bound: Value }
-pub data ChoiceLine { label: Text, target: Text, effects: List<Effect> }
+
+pub data ChoiceLine {
+  label: Text,
+  target: Text,
+  requirements: List<Requirement>,
+  effects: List<Effect>,
+}
+
 pub data Effect { stat: Text, change: Change }
 
 pub data Mistake { message: Text }
@@ -65,14 +72,19 @@ fn read_stat(edit input: scan.Scanner) -> Stat {
 // Reads `hall`, or `hall requires trust >= 60 and fear < 20`.
 fn read_scene(edit input: scan.Scanner, is_ending: Bool) -> SceneLine {
   name = read_name(edit input, "a scene's name")
+  SceneLine { name, is_ending, requirements: read_requirements(edit input, "requires") }
+}
+
+// Returns no requirements unless the keyword comes next.
+fn read_requirements(edit input: scan.Scanner, keyword: Str) -> List<Requirement> {
   var requirements = List<Requirement>()
-  while eat_keyword(edit input, if requirements.is_empty() { "requires" } else { "and" }) {
+  while eat_keyword(edit input, if requirements.is_empty() { keyword } else { "and" }) {
     stat = read_name(edit input, "a trait's name")
     comparison = read_comparison(edit input)
     requirements.push(Requirement { stat, comparison, bound: read_value(edit input) })
   }
 
-  SceneLine { name, is_ending, requirements }
+  requirements
 }
 
 fn read_comparison(edit input: scan.Scanner) -> Comparison {
@@ -86,7 +98,7 @@ fn read_comparison(edit input: scan.Scanner) -> Comparison {
   fail expected(input, "one of >=, <=, >, <, = and !=")
 }
 
-// Parses `Tell the truth -> hall: trust +20%, gold -5, key = 1`.
+// Parses `Bribe him -> hall if gold >= 5: trust +20%, gold -5, key = 1`.
 fn parse_choice(text: Str) -> ChoiceLine {
   (words, some(rest)) = text.cut_text("->")
     else fail Mistake { message: "a choice needs `->` and the scene that it leads to" }
@@ -101,13 +113,14 @@ fn parse_choice(text: Str) -> ChoiceLine {
 
   var input = scan.new(rest), effects = List<Effect>()
   target = read_name(edit input, "a scene's name")
+  requirements = read_requirements(edit input, "if")
   while input.eat_token(if effects.is_empty() { ":" } else { "," }) {
     stat = read_name(edit input, "a trait's name")
     effects.push(Effect { stat, change: read_change(edit input) })
   }
 
   expect_end(edit input)
-  ChoiceLine { label, target, effects }
+  ChoiceLine { label, target, requirements, effects }
 }
 
 fn read_change(edit input: scan.Scanner) -> Change {

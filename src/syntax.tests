@@ -33,11 +33,25 @@ test "a label can hold any punctuation but an arrow" {
     == :choice(ChoiceLine {
       label: "„Tak”: #1 - > 2, 5%",
       target: "sala",
+      requirements: [],
       effects: [
         Effect { stat: "trust", change: :percent(20) },
         Effect { stat: "fear", change: :percent(-100) },
       ],
     })
+}
+
+test "a choice's `if` comes after its target, with or without changes" {
+  changes = each("", ": if -1")
+  expect parse_line("choice Ask if he may -> if if gold >= 10 and if != -2{changes}")
+      is :choice(choice)
+    and choice.label == "Ask if he may"
+    and choice.target == "if"
+    and choice.effects.is_empty() == changes.is_empty()
+    and choice.requirements == [
+      Requirement { stat: "gold", comparison: :at_least, bound: 10 },
+      Requirement { stat: "if", comparison: :unequal, bound: -2 },
+    ]
 }
 
 test "a label can't control the terminal" {
@@ -70,6 +84,12 @@ test "a mistake says what was expected" {
   expect mistake_in("choice Go") == "a choice needs `->` and the scene that it leads to"
   expect mistake_in("choice -> a") == "a choice needs some words before `->`"
   expect mistake_in("choice Go -> a x +5%") == "expected the end of the line, but found `x +5%`"
+  expect mistake_in("choice Go -> a if: x +5") == "expected a trait's name, but found `: x +5`"
+  expect mistake_in("choice Go -> a: x +5 if x > 1")
+    == "expected the end of the line, but found `if x > 1`"
+  expect mistake_in("choice Go -> a requires x > 1")
+    == "expected the end of the line, but found `requires x > 1`"
+  expect mistake_in("scene a if x > 1") == "expected the end of the line, but found `if x > 1`"
 }
 
 test "a number out of range is refused" {
@@ -99,6 +119,7 @@ test "points are whole, signed and from 1 to 65535" {
 }
 
 test "no line makes it panic, or give a message that's unsafe to print" (rest: Text) {
-  start = each("", "trait a ", "scene a requires ", "choice ", "choice a -> b: c")
+  start =
+    each("", "trait a ", "scene a requires ", "choice ", "choice a -> b if ", "choice a -> b: c")
   expect not mistake_in("{start}{rest}").chars.any(c => c.is_unsafe_to_print())
 }

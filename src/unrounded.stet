@@ -3,11 +3,11 @@
 // Unrounded values seldom coincide, so there are far too many to keep. Each scene keeps a sample of
 // its players, which can show that a later scene is reachable, and bounds on all the others, which
 // can show that it isn't.
-import ./exact { Playthrough, is_let_in, is_reachable_unrounded, leads_to, value_after }
+import ./exact { Playthrough, is_reachable_unrounded, leads_to, meets_all, value_after }
 import ./search { Verdict }
 import ./spans { Fit, Span, encloses, is_within }
 import ./stats { max_stats }
-import ./story { Choice, Scene, Story }
+import ./story { Choice, Condition, Scene, Story }
 
 part unrounded_proofs
 
@@ -90,21 +90,33 @@ spec fn is_among_others(crowd: Crowd, values: Spans) -> Bool {
 }
 
 spec fn is_accounted_for(scene: Scene, crowd: Crowd, values: Spans) -> Bool {
-  fit(scene, values) == :fails_it or covers(crowd, values)
+  fit(scene.conditions, values) == :fails_it or covers(crowd, values)
 }
 
 // Whether the scene that comes after `earlier` lets this player in, from the start or a sample.
 spec fn has_arrived(story: Story, earlier: [Crowd], player: Spans) -> Bool {
   scene = story.scenes.get(earlier.size) else return false
-  if fit(scene, player) != :meets_it { return false }
+  if fit(scene.conditions, player) != :meets_it { return false }
   if earlier.size == story.start and player == at_start(story) { return true }
   any choice in scene.entrances {
-    earlier.get(choice.from) is some(source)
-      and any before in source.sample { player == after(story, choice, before) }
+    earlier.get(choice.from) is some(source) and any before in source.sample {
+      fit(choice.conditions, before) == :meets_it and player == after(story, choice, before)
+    }
   }
 }
 
-// Whether `crowd` has all that a choice makes of `source`, apart from what the scene turns away.
+spec fn has_arrival(
+  story: Story,
+  scene: Scene,
+  choice: Choice,
+  before: Spans,
+  crowd: Crowd,
+) -> Bool {
+  fit(choice.conditions, before) == :fails_it
+    or is_accounted_for(scene, crowd, after(story, choice, before))
+}
+
+// Whether `crowd` has all that a choice makes of `source`, apart from those who can't take it.
 spec fn has_arrivals(
   story: Story,
   scene: Scene,
@@ -112,10 +124,8 @@ spec fn has_arrivals(
   source: Crowd,
   crowd: Crowd,
 ) -> Bool {
-  (every before in source.sample { is_accounted_for(scene, crowd, after(story, choice, before)) })
-    and if source.others is some(before) {
-      is_accounted_for(scene, crowd, after(story, choice, before))
-    }
+  (every before in source.sample { has_arrival(story, scene, choice, before, crowd) })
+    and if source.others is some(before) { has_arrival(story, scene, choice, before, crowd) }
 }
 
 spec fn has_all_arrivals(story: Story, earlier: [Crowd], crowd: Crowd) -> Bool {
@@ -152,17 +162,20 @@ fn gather(story: Story, earlier: [Crowd], sample_size: Size) -> Crowd {
         has_arrivals(story, scene, done, earlier[done.from], crowd)
       }
 
-      invariant every done in source.sample[..at] {
-        is_accounted_for(scene, crowd, after(story, choice, done))
-      }
+      invariant every done in source.sample[..at] { has_arrival(story, scene, choice, done, crowd) }
 
-      player = after(story, choice, before)
-      if seen.add(player) { crowd.let_in(scene, player) }
+      match fit(choice.conditions, before) {
+        :meets_it => {
+          player = after(story, choice, before)
+          if seen.add(player) { crowd.let_in(scene, player) }
+        }
+        :unclear => crowd.allow_for(scene, after(story, choice, before))
+        :fails_it => {}
+      }
     }
 
-    if source.others is some(before) {
-      bounds = after(story, choice, before)
-      if fit(scene, bounds) != :fails_it { crowd.add_others(bounds) }
+    if source.others is some(before) and fit(choice.conditions, before) != :fails_it {
+      crowd.allow_for(scene, after(story, choice, before))
     }
 
     if crowd.sample.size > sample_size { crowd.thin_out(story.stats.size, sample_size) }
@@ -196,15 +209,15 @@ fn after(story: Story, choice: Choice, before: Spans) -> Spans {
   values
 }
 
-fn fit(scene: Scene, values: Spans) -> Fit {
+fn fit(conditions: [Condition], values: Spans) -> Fit {
   claim never panics
   claim (result == :meets_it)
-    == every condition in scene.conditions { values[condition.stat].fit(condition) == :meets_it }
+    == every condition in conditions { values[condition.stat].fit(condition) == :meets_it }
   claim (result == :fails_it)
-    == any condition in scene.conditions { values[condition.stat].fit(condition) == :fails_it }
+    == any condition in conditions { values[condition.stat].fit(condition) == :fails_it }
 
   var overall: Fit = :meets_it
-  for condition in scene.conditions {
+  for condition in conditions {
     match values[condition.stat].fit(condition) {
       :fails_it => return :fails_it
       :unclear => overall = :unclear
@@ -222,13 +235,23 @@ fn Crowd.let_in(edit self, scene: Scene, player: Spans) {
   }
 
   claim @sample
-    == if fit(scene, player) == :meets_it { old @sample + [player] } else { old @sample }
+    == if fit(scene.conditions, player) == :meets_it { old @sample + [player] } else { old @sample }
 
-  match fit(scene, player) {
+  match fit(scene.conditions, player) {
     :meets_it => @sample.push(player)
     :unclear => @add_others(player)
     :fails_it => {}
   }
+}
+
+// Makes room for players who may not have come here at all.
+fn Crowd.allow_for(edit self, scene: Scene, bounds: Spans) {
+  claim is_accounted_for(scene, self, bounds) and @sample == old @sample
+  claim every values: Spans {
+    if covers(old self, values) { covers(self, values) }
+  }
+
+  if fit(scene.conditions, bounds) != :fails_it { @add_others(bounds) }
 }
 
 fn Crowd.add_others(edit self, bounds: Spans) {

@@ -52,6 +52,15 @@ test "a value too close to its bound for twelve places is undecided" {
   expect verdicts(reading.read_story("{file}ending s8 requires x < 100"))[8] == :undecided
 }
 
+test "so is one that's too close to an `if`, which is tested before the changes" {
+  var file = "trait x 0..100 starts 50\n"
+  for n in 0..8 { file.add("scene s{n}\nchoice Up -> s{n + 1}: x +99%\n") }
+  (needed, expected) =
+    each(("< 100", Verdict.undecided), ("> 99", :reachable), ("= 0", :unreachable))
+  story = reading.read_story("{file}scene s8\nchoice On -> s9 if x {needed}: x = 0\nending s9")
+  expect verdicts(story)[9] == expected
+}
+
 test "scenes share the players only while they're held at once" {
   expect share_of_players(List.filled_by(10_000, at => min(at + 1, 9_999))) == 250_000
   expect share_of_players(List.filled(10_000, 9_999)) == 50

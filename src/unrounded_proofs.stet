@@ -32,16 +32,17 @@ spec fn has_true_sources(story: Story, earlier: [Crowd]) -> Bool {
   }
 }
 
-proof fn fit_is_true(story: Story, scene: Scene, values: Spans, choices: [Choice]) {
+proof fn fit_is_true(story: Story, conditions: [Condition], values: Spans, choices: [Choice]) {
   require stands_for(story, values, choices)
-  claim if fit(scene, values) == :meets_it { is_let_in(story, scene, choices) }
-  claim if fit(scene, values) == :fails_it { not is_let_in(story, scene, choices) }
+  claim if fit(conditions, values) == :meets_it { meets_all(story, conditions, choices) }
+  claim if fit(conditions, values) == :fails_it { not meets_all(story, conditions, choices) }
 }
 
 proof fn someone_goes_on(story: Story, at: Size, choice: Choice, before: Spans) {
   require at < story.scenes.size, story.scenes[at].entrances.has(choice)
   require is_someone(story, choice.from, before)
-  require fit(story.scenes[at], after(story, choice, before)) == :meets_it
+  require fit(choice.conditions, before) == :meets_it
+  require fit(story.scenes[at].conditions, after(story, choice, before)) == :meets_it
   claim is_someone(story, at, after(story, choice, before))
 
   spec player = after(story, choice, before)
@@ -51,7 +52,8 @@ proof fn someone_goes_on(story: Story, at: Size, choice: Choice, before: Spans) 
     }
   } by {
     spec choices = play.choices + [choice]
-    fit_is_true(story, story.scenes[at], player, choices)
+    fit_is_true(story, choice.conditions, before, play.choices)
+    fit_is_true(story, story.scenes[at].conditions, player, choices)
   }
 }
 
@@ -61,7 +63,9 @@ proof fn nobody_is_invented(story: Story, earlier: [Crowd], player: Spans) {
 
   prove every choice in story.scenes[earlier.size].entrances {
     every before in earlier[choice.from].sample {
-      if player == after(story, choice, before) { is_someone(story, earlier.size, player) }
+      if fit(choice.conditions, before) == :meets_it and player == after(story, choice, before) {
+        is_someone(story, earlier.size, player)
+      }
     }
   } by {
     someone_goes_on(story, earlier.size, choice, before)
@@ -75,7 +79,7 @@ proof fn stays_included(
   values: Spans,
   choices: [Choice],
 ) {
-  require stands_for(story, values, choices), is_let_in(story, scene, choices)
+  require stands_for(story, values, choices), meets_all(story, scene.conditions, choices)
   require is_accounted_for(scene, crowd, values)
   claim includes(story, crowd, choices)
 }
@@ -90,10 +94,11 @@ proof fn nobody_is_lost(story: Story, earlier: [Crowd], crowd: Crowd, choices: [
     spec play = Playthrough { choices: choices[..choices.size - 1] }
     prove every before: Spans {
       if stands_for(story, before, play.choices)
-          and is_accounted_for(scene, crowd, after(story, choice, before)) {
+          and has_arrival(story, scene, choice, before, crowd) {
         includes(story, crowd, choices)
       }
     } by {
+      fit_is_true(story, choice.conditions, before, play.choices)
       stays_included(story, scene, crowd, after(story, choice, before), choices)
     }
   }
