@@ -6,5 +6,9 @@ Dead scenes
     It requires trust >= 72 and honour >= 55. The closest a player comes is trust 71, honour 55.
     Rounding is the cause: without it, a player could get here.
 
+Scenes where a player gets stuck
+  s9 (line 36)
+    Every player is stuck here.
+
 Choices that round to no effect for some players
   "Listen" (line 39): honour +5% does nothing at honour 81 to 87

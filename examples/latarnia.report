@@ -6,6 +6,13 @@ Dead scenes
     It requires zaufanie >= 90. The closest a player comes is zaufanie 88, strach 6.
     Rounding is the cause: without it, a player could get here.
 
+Scenes where a player gets stuck
+  galeria (line 18)
+    start in przystań: zaufanie 70, strach 8
+    "Zapytaj o wrak" (line 8) -> kuchnia: zaufanie 63, strach 14
+    "Pochwal zupę" (line 11) -> schody: zaufanie 63, strach 14
+    "Podaj jej rękę" (line 15) -> galeria: zaufanie 65, strach 14
+
 Choices that round to no effect for every player
   "Pochwal zupę" (line 11): zaufanie +2% does nothing at zaufanie 63 to 86
 

@@ -6,6 +6,10 @@ Dead scenes
     It requires trust >= 60 and honour >= 47. The closest a player comes is trust 60, honour 46.
     It would be dead without rounding too.
 
+Scenes where a player gets stuck
+  s30 (line 120)
+    Every player is stuck here.
+
 Choices that round to no effect for some players
   "Listen" (line 35): trust +5% does nothing at trust 81 to 83
   "Listen" (line 35): honour -5% does nothing at honour 17 to 19

@@ -6,6 +6,10 @@ Dead scenes
     It requires trust >= 87 and fear <= 55. The closest a player comes is trust 86, fear 55, mood 1.
     Rounding is the cause: without it, a player could get here.
 
+Scenes where a player gets stuck
+  s41 (line 165)
+    Every player is stuck here.
+
 Choices that round to no effect for some players
   "Dare" (line 42): fear +10% does nothing at fear 91
   "Dare" (line 46): fear +10% does nothing at fear 91

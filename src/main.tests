@@ -14,8 +14,15 @@ const fork = """
   ending friends requires trust > 60
   """
 
+// The same, with a way out for the player who only nods.
+const sound = fork.replace("-> friends", "-> friends\n  choice Leave -> road") + "\nending road"
+
 fn with_tool(scene: fn()) {
-  files: [(Str, [u8])] = [("fork", fork), ("loop", "scene a\nchoice Again -> a\n")]
+  files: [(Str, [u8])] = [
+    ("fork", fork),
+    ("sound", sound),
+    ("loop", "scene a\nchoice Again -> a\n"),
+  ]
   scenarios.run(main, autostart: false, files: files, scene)
 }
 
@@ -23,8 +30,39 @@ test "a sound story exits with 0, from a file or standard input" with scenarios 
   with_tool(() => {
     expected = CommandResult {
       stdout: """
+        4 scenes: 4 reachable, 0 unreachable, 0 undecided.
+        Found 6 states, with rounding nearest.
+
+        Routes to endings
+          friends (line 8)
+            start in gate: trust 50
+            "Smile" (line 4) -> hall: trust 63
+            "Stay" (line 6) -> friends: trust 63
+          road (line 9)
+            start in gate: trust 50
+            "Nod" (line 3) -> hall: trust 55
+            "Leave" (line 7) -> road: trust 55
+
+        """,
+    }
+
+    expect run_command("sound") == expected
+    expect run_command("-", input: sound) == expected
+  })
+}
+
+test "a player who gets stuck exits with 1" with scenarios {
+  with_tool(() => {
+    expect run_command("fork") == CommandResult {
+      exit_code: 1,
+      stdout: """
         3 scenes: 3 reachable, 0 unreachable, 0 undecided.
         Found 4 states, with rounding nearest.
+
+        Scenes where a player gets stuck
+          hall (line 5)
+            start in gate: trust 50
+            "Nod" (line 3) -> hall: trust 55
 
         Routes to endings
           friends (line 7)
@@ -34,9 +72,6 @@ test "a sound story exits with 0, from a file or standard input" with scenarios 
 
         """,
     }
-
-    expect run_command("fork") == expected
-    expect run_command("-", input: fork) == expected
   })
 }
 
@@ -50,23 +85,29 @@ test "the example gets its report" with scenarios {
 
 test "a dead scene exits with 1, even beside an undecided one" with scenarios {
   with_tool(() => {
-    result = run_command(each("-", "- --max-states 1"), input: "{fork}\nending lost")
-    expect result.exit_code == 1 and result.stdout.contains("Dead scenes\n  lost (line 8)\n")
+    result = run_command(each("-", "- --max-states 1"), input: "{sound}\nending lost")
+    expect result.exit_code == 1 and result.stdout.contains("Dead scenes\n  lost (line 10)\n")
   })
 }
 
 test "an undecided scene exits with 3" with scenarios {
   with_tool(() => {
-    expect run_command("fork --max-states 1") == CommandResult {
+    expect run_command("- --max-states 1", input: sound) == CommandResult {
       exit_code: 3,
       stdout: """
-        3 scenes: 2 reachable, 0 unreachable, 1 undecided.
-        Found 2 states, with rounding nearest.
+        4 scenes: 3 reachable, 0 unreachable, 1 undecided.
+        Found 3 states, with rounding nearest.
         The state limit of 1 was hit in hall (line 5).
         Some findings may be missing. Raise the limit with --max-states.
 
         Undecided scenes
-          friends (line 7)
+          friends (line 8)
+
+        Routes to endings
+          road (line 9)
+            start in gate: trust 50
+            "Nod" (line 3) -> hall: trust 55
+            "Leave" (line 7) -> road: trust 55
 
         """,
     }

@@ -188,6 +188,17 @@ pub fn Plan.play(self, player: Player, move: Move) -> Player? {
   if move.is_offered_to(player) and is_let_in { next } else { none }
 }
 
+pub fn Plan.is_stuck(self, player: Player) -> Bool {
+  player.scene != 5 and @moves().all(move => @play(player, move) is none)
+}
+
+// Whether a scene is the ending, or has a choice that asks for nothing.
+pub fn Plan.is_plainly_safe(self, scene: Int) -> Bool {
+  scene == 5
+    or @moves()
+      .any(move => move.from == scene and move.needs.is_empty() and @gates_of(move.to).is_empty())
+}
+
 // One player for each way of playing, finished or not.
 pub fn Plan.players(self) -> List<Player> {
   moves = @moves()

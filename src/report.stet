@@ -4,6 +4,7 @@ import ./obstacles
 import ./search { Search, Verdict }
 import ./stalls { Extent, Stall }
 import ./story { Choice, Scene, StatIndex, Step, Story, Values }
+import ./stuck { Trap }
 
 pub type Outcome = clean | has_problems | undecided
 
@@ -12,11 +13,20 @@ pub data Report { text: Text, outcome: Outcome }
 pub fn report(search: Search) -> Report {
   dead = scenes_that_are(search, :unreachable)
   undecided = scenes_that_are(search, :undecided)
+  traps = stuck.find_traps(search)
+  sure_traps = trap_entries(search.story, traps)
+  undecided_traps = in_file_order(search.story).filter(at => traps[at] is some(:undecided))
   changes = stalled_changes(search)
 
   var text = summary(search)
   add_section(edit text, "Dead scenes", dead_entries(search, dead))
-  add_section(edit text, "Undecided scenes", undecided.map(at => title(search.story.scenes[at])))
+  add_section(edit text, "Undecided scenes", titles(search.story, undecided))
+  add_section(edit text, "Scenes where a player gets stuck", sure_traps)
+  add_section(
+    edit text,
+    "Scenes where a player may get stuck (undecided)",
+    titles(search.story, undecided_traps),
+  )
   for extent in Extent.all {
     entries = changes.filter(change => change.stall.extent == extent)
     add_section(
@@ -29,9 +39,12 @@ pub fn report(search: Search) -> Report {
   add_section(edit text, "Routes to endings", ending_routes(search))
 
   extents = changes.map(change => change.stall.extent)
-  outcome: Outcome = if not dead.is_empty() or extents.has(:everyone) {
+  outcome: Outcome = if not dead.is_empty() or not sure_traps.is_empty() or extents.has(:everyone) {
     :has_problems
-  } else if not undecided.is_empty() or extents.has(:undecided) or extents.has(:unchecked) {
+  } else if not undecided.is_empty()
+      or not undecided_traps.is_empty()
+      or extents.has(:undecided)
+      or extents.has(:unchecked) {
     :undecided
   } else {
     :clean
@@ -79,6 +92,8 @@ fn scenes_that_are(search: Search, verdict: Verdict) -> List<Size> {
 
 fn title(scene: Scene) -> Text { "{scene.name} (line {scene.line})" }
 
+fn titles(story: Story, scenes: [Size]) -> List<Text> { scenes.map(at => title(story.scenes[at])) }
+
 fn dead_entries(search: Search, dead: [Size]) -> List<Text> {
   if dead.is_empty() { return [] }
   without_rounding = causes.without_rounding(search.story, dead)
@@ -112,6 +127,18 @@ fn describe_dead(search: Search, at: Size) -> Text {
 
 // A choice is shown with its line, since two in one scene may have the same label.
 fn quote(choice: Choice) -> Text { "\"{choice.label}\" (line {choice.line})" }
+
+fn trap_entries(story: Story, traps: [Trap?]) -> List<Text> {
+  in_file_order(story).filter_map(at => {
+    who: Text = match try traps[at] {
+      :everyone => "Every player is stuck here."
+      :someone(route) => describe_route(story, route)
+      :undecided => return none
+    }
+
+    "{title(story.scenes[at])}\n{who}"
+  })
+}
 
 data StalledChange { choice: Choice, stat: StatIndex, stall: Stall }
 
@@ -149,9 +176,13 @@ fn StalledChange.describe(self, story: Story) -> Text {
 fn ending_routes(search: Search) -> List<Text> {
   story = search.story
   in_file_order(story).filter(at => story.scenes[at].is_ending).filter_map(at => {
-    steps = (try search.route_to(at)).map(step => describe_step(story, step))
-    "{title(story.scenes[at])}\n{steps.join("\n")}"
+    route = try search.route_to(at)
+    "{title(story.scenes[at])}\n{describe_route(story, route)}"
   })
+}
+
+fn describe_route(story: Story, route: [Step]) -> Text {
+  route.map(step => describe_step(story, step)).join("\n")
 }
 
 fn describe_step(story: Story, step: Step) -> Text {

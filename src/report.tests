@@ -14,6 +14,18 @@ fn Report.section(self, heading: Str) -> List<Text> {
   body.cut_text("\n\n").0.lines().map(line => "{line.trim()}")
 }
 
+// The entries below a heading, each as its title and then the lines below that.
+fn Report.entries(self, heading: Str) -> List<List<Text>> {
+  var entries = List<List<Text>>()
+  body = @text.cut_text("\n{heading}\n").1 else return []
+  for line in body.cut_text("\n\n").0.lines() {
+    if not line.starts_with("    ") { entries.push([]) }
+    entries[entries.size - 1].push("{line.trim()}")
+  }
+
+  entries
+}
+
 fn line_of(file: Str, move: Move) -> Int {
   at = file.lines().find_where(line => line.starts_with("choice {move.label} "))
     else panic("the file has each choice")
@@ -21,25 +33,29 @@ fn line_of(file: Str, move: Move) -> Int {
 }
 
 test "a printed route replays to the printed values" (plan: Plan, limit: SmallLimit?) {
-  file = plan.file()
-  found = report_on(file, limit else 1000)
+  found = report_on(plan.file(), limit else 1000)
   printed = found.section("Routes to endings")
   unreached = found.section("Dead scenes") + found.section("Undecided scenes")
   expect printed.is_empty() == unreached.has(title_of(plan, 5))
   if limit is none { expect printed.is_empty() == plan.states_in(5).is_empty() }
   if printed.is_empty() { return }
 
+  expect replayed(plan, printed[1..]).scene == 5
+}
+
+// Follows a printed route, checks each of its steps, and returns the player at its end.
+fn replayed(plan: Plan, steps: [Text]) -> Player {
   var player: Player = plan.first_player()
-  expect printed[1] == "start in s0: x {player.x}, y {player.y}"
-  for step in printed[2..] {
+  expect steps[0] == "start in s0: x {player.x}, y {player.y}"
+  for step in steps[1..] {
     move = plan.moves().first_where(move => step.starts_with("\"{move.label}\""))
       else panic("a step begins with its choice")
     player = plan.play(player, move) else panic("a printed choice can be taken")
-    line = line_of(file, move)
+    line = line_of(plan.file(), move)
     expect step == "\"{move.label}\" (line {line}) -> s{player.scene}: x {player.x}, y {player.y}"
   }
 
-  expect player.scene == 5
+  player
 }
 
 test "each reachable ending has a route, in the file's order" {
@@ -413,6 +429,56 @@ test "explains the same dead scenes as trying every way to play" (plan: Plan, li
   }
 }
 
+const gets_stuck = "Scenes where a player gets stuck"
+const may_get_stuck = "Scenes where a player may get stuck (undecided)"
+
+test "a player whom neither ending lets in is shown his route" {
+  expect report_on(example("ferry.story"))
+    == Report { text: example("ferry.report"), outcome: :has_problems }
+}
+
+test "behind the limit, a stuck player gets a route even if all who were found are stuck" {
+  file = """
+    trait x 0..9 starts 0
+    scene a; choice Low -> b: x +1; choice High -> b: x +2
+    scene b; choice On -> c if x > 5
+    ending c
+    """.replace(";", "\n")
+  expect report_on(file).section(gets_stuck) == ["b (line 5)", "Every player is stuck here."]
+  expect report_on(file, limit: 1).section(gets_stuck)
+    == ["b (line 5)", "start in a: x 0", "\"Low\" (line 3) -> b: x 1"]
+}
+
+test "finds the same stuck players as trying every way to play" (plan: Plan, limit: SmallLimit?) {
+  found = report_on(plan.file(), limit else 1000)
+  (listed, doubted) = (found.entries(gets_stuck), found.section(may_get_stuck))
+  players = plan.players()
+  first_crowded = plan.first_crowded(limit else 1000)
+  var titles = List<Text>(), in_doubt = List<Text>()
+  for scene in model.file_order {
+    title = title_of(plan, scene)
+    present = players.filter(player => player.scene == scene)
+    stuck_count = present.count(player => plan.is_stuck(player))
+    is_undecided = found.section("Undecided scenes").has(title)
+    if listed.first_where(entry => entry[0] == title) is some(entry) {
+      titles.push(title)
+      expect stuck_count > 0
+      if scene < first_crowded and stuck_count == present.size {
+        expect entry[1..] == ["Every player is stuck here."]
+      } else {
+        player = replayed(plan, entry[1..])
+        expect player.scene == scene and plan.is_stuck(player)
+      }
+    } else if scene >= first_crowded and not is_undecided and not plan.is_plainly_safe(scene) {
+      in_doubt.push(title)
+    } else {
+      expect stuck_count == 0 or is_undecided
+    }
+  }
+
+  expect listed.map(entry => entry[0]) == titles and doubted == in_doubt
+}
+
 test "the counts and the outcome agree with what's listed" (plan: Plan, limit: SmallLimit?) {
   found = report_on(plan.file(), limit else 1000)
   dead = found.section("Dead scenes").size / 3
@@ -440,13 +506,15 @@ test "the counts and the outcome agree with what's listed" (plan: Plan, limit: S
   }
 
   expect found.outcome
-    == if dead > 0 or found.text.contains("no effect for every player\n") {
-      :has_problems
-    } else if not undecided.is_empty() or found.text.contains("(undecided)") {
-      :undecided
-    } else {
-      :clean
-    }
+    == if dead > 0
+        or found.text.contains(gets_stuck)
+        or found.text.contains("no effect for every player\n") {
+          :has_problems
+        } else if not undecided.is_empty() or found.text.contains("(undecided)") {
+          :undecided
+        } else {
+          :clean
+        }
 }
 
 test "the summary names the first crowded scene in the file, and counts the others" {

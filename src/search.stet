@@ -311,16 +311,27 @@ pub fn Search.route_to(self, scene: Size) -> List<Step>? {
     replays(@story, route) and route[route.size - 1].scene == scene
   }
 
-  if @reaches[scene].states.is_empty() { return none }
+  if @reaches[scene].states.is_empty() { none } else { @route_to_state(scene, 0) }
+}
 
-  var backward = List<Step>(), at = scene, state = @reaches[scene].states[0]
+// Returns a route from the start to one of a scene's states, by its position.
+pub fn Search.route_to_state(self, scene: Size, position: Size) -> List<Step> {
+  require scene < @reaches.size, position < @reaches[scene].states.size
+
+  spec values = @reaches[scene].states[position].values
+  claim replays(@story, result)
+  claim result.last() is some(end) and end.scene == scene and end.values == values
+
+  var backward = List<Step>(), at = scene, state = @reaches[scene].states[position]
   while state.source is some(source) {
     invariant at < @reaches.size and has_true_source(@story, @reaches[..at], state)
     invariant every n in 1..backward.size { can_follow(@story, backward[n], backward[n - 1]) }
     invariant if backward.last() is some(next) {
-      can_follow(@story, step_of(at, state), next) and backward[0].scene == scene
+      can_follow(@story, step_of(at, state), next)
+        and backward[0].scene == scene
+        and backward[0].values == values
     } else {
-      at == scene
+      at == scene and state.values == values
     }
 
     backward.push(Step { scene: at, entrance: source.entrance, values: state.values })

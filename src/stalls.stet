@@ -30,7 +30,7 @@ spec fn moves(story: Story, choice: Choice, stat: StatIndex, values: Values) -> 
 }
 
 // A player who's at the end of the range already has lost nothing to rounding.
-spec fn is_stuck(story: Story, choice: Choice, stat: StatIndex, values: Values) -> Bool {
+spec fn is_stalled(story: Story, choice: Choice, stat: StatIndex, values: Values) -> Bool {
   story.stats.get(stat) is some(range)
     and not moves(story, choice, stat, values)
     and values[stat] != if choice.percent(stat) > 0 { range.max } else { range.min }
@@ -47,7 +47,7 @@ spec fn stalls_at(
   any state in sources {
     state.values[stat] == value
       and counts(story, target, choice, sources, state)
-      and is_stuck(story, choice, stat, state.values)
+      and is_stalled(story, choice, stat, state.values)
   }
 }
 
@@ -64,7 +64,7 @@ pub fn find_stall(search: Search, target: Scene, choice: Choice, stat: StatIndex
 
   spec stalls = any state in sources {
     counts(search.story, target, choice, sources, state)
-      and is_stuck(search.story, choice, stat, state.values)
+      and is_stalled(search.story, choice, stat, state.values)
   }
 
   // If no player that was found can take the choice, the limit may hide one who can.
@@ -94,7 +94,7 @@ pub fn find_stall(search: Search, target: Scene, choice: Choice, stat: StatIndex
   claim if result is some(stall) and stall.range is some((lowest, highest)) {
     every state in sources {
       if counts(search.story, target, choice, sources, state)
-          and is_stuck(search.story, choice, stat, state.values) {
+          and is_stalled(search.story, choice, stat, state.values) {
         lowest <= state.values[stat] <= highest
       }
     }
@@ -112,7 +112,7 @@ pub fn find_stall(search: Search, target: Scene, choice: Choice, stat: StatIndex
   for at, state in reach.states {
     invariant every done in sources[..at] {
       if counts(search.story, target, choice, sources, done)
-          and is_stuck(search.story, choice, stat, done.values) {
+          and is_stalled(search.story, choice, stat, done.values) {
         stalled is some((lowest, highest)) and lowest <= done.values[stat] <= highest
       }
     }

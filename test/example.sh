@@ -8,6 +8,8 @@ code=0
 [ "$code" = 1 ]
 diff "$examples/latarnia.report" out
 
-# With the other usual rounding, the secret can be told.
-sed 's/rounding down/rounding nearest/' "$examples/latarnia.story" | "$PROGRAM" - > out
+# With the other usual rounding, the secret can be told. Nobody is stuck either, once anyone can be
+# her friend.
+sed 's/rounding down/rounding nearest/; s/ requires zaufanie >= 80.*//' "$examples/latarnia.story" |
+  "$PROGRAM" - > out
 grep -q '^7 scenes: 7 reachable' out
