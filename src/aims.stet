@@ -1,5 +1,5 @@
-// Which traits the way to a scene asks for, and in which direction.
-import ./story { Condition, StatIndex, Story }
+// Which traits the way to a scene or a choice asks for, and in which direction.
+import ./story { Condition, Goal, StatIndex, Story }
 
 // A trait that's asked to be high, by floors, or else to be low, by ceilings.
 pub data Aim { stat: StatIndex, is_high: Bool }
@@ -34,6 +34,16 @@ pub spec fn asks_only_for(story: Story, at: Size, first: Aim, second: Aim) -> Bo
       and choice.from < at
       and asks_only_for(story, choice.from, first, second)
   }
+}
+
+// The same for a goal. Other choices that lead to a choice's target make no difference to it.
+pub spec fn goal_asks_only_for(story: Story, goal: Goal, first: Aim, second: Aim) -> Bool {
+  entrance = goal.entrance else return asks_only_for(story, goal.scene, first, second)
+  story.scenes.get(goal.scene) is some(target)
+    and target.entrances.get(entrance) is some(choice)
+    and ask_for_either(target.conditions, first, second)
+    and ask_for_either(choice.conditions, first, second)
+    and asks_only_for(story, choice.from, first, second)
 }
 
 pub fn Aim.is_asked_by(self, condition: Condition) -> Bool {
@@ -84,8 +94,26 @@ fn aims_of(story: Story) -> List<Aim> {
   List.filled_by(2 * story.stats.size, n => Aim { stat: n / 2, is_high: n % 2 == 1 })
 }
 
+// Returns those of the goals that ask only for these aims.
+pub fn goals_asking_only_for(story: Story, goals: [Goal], first: Aim, second: Aim) -> List<Goal> {
+  require every goal in goals { story.has(goal) }
+  claim every goal: Goal {
+    result.has(goal) == (goals.has(goal) and goal_asks_only_for(story, goal, first, second))
+  }
+
+  is_suited = scenes_asking_only_for(story, first, second)
+  goals.filter(goal => {
+    entrance = goal.entrance else return is_suited[goal.scene]
+    target = story.scenes[goal.scene]
+    choice = target.entrances[entrance]
+    is_suited[choice.from]
+      and are_all_for(choice.conditions, first, second)
+      and are_all_for(target.conditions, first, second)
+  })
+}
+
 // Whether each scene asks only for these aims, on the way there too.
-pub fn scenes_asking_only_for(story: Story, first: Aim, second: Aim) -> List<Bool> {
+fn scenes_asking_only_for(story: Story, first: Aim, second: Aim) -> List<Bool> {
   claim result.size == story.scenes.size
   claim every at, answer in result { answer == asks_only_for(story, at, first, second) }
 

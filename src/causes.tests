@@ -7,42 +7,53 @@ table answer_for(verdict: Verdict) -> Answer {
   :undecided   => :undecided
 }
 
-fn verdicts_on(story: Story) -> List<Verdict> {
-  without_rounding(story, List.filled_by(story.scenes.size, at => Size(at)))
+// The verdict on each scene, by its name, and on each choice, by its label.
+fn verdicts_on(story: Story) -> Map<Text, Verdict> {
+  var goals = Map<Text, Goal>()
+  for at, scene in story.scenes {
+    goals[scene.name] = Goal { scene: at }
+    for entrance, choice in scene.entrances { goals[choice.label] = Goal { scene: at, entrance } }
+  }
+
+  verdicts = without_rounding(story, goals.values())
+  Map.of(goals.keys(), name => (name, verdicts[goals[name]]))
 }
 
-test "a scene that needs two traits gets a true answer, unless it hangs on a thousandth" (
+test "a goal that needs two traits gets a true answer, unless it hangs on a thousandth" (
   seed: u64,
 ) {
   saga = Saga.draw(seed, max_scenes: 40, ranges: [(0, 100), (-3, 7), (0, 5000), (-32_768, 32_767)])
-  story = reading.read_story(saga.file())
-  fair = saga.fair_answers()
-  for at, verdict in verdicts_on(story) {
-    if fair.get(story.scenes[at].name) is some(answers) { expect answers.has(answer_for(verdict)) }
-  }
+  verdicts = verdicts_on(reading.read_story(saga.file()))
+  for name, answers in saga.fair_answers() { expect answers.has(answer_for(verdicts[name])) }
 }
 
 test "a scene's answer is the same whichever others are dead" (seed: u64, place: u8) {
   story = reading.read_story(Saga.draw(seed, max_scenes: 14, ranges: [(0, 100)]).file())
-  at = Size(story.scenes.size - 1 - Int(place) % 8)
-  expect without_rounding(story, [at])[at] == verdicts_on(story)[at]
+  goal = Goal { scene: Size(story.scenes.size - 1 - Int(place) % 8) }
+  expect without_rounding(story, [goal])[goal] == verdicts_on(story)[story.scenes[goal.scene].name]
 }
 
-// Trust and honour always add up to 100, so nobody gets to `crown`. The other endings, and the
-// choices that lead to them, only make the story larger.
-fn verdict_on_seesaw(scene_count: Int, choice_count: Int) -> Verdict {
+// Scenes that lead to s12, in which trust and honour always add up to 100.
+fn seesaw() -> Text {
   var file = "trait trust 0..100 starts 50\ntrait honour 0..100 starts 50\n"
   for n in 0..12 {
     file.add("scene s{n}\nchoice Kind -> s{n + 1}: trust +{n + 1}%, honour -{n + 1}%\n")
     file.add("choice Proud -> s{n + 1}: trust -9%, honour +9%\n")
   }
 
+  file
+}
+
+// Nobody gets to `crown`. The other endings, and the choices that lead to them, only make the story
+// larger.
+fn verdict_on_seesaw(scene_count: Int, choice_count: Int) -> Verdict {
+  var file = seesaw()
   file.add("scene s12\nchoice Kneel -> crown\n{"choice Leave -> e14\n".repeat(choice_count - 25)}")
   for n in 14..scene_count { file.add("ending e{n}\n") }
 
-  story = reading.read_story("{file}ending crown requires trust >= 51 and honour >= 50")
-  crown = story.scenes.find_where(scene => scene.name == "crown") else panic("it's a scene")
-  verdicts_on(story)[crown]
+  verdicts_on(
+    reading.read_story("{file}ending crown requires trust >= 51 and honour >= 50")
+  )["crown"]
 }
 
 test "the grid is for stories of up to 100 scenes and 400 choices" {
@@ -50,8 +61,45 @@ test "the grid is for stories of up to 100 scenes and 400 choices" {
   expect verdict_on_seesaw(101, 400) == :undecided and verdict_on_seesaw(100, 401) == :undecided
 }
 
+test "a choice is told its cause, whatever the others that lead to its target ask for" {
+  verdicts = verdicts_on(
+    reading.read_story(
+      seesaw() + """
+        scene s12
+          choice Kneel -> crown if trust >= 51: honour +1
+          choice Bow -> crown if trust >= 51: honour +3
+          choice Stand -> crown if trust = 51
+        ending crown requires honour >= 51
+        """
+    )
+  )
+  expect verdicts["Kneel"] == :unreachable and verdicts["Bow"] == :reachable
+}
+
+// A point is 6.67 levels, so the grid rounds at every step. The traits always add up to 15,000.
+test "the grid's error stays under a thousandth through 100 scenes of points" {
+  var file = "trait x 0..15000 starts 1\ntrait y 0..15000 starts 14999\n"
+  for n in 0..98 {
+    file.add("scene s{n}\nchoice Buy -> s{n + 1}: x +1, y -1\n")
+    file.add("choice Haggle -> s{n + 1}: x +{4 + n % 7 * 3}, y -{4 + n % 7 * 3}\n")
+  }
+
+  verdicts = verdicts_on(
+    reading.read_story(
+      file + """
+        scene s98
+          choice Near -> end if x >= 684 and y >= 14284
+          choice Far -> end if x >= 716 and y >= 14316
+        ending end
+        """
+    )
+  )
+  expect verdicts["Near"] == :reachable and verdicts["Far"] == :unreachable
+}
+
 test "a story with no traits is decided, however many ways there are to play it" {
   scenes = List.filled_by(20, n => "scene s{n}\n{"choice On -> s{n + 1}\n".repeat(3)}").join("")
-  verdicts = verdicts_on(reading.read_story("{scenes}ending s20\nending lost"))
+  story = reading.read_story("{scenes}ending s20\nending lost")
+  verdicts = verdicts_on(story).values()
   expect verdicts.count(verdict => verdict == :unreachable) == 1 and not verdicts.has(:undecided)
 }

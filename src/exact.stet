@@ -2,7 +2,7 @@
 // however long the story is.
 import ./spans { Fraction, exactly_after, meets, whole }
 import ./stats { Stat }
-import ./story { Choice, Condition, StatIndex, Story, compares }
+import ./story { Choice, Condition, Goal, StatIndex, Story, compares }
 
 pub spec data Playthrough { choices: List<Choice> }
 
@@ -31,8 +31,19 @@ pub spec fn leads_to(story: Story, choices: [Choice], at: Int) -> Bool {
     and leads_to(story, before, last.from)
 }
 
-pub spec fn is_reachable_unrounded(story: Story, at: Int) -> Bool {
-  any play: Playthrough { leads_to(story, play.choices, at) }
+// Whether the last of these choices is the goal's, if it has one.
+pub spec fn ends_as_asked(story: Story, choices: [Choice], goal: Goal) -> Bool {
+  entrance = goal.entrance else return true
+  story.scenes.get(goal.scene) is some(scene)
+    and scene.entrances.get(entrance) is some(choice)
+    and choices.last() is some(last)
+    and last == choice
+}
+
+pub spec fn is_reachable_unrounded(story: Story, goal: Goal) -> Bool {
+  any play: Playthrough {
+    leads_to(story, play.choices, goal.scene) and ends_as_asked(story, play.choices, goal)
+  }
 }
 
 // Whether a value meets a floor that's lowered, or a ceiling that's raised, by some thousandths of
@@ -66,12 +77,15 @@ pub spec fn leads_to_eased(story: Story, choices: [Choice], at: Int, ease: Int) 
     and leads_to_eased(story, before, last.from, ease)
 }
 
-pub spec fn is_reachable_eased(story: Story, at: Int, ease: Int) -> Bool {
-  any play: Playthrough { leads_to_eased(story, play.choices, at, ease) }
+pub spec fn is_reachable_eased(story: Story, goal: Goal, ease: Int) -> Bool {
+  any play: Playthrough {
+    leads_to_eased(story, play.choices, goal.scene, ease)
+      and ends_as_asked(story, play.choices, goal)
+  }
 }
 
-// Whether a player gets to the scene with every requirement and `if` eased by a thousandth of its
+// Whether a player gets to the goal with every requirement and `if` eased by a thousandth of its
 // trait's range, and none does with them all tightened by as much.
-pub spec fn hangs_on_a_thousandth(story: Story, at: Int) -> Bool {
-  is_reachable_eased(story, at, 1) and not is_reachable_eased(story, at, -1)
+pub spec fn hangs_on_a_thousandth(story: Story, goal: Goal) -> Bool {
+  is_reachable_eased(story, goal, 1) and not is_reachable_eased(story, goal, -1)
 }

@@ -4,15 +4,15 @@
 // another on either trait can be forgotten. That leaves at most one player for each level. Levels
 // have to be rounded too, so the story is played twice: always in the player's favour, and always
 // against.
-import ./aims { Aim, ask_for_either, asks_for, asks_only_for }
+import ./aims { Aim, ask_for_either, asks_for, goal_asks_only_for }
 import ./exact {
-  Playthrough, hangs_on_a_thousandth, meets_all, meets_all_eased, is_reachable_eased,
+  Playthrough, ends_as_asked, hangs_on_a_thousandth, meets_all, meets_all_eased, is_reachable_eased,
   is_reachable_unrounded, leads_to, leads_to_eased, meets_eased, value_after,
 }
 import ./search { Verdict }
 import ./spans { Fraction, exactly_after, meets, whole }
 import ./stats { Stat, Value }
-import ./story { Choice, Condition, Story }
+import ./story { Choice, Condition, Goal, Scene, Story }
 import ./unrounded { is_true_verdict }
 
 part grid_proofs
@@ -39,37 +39,34 @@ data Shift { kept: Share, added: Levels }
 type Share = Int where 0 <= it <= 100
 type Levels = Int where -65_535 * top <= it <= 65_535 * top
 
-// Returns what each scene's verdict would be without rounding. That only holds for the scenes that
-// ask for nothing but these aims.
-pub fn verdicts(story: Story, first: Aim, second: Aim) -> List<Verdict> {
+// Returns what each goal's verdict would be without rounding. They have to ask for nothing but
+// these aims.
+pub fn verdicts(story: Story, goals: [Goal], first: Aim, second: Aim) -> List<Verdict> {
   require first.stat < story.stats.size, second.stat < story.stats.size
   require story.scenes.size <= max_scenes
-  claim result.size == story.scenes.size
-  claim every at, verdict in result {
-    if asks_only_for(story, at, first, second) {
-      is_true_verdict(story, at, verdict)
-        and (verdict != :undecided or hangs_on_a_thousandth(story, at))
-    }
+  proved require every goal in goals { goal_asks_only_for(story, goal, first, second) }
+  claim result.size == goals.size
+  claim every n, verdict in result {
+    is_true_verdict(story, goals[n], verdict)
+      and (verdict != :undecided or hangs_on_a_thousandth(story, goals[n]))
   }
 
-  maybe = scenes_reached(story, axis(story, first, :generous), axis(story, second, :generous))
-  surely = scenes_reached(story, axis(story, first, :harsh), axis(story, second, :harsh))
+  maybe = goals_reached(story, goals, axis(story, first, :generous), axis(story, second, :generous))
+  surely = goals_reached(story, goals, axis(story, first, :harsh), axis(story, second, :harsh))
 
   // Each of these implies the next: tightened, harsh, exact, generous and eased.
-  prove every at in 0..story.scenes.size {
-    if asks_only_for(story, at, first, second) {
-      (not is_reachable_unrounded(story, at) or maybe[at])
-        and (not maybe[at] or is_reachable_eased(story, at, 1))
-        and (not is_reachable_eased(story, at, -1) or surely[at])
-        and (not surely[at] or is_reachable_unrounded(story, at))
-    }
+  prove every n, goal in goals {
+    (not is_reachable_unrounded(story, goal) or maybe[n])
+      and (not maybe[n] or is_reachable_eased(story, goal, 1))
+      and (not is_reachable_eased(story, goal, -1) or surely[n])
+      and (not surely[n] or is_reachable_unrounded(story, goal))
   } by {
-    reach_is_close(story, axis(story, first, :generous), axis(story, second, :generous), at)
-    reach_is_close(story, axis(story, first, :harsh), axis(story, second, :harsh), at)
+    reach_is_close(story, axis(story, first, :generous), axis(story, second, :generous), goal)
+    reach_is_close(story, axis(story, first, :harsh), axis(story, second, :harsh), goal)
   }
 
-  List.filled_by(story.scenes.size, at => {
-    if surely[at] { :reachable } else if maybe[at] { :undecided } else { :unreachable }
+  List.filled_by(goals.size, n => {
+    if surely[n] { :reachable } else if maybe[n] { :undecided } else { :unreachable }
   })
 }
 
@@ -77,9 +74,9 @@ fn axis(story: Story, aim: Aim, lean: Lean) -> Axis {
   Axis { aim, stat: story.stats[aim.stat], lean }
 }
 
-fn scenes_reached(story: Story, x: Axis, y: Axis) -> List<Bool> {
-  claim result.size == story.scenes.size
-  claim every at, is_reached in result { is_reached == is_reachable_on_grid(story, x, y, at) }
+fn goals_reached(story: Story, goals: [Goal], x: Axis, y: Axis) -> List<Bool> {
+  claim result.size == goals.size
+  claim every n, answer in result { answer == is_reachable_on_grid(story, x, y, goals[n]) }
 
   var best = List<List<Player>>()
   for at in 0..story.scenes.size {
@@ -91,13 +88,36 @@ fn scenes_reached(story: Story, x: Axis, y: Axis) -> List<Bool> {
     best.push(players)
   }
 
-  prove every at, players in best {
-    (players.size > 0) == is_reachable_on_grid(story, x, y, at)
-  } by {
-    best_show_reach(story, x, y, at, players)
+  goals.map(goal => is_reached(story, x, y, best, goal))
+}
+
+fn is_reached(story: Story, x: Axis, y: Axis, best: [List<Player>], goal: Goal) -> Bool {
+  proved require every at, players in best { are_the_best(story, x, y, at, players) }
+  claim result == is_reachable_on_grid(story, x, y, goal)
+
+  target = story.scenes[goal.scene]
+  if goal.entrance is some(entrance) {
+    choice = target.entrances[entrance]
+    proof best_show_choice(story, x, y, goal.scene, entrance, best[choice.from])
+    return can_anyone_take(x, y, target, choice, best[choice.from])
   }
 
-  best.map(players => not players.is_empty())
+  proof best_show_reach(story, x, y, goal.scene, best[goal.scene])
+  not best[goal.scene].is_empty()
+}
+
+fn can_anyone_take(x: Axis, y: Axis, target: Scene, choice: Choice, players: [Player]) -> Bool {
+  claim result == any before in players { can_take(x, y, target, choice, before) }
+
+  (x_before, y_before) = (x.needed(choice.conditions), y.needed(choice.conditions))
+  (x_after, y_after) = (x.needed(target.conditions), y.needed(target.conditions))
+  (x_shift, y_shift) = (x.shift(choice), y.shift(choice))
+  players.any(player => {
+    player.x >= x_before
+      and player.y >= y_before
+      and moved(player.x, x_shift, x.lean) >= x_after
+      and moved(player.y, y_shift, y.lean) >= y_after
+  })
 }
 
 // Works out the next scene's best players from those of the scenes before it.

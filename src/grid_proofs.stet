@@ -41,11 +41,14 @@ spec fn leads_on_grid(story: Story, x: Axis, y: Axis, choices: [Choice], at: Int
     and leads_on_grid(story, x, y, before, last.from)
 }
 
-spec fn is_reachable_on_grid(story: Story, x: Axis, y: Axis, at: Int) -> Bool {
-  any play: Playthrough { leads_on_grid(story, x, y, play.choices, at) }
+spec fn is_reachable_on_grid(story: Story, x: Axis, y: Axis, goal: Goal) -> Bool {
+  any play: Playthrough {
+    leads_on_grid(story, x, y, play.choices, goal.scene)
+      and ends_as_asked(story, play.choices, goal)
+  }
 }
 
-// Second, the best players are enough to tell which scenes can be reached there.
+// Second, the best players are enough to tell which goals can be reached there.
 
 // Whether a player comes to the scene after `earlier`, from the start or from one of their best.
 spec fn arrives(story: Story, x: Axis, y: Axis, earlier: [List<Player>], player: Player) -> Bool {
@@ -240,9 +243,34 @@ proof fn best_are_found(
   }
 }
 
-proof fn best_show_reach(story: Story, x: Axis, y: Axis, at: Int, players: [Player]) {
+proof fn best_show_reach(story: Story, x: Axis, y: Axis, at: Size, players: [Player]) {
   require are_the_best(story, x, y, at, players)
-  claim (players.size > 0) == is_reachable_on_grid(story, x, y, at)
+  claim (players.size > 0) == is_reachable_on_grid(story, x, y, Goal { scene: at })
+}
+
+spec fn can_take(x: Axis, y: Axis, target: Scene, choice: Choice, before: Player) -> Bool {
+  is_admitted(choice.conditions, x, y, before)
+    and is_admitted(target.conditions, x, y, after(x, y, choice, before))
+}
+
+proof fn best_show_choice(
+  story: Story,
+  x: Axis,
+  y: Axis,
+  at: Size,
+  entrance: Size,
+  players: [Player],
+) {
+  require at < story.scenes.size, entrance < story.scenes[at].entrances.size
+
+  spec target = story.scenes[at]
+  spec choice = target.entrances[entrance]
+  spec goal = Goal { scene: at, entrance }
+
+  require are_the_best(story, x, y, choice.from, players)
+
+  claim (any before in players { can_take(x, y, target, choice, before) })
+    == is_reachable_on_grid(story, x, y, goal)
 }
 
 // Third, a level stays within a thousandth of the range of the exact value.
@@ -331,13 +359,12 @@ proof fn condition_is_close(axis: Axis, level: Level, value: Fraction, condition
   )
 }
 
-// Whether these axes lean the same way, and cover all that's asked on the way to the scene.
-spec fn is_game_for(story: Story, x: Axis, y: Axis, at: Size) -> Bool {
+// Whether these axes are the story's and lean the same way, and the story isn't too long for them.
+spec fn is_game_for(story: Story, x: Axis, y: Axis) -> Bool {
   story.scenes.size <= max_scenes
     and is_axis_of(story, x)
     and is_axis_of(story, y)
     and x.lean == y.lean
-    and asks_only_for(story, at, x.aim, y.aim)
 }
 
 proof fn admission_is_close(
@@ -348,7 +375,7 @@ proof fn admission_is_close(
   choices: [Choice],
   conditions: [Condition],
 ) {
-  require is_game_for(story, x, y, at), is_way_to(story, choices, at)
+  require is_game_for(story, x, y), is_way_to(story, choices, at)
   require ask_for_either(conditions, x.aim, y.aim)
   claim is_between(
     x.lean,
@@ -382,8 +409,11 @@ proof fn admission_is_close(
   }
 }
 
-proof fn route_is_close(story: Story, x: Axis, y: Axis, at: Size, choices: [Choice]) {
-  require is_game_for(story, x, y, at)
+proof fn route_is_close(story: Story, x: Axis, y: Axis, goal: Goal, choices: [Choice]) {
+  require is_game_for(story, x, y), goal_asks_only_for(story, goal, x.aim, y.aim)
+  require ends_as_asked(story, choices, goal)
+
+  spec at = goal.scene
   claim is_between(
     x.lean,
     leads_on_grid(story, x, y, choices, at),
@@ -398,6 +428,7 @@ proof fn route_is_close(story: Story, x: Axis, y: Axis, at: Size, choices: [Choi
       or leads_to_eased(story, choices, at, -1)
       or leads_to(story, choices, at)
       or leads_to_eased(story, choices, at, 1))
+
   decreases choices.size
 
   if is_way_to(story, choices, at) {
@@ -406,32 +437,34 @@ proof fn route_is_close(story: Story, x: Axis, y: Axis, at: Size, choices: [Choi
 
   if choices.last() is some(last) and story.scenes[at].entrances.has(last) {
     spec before = choices[..choices.size - 1]
-    route_is_close(story, x, y, last.from, before)
+    route_is_close(story, x, y, Goal { scene: last.from }, before)
     if is_way_to(story, before, last.from) {
       admission_is_close(story, x, y, last.from, before, last.conditions)
     }
   }
 }
 
-proof fn reach_is_close(story: Story, x: Axis, y: Axis, at: Size) {
-  require is_game_for(story, x, y, at)
+proof fn reach_is_close(story: Story, x: Axis, y: Axis, goal: Goal) {
+  require is_game_for(story, x, y), goal_asks_only_for(story, goal, x.aim, y.aim)
   claim is_between(
     x.lean,
-    is_reachable_on_grid(story, x, y, at),
-    is_reachable_eased(story, at, -1),
-    is_reachable_unrounded(story, at),
-    is_reachable_eased(story, at, 1),
+    is_reachable_on_grid(story, x, y, goal),
+    is_reachable_eased(story, goal, -1),
+    is_reachable_unrounded(story, goal),
+    is_reachable_eased(story, goal, 1),
   )
 
   prove every play: Playthrough {
-    is_between(
-      x.lean,
-      leads_on_grid(story, x, y, play.choices, at),
-      leads_to_eased(story, play.choices, at, -1),
-      leads_to(story, play.choices, at),
-      leads_to_eased(story, play.choices, at, 1),
-    )
+    if ends_as_asked(story, play.choices, goal) {
+      is_between(
+        x.lean,
+        leads_on_grid(story, x, y, play.choices, goal.scene),
+        leads_to_eased(story, play.choices, goal.scene, -1),
+        leads_to(story, play.choices, goal.scene),
+        leads_to_eased(story, play.choices, goal.scene, 1),
+      )
+    }
   } by {
-    route_is_close(story, x, y, at, play.choices)
+    route_is_close(story, x, y, goal, play.choices)
   }
 }

@@ -221,11 +221,12 @@ pub fn Plan.first_crowded(self, limit: Int) -> Int {
     else scene_count
 }
 
-// Whether a player could get to each scene if nothing were rounded. No route has more than five
-// choices, so ten decimal places are exact.
-pub fn Plan.reached_without_rounding(self) -> List<Bool> {
+// The labels of the choices that a player could take if nothing were rounded. No route has more
+// than five choices, so ten decimal places are exact.
+pub fn Plan.taken_without_rounding(self) -> Set<Text> {
   one = 10_000_000_000
   moves = @moves()
+  var taken = Set<Text>()
   var players: List<Player> = [Player { scene: 0, x: one * @x, y: one * @y }], next = 0
   while next < players.size {
     player = players[next]
@@ -234,11 +235,21 @@ pub fn Plan.reached_without_rounding(self) -> List<Bool> {
       y = exactly_moved(player.y, move.y, -3, 20, one)
       if @gates_of(move.to).all(gate => gate.passes(x, y, one)) {
         players.push(Player { scene: move.to, x, y })
+        taken.add(move.label)
       }
     }
 
     next += 1
   }
 
-  List.filled_by(scene_count, scene => players.any(player => player.scene == scene))
+  taken
+}
+
+// Whether a player could get to each scene if nothing were rounded.
+pub fn Plan.reached_without_rounding(self) -> List<Bool> {
+  taken = @taken_without_rounding()
+  List.filled_by(
+    scene_count,
+    scene => scene == 0 or @moves().any(move => move.to == scene and taken.has(move.label)),
+  )
 }

@@ -3,7 +3,7 @@ import ./causes
 import ./obstacles
 import ./search { Search, Verdict }
 import ./stalls { Extent, Stall }
-import ./story { Choice, Scene, StatIndex, Step, Story, Values }
+import ./story { Choice, Goal, Scene, StatIndex, Step, Story, Values }
 import ./stuck { Trap }
 
 pub type Outcome = clean | has_problems | undecided
@@ -95,9 +95,8 @@ fn title(scene: Scene) -> Text { "{scene.name} (line {scene.line})" }
 fn titles(story: Story, scenes: [Size]) -> List<Text> { scenes.map(at => title(story.scenes[at])) }
 
 fn dead_entries(search: Search, dead: [Size]) -> List<Text> {
-  if dead.is_empty() { return [] }
-  without_rounding = causes.without_rounding(search.story, dead)
-  dead.map(at => "{describe_dead(search, at)}\n{blame(without_rounding[at])}")
+  without_rounding = causes.without_rounding(search.story, dead.map(scene => Goal { scene }))
+  dead.map(at => "{describe_dead(search, at)}\n{blame(without_rounding[Goal { scene: at }])}")
 }
 
 table blame(without_rounding: Verdict) -> Str {

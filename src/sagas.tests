@@ -146,7 +146,7 @@ pub fn Saga.file(self) -> Text {
       for n, turn in target.turns {
         if turn.from != at { continue }
         file.add(
-          "\nchoice Go -> s{to}{@clause("if", turn.needs)}: mood {if n == 0 { "+" } else { "-" }}100%"
+          "\nchoice s{to}.{n} -> s{to}{@clause("if", turn.needs)}: mood {if n == 0 { "+" } else { "-" }}100%"
         )
         for virtue, effect in turn.effects { file.add(@virtues[virtue].change_text(effect)) }
       }
@@ -164,18 +164,8 @@ fn Saga.best_players(self, ease: F64) -> List<List<Player>> {
   (x, y) = (F64(@virtues[0].sign()), F64(@virtues[1].sign()))
   var best: List<List<Player>> = [[[F64(@virtues[0].start), F64(@virtues[1].start)]]]
   for stage in @stages[1..] {
-    var arrivals = List<Player>(), kept = List<Player>()
-    for turn in stage.turns {
-      for before in best[turn.from] {
-        if not turn.needs.all(need => @meets(before, need, ease)) { continue }
-        player: Player = [
-          @virtues[0].moved(before[0], turn.effects[0]),
-          @virtues[1].moved(before[1], turn.effects[1]),
-        ]
-        if stage.needs.all(need => @meets(player, need, ease)) { arrivals.push(player) }
-      }
-    }
-
+    arrivals = stage.turns.flat_map(turn => @arrivals(stage, turn, best[turn.from], ease))
+    var kept = List<Player>()
     for player in arrivals.sorted_by(player => -x * player[0]) {
       if kept.last() is some(rival) and y * rival[1] >= y * player[1] { continue }
       kept.push(player)
@@ -187,6 +177,18 @@ fn Saga.best_players(self, ease: F64) -> List<List<Player>> {
   best
 }
 
+// What a turn makes of those of the players who can take it.
+fn Saga.arrivals(self, stage: Stage, turn: Turn, players: [Player], ease: F64) -> List<Player> {
+  players.filter_map(before => {
+    if not turn.needs.all(need => @meets(before, need, ease)) { return none }
+    player: Player = [
+      @virtues[0].moved(before[0], turn.effects[0]),
+      @virtues[1].moved(before[1], turn.effects[1]),
+    ]
+    if stage.needs.all(need => @meets(player, need, ease)) { player } else { none }
+  })
+}
+
 fn Saga.meets(self, player: Player, need: Need, ease: F64) -> Bool {
   virtue = @virtues[need.virtue]
   lead = F64(virtue.sign()) * (player[need.virtue] - F64(need.bound)) + ease * virtue.thousandth()
@@ -195,20 +197,33 @@ fn Saga.meets(self, player: Player, need: Need, ease: F64) -> Bool {
 
 pub type Answer = blamed | cleared | undecided
 
-// The answers that each scene may get, by its name, if it's dead.
+// Whether anyone gets to each scene, by its name, and takes each choice, by its label.
+fn Saga.reached(self, ease: F64) -> Map<Text, Bool> {
+  best = @best_players(ease)
+  var reached = Map<Text, Bool>()
+  for at, stage in @stages {
+    reached["s{at}"] = not best[at].is_empty()
+    for n, turn in stage.turns {
+      reached["s{at}.{n}"] = not @arrivals(stage, turn, best[turn.from], ease).is_empty()
+    }
+  }
+
+  reached
+}
+
+// The answers that each scene or choice may get if it's dead, by its name or its label.
 pub fn Saga.fair_answers(self) -> Map<Text, List<Answer>> {
   noise = 0.000_001  // In thousandths of a range, this is far more than floats lose.
-  [tightened, surely, maybe, eased] = [-1.0, -noise, noise, 1.0].map(
-    ease => @best_players(ease).map(players => not players.is_empty())
-  ) else panic("four")
+  [tightened, surely, maybe, eased] =
+    [-1.0, -noise, noise, 1.0].map(ease => @reached(ease)) else panic("four")
 
-  Map.of_pairs(List.filled_by(@stages.size, at => {
+  Map.of(eased.keys(), name => {
     fair = Answer.all.filter(answer => match answer {
-      :blamed => maybe[at]
-      :cleared => not surely[at]
-      :undecided => eased[at] and not tightened[at]
+      :blamed => maybe[name]
+      :cleared => not surely[name]
+      :undecided => eased[name] and not tightened[name]
     })
 
-    ("s{at}", fair)
-  }))
+    (name, fair)
+  })
 }

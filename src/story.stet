@@ -173,6 +173,15 @@ pub fn Story.can_take(self, target: Scene, choice: Choice, before: Values) -> Bo
   choice.is_offered(before) and target.admits(@after(choice, before))
 }
 
+// A scene to get into, or with an `entrance`, a choice to take. That's its position in the
+// entrances of the scene that it leads to.
+pub data Goal { scene: Size, entrance: Size? = none }
+
+pub fn Story.has(self, goal: Goal) -> Bool {
+  @scenes.get(goal.scene) is some(scene)
+    and if goal.entrance is some(entrance) { entrance < scene.entrances.size } else { true }
+}
+
 // One scene on a route, with the values that the player has there. `entrance` is the choice that
 // led to it, as a position in its entrances, and is none at the start.
 pub data Step { scene: Size, entrance: Size?, values: Values }

@@ -1,13 +1,15 @@
-// Plays a story without rounding, to tell whether rounding is what made a scene dead.
+// Plays a story without rounding, to tell whether rounding is what made a scene or a choice dead.
 //
 // Unrounded values seldom coincide, so there are far too many to keep. Each scene keeps a sample of
 // its players, which can show that a later scene is reachable, and bounds on all the others, which
 // can show that it isn't.
-import ./exact { Playthrough, is_reachable_unrounded, leads_to, meets_all, value_after }
+import ./exact {
+  Playthrough, ends_as_asked, is_reachable_unrounded, leads_to, meets_all, value_after,
+}
 import ./search { Verdict }
 import ./spans { Fit, Span, encloses, is_within }
 import ./stats { max_stats }
-import ./story { Choice, Condition, Scene, Story }
+import ./story { Choice, Condition, Goal, Scene, Story }
 
 part unrounded_proofs
 
@@ -22,18 +24,30 @@ type Crowd {
   others: Spans? = none,     // Anyone else who does is within these bounds.
 }
 
-pub spec fn is_true_verdict(story: Story, at: Int, verdict: Verdict) -> Bool {
+pub spec fn is_true_verdict(story: Story, goal: Goal, verdict: Verdict) -> Bool {
   match verdict {
-    :reachable => is_reachable_unrounded(story, at)
-    :unreachable => not is_reachable_unrounded(story, at)
+    :reachable => is_reachable_unrounded(story, goal)
+    :unreachable => not is_reachable_unrounded(story, goal)
     :undecided => true
   }
 }
 
-// Returns what each scene's verdict would be without rounding.
-pub fn verdicts(story: Story, max_sample_size: Size = 256) -> List<Verdict> {
+// The verdicts on a scene, and on each choice that leads to it.
+pub data Verdicts { scene: Verdict, entrances: List<Verdict> }
+
+pub spec fn are_true_verdicts(story: Story, at: Size, found: Verdicts) -> Bool {
+  story.scenes.get(at) is some(scene)
+    and found.entrances.size == scene.entrances.size
+    and is_true_verdict(story, Goal { scene: at }, found.scene)
+    and every entrance, verdict in found.entrances {
+      is_true_verdict(story, Goal { scene: at, entrance }, verdict)
+    }
+}
+
+// Returns what each scene's verdicts would be without rounding.
+pub fn verdicts(story: Story, max_sample_size: Size = 256) -> List<Verdicts> {
   claim result.size == story.scenes.size
-  claim every at, verdict in result { is_true_verdict(story, at, verdict) }
+  claim every at, found in result { are_true_verdicts(story, at, found) }
 
   var last_use = List.filled_by(story.scenes.size, at => at)
   for at, scene in story.scenes {
@@ -45,7 +59,7 @@ pub fn verdicts(story: Story, max_sample_size: Size = 256) -> List<Verdict> {
   }
 
   sample_size = min(max_sample_size, share_of_players(last_use))
-  var crowds = List<Crowd>(), found = List<Verdict>()
+  var crowds = List<Crowd>(), found = List<Verdicts>()
   for at, scene in story.scenes {
     invariant crowds.size == at and found.size == at
     invariant every done, kept in crowds {
@@ -54,7 +68,14 @@ pub fn verdicts(story: Story, max_sample_size: Size = 256) -> List<Verdict> {
 
     crowd = gather(story, crowds, sample_size)
     proof crowd_is_true(story, crowds, crowd)
-    found.push(crowd.verdict())
+    entrances = scene.entrances.map(choice => crowds[choice.from].verdict_on(story, scene, choice))
+    prove every entrance, choice in scene.entrances {
+      is_true_verdict(story, Goal { scene: at, entrance }, entrances[entrance])
+    } by {
+      choice_verdict_is_true(story, at, entrance, crowds[choice.from])
+    }
+
+    found.push(Verdicts { scene: crowd.verdict(), entrances })
 
     // A crowd is dropped once no later scene needs it, or a long story would hold them all.
     crowds.push(if last_use[at] == at { Crowd {} } else { crowd })
@@ -295,4 +316,40 @@ fn Crowd.thin_out(edit self, stat_count: Size, sample_size: Size) {
 fn Crowd.verdict(self) -> Verdict {
   if not @sample.is_empty() { return :reachable }
   if @others is none { :unreachable } else { :undecided }
+}
+
+// Whether anyone in the crowd can take a choice, which leads to `target`.
+fn Crowd.verdict_on(self, story: Story, target: Scene, choice: Choice) -> Verdict {
+  claim never panics
+  claim (result == :reachable)
+    == any before in @sample { choice_fit(story, target, choice, before) == :meets_it }
+  claim (result == :unreachable)
+    == ((every before in @sample { choice_fit(story, target, choice, before) == :fails_it })
+      and if @others is some(before) { choice_fit(story, target, choice, before) == :fails_it })
+
+  var verdict: Verdict = :unreachable
+  for before in @sample {
+    match choice_fit(story, target, choice, before) {
+      :meets_it => return :reachable
+      :unclear => verdict = :undecided
+      :fails_it => {}
+    }
+  }
+
+  if @others is some(before) and choice_fit(story, target, choice, before) != :fails_it {
+    return :undecided
+  }
+
+  verdict
+}
+
+// Whether a player meets a choice's `if`, and then its target's requirements.
+fn choice_fit(story: Story, target: Scene, choice: Choice, before: Spans) -> Fit {
+  claim never panics
+
+  match (fit(choice.conditions, before), fit(target.conditions, after(story, choice, before))) {
+    (:fails_it, _) | (_, :fails_it) => :fails_it
+    (:meets_it, :meets_it) => :meets_it
+    else => :unclear
+  }
 }

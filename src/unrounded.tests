@@ -3,16 +3,31 @@ import ./reading
 
 type SmallSample = Int where 0 <= it <= 8
 
+// Each verdict on a scene or a choice, with whether the slow player gets there.
+fn verdicts_and_truths(plan: Plan, sample_size: Size) -> List<(Verdict, Bool)> {
+  story = reading.read_story(plan.file())
+  (reached, taken) = (plan.reached_without_rounding(), plan.taken_without_rounding())
+  found = verdicts(story, sample_size)
+  var pairs = List<(Verdict, Bool)>()
+  for at, scene in story.scenes {
+    pairs.push((found[at].scene, reached[at]))
+    for n, choice in scene.entrances {
+      pairs.push((found[at].entrances[n], taken.has(choice.label)))
+    }
+  }
+
+  pairs
+}
+
 test "agrees with trying every way to play, when all fit in the sample" (plan: Plan) {
-  expected: List<Verdict> = plan.reached_without_rounding()
-    .map(is_reached => if is_reached { :reachable } else { :unreachable })
-  expect verdicts(reading.read_story(plan.file())) == expected
+  for (verdict, is_reached) in verdicts_and_truths(plan, 256) {
+    expect verdict == if is_reached { :reachable } else { :unreachable }
+  }
 }
 
 test "a small sample never gives a wrong answer" (plan: Plan, sample_size: SmallSample) {
-  expected = plan.reached_without_rounding()
-  for scene, verdict in verdicts(reading.read_story(plan.file()), sample_size) {
-    expect verdict == :undecided or (verdict == :reachable) == expected[scene]
+  for (verdict, is_reached) in verdicts_and_truths(plan, sample_size) {
+    expect verdict == :undecided or (verdict == :reachable) == is_reached
   }
 }
 
@@ -27,7 +42,7 @@ test "each of 256 ways to play is remembered" {
   (last, expected) = each((2, Verdict.reachable), (0, :unreachable))
   gate = "t0 = 2 and t1 = 3 and t2 = 2 and t3 = {last}"
   story = reading.read_story("{file}scene s4\nchoice On -> s5\nending s5 requires {gate}")
-  expect verdicts(story)[5] == expected
+  expect verdicts(story)[5].scene == expected
 }
 
 // Forty scenes of two choices each. The best player ends with 100 - 50 * 0.9^40, or about 99.26.
@@ -37,7 +52,7 @@ fn last_verdict(requirement: Str) -> Verdict {
     file.add("scene s{n}\nchoice Up -> s{n + 1}: x +10%\nchoice Down -> s{n + 1}: x -7%\n")
   }
 
-  verdicts(reading.read_story("{file}ending s40 requires {requirement}"))[40]
+  verdicts(reading.read_story("{file}ending s40 requires {requirement}"))[40].scene
 }
 
 test "a threshold is decided even with a trillion routes" {
@@ -49,7 +64,7 @@ test "a threshold is decided even with a trillion routes" {
 test "a value too close to its bound for twelve places is undecided" {
   var file = "trait x 0..100 starts 50\n"
   for n in 0..8 { file.add("scene s{n}\nchoice Up -> s{n + 1}: x +99%\n") }
-  expect verdicts(reading.read_story("{file}ending s8 requires x < 100"))[8] == :undecided
+  expect verdicts(reading.read_story("{file}ending s8 requires x < 100"))[8].scene == :undecided
 }
 
 test "so is one that's too close to an `if`, which is tested before the changes" {
@@ -58,7 +73,7 @@ test "so is one that's too close to an `if`, which is tested before the changes"
   (needed, expected) =
     each(("< 100", Verdict.undecided), ("> 99", :reachable), ("= 0", :unreachable))
   story = reading.read_story("{file}scene s8\nchoice On -> s9 if x {needed}: x = 0\nending s9")
-  expect verdicts(story)[9] == expected
+  expect verdicts(story)[9] == Verdicts { scene: expected, entrances: [expected] }
 }
 
 test "scenes share the players only while they're held at once" {

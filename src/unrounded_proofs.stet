@@ -119,3 +119,15 @@ proof fn crowd_is_true(story: Story, earlier: [Crowd], crowd: Crowd) {
     nobody_is_lost(story, earlier, crowd, play.choices)
   }
 }
+
+proof fn choice_verdict_is_true(story: Story, at: Size, entrance: Size, source: Crowd) {
+  require at < story.scenes.size, entrance < story.scenes[at].entrances.size
+
+  spec target = story.scenes[at]
+  spec choice = target.entrances[entrance]
+  spec goal = Goal { scene: at, entrance }
+
+  require is_true_crowd(story, choice.from, source)
+
+  claim is_true_verdict(story, goal, source.verdict_on(story, target, choice))
+}
