@@ -103,6 +103,9 @@ test "an undecided scene exits with 3" with scenarios {
         Undecided scenes
           friends (line 8)
 
+        Undecided choices
+          "Stay" (line 6)
+
         Routes to endings
           road (line 9)
             start in gate: trust 50

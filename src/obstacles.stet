@@ -1,4 +1,4 @@
-// Explains what keeps players out of a dead scene.
+// Explains what keeps players out of a dead scene, or from taking a dead choice.
 import ./search { Search }
 import ./story { Choice, Condition, Scene, Values }
 
@@ -24,6 +24,29 @@ pub fn obstacle(search: Search, at: Size) -> Obstacle {
   closest =
     nearest_misses.min_by(values => shortfall(scene.conditions, values)) else return :dead_choices
   :requirements(closest)
+}
+
+// Each has the values of the player who misses by the least, where they're tested.
+pub type ChoiceObstacle = condition(closest: Values) | requirements(closest: Values)
+
+// Nobody can take the choice, though its scene is reachable. Returns none if it's only kept from
+// them by a scene that's dead, since that's explained already.
+pub fn choice_obstacle(search: Search, at: Size, choice: Choice) -> ChoiceObstacle? {
+  require search.verdict(choice.from) == :reachable
+  claim if result is none { search.verdict(at) == :unreachable }
+
+  states = search.reaches[choice.from].states
+  if search.verdict(at) == :unreachable and states.any(state => choice.is_offered(state.values)) {
+    return none
+  }
+
+  if closest_arrival(search, search.story.scenes[at], choice) is some(closest) {
+    return :requirements(closest)
+  }
+
+  closest = states.min_by(state => shortfall(choice.conditions, state.values))
+    else panic("a reachable scene has a state")
+  :condition(closest.values)
 }
 
 // The values, after its changes, of the player who meets a choice's `if` and misses its target's

@@ -1,9 +1,10 @@
 // Puts what the search found into words for a writer.
 import ./causes
+import ./choices
 import ./obstacles
 import ./search { Search, Verdict }
 import ./stalls { Extent, Stall }
-import ./story { Choice, Goal, Scene, StatIndex, Step, Story, Values }
+import ./story { Choice, Condition, Goal, Scene, StatIndex, Step, Story, Values }
 import ./stuck { Trap }
 
 pub type Outcome = clean | has_problems | undecided
@@ -11,46 +12,37 @@ pub type Outcome = clean | has_problems | undecided
 pub data Report { text: Text, outcome: Outcome }
 
 pub fn report(search: Search) -> Report {
-  dead = scenes_that_are(search, :unreachable)
+  story = search.story
+  dead = scenes_that_are(search, :unreachable).map(at => dead_scene(search, at))
   undecided = scenes_that_are(search, :undecided)
+  (dead_choices, undecided_choices) = untaken_choices(search)
+  blamed = causes.without_rounding(story, (dead + dead_choices).map(entry => entry.goal))
   traps = stuck.find_traps(search)
-  sure_traps = trap_entries(search.story, traps)
-  undecided_traps = in_file_order(search.story).filter(at => traps[at] is some(:undecided))
+  undecided_traps = in_file_order(story).filter(at => traps[at] is some(:undecided))
   changes = stalled_changes(search)
 
-  var text = summary(search)
-  add_section(edit text, "Dead scenes", dead_entries(search, dead))
-  add_section(edit text, "Undecided scenes", titles(search.story, undecided))
-  add_section(edit text, "Scenes where a player gets stuck", sure_traps)
-  add_section(
-    edit text,
+  var found = Report { text: summary(search), outcome: :clean }
+  found.add("Dead scenes", :has_problems, with_causes(dead, blamed))
+  found.add("Undecided scenes", :undecided, titles(story, undecided))
+  found.add("Dead choices", :has_problems, with_causes(dead_choices, blamed))
+  found.add("Undecided choices", :undecided, undecided_choices)
+  found.add("Scenes where a player gets stuck", :has_problems, trap_entries(story, traps))
+  found.add(
     "Scenes where a player may get stuck (undecided)",
-    titles(search.story, undecided_traps),
+    :undecided,
+    titles(story, undecided_traps),
   )
   for extent in Extent.all {
     entries = changes.filter(change => change.stall.extent == extent)
-    add_section(
-      edit text,
+    found.add(
       stall_heading(extent),
-      entries.map(change => change.describe(search.story)),
+      stall_outcome(extent),
+      entries.map(change => change.describe(story)),
     )
   }
 
-  add_section(edit text, "Routes to endings", ending_routes(search))
-
-  extents = changes.map(change => change.stall.extent)
-  outcome: Outcome = if not dead.is_empty() or not sure_traps.is_empty() or extents.has(:everyone) {
-    :has_problems
-  } else if not undecided.is_empty()
-      or not undecided_traps.is_empty()
-      or extents.has(:undecided)
-      or extents.has(:unchecked) {
-    :undecided
-  } else {
-    :clean
-  }
-
-  Report { text, outcome }
+  found.add("Routes to endings", :clean, ending_routes(search))
+  found
 }
 
 fn summary(search: Search) -> Text {
@@ -75,11 +67,13 @@ fn summary(search: Search) -> Text {
   text
 }
 
-// An entry may have several lines. A section with no entries is left out.
-fn add_section(edit text: Text, heading: Str, entries: [Text]) {
+// Adds a section, whose entries may have several lines. One with no entries is left out, and
+// doesn't count toward the outcome.
+fn Report.add(edit self, heading: Str, outcome: Outcome, entries: [Text]) {
   if entries.is_empty() { return }
-  text.add("\n{heading}\n")
-  for entry in entries { text.add("  {entry.replace("\n", "\n    ")}\n") }
+  if outcome == :has_problems or @outcome == :clean { @outcome = outcome }
+  @text.add("\n{heading}\n")
+  for entry in entries { @text.add("  {entry.replace("\n", "\n    ")}\n") }
 }
 
 fn in_file_order(story: Story) -> List<Size> {
@@ -94,34 +88,74 @@ fn title(scene: Scene) -> Text { "{scene.name} (line {scene.line})" }
 
 fn titles(story: Story, scenes: [Size]) -> List<Text> { scenes.map(at => title(story.scenes[at])) }
 
-fn dead_entries(search: Search, dead: [Size]) -> List<Text> {
-  without_rounding = causes.without_rounding(search.story, dead.map(scene => Goal { scene }))
-  dead.map(at => "{describe_dead(search, at)}\n{blame(without_rounding[Goal { scene: at }])}")
+// The entry for a dead scene or choice, up to its cause.
+data DeadEntry { goal: Goal, text: Text }
+
+fn with_causes(entries: [DeadEntry], without_rounding: Map<Goal, Verdict>) -> List<Text> {
+  entries.map(
+    entry => "{entry.text}\n{blame(without_rounding[entry.goal], entry.goal.entrance is not none)}"
+  )
 }
 
-table blame(without_rounding: Verdict) -> Str {
-  :reachable   => "Rounding is the cause: without it, a player could get here."
-  :unreachable => "It would be dead without rounding too."
-  :undecided   => "Whether rounding is the cause couldn't be decided."
+table blame(without_rounding: Verdict, is_choice: Bool) -> Str {
+  :reachable   | false => "Rounding is the cause: without it, a player could get here."
+  :reachable   | true  => "Rounding is the cause: without it, a player could take it."
+  :unreachable | _     => "It would be dead without rounding too."
+  :undecided   | _     => "Whether rounding is the cause couldn't be decided."
 }
 
-fn describe_dead(search: Search, at: Size) -> Text {
-  story = search.story
-  scene = story.scenes[at]
+fn dead_scene(search: Search, at: Size) -> DeadEntry {
+  scene = search.story.scenes[at]
   reason: Text = match obstacles.obstacle(search, at) {
     :no_entrance => "No choice leads here."
     :dead_entrances => "Only dead scenes lead here."
     :dead_choices => "Only dead choices lead here."
-    :requirements(closest) => {
-      needs = scene.conditions.map(condition => {
-        "{story.stats[condition.stat].name} {condition.comparison.symbol} {condition.bound}"
-      })
+    :requirements(closest) => "It requires {near_miss(search.story, scene.conditions, closest)}"
+  }
 
-      "It requires {needs.join(" and ")}. The closest a player comes is {describe_values(story, closest)}."
+  DeadEntry { goal: Goal { scene: at }, text: "{title(scene)}\n{reason}" }
+}
+
+// Returns the dead and the undecided choices of the reachable scenes, in the file's order.
+fn untaken_choices(search: Search) -> (List<DeadEntry>, List<Text>) {
+  var dead = List<(Int, DeadEntry)>(), undecided = List<(Int, Text)>()
+  for at, target in search.story.scenes {
+    for entrance, choice in target.entrances {
+      if search.verdict(choice.from) != :reachable { continue }
+      match choices.verdict(search, target, choice) {
+        :reachable => {}
+        :undecided => undecided.push((choice.line, quote(choice)))
+        :unreachable => dead.push((choice.line, dead_choice(search, at, entrance) else continue))
+      }
     }
   }
 
-  "{title(scene)}\n{reason}"
+  (by_line(dead), by_line(undecided))
+}
+
+fn by_line<T: Copy>(entries: [(Int, T)]) -> List<T> {
+  entries.sorted_by(entry => entry.0).map(entry => entry.1)
+}
+
+fn dead_choice(search: Search, at: Size, entrance: Size) -> DeadEntry? {
+  story = search.story
+  target = story.scenes[at]
+  choice = target.entrances[entrance]
+  reason = match try obstacles.choice_obstacle(search, at, choice) {
+    :condition(closest) => "It needs {near_miss(story, choice.conditions, closest)}"
+    :requirements(closest) =>
+      "{target.name} requires {near_miss(story, target.conditions, closest)}"
+  }
+
+  DeadEntry { goal: Goal { scene: at, entrance }, text: "{quote(choice)}\n{reason}" }
+}
+
+fn near_miss(story: Story, conditions: [Condition], closest: Values) -> Text {
+  needs = conditions.map(condition => {
+    "{story.stats[condition.stat].name} {condition.comparison.symbol} {condition.bound}"
+  })
+
+  "{needs.join(" and ")}. The closest a player comes is {describe_values(story, closest)}."
 }
 
 // A choice is shown with its line, since two in one scene may have the same label.
@@ -161,6 +195,12 @@ table stall_heading(extent: Extent) -> Str {
   :some_players => "Choices that round to no effect for some players"
   :undecided    => "Choices that round to no effect for every player found (undecided)"
   :unchecked    => "Choices that couldn't be checked within the state limit (undecided)"
+}
+
+table stall_outcome(extent: Extent) -> Outcome {
+  :everyone                => :has_problems
+  :some_players            => :clean
+  :undecided or :unchecked => :undecided
 }
 
 fn StalledChange.describe(self, story: Story) -> Text {

@@ -297,19 +297,19 @@ test "a dead scene says what keeps players out" {
   expect found.section("Dead scenes") == [
     "vault (line 9)",
     "It requires x >= 50 and y > 50. The closest a player comes is x 45, y 49.",
-    blame(:unreachable),
+    words_for(:cleared),
     "treasure (line 11)",
     "Only dead scenes lead here.",
-    blame(:unreachable),
+    words_for(:cleared),
     "lost (line 12)",
     "No choice leads here.",
-    blame(:unreachable),
+    words_for(:cleared),
   ]
 }
 
 test "the start is dead if the first values don't meet its requirements" {
   expect report_on("trait x 0..9 starts 3\nending a requires x != 3").section("Dead scenes")
-    == ["a (line 2)", "It requires x != 3. The closest a player comes is x 3.", blame(:unreachable)]
+    == ["a (line 2)", "It requires x != 3. The closest a player comes is x 3.", words_for(:cleared)]
 }
 
 test "rounding is blamed for a scene that exact values would reach, and for those behind it" {
@@ -356,6 +356,42 @@ test "a story with prices, a pass and an `if` on each way out is sound" {
     == Report { text: example("market.report"), outcome: :clean }
 }
 
+test "a dead choice is told what it needs, and its cause" {
+  name = each("vault", "inn", "court")
+  expect report_on(example("{name}.story"), limit: 1_000_000)
+    == Report { text: example("{name}.report"), outcome: :has_problems }
+}
+
+test "the limit leaves a choice undecided, and a scene whose choices all ask for something" {
+  expect report_on(example("night.story"), limit: 1)
+    == Report { text: example("night.report"), outcome: :undecided }
+  expect report_on(example("night.story")).outcome == :clean
+}
+
+test "a dead choice alone is a problem, and an undecided one alone leaves the story undecided" {
+  choice = "choice Hug -> open if x = {each(0, 97)}"
+  expect report_on_hall(choice).outcome == :has_problems
+  expect report_on_hall(choice, limit: 1).outcome == :undecided
+}
+
+test "a choice is dead even if the limit leaves its target undecided" {
+  found = report_on(
+    """
+      trait x 0..9 starts 0
+      scene a; choice Low -> b: x +1; choice High -> b: x +2; choice Skip -> c
+      scene b; choice On -> c
+      ending c requires x = 2
+      """.replace(";", "\n"),
+    limit: 1,
+  )
+  expect found.section("Undecided scenes") == ["c (line 8)"]
+  expect found.section("Dead choices") == [
+    "\"Skip\" (line 5)",
+    "c requires x = 2. The closest a player comes is x 0.",
+    words_for(:cleared),
+  ]
+}
+
 test "an ending that needs two traded traits is told why it's dead" {
   name = each("crown", "crown-lost", "voyage", "seesaw")
   expect report_on(example("{name}.story"), limit: 1_000_000)
@@ -371,7 +407,13 @@ table words_for(answer: Answer) -> Str {
 test "so is one in a drawn story, unless that hangs on a thousandth of a range" (seed: u64) {
   saga = Saga.draw(seed, max_scenes: 14, ranges: [(0, 100)])
   fair = saga.fair_answers()
-  for entry in report_on(saga.file(), limit: 1_000_000).section("Dead scenes").chunks(3) {
+  found = report_on(saga.file(), limit: 1_000_000)
+  for entry in found.entries("Dead choices") {
+    answers = fair.get(entry[0].cut(' ').0.trim_chars(ascii_set("\""))) else continue
+    expect answers.any(answer => entry[2] == words_for(answer).replace("get here", "take it"))
+  }
+
+  for entry in found.section("Dead scenes").chunks(3) {
     if fair.get(entry[0].cut(' ').0) is some(answers) {
       expect answers.any(answer => entry[2] == words_for(answer))
     }
@@ -427,6 +469,47 @@ test "explains the same dead scenes as trying every way to play" (plan: Plan, li
         "It would be dead without rounding too."
       }
   }
+}
+
+test "explains the same dead choices as trying every way to play" (plan: Plan, limit: SmallLimit?) {
+  found = report_on(plan.file(), limit else 1000)
+  (listed, doubted) = (found.entries("Dead choices"), found.section("Undecided choices"))
+  first_crowded = plan.first_crowded(limit else 1000)
+  (players, could_be_taken) = (plan.players(), plan.taken_without_rounding())
+  var dead = List<Text>(), in_doubt = List<Text>()
+  for move in plan.moves().sorted_by(move => line_of(plan.file(), move)) {
+    title = "\"{move.label}\" (line {line_of(plan.file(), move)})"
+    present = players.filter(player => player.scene == move.from)
+    is_taken = present.any(player => plan.play(player, move) is not none)
+    if present.is_empty() or found.section("Undecided scenes").has(title_of(plan, move.from)) {
+      continue
+    }
+
+    if move.from >= first_crowded {
+      if not is_taken or doubted.has(title) { in_doubt.push(title) }
+      continue
+    }
+
+    arrivals = arrivals_by(plan, move)
+    is_target_dead = move.to < first_crowded and plan.states_in(move.to).is_empty()
+    if is_taken or (is_target_dead and not arrivals.is_empty()) { continue }
+    dead.push(title)
+    reasons = if arrivals.is_empty() {
+      near_misses("It needs", move.needs, present)
+    } else {
+      near_misses("s{move.to} requires", plan.gates_of(move.to), arrivals)
+    }
+
+    cause = if could_be_taken.has(move.label) {
+      "Rounding is the cause: without it, a player could take it."
+    } else {
+      "It would be dead without rounding too."
+    }
+
+    expect reasons.any(reason => listed.has([title, reason, cause]))
+  }
+
+  expect listed.map(entry => entry[0]) == dead and doubted == in_doubt
 }
 
 const gets_stuck = "Scenes where a player gets stuck"
@@ -507,14 +590,17 @@ test "the counts and the outcome agree with what's listed" (plan: Plan, limit: S
 
   expect found.outcome
     == if dead > 0
+        or found.text.contains("Dead choices")
         or found.text.contains(gets_stuck)
         or found.text.contains("no effect for every player\n") {
           :has_problems
-        } else if not undecided.is_empty() or found.text.contains("(undecided)") {
-          :undecided
-        } else {
-          :clean
-        }
+        } else if not undecided.is_empty()
+            or found.text.contains("Undecided choices")
+            or found.text.contains("(undecided)") {
+              :undecided
+            } else {
+              :clean
+            }
 }
 
 test "the summary names the first crowded scene in the file, and counts the others" {
