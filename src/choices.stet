@@ -1,19 +1,25 @@
 // Tells whether any player can take a choice.
 import ./search { Search, Verdict, has_all_of, no_state_is_invented, no_state_is_missed }
-import ./story { Choice, Scene, Step, Values, can_have, replays }
+import ./story { Step, Values, can_have, replays }
 
-// The choice leads to `target`. It's called reachable if a player who was found can take it.
-pub fn verdict(search: Search, target: Scene, choice: Choice) -> Verdict {
-  require choice.from < search.reaches.size
+// One of a scene's entrances is called reachable if a player who was found can take it.
+pub fn verdict(search: Search, at: Size, entrance: Size) -> Verdict {
+  require at < search.reaches.size, entrance < search.story.scenes[at].entrances.size
 
-  spec is_taken = any state in search.reaches[choice.from].states {
-    search.story.can_take(target, choice, state.values)
+  spec scene = search.story.scenes[at]
+  spec source = search.reaches[scene.entrances[entrance].from]
+  spec is_taken = any state in source.states {
+    search.story.can_take(scene, scene.entrances[entrance], state.values)
   }
 
-  claim never panics
   claim (result == :reachable) == is_taken
-  claim (result == :undecided) == (not is_taken and not search.reaches[choice.from].is_complete)
+  claim (result == :undecided) == (not is_taken and not source.is_complete)
 
+  // The search has tried every player already.
+  if search.verdict(at) == :unreachable { return :unreachable }
+
+  target = search.story.scenes[at]
+  choice = target.entrances[entrance]
   reach = search.reaches[choice.from]
   if reach.states.any(state => search.story.can_take(target, choice, state.values)) {
     return :reachable
@@ -25,16 +31,18 @@ pub fn verdict(search: Search, target: Scene, choice: Choice) -> Verdict {
 // No way of playing takes a choice that's called dead.
 pub proof fn dead_choice_has_no_route(search: Search, route: [Step], entrance: Size) {
   require replays(search.story, route), route.size > 1, route[route.size - 1].entrance == entrance
-
-  spec target = search.story.scenes[route[route.size - 1].scene]
-  claim verdict(search, target, target.entrances[entrance]) != :unreachable
+  claim verdict(search, route[route.size - 1].scene, entrance) != :unreachable
 
   no_state_is_missed(search, route[..route.size - 1])
 }
 
 // A choice that's neither dead nor undecided can be taken by a real player.
-pub proof fn no_taker_is_invented(search: Search, target: Scene, choice: Choice) {
-  require choice.from < search.reaches.size, verdict(search, target, choice) == :reachable
+pub proof fn no_taker_is_invented(search: Search, at: Size, entrance: Size) {
+  require at < search.reaches.size, entrance < search.story.scenes[at].entrances.size
+  require verdict(search, at, entrance) == :reachable
+
+  spec target = search.story.scenes[at]
+  spec choice = target.entrances[entrance]
   claim any values: Values {
     can_have(search.story, choice.from, values) and search.story.can_take(target, choice, values)
   }
@@ -47,15 +55,11 @@ pub proof fn no_taker_is_invented(search: Search, target: Scene, choice: Choice)
 }
 
 // If one search finds that a choice is dead, then with any other limit it's dead or undecided.
-pub proof fn no_dead_choice_is_hidden(
-  full: Search,
-  limited: Search,
-  target: Scene,
-  choice: Choice,
-) {
+pub proof fn no_dead_choice_is_hidden(full: Search, limited: Search, at: Size, entrance: Size) {
   require identical(full.story, limited.story)
-  require choice.from < full.reaches.size, verdict(full, target, choice) == :unreachable
-  claim verdict(limited, target, choice) != :reachable
+  require at < full.reaches.size, entrance < full.story.scenes[at].entrances.size
+  require verdict(full, at, entrance) == :unreachable
+  claim verdict(limited, at, entrance) != :reachable
 
-  has_all_of(full, limited, choice.from)
+  has_all_of(full, limited, full.story.scenes[at].entrances[entrance].from)
 }

@@ -154,18 +154,38 @@ fn arrivals(story: Story, x: Axis, y: Axis, earlier: [List<Player>]) -> List<Hei
   for choice in scene.entrances {
     invariant earlier.size != story.start or highest[x.start()] >= y.start()
 
-    (least_x, least_y) = (x.needed(choice.conditions), y.needed(choice.conditions))
-    (x_shift, y_shift) = (x.shift(choice), y.shift(choice))
-    for at, before in earlier[choice.from] {
-      invariant has_arrivals(x, y, choice, earlier[choice.from][..at], highest)
-
-      if before.x < least_x or before.y < least_y { continue }
-      player = Player { x: moved(before.x, x_shift, x.lean), y: moved(before.y, y_shift, y.lean) }
-      highest[player.x] = max(highest[player.x], Height(player.y))
-    }
+    add_arrivals(edit highest, x, y, choice, earlier[choice.from])
   }
 
   highest
+}
+
+fn add_arrivals(edit highest: [Height], x: Axis, y: Axis, choice: Choice, source: [Player]) {
+  require highest.size == top + 1
+  claim has_arrivals(x, y, choice, source, highest)
+  claim every level, height in highest {
+    height >= (old highest)[level]
+      and (height == (old highest)[level] or is_brought(x, y, choice, source, level, height))
+  }
+
+  (x_shift, y_shift) = (x.shift(choice), y.shift(choice))
+
+  // The usual choice has a loop of its own, which is about twice as fast.
+  if choice.conditions.is_empty() and x_shift.fits() and y_shift.fits() {
+    for before in source {
+      level = shifted(before.x, x_shift, x.lean)
+      highest[level] = max(highest[level], Height(shifted(before.y, y_shift, y.lean)))
+    }
+
+    return
+  }
+
+  (least_x, least_y) = (x.needed(choice.conditions), y.needed(choice.conditions))
+  for before in source {
+    if before.x < least_x or before.y < least_y { continue }
+    level = moved(before.x, x_shift, x.lean)
+    highest[level] = max(highest[level], Height(moved(before.y, y_shift, y.lean)))
+  }
 }
 
 // The players who have at least these levels, and whom no other beats on both.
@@ -231,12 +251,22 @@ fn Axis.shift(self, choice: Choice) -> Shift {
   }
 }
 
+// Whether it keeps every level in range by itself, as a percentage does.
+fn Shift.fits(self) -> Bool { 0 <= @added <= top - top / 100 * @kept }
+
+fn shifted(level: Level, shift: Shift, lean: Lean) -> Int {
+  claim never panics
+  claim if shift.fits() { 0 <= result <= top }
+
+  kept = (level * u32(shift.kept) + if lean == :generous { 99 } else { 0 }) / 100
+  shift.added + kept
+}
+
 // Points stop at the end of the range.
 fn moved(level: Level, shift: Shift, lean: Lean) -> Level {
   claim never panics
 
-  kept = (level * u32(shift.kept) + if lean == :generous { 99 } else { 0 }) / 100
-  Level((shift.added + kept).clamp(0, top))
+  Level(shifted(level, shift, lean).clamp(0, top))
 }
 
 // The lowest level that meets all that these conditions ask of this aim. It may be above the top.

@@ -90,6 +90,21 @@ spec fn has_arrivals(
   }
 }
 
+// Whether a choice takes one of the source's players to these levels.
+spec fn is_brought(
+  x: Axis,
+  y: Axis,
+  choice: Choice,
+  source: [Player],
+  level: Int,
+  height: Int,
+) -> Bool {
+  any before in source {
+    player = after(x, y, choice, before)
+    is_admitted(choice.conditions, x, y, before) and player.x == level and player.y == height
+  }
+}
+
 // Whether one of these is at least as good as the player on both traits.
 spec fn is_matched(players: [Player], player: Player) -> Bool {
   any rival in players { rival.x >= player.x and rival.y >= player.y }

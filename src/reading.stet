@@ -31,13 +31,18 @@ pub fn read_story(file: [u8]) -> Story {
     fail BadStory { line: 1, message: "the story has no scenes" }
   }
 
-  scenes = draft.linked_scenes()
+  var scenes = draft.linked_scenes()
   order = playing_order(scenes)
 
   var positions = List.filled(scenes.size, Size(0))
   for position, scene in order { positions[scene] = position }
 
-  var ordered = order.map(scene => scenes[scene])
+  // The choices are moved, since a copy would be much of a long story's memory.
+  var ordered = order.map(at => {
+    entrances = replace(edit scenes[at].entrances, [])
+    Scene { ..scenes[at], entrances }
+  })
+
   for edit scene in ordered {
     for edit choice in scene.entrances { choice.from = positions[choice.from] }
   }

@@ -122,7 +122,7 @@ fn untaken_choices(search: Search) -> (List<DeadEntry>, List<Text>) {
   for at, target in search.story.scenes {
     for entrance, choice in target.entrances {
       if search.verdict(choice.from) != :reachable { continue }
-      match choices.verdict(search, target, choice) {
+      match choices.verdict(search, at, entrance) {
         :reachable => {}
         :undecided => undecided.push((choice.line, quote(choice)))
         :unreachable => dead.push((choice.line, dead_choice(search, at, entrance) else continue))

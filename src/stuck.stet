@@ -96,9 +96,12 @@ fn find_trap(search: Search, at: Size, exits: [Exit]) -> Trap? {
   if reach.states.is_empty() or story.scenes[at].is_ending { return none }
   if exits.any(exit => exit.is_free(story)) { return none }
 
-  first = reach.states.find_where(state => not can_leave(story, exits, state.values))
+  // Trying the busiest targets first lets most players go after a try or two.
+  likeliest = exits.sorted_by(exit => -search.reaches[exit.target].states.size)
+  first = reach.states.find_where(state => not can_leave(story, likeliest, state.values))
     else return if reach.is_complete { none } else { :undecided }
-  if reach.is_complete and not reach.states.any(state => can_leave(story, exits, state.values)) {
+  if reach.is_complete
+      and not reach.states.any(state => can_leave(story, likeliest, state.values)) {
     return :everyone
   }
 
