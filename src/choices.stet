@@ -1,6 +1,6 @@
 // Tells whether any player can take a choice.
 import ./search { Search, Verdict, has_all_of, no_state_is_invented, no_state_is_missed }
-import ./story { Step, Values, can_have, replays }
+import ./story { Step, can_follow, can_have, replays }
 
 // One of a scene's entrances is called reachable if a player who was found can take it.
 pub fn verdict(search: Search, at: Size, entrance: Size) -> Verdict {
@@ -41,14 +41,26 @@ pub proof fn no_taker_is_invented(search: Search, at: Size, entrance: Size) {
   require at < search.reaches.size, entrance < search.story.scenes[at].entrances.size
   require verdict(search, at, entrance) == :reachable
 
-  spec target = search.story.scenes[at]
-  spec choice = target.entrances[entrance]
-  claim any values: Values {
-    can_have(search.story, choice.from, values) and search.story.can_take(target, choice, values)
+  spec story = search.story
+  spec choice = story.scenes[at].entrances[entrance]
+  claim any before: Step {
+    can_have(story, before.scene, before.values) and can_follow(story, before, Step {
+      scene: at,
+      entrance,
+      values: story.after(choice, before.values),
+    })
   }
 
   prove every state in search.reaches[choice.from].states {
-    can_have(search.story, choice.from, state.values)
+    before = Step { scene: choice.from, entrance: none, values: state.values }
+    can_have(story, before.scene, before.values)
+      and if story.can_take(story.scenes[at], choice, state.values) {
+        can_follow(story, before, Step {
+          scene: at,
+          entrance,
+          values: story.after(choice, before.values),
+        })
+      }
   } by {
     no_state_is_invented(search, choice.from, state)
   }

@@ -10,8 +10,8 @@ import ./exact {
   is_reachable_unrounded, leads_to, leads_to_eased, meets_eased, value_after,
 }
 import ./search { Verdict }
-import ./spans { Fraction, exactly_after, meets, whole }
-import ./stats { Stat, Value }
+import ./spans { Fraction, exactly_after, exactly_changed, meets, whole }
+import ./stats { Percent, Points, Stat, Value }
 import ./story { Choice, Condition, Goal, Scene, Story }
 import ./unrounded { is_true_verdict }
 
@@ -92,6 +92,7 @@ fn goals_reached(story: Story, goals: [Goal], x: Axis, y: Axis) -> List<Bool> {
 }
 
 fn is_reached(story: Story, x: Axis, y: Axis, best: [List<Player>], goal: Goal) -> Bool {
+  require best.size == story.scenes.size, story.has(goal)
   proved require every at, players in best { are_the_best(story, x, y, at, players) }
   claim result == is_reachable_on_grid(story, x, y, goal)
 

@@ -286,6 +286,27 @@ proof fn best_show_choice(
 
   claim (any before in players { can_take(x, y, target, choice, before) })
     == is_reachable_on_grid(story, x, y, goal)
+
+  prove every before in players {
+    every play: Playthrough {
+      if leads_on_grid(story, x, y, play.choices, choice.from)
+          and before == player_after(x, y, play.choices)
+          and can_take(x, y, target, choice, before) {
+        is_reachable_on_grid(story, x, y, goal)
+      }
+    }
+  } by {
+    spec choices = play.choices + [choice]
+    prove choices[..choices.size - 1] == play.choices
+    prove player_after(x, y, choices) == after(x, y, choice, before)
+    goal_is_shown_by(story, x, y, goal, Playthrough { choices })
+  }
+}
+
+proof fn goal_is_shown_by(story: Story, x: Axis, y: Axis, goal: Goal, play: Playthrough) {
+  require leads_on_grid(story, x, y, play.choices, goal.scene),
+    ends_as_asked(story, play.choices, goal)
+  claim is_reachable_on_grid(story, x, y, goal)
 }
 
 // Third, a level stays within a thousandth of the range of the exact value.
@@ -312,6 +333,132 @@ spec fn is_close(level: Level, exact: Fraction, lean: Lean, margin: Int) -> Bool
     and 0 <= (if lean == :generous { excess } else { -excess }) < margin * exact.denominator
 }
 
+spec fn exactly_moved(exact: Fraction, gain: Percent) -> Fraction {
+  Fraction {
+    numerator: exact.numerator * (100 - gain.abs()) + top * max(gain, 0) * exact.denominator,
+    denominator: exact.denominator * 100,
+  }
+}
+
+proof fn error_is_bounded(error: Int, slip: Int, kept: Int, unit: Int, margin: Int) {
+  require unit > 0, 0 <= error < margin * unit, 0 <= slip <= 99, 0 <= kept <= 100
+  claim 0 <= error * kept + slip * unit < (margin + 1) * (unit * 100)
+}
+
+proof fn percent_stays_close(
+  level: Level,
+  exact: Fraction,
+  gain: Percent,
+  lean: Lean,
+  margin: Int,
+) {
+  require is_close(level, exact, lean, margin)
+
+  spec kept = 100 - gain.abs()
+  spec next = moved(level, Shift { kept, added: top / 100 * max(gain, 0) }, lean)
+  claim is_close(next, exactly_moved(exact, gain), lean, margin + 1)
+
+  spec error = level * exact.denominator - exact.numerator
+  spec slip = next * 100 - level * kept - top * max(gain, 0)
+
+  // The old error shrinks with the change, and rounding adds its slip.
+  spec exact_next = exactly_moved(exact, gain)
+  prove next * exact_next.denominator - exact_next.numerator
+    == error * kept + slip * exact.denominator
+
+  if lean == :generous {
+    error_is_bounded(error, slip, kept, exact.denominator, margin)
+  } else {
+    error_is_bounded(-error, -slip, kept, exact.denominator, margin)
+  }
+}
+
+proof fn a_percent_moves_the_level(axis: Axis, value: Fraction, percent: Percent) {
+  claim exact_level(axis, exactly_changed(value, axis.stat, percent))
+    == exactly_moved(exact_level(axis, value), if axis.aim.is_high { percent } else { -percent })
+}
+
+// An exact level with an amount added to its numerator, which stops at the end of the range.
+spec fn exactly_raised(exact: Fraction, amount: Int) -> Fraction {
+  numerator = max(min(exact.numerator + amount, top * exact.denominator), 0)
+  Fraction { numerator, denominator: exact.denominator }
+}
+
+// Stopping at the end of the range can only shrink the error.
+proof fn raise_stays_close(
+  level: Level,
+  exact: Fraction,
+  added: Levels,
+  amount: Int,
+  lean: Lean,
+  margin: Int,
+) {
+  require is_close(level, exact, lean, margin)
+
+  spec slip = added * exact.denominator - amount
+
+  require 0 <= (if lean == :generous { slip } else { -slip }) < exact.denominator
+
+  claim is_close(
+    moved(level, Shift { kept: 100, added }, lean),
+    exactly_raised(exact, amount),
+    lean,
+    margin + 1,
+  )
+
+  prove moved(level, Shift { kept: 100, added }, lean) == max(min(level + added, top), 0)
+  if level + added > top {
+    mul_monotonic(top, level + added, exact.denominator)
+  } else {
+    mul_monotonic(level + added, top, exact.denominator)
+  }
+
+  if level + added < 0 {
+    mul_monotonic(level + added, 0, exact.denominator)
+  } else {
+    mul_monotonic(0, level + added, exact.denominator)
+  }
+}
+
+proof fn points_move_the_level(axis: Axis, value: Fraction, points: Points) {
+  require value.denominator > 0
+
+  spec gain = if axis.aim.is_high { Int(points) } else { -Int(points) }
+  claim exact_level(axis, exactly_after(value, axis.stat, :points(points)))
+    == exactly_raised(exact_level(axis, value), gain * top * value.denominator)
+}
+
+proof fn points_slip_by_a_level(axis: Axis, gain: Int, unit: Int) {
+  require unit > 0, -65_535 <= gain <= 65_535
+
+  spec slip = axis.levels(gain) * (axis.range() * unit) - gain * top * unit
+  claim 0 <= (if axis.lean == :generous { slip } else { -slip }) < axis.range() * unit
+
+  spec excess = axis.levels(gain) * axis.range() - gain * top
+  spec size = if axis.lean == :generous { excess } else { -excess }
+  prove 0 <= size <= axis.range() - 1
+  prove slip == excess * unit
+  mul_monotonic(0, size, unit)
+  mul_monotonic(size, axis.range() - 1, unit)
+}
+
+proof fn set_value_is_close(axis: Axis, level: Level, chosen: Value, margin: Int) {
+  require axis.stat.min <= chosen <= axis.stat.max, margin >= 1
+
+  spec added = axis.levels(axis.points(chosen))
+  claim is_close(
+    moved(level, Shift { kept: 0, added }, axis.lean),
+    exact_level(axis, whole(chosen)),
+    axis.lean,
+    margin,
+  )
+
+  points_slip_by_a_level(axis, axis.points(chosen), 1)
+  prove 0 <= added <= top
+  prove moved(level, Shift { kept: 0, added }, axis.lean) == added
+  mul_monotonic(1, margin, axis.range())
+}
+
 proof fn move_stays_close(axis: Axis, level: Level, value: Fraction, choice: Choice, margin: Int) {
   require value.denominator > 0, axis.stat.accepts(choice.changes[axis.aim.stat])
   require is_close(level, exact_level(axis, value), axis.lean, margin)
@@ -324,6 +471,35 @@ proof fn move_stays_close(axis: Axis, level: Level, value: Fraction, choice: Cho
     axis.lean,
     margin + 1,
   )
+
+  spec exact = exact_level(axis, value)
+  match choice.changes[axis.aim.stat] {
+    :keep => { prove moved(level, axis.shift(choice), axis.lean) == level }
+    :percent(percent) => {
+      a_percent_moves_the_level(axis, value, percent)
+      percent_stays_close(
+        level,
+        exact,
+        if axis.aim.is_high { percent } else { -percent },
+        axis.lean,
+        margin,
+      )
+    }
+    :points(points) => {
+      spec gain = if axis.aim.is_high { Int(points) } else { -Int(points) }
+      points_move_the_level(axis, value, points)
+      points_slip_by_a_level(axis, gain, value.denominator)
+      raise_stays_close(
+        level,
+        exact,
+        axis.levels(gain),
+        gain * top * value.denominator,
+        axis.lean,
+        margin,
+      )
+    }
+    :set(chosen) => set_value_is_close(axis, level, chosen, margin + 1)
+  }
 }
 
 // Whether these choices lead from the start to a scene, if nothing is required on the way.

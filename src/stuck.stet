@@ -8,13 +8,15 @@ pub type Trap = everyone | someone(route: List<Step>) | undecided
 // A choice, by the scene that it leads to and its position in that scene's entrances.
 data Exit { target: Size, entrance: Size }
 
-// Whether a player who's in this scene has neither finished the story nor any choice to take.
-spec fn is_stuck(story: Story, at: Int, values: Values) -> Bool {
-  story.scenes.get(at) is some(scene) and not scene.is_ending and every target in story.scenes {
-    every choice in target.entrances {
-      if choice.from == at { not story.can_take(target, choice, values) }
-    }
+// Whether a player who's in this scene can take any of its choices.
+spec fn has_way_out(story: Story, at: Int, values: Values) -> Bool {
+  any target in story.scenes {
+    any choice in target.entrances { choice.from == at and story.can_take(target, choice, values) }
   }
+}
+
+spec fn is_stuck(story: Story, at: Int, values: Values) -> Bool {
+  story.scenes.get(at) is some(scene) and not scene.is_ending and not has_way_out(story, at, values)
 }
 
 // Whether a scene is an ending, or has a choice with no `if` whose target requires nothing.
@@ -26,6 +28,7 @@ spec fn is_plainly_safe(story: Story, at: Int) -> Bool {
   }
 }
 
+// Whether this is just what should be said of a scene, given the players who were found there.
 spec fn is_right(search: Search, at: Int, trap: Trap?) -> Bool {
   story = search.story
   reach = search.reaches.get(at) else return false
@@ -98,10 +101,10 @@ fn find_trap(search: Search, at: Size, exits: [Exit]) -> Trap? {
 
   // Trying the busiest targets first lets most players go after a try or two.
   likeliest = exits.sorted_by(exit => -search.reaches[exit.target].states.size)
-  first = reach.states.find_where(state => not can_leave(story, likeliest, state.values))
+  first = reach.states.find_where(state => not can_leave(story, at, likeliest, state.values))
     else return if reach.is_complete { none } else { :undecided }
   if reach.is_complete
-      and not reach.states.any(state => can_leave(story, likeliest, state.values)) {
+      and not reach.states.any(state => can_leave(story, at, likeliest, state.values)) {
     return :everyone
   }
 
@@ -113,11 +116,32 @@ fn Exit.is_free(self, story: Story) -> Bool {
   target.conditions.is_empty() and target.entrances[@entrance].conditions.is_empty()
 }
 
-fn can_leave(story: Story, exits: [Exit], values: Values) -> Bool {
+fn can_leave(story: Story, at: Size, exits: [Exit], values: Values) -> Bool {
+  proved require are_exits_of(story, at, exits)
+  claim result == has_way_out(story, at, values)
+
   exits.any(exit => {
     target = story.scenes[exit.target]
     story.can_take(target, target.entrances[exit.entrance], values)
   })
+}
+
+proof fn stuck_means_no_step(story: Story, end: Step) {
+  require end.scene < story.scenes.size, not story.scenes[end.scene].is_ending
+  require every next: Step { not can_follow(story, end, next) }
+  claim is_stuck(story, end.scene, end.values)
+
+  prove every scene, target in story.scenes {
+    every entrance, choice in target.entrances {
+      if choice.from == end.scene { not story.can_take(target, choice, end.values) }
+    }
+  } by {
+    prove not can_follow(story, end, Step {
+      scene,
+      entrance,
+      values: story.after(choice, end.values),
+    })
+  }
 }
 
 // If some way of playing stops short of an ending and can't go on, its scene is listed or marked
@@ -133,6 +157,9 @@ pub proof fn nobody_is_stuck_unnoticed(search: Search, route: [Step]) {
   claim find_traps(search)[end.scene] is not none or search.verdict(end.scene) == :undecided
 
   no_state_is_missed(search, route)
+  stuck_means_no_step(search.story, end)
+  prove not is_plainly_safe(search.story, end.scene)
+  prove is_right(search, end.scene, find_traps(search)[end.scene])
 }
 
 // No way of playing goes on from a route that's shown, or from a scene where everyone is stuck.

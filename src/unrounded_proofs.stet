@@ -130,4 +130,64 @@ proof fn choice_verdict_is_true(story: Story, at: Size, entrance: Size, source: 
   require is_true_crowd(story, choice.from, source)
 
   claim is_true_verdict(story, goal, source.verdict_on(story, target, choice))
+
+  prove every before in source.sample {
+    every play: Playthrough {
+      if leads_to(story, play.choices, choice.from)
+          and stands_for(story, before, play.choices)
+          and choice_fit(story, target, choice, before) == :meets_it {
+        is_reachable_unrounded(story, goal)
+      }
+    }
+  } by {
+    spec choices = play.choices + [choice]
+    prove choices[..choices.size - 1] == play.choices
+    choice_fit_is_true(story, at, choice, before, choices)
+    goal_is_shown_by(story, goal, Playthrough { choices })
+  }
+
+  prove every play: Playthrough {
+    if leads_to(story, play.choices, at) and ends_as_asked(story, play.choices, goal) {
+      source.verdict_on(story, target, choice) != :unreachable
+    }
+  } by {
+    spec earlier = Playthrough { choices: play.choices[..play.choices.size - 1] }
+    prove includes(story, source, earlier.choices)
+    prove every before: Spans {
+      if stands_for(story, before, earlier.choices) {
+        choice_fit(story, target, choice, before) != :fails_it
+      }
+    } by {
+      choice_fit_is_true(story, at, choice, before, play.choices)
+    }
+  }
+}
+
+// The spans stand for the player before the last of these choices.
+proof fn choice_fit_is_true(
+  story: Story,
+  at: Size,
+  choice: Choice,
+  before: Spans,
+  choices: [Choice],
+) {
+  require at < story.scenes.size, choices.last() is some(last) and last == choice
+
+  spec earlier = choices[..choices.size - 1]
+  spec target = story.scenes[at]
+  spec can_take =
+    meets_all(story, choice.conditions, earlier) and meets_all(story, target.conditions, choices)
+
+  require stands_for(story, before, earlier)
+
+  claim if choice_fit(story, target, choice, before) == :meets_it { can_take }
+  claim if choice_fit(story, target, choice, before) == :fails_it { not can_take }
+
+  fit_is_true(story, choice.conditions, before, earlier)
+  fit_is_true(story, target.conditions, after(story, choice, before), choices)
+}
+
+proof fn goal_is_shown_by(story: Story, goal: Goal, play: Playthrough) {
+  require leads_to(story, play.choices, goal.scene), ends_as_asked(story, play.choices, goal)
+  claim is_reachable_unrounded(story, goal)
 }
