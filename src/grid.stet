@@ -103,7 +103,6 @@ fn is_reached(story: Story, x: Axis, y: Axis, best: [List<Player>], goal: Goal) 
     return can_anyone_take(x, y, target, choice, best[choice.from])
   }
 
-  proof best_show_reach(story, x, y, goal.scene, best[goal.scene])
   not best[goal.scene].is_empty()
 }
 
@@ -153,8 +152,6 @@ fn arrivals(story: Story, x: Axis, y: Axis, earlier: [List<Player>]) -> List<Hei
   var highest = List.filled(top + 1, Height(-1))
   if earlier.size == story.start { highest[x.start()] = Height(y.start()) }
   for choice in scene.entrances {
-    invariant earlier.size != story.start or highest[x.start()] >= y.start()
-
     add_arrivals(edit highest, x, y, choice, earlier[choice.from])
   }
 

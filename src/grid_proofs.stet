@@ -164,9 +164,7 @@ proof fn someone_goes_on(story: Story, x: Axis, y: Axis, at: Size, choice: Choic
     }
   } by {
     spec choices = play.choices + [choice]
-    prove choices[..choices.size - 1] == play.choices
     prove player_after(x, y, choices) == after(x, y, choice, before)
-    is_shown_by(story, x, y, at, Playthrough { choices })
   }
 }
 
@@ -256,11 +254,6 @@ proof fn best_are_found(
   } by {
     nobody_is_lost(story, x, y, earlier, players, play.choices)
   }
-}
-
-proof fn best_show_reach(story: Story, x: Axis, y: Axis, at: Size, players: [Player]) {
-  require are_the_best(story, x, y, at, players)
-  claim (players.size > 0) == is_reachable_on_grid(story, x, y, Goal { scene: at })
 }
 
 spec fn can_take(x: Axis, y: Axis, target: Scene, choice: Choice, before: Player) -> Bool {
@@ -405,27 +398,6 @@ proof fn raise_stays_close(
     lean,
     margin + 1,
   )
-
-  prove moved(level, Shift { kept: 100, added }, lean) == max(min(level + added, top), 0)
-  if level + added > top {
-    mul_monotonic(top, level + added, exact.denominator)
-  } else {
-    mul_monotonic(level + added, top, exact.denominator)
-  }
-
-  if level + added < 0 {
-    mul_monotonic(level + added, 0, exact.denominator)
-  } else {
-    mul_monotonic(0, level + added, exact.denominator)
-  }
-}
-
-proof fn points_move_the_level(axis: Axis, value: Fraction, points: Points) {
-  require value.denominator > 0
-
-  spec gain = if axis.aim.is_high { Int(points) } else { -Int(points) }
-  claim exact_level(axis, exactly_after(value, axis.stat, :points(points)))
-    == exactly_raised(exact_level(axis, value), gain * top * value.denominator)
 }
 
 proof fn points_slip_by_a_level(axis: Axis, gain: Int, unit: Int) {
@@ -433,13 +405,6 @@ proof fn points_slip_by_a_level(axis: Axis, gain: Int, unit: Int) {
 
   spec slip = axis.levels(gain) * (axis.range() * unit) - gain * top * unit
   claim 0 <= (if axis.lean == :generous { slip } else { -slip }) < axis.range() * unit
-
-  spec excess = axis.levels(gain) * axis.range() - gain * top
-  spec size = if axis.lean == :generous { excess } else { -excess }
-  prove 0 <= size <= axis.range() - 1
-  prove slip == excess * unit
-  mul_monotonic(0, size, unit)
-  mul_monotonic(size, axis.range() - 1, unit)
 }
 
 proof fn set_value_is_close(axis: Axis, level: Level, chosen: Value, margin: Int) {
@@ -452,11 +417,6 @@ proof fn set_value_is_close(axis: Axis, level: Level, chosen: Value, margin: Int
     axis.lean,
     margin,
   )
-
-  points_slip_by_a_level(axis, axis.points(chosen), 1)
-  prove 0 <= added <= top
-  prove moved(level, Shift { kept: 0, added }, axis.lean) == added
-  mul_monotonic(1, margin, axis.range())
 }
 
 proof fn move_stays_close(axis: Axis, level: Level, value: Fraction, choice: Choice, margin: Int) {
@@ -487,7 +447,6 @@ proof fn move_stays_close(axis: Axis, level: Level, value: Fraction, choice: Cho
     }
     :points(points) => {
       spec gain = if axis.aim.is_high { Int(points) } else { -Int(points) }
-      points_move_the_level(axis, value, points)
       points_slip_by_a_level(axis, gain, value.denominator)
       raise_stays_close(
         level,

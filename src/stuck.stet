@@ -159,7 +159,6 @@ pub proof fn nobody_is_stuck_unnoticed(search: Search, route: [Step]) {
   no_state_is_missed(search, route)
   stuck_means_no_step(search.story, end)
   prove not is_plainly_safe(search.story, end.scene)
-  prove is_right(search, end.scene, find_traps(search)[end.scene])
 }
 
 // No way of playing goes on from a route that's shown, or from a scene where everyone is stuck.

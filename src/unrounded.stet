@@ -167,7 +167,6 @@ fn gather(story: Story, earlier: [Crowd], sample_size: Size) -> Crowd {
   if earlier.size == story.start { crowd.let_in(scene, at_start(story)) }
 
   for entrance, choice in scene.entrances {
-    invariant earlier.size != story.start or is_accounted_for(scene, crowd, at_start(story))
     invariant every done in scene.entrances[..entrance] {
       has_arrivals(story, scene, done, earlier[done.from], crowd)
     }

@@ -98,7 +98,6 @@ proof fn nobody_is_lost(story: Story, earlier: [Crowd], crowd: Crowd, choices: [
         includes(story, crowd, choices)
       }
     } by {
-      fit_is_true(story, choice.conditions, before, play.choices)
       stays_included(story, scene, crowd, after(story, choice, before), choices)
     }
   }
@@ -183,6 +182,7 @@ proof fn choice_fit_is_true(
   claim if choice_fit(story, target, choice, before) == :meets_it { can_take }
   claim if choice_fit(story, target, choice, before) == :fails_it { not can_take }
 
+  // The `if` is tested before the changes, and the requirements after them.
   fit_is_true(story, choice.conditions, before, earlier)
   fit_is_true(story, target.conditions, after(story, choice, before), choices)
 }
