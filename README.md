@@ -1,8 +1,8 @@
 # Story Stat Reachability
 
 `storystat` follows rounded percentage changes to a character's traits through a branching story.
-It reports dead scenes and whether rounding caused them, choices that round to no effect, and a
-route to each reachable ending.
+It reports dead scenes and choices and whether rounding caused them, scenes where a player gets
+stuck, choices that round to no effect, and a route to each reachable ending.
 
     stet build -o tmp/storystat
     tmp/storystat examples/latarnia.story
@@ -15,6 +15,13 @@ Dead scenes
   tajemnica (line 22)
     It requires zaufanie >= 90. The closest a player comes is zaufanie 88, strach 6.
     Rounding is the cause: without it, a player could get here.
+
+Scenes where a player gets stuck
+  galeria (line 18)
+    start in przystań: zaufanie 70, strach 8
+    "Zapytaj o wrak" (line 8) -> kuchnia: zaufanie 63, strach 14
+    "Pochwal zupę" (line 11) -> schody: zaufanie 63, strach 14
+    "Podaj jej rękę" (line 15) -> galeria: zaufanie 65, strach 14
 
 Choices that round to no effect for every player
   "Pochwal zupę" (line 11): zaufanie +2% does nothing at zaufanie 63 to 86
@@ -36,10 +43,10 @@ Give `-` as the file to read standard input.
 
 | Exit code | Meaning |
 |-|-|
-| 0 | Every scene is reachable, and no change rounds to nothing for every player. |
-| 1 | There's a dead scene, or a change that rounds to nothing for every player. |
+| 0 | Every scene is reachable, every choice can be taken, nobody gets stuck, and no change rounds to nothing for every player. |
+| 1 | There's a dead scene, a dead choice, a stuck player, or a change that rounds to nothing for every player. |
 | 2 | The story, the command line or the output failed. A mistake in the story is given with its line. |
-| 3 | Nothing is known to be wrong, but the state limit left a scene or a choice undecided. |
+| 3 | Nothing is known to be wrong, but the state limit left something undecided. |
 
 ## Writing a story
 A story is a UTF-8 text file, whose lines end with LF or CR LF. Indentation is optional, and a line
@@ -63,9 +70,9 @@ ending road
 ```
 
 - **`rounding`** is `down`, `nearest` (a half goes up), `even` (a half goes to the even number) or
-  `up`. It applies to the size of each change. It's `nearest` unless you say, so set it to what your
-  engine does. **An engine that rounds the new value can differ,** and no setting matches it in every
-  case. In 0..100 with `down`, 25 -10% is 23 here and 22 there.
+  `up`. It applies to the size of each percentage change. It's `nearest` unless you say, so set it to
+  what your engine does. **An engine that rounds the new value can differ,** and no setting matches
+  it in every case. In 0..100 with `down`, 25 -10% is 23 here and 22 there.
 - **`trait`** gives a name, a range and a first value. There can be 8, within -32768..32767.
 - **`scene`** is followed by its choices, and **`ending`** has none. The first one is the start.
   Names are made of letters, digits, `_`, `-` and `.`. A story can't have loops.
@@ -73,52 +80,128 @@ ending road
   the maximum, and `-20%` takes away 20% of the distance to the minimum. Percentages are whole.
   A label may have `#`, `:`, `-` and `>`, but a choice with a second `->` is a mistake. A comment
   goes on a line of its own, where it may have anything.
+- **Points and set values** go where percentages do. `gold -10` or `gold +10` moves a trait by 1 to
+  65535 points, and stops at the end of its range. `pass = 1` sets a trait, to a value that has to be
+  in its range. Neither is rounded, so neither is ever listed as rounding to no effect. A choice
+  changes each trait at most once.
 - **`requires`** compares traits with numbers by `>=`, `<=`, `>`, `<`, `=` or `!=`. It's tested after
   the choice's changes, and a player who would fail it can't take that choice.
+- **`if`** comes after a choice's scene and before its changes. It's written like `requires`, but is
+  tested before the changes. A player can take a choice when he meets its `if` and then its target's
+  requirements.
+
+## Dead choices and stuck players
+This is examples/toll.story, and its report.
+
+```text
+trait gold 0..30 starts 10
+trait pass 0..1 starts 0
+
+scene market
+  choice Buy a pass -> gate if gold >= 10: gold -10, pass = 1
+  choice Work -> gate: gold +5
+
+scene gate
+  choice Show the pass -> yard if pass = 1
+  choice Bribe him -> yard if gold >= 20: gold -20
+
+ending yard
+```
+
+```text
+3 scenes: 3 reachable, 0 unreachable, 0 undecided.
+Found 4 states, with rounding nearest.
+
+Dead choices
+  "Bribe him" (line 10)
+    It needs gold >= 20. The closest a player comes is gold 15, pass 0.
+    It would be dead without rounding too.
+
+Scenes where a player gets stuck
+  gate (line 8)
+    start in market: gold 10, pass 0
+    "Work" (line 6) -> gate: gold 15, pass 0
+
+Routes to endings
+  yard (line 12)
+    start in market: gold 10, pass 0
+    "Buy a pass" (line 5) -> gate: gold 0, pass 1
+    "Show the pass" (line 9) -> yard: gold 0, pass 1
+```
+
+Four sections follow "Undecided scenes". They cover only reachable scenes, in the file's order.
+- **Dead choices** are those that no player can take, and give exit 1. If nobody meets the `if`, the
+  entry says `It needs …`, with the closest values before the changes. Otherwise it says
+  `yard requires …`, with the closest values after them, among those who meet the `if`. That second
+  kind is left out when `yard` is a dead scene. Then comes the cause, as for a dead scene.
+- **Undecided choices** are those that none of the players found can take, in a scene that's behind
+  the state limit. They count toward exit 3.
+- **Scenes where a player gets stuck** are those, other than endings, where some player can take no
+  choice, and give exit 1. Each has a route to one such player, or says `Every player is stuck here.`
+  if that's so and the scene isn't behind the limit.
+- **Scenes where a player may get stuck (undecided)** are the other scenes behind the limit, apart
+  from endings and those that have a choice with no `if` whose target requires nothing. They count
+  toward exit 3.
+
+A dead scene's closest player has met the `if` of the choice that he came by. If choices lead there
+from reachable scenes, but nobody meets any of their `if`s, it says `Only dead choices lead here.`
+When nobody can take a choice, its percentages are judged on the players who meet its `if`.
 
 ## The state limit
 A state is one combination of trait values in one scene. `--max-states N` is the most that a scene
-keeps. When a scene has more, the search goes on with those it kept. A scene beyond it is still
-reachable if a route is found, and is otherwise undecided. A change is undecided too if the players
-who were left out could make it one that does nothing for everyone.
+keeps. When a scene has more, the search goes on with those it kept. That scene is *behind the
+limit*, and so is each one that choices lead to from there. Such a scene is still reachable if a
+route is found, and is otherwise undecided. A change is undecided too if the players who were left
+out could make it one that does nothing for everyone.
 
 By default the limit is 50 million divided by the number of scenes, which took up to 1.7 GB in our
 trials. The time grows with the changes that each scene offers. It was about 20 seconds with four
 choices of two changes each, and over two minutes with ten choices of eight.
 
-## When a dead scene is told its cause
-The cause is always told if both of these hold:
+## When a dead scene or choice is told its cause
+Points, set values and `if`s all apply when the story is played without rounding. The cause is always
+told if both of these hold:
 - The story has up to 100 scenes and 400 choices.
-- The requirements of the dead scene, and of every scene from which choices can lead to it, name at
-  most two traits between them. Each of the two has only floors (`>=`, `>`) or only ceilings (`<=`,
-  `<`). Other traits, and requirements elsewhere in the story, make no difference.
+- The requirements name at most two traits between them, and each of the two has only floors (`>=`,
+  `>`) or only ceilings (`<=`, `<`). That counts the requirements of every scene, and the `if` of
+  every choice, that can lead there. It also counts a dead scene's own requirements, or a dead
+  choice's own `if` and its target's requirements. Other traits, and requirements elsewhere in the
+  story, make no difference. Write `pass >= 1` for a key, since `pass = 1` isn't a floor.
 
 The one exception is an answer that hangs on a thousandth of a trait's range, which is a tenth of a
 point in 0..100. That means that an unrounded player gets there with all those requirements eased by
 that much, and none does with them all tightened by that much.
 
-This takes up to about 0.2 seconds for each pair of traits. The slowest story that we could make, with
-56 dead endings that each set a different pair against each other, took about 8 seconds.
-`--max-states` has no effect on a dead scene's cause.
+This takes up to about 0.3 seconds for each pair of traits. The slowest story that we could make, with
+56 dead choices that each set a different pair against each other, took about 15 seconds.
+`--max-states` has no effect on a cause.
 
-For any other dead scene, unrounded values are too many to keep, so they're sampled. Its cause may be
-undecided in two cases:
+For any other dead scene or choice, unrounded values are too many to keep, so they're sampled. Its
+cause may be undecided in two cases:
 - There are more than 256 ways to get to it, or to a scene before it (fewer in a story of thousands
   of scenes). Six scenes of three choices are enough, and it's common then if the dead scene
   requires traits that are traded against each other.
-- A trait has been changed more than six times, and comes within about a trillionth of a requirement.
+- A trait has been changed by more than six percentages, and comes within about a trillionth of a
+  requirement.
 
-The scene is dead either way.
+The scene or the choice is dead either way.
 
 ## What's proved, and what's tested
 These are proved, for every story once it has been read:
-- A change is its percentage of the distance left, rounded once. No way of playing, and no state that
-  the search keeps, has a trait outside its range.
-- A scene lets a player in just when all of its requirements hold, and each of the six comparisons
-  means what its symbol says.
-- Each scene that's called reachable has a route, which passes every requirement on the way and
-  replays to exactly the values that it states.
+- A change is its percentage of the distance left, rounded once, or its points up to the end of the
+  range, or the value that it sets. No way of playing, and no state that the search keeps, has a trait
+  outside its range.
+- A scene lets a player in just when all of its requirements hold, a choice is offered just when all
+  of its `if` does, and each of the six comparisons means what its symbol says.
+- Each scene that's called reachable has a route, which passes every requirement and `if` on the way
+  and replays to exactly the values that it states.
 - No way of playing gets to a scene that's called unreachable.
+- No way of playing takes a choice that's found to be dead, and a real player can take any that's
+  neither dead nor undecided. A choice that's dead with one limit is dead or undecided with any other.
+- If a player can get stuck in a scene, then with any limit it's found as one where a player gets or
+  may get stuck, or else the scene is undecided. Where a player is said to get stuck, a real one does.
+  The route there replays, and leaves no choice to take. Where every player is said to be stuck, no
+  way of playing goes on.
 - A scene's states are all different, and a player can really have each one. There are no more than
   the limit, and the limit is only said to be hit where the scene is full and a real player's state
   was left out. A scene is undecided just when no player was found in it, and some choices lead to it
@@ -129,23 +212,24 @@ These are proved, for every story once it has been read:
   can.
 - If a full search finds that a change does nothing for every player, then with any limit it's still
   listed as that or as undecided, or else its scene is undecided.
-- If rounding is called the cause of a dead scene, some way of playing gets there with exact
-  fractions. If it "would be dead without rounding too", none does.
-- In a story that has traits, a dead scene that meets the two conditions above is told its cause,
-  unless that hangs on a thousandth of a range.
+- If rounding is called the cause of a dead scene or choice, some way of playing gets there, or takes
+  it, with exact fractions. If it "would be dead without rounding too", none does.
+- In a story that has traits, a dead scene or choice that meets the two conditions above is told its
+  cause, unless that hangs on a thousandth of a range.
 
 The proofs start from the story as it was read, and stop at the findings, before they're put into
-words. They don't rule out a crash, or running out of memory. For any other dead scene, they allow
-the answer that its cause couldn't be decided. That it's decided outside the sample's two cases, and
-in a story with no traits, is only tested.
+words. They don't rule out a crash, or running out of memory. For any other dead scene or choice, they
+allow the answer that its cause couldn't be decided. That it's decided outside the sample's two
+cases, and in a story with no traits, is only tested.
 
 The rest is only tested:
 - Reading the file, and the line that a mistake or a loop is blamed on, by examples and by random
   stories of any shape. That includes refusing a second `->`.
-- The report's words and which findings go under each heading, the closest values for a dead scene,
-  and whether the outcome is a problem. These are compared with a separate player that tries every
-  route through small random stories, with and without a state limit. The causes are also compared
-  with a separate player's, on random stories of up to 40 scenes that trade two traits.
+- The report's words and which findings go under each heading, the closest values for a dead scene or
+  choice, and whether the outcome is a problem. That includes that a limit never makes a whole story
+  pass. These are compared with a separate player that tries every route through small random
+  stories, with and without a state limit. The causes are also compared with a separate player's, on
+  random stories of up to 40 scenes that trade two traits.
 - The exit codes, the default limit, and that a label or a mistake can't control the terminal.
 - Large stories, which the scripts in test/ run through the built program. slow/memory.sh measures
   the memory that a dead scene adds, and is run by hand.

@@ -1,13 +1,13 @@
 // Plays a story for two traits alone, with each one's range cut into 100,000 levels.
 //
-// If scenes only ask each trait to be high, or only to be low, a player who's no better than
+// If a story only asks each trait to be high, or only to be low, a player who's no better than
 // another on either trait can be forgotten. That leaves at most one player for each level. Levels
 // have to be rounded too, so the story is played twice: always in the player's favour, and always
 // against.
 import ./aims { Aim, ask_for_either, asks_for, goal_asks_only_for }
 import ./exact {
-  Playthrough, ends_as_asked, hangs_on_a_thousandth, meets_all, meets_all_eased, is_reachable_eased,
-  is_reachable_unrounded, leads_to, leads_to_eased, meets_eased, value_after,
+  Playthrough, ends_as_asked, hangs_on_a_thousandth, is_reachable_eased, is_reachable_unrounded,
+  leads_to, leads_to_eased, meets_all, meets_all_eased, meets_eased, value_after,
 }
 import ./search { Verdict }
 import ./spans { Fraction, exactly_after, exactly_changed, meets, whole }

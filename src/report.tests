@@ -357,7 +357,7 @@ test "a story with prices, a pass and an `if` on each way out is sound" {
 }
 
 test "a dead choice is told what it needs, and its cause" {
-  name = each("vault", "inn", "court")
+  name = each("toll", "vault", "inn", "court")
   expect report_on(example("{name}.story"), limit: 1_000_000)
     == Report { text: example("{name}.report"), outcome: :has_problems }
 }
