@@ -1,7 +1,12 @@
 # Notes
 
 ## Open questions about the spec
-None.
+- **What should `--ignore` do with a trait that a `requires` or an `if` tests?** The ticket doesn't
+  say. Without the trait's values, the test can't be answered. Letting everyone pass would print
+  routes that can't be played and hide stuck players (rules 1 and 10), letting nobody pass would call
+  live scenes dead (rule 2), and following the trait anyway would use up the limit (rule 11). So the
+  option is refused for such a trait, with exit 2 and the first line that tests it. That goes for any
+  test, even one that no player gets to or that every value passes.
 
 ## Rules that must always hold
 1. If I follow a printed route, I meet the `if` of each choice and get into each scene on it, with
@@ -26,6 +31,9 @@ None.
    that hangs on a thousandth of a trait's range.
 10. If a player can get stuck in a scene, it's listed or marked undecided, whatever the limit. A route
     that's shown there leaves me with no choice to take.
+11. An ignored trait never uses up any of the state limit, and the rules above still hold of the story
+    as it's written.
+12. A report that leaves out a trait says so. Without `--ignore`, none is left out.
 
 ## Other rules
 - It's the size of a change that's rounded, and not the new value. A story chooses its rounding, and
@@ -56,6 +64,9 @@ None.
   100%, by 1 to 65535 points, or to a value in its range. A loop is refused even if no player can get
   to it. Only one mistake is reported, and one within a line comes before an unknown scene, a scene
   with no choices or a loop.
-- Names are case-sensitive, but the two Unicode spellings of a letter such as "ż" are the same.
-- Control characters are printed as U+FFFD: in a label, and in the text and the file name that a
-  mistake quotes.
+- A mistake in the story is refused even if it's about an ignored trait, and comes before a name that
+  can't be ignored. Of several such names, the first on the command line is reported.
+- Names are case-sensitive, but the two Unicode spellings of a letter such as "ż" are the same. That
+  goes for `--ignore` too.
+- Control characters are printed as U+FFFD: in a label, in the text and the file name that a mistake
+  quotes, and in a name that can't be ignored.
