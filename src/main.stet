@@ -1,6 +1,7 @@
 import cli
 import io
 import printf
+import ./ignoring
 import ./reading
 import ./report { Outcome }
 import ./search { Limit, Search }
@@ -10,11 +11,14 @@ const default_total_states = 50_000_000
 
 // Finds the scenes of a branching story that rounding has made unreachable.
 data Options {
-  story: cli.FileOrDash,  // the story file, or - for standard input
-  max_states: Limit?,     // keep at most N combinations of trait values for each scene
+  story: cli.FileOrDash,      // the story file, or - for standard input
+  max_states: Limit?,         // keep at most N combinations of trait values for each scene
+  ignore: List<cli.AnyText>,  // leave out a trait that no `requires` or `if` tests, to save states
 }
 
-Options is cli.Cli { story as "STORY", max_states as "--max-states N" }
+Options is cli.Cli {
+  story as "STORY", max_states as "--max-states N", ignore as "--ignore TRAIT"
+}
 
 const cant_check: u8 = 2
 
@@ -36,8 +40,13 @@ fn main() -> u8 {
     return cant_check
   }
 
-  limit = options.max_states else default_total_states.ceil_div(story.scenes.size)
-  findings = report.report(Search.run(story, limit))
+  abridged = ignoring.leave_out(story, options.ignore.map(name => name.text())) catch e {
+    io.print_error("storystat: can't ignore `{e.name}`: {e.reason}")
+    return cant_check
+  }
+
+  limit = options.max_states else default_total_states.ceil_div(abridged.story.scenes.size)
+  findings = report.report(Search.run(abridged.story, limit), abridged.ignored)
   io.write_stdout(findings.text) catch e {
     return io.report(cant_check, "storystat: the report is incomplete: {e}")
   }

@@ -246,3 +246,246 @@ test "a report that can't be written exits with 2" with scenarios {
     expect process.wait_for_exit(1m) == 2
   })
 }
+
+const harbor = """
+  rounding down
+  trait trust 0..100 starts 50
+  trait humor 0..100 starts 95
+  scene harbor
+    choice Help with the nets -> inn: trust +20%, humor +10%
+    choice Tell a joke -> inn: humor -20%
+    choice Say nothing -> inn
+  scene inn
+    choice Ask to stay -> home
+    choice Leave -> road if trust < 60: trust -10%
+  ending home requires trust >= 60
+  ending road
+  """
+
+test "an ignored trait isn't followed, shown or judged" with scenarios {
+  with_tool(() => {
+    expect run_command("- --ignore humor", input: harbor) == CommandResult {
+      stdout: """
+        4 scenes: 4 reachable, 0 unreachable, 0 undecided.
+        Found 5 states, with rounding down.
+        Ignoring humor.
+
+        Routes to endings
+          home (line 11)
+            start in harbor: trust 50
+            "Help with the nets" (line 5) -> inn: trust 60
+            "Ask to stay" (line 9) -> home: trust 60
+          road (line 12)
+            start in harbor: trust 50
+            "Tell a joke" (line 6) -> inn: trust 50
+            "Leave" (line 10) -> road: trust 45
+
+        """,
+    }
+  })
+}
+
+test "the other traits are judged as before, and the ignored ones are named in the story's order"
+    with scenarios {
+  with_tool(() => {
+    file = """
+      rounding down
+      trait żal 0..100 starts 30
+      trait trust 0..100 starts 85
+      trait luck 0..9 starts 4
+      trait gold 0..30 starts 10
+      scene yard
+        choice Praise him -> stairs: żal -10%, trust +12%, luck +1
+        choice Pay him -> stairs if gold >= 10: luck = 0, gold -10
+      scene stairs
+        choice Take his hand -> top: żal +5%, trust +12%
+        choice Buy the lamp -> shop if gold >= 20: gold -20
+        choice Go home -> shop if gold >= 5: trust +5%, luck -2
+      ending top requires trust >= 88
+      ending shop
+      """
+    expect run_command("- --ignore luck --ignore żal --ignore luck", input: file) == CommandResult {
+      exit_code: 1,
+      stdout: """
+        4 scenes: 3 reachable, 1 unreachable, 0 undecided.
+        Found 4 states, with rounding down.
+        Ignoring żal, luck.
+
+        Dead scenes
+          top (line 13)
+            It requires trust >= 88. The closest a player comes is trust 87, gold 10.
+            Rounding is the cause: without it, a player could get here.
+
+        Dead choices
+          "Buy the lamp" (line 11)
+            It needs gold >= 20. The closest a player comes is trust 86, gold 10.
+            It would be dead without rounding too.
+
+        Scenes where a player gets stuck
+          stairs (line 9)
+            start in yard: trust 85, gold 10
+            "Pay him" (line 8) -> stairs: trust 85, gold 0
+
+        Choices that round to no effect for every player
+          "Go home" (line 12): trust +5% does nothing at trust 86
+
+        Routes to endings
+          shop (line 14)
+            start in yard: trust 85, gold 10
+            "Praise him" (line 7) -> stairs: trust 86, gold 10
+            "Go home" (line 12) -> shop: trust 86, gold 10
+
+        """,
+    }
+  })
+}
+
+test "an ignored trait uses up none of the state limit" with scenarios {
+  with_tool(() => {
+    file = """
+      rounding nearest
+      trait mood 0..100 starts 50
+      trait trust 0..100 starts 50
+      scene fair
+        choice Dance -> tent: mood +20%
+        choice Drink -> tent: mood -20%
+        choice Listen to her -> tent: trust +50%
+      scene tent
+        choice Propose -> wedding
+        choice Slip away -> road if trust < 75
+      ending wedding requires trust >= 75
+      ending road
+      """
+    expect run_command(
+      each("- --ignore mood --max-states 2", "--max-states 2 --ignore=mood -"),
+      input: file,
+    )
+      == CommandResult {
+        stdout: """
+          4 scenes: 4 reachable, 0 unreachable, 0 undecided.
+          Found 5 states, with rounding nearest.
+          Ignoring mood.
+
+          Routes to endings
+            wedding (line 11)
+              start in fair: trust 50
+              "Listen to her" (line 7) -> tent: trust 75
+              "Propose" (line 9) -> wedding: trust 75
+            road (line 12)
+              start in fair: trust 50
+              "Dance" (line 5) -> tent: trust 50
+              "Slip away" (line 10) -> road: trust 50
+
+          """,
+      }
+  })
+}
+
+test "with every trait ignored, the report has no values" with scenarios {
+  with_tool(() => {
+    file = """
+      rounding up
+      trait mood 0..10 starts 5
+      trait luck 0..10 starts 5
+      scene gate
+        choice Left -> field: mood +10%
+        choice Right -> wood: luck -1
+      ending field
+      ending wood
+      """
+    expect run_command("- --ignore mood --ignore luck", input: file) == CommandResult {
+      stdout: """
+        3 scenes: 3 reachable, 0 unreachable, 0 undecided.
+        Found 3 states, with rounding up.
+        Ignoring mood, luck.
+
+        Routes to endings
+          field (line 7)
+            start in gate
+            "Left" (line 5) -> field
+          wood (line 8)
+            start in gate
+            "Right" (line 6) -> wood
+
+        """,
+    }
+  })
+}
+
+test "the lines about the state limit come after the ignored traits" with scenarios {
+  with_tool(() => {
+    file = """
+      rounding down
+      trait mood 0..100 starts 50
+      trait trust 0..100 starts 50
+      scene gate
+        choice Leave -> road: mood = 0
+        choice Bow -> hall: mood +10%, trust +20%
+        choice Shout -> hall: mood -10%, trust -20%
+      scene hall
+        choice Ask for the crown -> crown
+      ending crown requires trust >= 90
+      ending road
+      """
+    expect run_command("- --ignore mood --max-states 1", input: file) == CommandResult {
+      exit_code: 1,
+      stdout: """
+        4 scenes: 3 reachable, 0 unreachable, 1 undecided.
+        Found 3 states, with rounding down.
+        Ignoring mood.
+        The state limit of 1 was hit in hall (line 8).
+        Some findings may be missing. Raise the limit with --max-states.
+
+        Undecided scenes
+          crown (line 10)
+
+        Undecided choices
+          "Ask for the crown" (line 9)
+
+        Scenes where a player gets stuck
+          hall (line 8)
+            start in gate: trust 50
+            "Bow" (line 6) -> hall: trust 60
+
+        Routes to endings
+          road (line 11)
+            start in gate: trust 50
+            "Leave" (line 5) -> road: trust 50
+
+        """,
+    }
+  })
+}
+
+test "a name that can't be ignored exits with 2, and says why" with scenarios {
+  with_tool(() => {
+    (name, message) = each(
+      ("Humor", "`Humor`: the story has no such trait"),
+      ("a\u{1b}[8m", "`a\u{fffd}[8m`: the story has no such trait"),
+      ("trust", "`trust`: line 10 tests it, so it decides where players can go"),
+    )
+    expect run_command("- --ignore humor --ignore {name}", input: harbor)
+      == CommandResult { exit_code: 2, stderr: "storystat: can't ignore {message}\n" }
+    expect run_command("sound --ignore").exit_code == 2
+  })
+}
+
+test "a mistake is refused even if it's about an ignored trait" with scenarios {
+  with_tool(() => {
+    expect run_command("- --ignore humor", input: harbor.replace("humor -20%", "humor = 101"))
+      == CommandResult { exit_code: 2, stderr: "-:6: this choice sets humor outside 0..100\n" }
+  })
+}
+
+test "a trait whose name looks like an option can be ignored" with scenarios {
+  with_tool(() => {
+    result = run_command("- --ignore -h", input: harbor.replace("humor", "-h"))
+    expect result.exit_code == 0 and result.stdout.contains("\nIgnoring -h.\n")
+  })
+}
+
+test "the help explains --ignore" with scenarios {
+  with_tool(() => {
+    expect run_command("--help").stdout.contains("--ignore TRAIT  leave out a trait")
+  })
+}

@@ -11,7 +11,8 @@ pub type Outcome = clean | has_problems | undecided
 
 pub data Report { text: Text, outcome: Outcome }
 
-pub fn report(search: Search) -> Report {
+// `ignored` names the traits that were cut out of the story before it was searched.
+pub fn report(search: Search, ignored: [Text]) -> Report {
   story = search.story
   dead = scenes_that_are(search, :unreachable).map(at => dead_scene(search, at))
   undecided = scenes_that_are(search, :undecided)
@@ -21,7 +22,7 @@ pub fn report(search: Search) -> Report {
   undecided_traps = in_file_order(story).filter(at => traps[at] is some(:undecided))
   changes = stalled_changes(search)
 
-  var found = Report { text: summary(search), outcome: :clean }
+  var found = Report { text: summary(search, ignored), outcome: :clean }
   found.add("Dead scenes", :has_problems, with_causes(dead, blamed))
   found.add("Undecided scenes", :undecided, titles(story, undecided))
   found.add("Dead choices", :has_problems, with_causes(dead_choices, blamed))
@@ -45,7 +46,7 @@ pub fn report(search: Search) -> Report {
   found
 }
 
-fn summary(search: Search) -> Text {
+fn summary(search: Search, ignored: [Text]) -> Text {
   story = search.story
   counts = Verdict.all.map(verdict => {
     "{scenes_that_are(search, verdict).size.with_commas()} {verdict.name}"
@@ -54,6 +55,7 @@ fn summary(search: Search) -> Text {
   states = search.reaches.sum(reach => reach.states.size)
   var text = "{story.scenes.size.with_noun("scene", "scenes")}: {counts.join(", ")}.\n"
   text.add("Found {states.with_noun("state", "states")}, with rounding {story.rounding.name}.\n")
+  if not ignored.is_empty() { text.add("Ignoring {ignored.join(", ")}.\n") }
 
   crowded = in_file_order(story).filter(at => search.reaches[at].hit_limit)
   if crowded.first() is some(first) {

@@ -5,7 +5,7 @@ import ./sagas { Answer, Saga }
 type SmallLimit = Int where 1 <= it <= 6
 
 fn report_on(file: Str, limit: Int = 1000) -> Report {
-  report(Search.run(reading.read_story(file), limit))
+  report(Search.run(reading.read_story(file), limit), ignored: [])
 }
 
 // The lines below a heading, without their indentation.
