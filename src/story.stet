@@ -155,6 +155,7 @@ pub fn Story.after(self, choice: Choice, before: Values) -> Values {
     result[at] == stat.after(choice.changes[at], before[at], @rounding)
   }
 
+  claim every at in @stats.size..max_stats { result[at] == before[at] }
   claim if is_in_range(self, before) and choice.suits(@stats) { is_in_range(self, result) }
 
   var values = before
