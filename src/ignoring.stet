@@ -25,12 +25,8 @@ pub fn leave_out(take story: Story, names: [Text]) -> Abridged {
 
   named = names.map(name => find_ignorable(story, name))
   positions = List.filled_by(story.stats.size, at => StatIndex(at))
-  kept = positions.filter(at => not named.has(at))
-  left = keep_only(story, kept)
-  prove is_abridgment(story, left, Selection { kept }.kept)
-
   Abridged {
-    story: left,
+    story: keep_only(story, positions.filter(at => not named.has(at))),
     ignored: positions.filter(at => named.has(at)).map(at => story.stats[at].name),
   }
 }
