@@ -154,9 +154,32 @@ limit*, and so is each one that choices lead to from there. Such a scene is stil
 route is found, and is otherwise undecided. A change is undecided too if the players who were left
 out could make it one that does nothing for everyone.
 
-By default the limit is 50 million divided by the number of scenes, which took up to 1.7 GB in our
+If a story hits the limit, try [leaving a trait out](#leaving-a-trait-out) with `--ignore` before you
+raise it. Each trait multiplies the states, so that often decides everything at once.
+
+By default the limit is 50 million divided by the number of scenes, which took up to 2 GB in our
 trials. The time grows with the changes that each scene offers. It was about 20 seconds with four
 choices of two changes each, and over two minutes with ten choices of eight.
+
+## Leaving a trait out
+    tmp/storystat chapter.story --ignore honor --ignore strach
+
+`--ignore TRAIT` checks the story as if that trait had been cut from it, with the file's own line
+numbers. Give it once for each trait, in any order, with or without `--max-states`. Names match as
+they do in the story, and naming a trait twice is the same as naming it once.
+- Its changes aren't followed, so players who differ only in ignored traits are one state, and it
+  uses up none of the state limit.
+- Its values aren't shown. Its changes aren't listed as rounding to no effect, and don't count toward
+  the exit code. A choice's other changes are judged as before.
+- The line after `Found … states` says `Ignoring strach, honor.`, in the story's order.
+
+**A trait that any `requires` or `if` tests can't be ignored.** It decides where players can go, so
+without it the report could show a route that can't be played, or miss a stuck player. Such a trait,
+or a name that isn't a trait's, gives no report and exit 2:
+
+```text
+storystat: can't ignore `strach`: line 23 tests it, so it decides where players can go
+```
 
 ## When a dead scene or choice is told its cause
 Points, set values and `if`s all apply when the story is played without rounding. The cause is always
@@ -216,9 +239,14 @@ These are proved, for every story once it has been read:
   it, with exact fractions. If it "would be dead without rounding too", none does.
 - In a story that has traits, a dead scene or choice that meets the two conditions above is told its
   cause, unless that hangs on a thousandth of a range.
+- Without `--ignore`, the story is checked as it was read. With it, what's left has the same scenes,
+  choices, lines, requirements and `if`s. Each route through it can be played in the whole story, with
+  the same values for the traits that are left, and the other way round. A player can take the same
+  choices in both, so he's stuck in both or in neither.
 
 The proofs start from the story as it was read, and stop at the findings, before they're put into
-words. They don't rule out a crash, or running out of memory. For any other dead scene or choice, they
+words. With `--ignore`, all but the last are about what's left of the story. They don't rule out a
+crash, or running out of memory. For a dead scene or choice that doesn't meet the two conditions, they
 allow the answer that its cause couldn't be decided. That it's decided outside the sample's two
 cases, and in a story with no traits, is only tested.
 
@@ -230,6 +258,9 @@ The rest is only tested:
   pass. These are compared with a separate player that tries every route through small random
   stories, with and without a state limit. The causes are also compared with a separate player's, on
   random stories of up to 40 scenes that trade two traits.
+- That `--ignore` cuts just the traits that it names, and refuses no others than it should. That the
+  causes and the use of the limit are those of a copy that's cut by hand, by comparing random stories,
+  and the reports on large ones, with such copies.
 - The exit codes, the default limit, and that a label or a mistake can't control the terminal.
 - Large stories, which the scripts in test/ run through the built program. slow/memory.sh measures
   the memory that a dead scene adds, and is run by hand.
