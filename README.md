@@ -258,7 +258,7 @@ The rest is only tested:
   pass. These are compared with a separate player that tries every route through small random
   stories, with and without a state limit. The causes are also compared with a separate player's, on
   random stories of up to 40 scenes that trade two traits.
-- That `--ignore` cuts just the traits that it names, and refuses no others than it should. That the
+- That `--ignore` cuts just the traits that it names, and refuses only unknown or tested ones. That the
   causes and the use of the limit are those of a copy that's cut by hand, by comparing random stories,
   and the reports on large ones, with such copies.
 - The exit codes, the default limit, and that a label or a mistake can't control the terminal.
