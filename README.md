@@ -189,13 +189,19 @@ told if both of these hold:
   `>`) or only ceilings (`<=`, `<`). That counts the requirements of every scene, and the `if` of
   every choice, that can lead there. It also counts a dead scene's own requirements, or a dead
   choice's own `if` and its target's requirements. Other traits, and requirements elsewhere in the
-  story, make no difference. Write `pass >= 1` for a key, since `pass = 1` isn't a floor.
+  story, make no difference. A key counts as one of the two. Write `pass > 0` for it, since
+  `pass = 1` isn't a floor.
 
 The one exception is an answer that hangs on a thousandth of a trait's range, which is a tenth of a
 point in 0..100. That means that an unrounded player gets there with all those requirements eased by
 that much, and none does with them all tightened by that much.
 
-This takes up to about 0.3 seconds for each pair of traits. The slowest story that we could make, with
+**A price or a key that can only be met exactly falls under that exception,** even though it's never
+rounded. If the only way there has just 40 gold at `gold >= 40`, the cause may be undecided. For a
+trait that no percentage changes, `gold > 39` means the same, and avoids this in a range of under
+1,000 points.
+
+Causes take up to about 0.3 seconds for each pair of traits. The slowest story that we could make, with
 56 dead choices that each set a different pair against each other, took about 15 seconds.
 `--max-states` has no effect on a cause.
 
@@ -219,38 +225,39 @@ These are proved, for every story once it has been read:
 - Each scene that's called reachable has a route, which passes every requirement and `if` on the way
   and replays to exactly the values that it states.
 - No way of playing gets to a scene that's called unreachable.
-- No way of playing takes a choice that's found to be dead, and a real player can take any that's
-  neither dead nor undecided. A choice that's dead with one limit is dead or undecided with any other.
-- If a player can get stuck in a scene, then with any limit it's found as one where a player gets or
-  may get stuck, or else the scene is undecided. Where a player is said to get stuck, a real one does.
-  The route there replays, and leaves no choice to take. Where every player is said to be stuck, no
-  way of playing goes on.
+- No way of playing takes a choice that's found to be dead. With any limit, a choice that nobody can
+  take is found to be dead or undecided. The report may show that only by listing the scene that it's
+  in, or the dead scene that it leads to.
+- With any limit, a scene where a player can get stuck is found as one where a player gets or may get
+  stuck, or else the scene is undecided.
+- Where a player is said to get stuck, the route there replays, and leaves no choice to take. Where
+  every player is said to be stuck, some player gets there and none can go on.
 - A scene's states are all different, and a player can really have each one. There are no more than
-  the limit, and the limit is only said to be hit where the scene is full and a real player's state
-  was left out. A scene is undecided just when no player was found in it, and some choices lead to it
-  from such a scene.
+  the limit, and it's only said to be hit where the scene is full and a real player's state was left
+  out. A scene is undecided just when it's behind the limit and no player was found in it.
 - If a change is said to round to nothing for every player, there's no way of playing in which it
-  works. The values shown for a change are the lowest and highest at which it was found to do
-  nothing. Unless it's marked undecided, they belong to players who can take the choice, if anyone
-  can.
+  works.
+- The values shown for a change are the lowest and highest at which it was found to do nothing. If
+  anyone can take the choice, they belong to players who can, unless the change is marked undecided.
 - If a full search finds that a change does nothing for every player, then with any limit it's still
-  listed as that or as undecided, or else its scene is undecided.
+  found as that or as undecided, or else its scene is undecided. A limit can hide one that does
+  nothing for only some players.
 - If rounding is called the cause of a dead scene or choice, some way of playing gets there, or takes
   it, with exact fractions. If it "would be dead without rounding too", none does.
 - In a story that has traits, a dead scene or choice that meets the two conditions above is told its
-  cause, unless that hangs on a thousandth of a range.
-- Without `--ignore`, the story is checked as it was read. With it, what's left has the same scenes,
-  choices, lines, requirements and `if`s. Each route through it can be played in the whole story, with
-  the same values for the traits that are left, and the other way round. A player can take the same
-  choices in both, so he's stuck in both or in neither.
+  cause, unless that hangs on a thousandth of a range, as it does when a price or a key can only be
+  met exactly.
+- Without `--ignore`, the story is checked as it was read. With it, the cut story has the same scenes,
+  choices, lines, requirements and `if`s as the whole one. The same routes can be played in both, with
+  the same values for the traits that are left, and a player is stuck in both or in neither. The rules
+  above are then about the cut story.
 
-The proofs start from the story as it was read, and stop at the findings, before they're put into
-words. With `--ignore`, all but the last are about what's left of the story. They don't rule out a
-crash, or running out of memory. For a dead scene or choice that doesn't meet the two conditions, they
-allow the answer that its cause couldn't be decided. That it's decided outside the sample's two
-cases, and in a story with no traits, is only tested.
+The proofs start from the story as it was read, and stop at what's found for each scene, choice and
+change, before that's gathered into a report. They don't rule out a crash, or running out of memory.
 
 The rest is only tested:
+- That any other dead scene or choice is told its cause, if the story has no traits or the sample's
+  two cases don't apply.
 - Reading the file, and the line that a mistake or a loop is blamed on, by examples and by random
   stories of any shape. That includes refusing a second `->`.
 - The report's words and which findings go under each heading, the closest values for a dead scene or
@@ -258,9 +265,9 @@ The rest is only tested:
   pass. These are compared with a separate player that tries every route through small random
   stories, with and without a state limit. The causes are also compared with a separate player's, on
   random stories of up to 40 scenes that trade two traits.
-- That `--ignore` cuts just the traits that it names, and refuses only unknown or tested ones. That the
-  causes and the use of the limit are those of a copy that's cut by hand, by comparing random stories,
-  and the reports on large ones, with such copies.
+- That `--ignore` cuts just the traits that it names, and refuses only unknown or tested ones. That it
+  gives the same causes, and uses as much of the limit, as a copy that's cut by hand. Random stories
+  and large ones are compared with such copies.
 - The exit codes, the default limit, and that a label or a mistake can't control the terminal.
 - Large stories, which the scripts in test/ run through the built program. slow/memory.sh measures
   the memory that a dead scene adds, and is run by hand.
