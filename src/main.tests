@@ -199,6 +199,75 @@ test "a choice with a second arrow is refused, but other punctuation isn't" with
   })
 }
 
+test "an `if` or a change before the arrow is refused, but other labels aren't" with scenarios {
+  with_tool(() => {
+    write_file(
+      "bribe.story",
+      """
+        trait gold 0..30 starts 0
+        scene gate
+          choice Bribe him if gold >= 20 -> yard
+        ending yard
+        """,
+    )
+    write_file(
+      "truth.story",
+      """
+        trait trust 0..100 starts 50
+        scene gate
+          choice Wait -> road
+          choice Tell the truth: trust +20% -> hall
+        ending hall requires trust >= 60
+        ending road
+        """,
+    )
+    write_file(
+      "labels.story",
+      """
+        trait gold 0..30 starts 10
+        trait trust 0..100 starts 50
+        \u{c}
+        scene a
+          choice Ask if trust matters -> b
+        scene b
+          choice Buy a pass (gold -10) -> c: gold -10
+        scene c
+          choice Say: trust - it is all I have -> d: trust +20%
+        scene d
+          choice Ask if luck > 3 -> e
+        ending e
+        """,
+    )
+
+    advice = "but an `if` and changes go after the scene\n"
+    expect run_command(each("bribe.story", "bribe.story --ignore gold")) == CommandResult {
+      exit_code: 2,
+      stderr: "bribe.story:3: this label tests or changes gold, {advice}",
+    }
+
+    expect run_command("truth.story") == CommandResult {
+      exit_code: 2,
+      stderr: "truth.story:4: this label tests or changes trust, {advice}",
+    }
+
+    expect run_command("labels.story") == CommandResult {
+      stdout: """
+        5 scenes: 5 reachable, 0 unreachable, 0 undecided.
+        Found 5 states, with rounding nearest.
+
+        Routes to endings
+          e (line 12)
+            start in a: gold 10, trust 50
+            "Ask if trust matters" (line 5) -> b: gold 10, trust 50
+            "Buy a pass (gold -10)" (line 7) -> c: gold 0, trust 50
+            "Say: trust - it is all I have" (line 9) -> d: gold 0, trust 60
+            "Ask if luck > 3" (line 11) -> e: gold 0, trust 60
+
+        """,
+    }
+  })
+}
+
 test "a value outside its range, or a second change to a trait, is refused" with scenarios {
   with_tool(() => {
     write_file(
