@@ -23,7 +23,8 @@
 6. Rounding is only blamed for a dead scene or choice that could be reached or taken without it, and
    only cleared of one that couldn't.
 7. A story with a loop or another mistake is refused, with the line at fault.
-8. A choice's line with a second `->` is refused, with its line.
+8. A choice's line with a second `->` is refused, with its line. So is one whose label has an `if` or
+   a change that names one of the story's traits, even an ignored one.
 9. In a story of up to 100 scenes and 400 choices, a dead scene or choice is told its cause if its
    requirements name at most two traits, each with only floors or only ceilings. Those are the
    requirements of every scene and the `if` of every choice that can lead there, with a scene's own
@@ -64,6 +65,9 @@
   100%, by 1 to 65535 points, or to a value in its range. A loop is refused even if no player can get
   to it. Only one mistake is reported, and one within a line comes before an unknown scene, a scene
   with no choices or a loop.
+- A label's words are split as names are, so `what-if` and `so...if` aren't the word `if`, and
+  `gold-10` is one name. `: gold + 10` is no change, there or after the arrow, so a label may have it.
+  A label's change is refused even if its number is out of range.
 - A mistake in the story is refused even if it's about an ignored trait, and comes before a name that
   can't be ignored. Of several such names, the first on the command line is reported.
 - Names are case-sensitive, but the two Unicode spellings of a letter such as "ż" are the same. That

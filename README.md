@@ -80,6 +80,12 @@ ending road
   the maximum, and `-20%` takes away 20% of the distance to the minimum. Percentages are whole.
   A label may have `#`, `:`, `-` and `>`, but a choice with a second `->` is a mistake. A comment
   goes on a line of its own, where it may have anything.
+- **A label can't have an `if` or a change,** since those go after the scene. It's a mistake if it
+  has the whole word `if`, a trait's name and a comparison's sign, as in `Bribe him if gold >= 20`,
+  or `:`, a trait's name, `+`, `-` or `=` and a number, as in `Tell the truth: trust +20%`. Spacing
+  and names match as they do after the arrow. Other labels are fine, such as `Ask if trust matters`
+  and `Buy a pass (gold -10)`. Only the story's own traits count, ignored ones included, so **a
+  misspelled trait isn't caught:** `Bribe him if glod >= 20 -> yard` lets everyone through.
 - **Points and set values** go where percentages do. `gold -10` or `gold +10` moves a trait by 1 to
   65535 points, and stops at the end of its range. `pass = 1` sets a trait, to a value that has to be
   in its range. Neither is rounded, so neither is ever listed as rounding to no effect. A choice

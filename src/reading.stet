@@ -137,6 +137,12 @@ fn Draft.add_choice(edit self, choice: ChoiceLine, line: Int) {
     changes[at] = effect.change
   }
 
+  if choice.misplaced.first_where(name => @stats.any(stat => stat.name == name)) is some(name) {
+    fail Mistake {
+      message: "this label tests or changes {name}, but an `if` and changes go after the scene",
+    }
+  }
+
   @links.push(Link {
     choice: Choice { label: choice.label, line, from, conditions, changes },
     target: choice.target,

@@ -151,11 +151,11 @@ test "a choice is what follows its only arrow, or else is refused" (
   has_second_arrow = line.count("->") > 1
   story = read_story(file) catch e {
     expect e.line == 4 and e.message.contains("exactly one `->`") == has_second_arrow
-    expect has_second_arrow or not joined(remark).is_blank()
+    expect has_second_arrow or label.has(:change) or not joined(remark).is_blank()
     return
   }
 
-  expect not has_second_arrow and joined(remark).is_blank()
+  expect not has_second_arrow and not label.has(:change) and joined(remark).is_blank()
   expect story.scenes.first_where(scene => scene.name == "s1")?.entrances == [
     Choice {
       label: words.trim(),
@@ -187,6 +187,19 @@ test "what could be a choice's `if` or change is never taken for its label, and 
       }
     }
   }
+}
+
+test "a label's `if` or change needn't be whole, or in range, to be refused" {
+  label = each(
+    "if x >",
+    "Ask if x = y",
+    "Go if luck > 3 or if x < 2",
+    "Pay: x +0",
+    "Pay: x -99999999999999999999 coins",
+    "Pay:: x = 50%",
+  )
+  expect mistake_in("trait x 0..9 starts 0; scene a; choice {label} -> b; ending b")
+    == "3: this label tests or changes x, but an `if` and changes go after the scene"
 }
 
 test "a story is refused if any choice's arrow comes too late" (plan: Plan, place: u8) {

@@ -12,6 +12,7 @@ pub data Requirement { stat: Text, comparison: Comparison, bound: Value }
 
 pub data ChoiceLine {
   label: Text,
+  misplaced: List<Text>,  // The names that the label seems to test or change.
   target: Text,
   requirements: List<Requirement>,
   effects: List<Effect>,
@@ -80,14 +81,15 @@ fn read_requirements(edit input: scan.Scanner, keyword: Str) -> List<Requirement
   var requirements = List<Requirement>()
   while eat_keyword(edit input, if requirements.is_empty() { keyword } else { "and" }) {
     stat = read_name(edit input, "a trait's name")
-    comparison = read_comparison(edit input)
+    comparison =
+      read_comparison(edit input) else fail expected(input, "one of >=, <=, >, <, = and !=")
     requirements.push(Requirement { stat, comparison, bound: read_value(edit input) })
   }
 
   requirements
 }
 
-fn read_comparison(edit input: scan.Scanner) -> Comparison {
+fn read_comparison(edit input: scan.Scanner) -> Comparison? {
   if input.eat_token("==") { return :equal }
 
   // The table lists >= before >, so the longer symbol wins.
@@ -95,7 +97,7 @@ fn read_comparison(edit input: scan.Scanner) -> Comparison {
     if input.eat_token(comparison.symbol) { return comparison }
   }
 
-  fail expected(input, "one of >=, <=, >, <, = and !=")
+  none
 }
 
 // Parses `Bribe him -> hall if gold >= 5: trust +20%, gold -5, key = 1`.
@@ -120,7 +122,36 @@ fn parse_choice(text: Str) -> ChoiceLine {
   }
 
   expect_end(edit input)
-  ChoiceLine { label, target, requirements, effects }
+  ChoiceLine { label, misplaced: misplaced_names(words), target, requirements, effects }
+}
+
+// Finds the names in what would begin an `if` or a change, if it came after the scene.
+fn misplaced_names(label: Str) -> List<Text> {
+  var input = scan.new(label), names = List<Text>()
+  while not input.is_at_end() {
+    word = read_word(edit input)
+    is_colon = word.is_empty() and input.next() == ':'
+    if word != "if" and not is_colon { continue }
+
+    var ahead = copy input
+    name = read_word(edit ahead)
+    if is_colon and eat_change_start(edit ahead) { names.push(name) }
+    if not is_colon and read_comparison(edit ahead) is not none { names.push(name) }
+  }
+
+  names
+}
+
+// Whether a change's sign and number come next, however large the number is.
+fn eat_change_start(edit input: scan.Scanner) -> Bool {
+  if input.eat_token("=") {
+    _ = input.skip_to_token()
+    _ = input.eat("-")
+  } else if not input.eat_token("+") and not input.eat_token("-") {
+    return false
+  }
+
+  not input.eat_while(digits).is_empty()
 }
 
 fn read_change(edit input: scan.Scanner) -> Change {

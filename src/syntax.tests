@@ -32,6 +32,7 @@ test "a label can hold any punctuation but an arrow" {
   expect parse_line("choice „Tak”: #1 - > 2, 5% -> sala: trust +20%, fear -100%")
     == :choice(ChoiceLine {
       label: "„Tak”: #1 - > 2, 5%",
+      misplaced: [],
       target: "sala",
       requirements: [],
       effects: [
