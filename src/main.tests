@@ -268,6 +268,33 @@ test "an `if` or a change before the arrow is refused, but other labels aren't" 
   })
 }
 
+test "a pasted line break is refused, even in a comment or a label" with scenarios {
+  with_tool(() => {
+    write_file(
+      "pasted.story",
+      """
+        trait trust 0..100 starts 50
+        scene a
+          choice Stay -> e
+          # too hard?\u{2028}  choice Beg -> e if trust >= 90
+        ending e
+        """,
+    )
+    write_file("tab.story", "scene a\n  choice Stay\u{b}here -> e\nending e\n")
+
+    advice = "so delete it or start a new line there\n"
+    expect run_command("pasted.story") == CommandResult {
+      exit_code: 2,
+      stderr: "pasted.story:4: this line has a line break (U+2028) in it, {advice}",
+    }
+
+    expect run_command("tab.story") == CommandResult {
+      exit_code: 2,
+      stderr: "tab.story:2: this line has a line break (U+000B) in it, {advice}",
+    }
+  })
+}
+
 test "a value outside its range, or a second change to a trait, is refused" with scenarios {
   with_tool(() => {
     write_file(
