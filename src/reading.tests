@@ -9,6 +9,8 @@ fn mistake_in(lines: Str) -> Text {
   "no mistake"
 }
 
+fn is_read(lines: Str) -> Bool { mistake_in(lines) == "no mistake" }
+
 fn only(stat: StatIndex, change: Change) -> [Change; max_stats] {
   var changes: [Change; max_stats] = [:keep; max_stats]
   changes[stat] = change
@@ -126,6 +128,39 @@ test "however a line ends, a story is read whole or refused" (plan: Plan, place:
   expect story == read_story(lines.join("\n"))
 }
 
+// The characters, other than LF, at which Unicode says that a line has to break.
+const breaks: List<Text> = ["\r", "\u{b}", "\u{c}", "\u{85}", "\u{2028}", "\u{2029}"]
+
+test "any line break is refused between text, and is blank space at a line's ends" (
+  plan: Plan,
+  place: u8,
+  cut: u8,
+) {
+  var lines = plan.file().lines().flat_map(line => ["# A note", "{line}"])
+  story = read_story(lines.join("\n"))
+  at = Int(place) % lines.size
+  line = lines[at]
+  (padding, end) = each(("", "\n"), (" \t", "\r\n"))
+  for mark in breaks {
+    gap = "{padding}{mark}{padding}"
+    lines[at] = "{gap}{gap}{line}{gap}{gap}"
+    expect read_story(lines.join(end)) == story
+
+    middle = 1 + Int(cut) % (line.size - 1)
+    lines[at] = "{line[..middle]}{gap}{line[middle..]}"
+    expect read_story(lines.join(end)) fails BadStory { line: at + 1, .. }
+  }
+}
+
+test "no other character is refused in a comment or a label" {
+  line = each("# A", "choice Go")
+  for code in 0..0x3001 {
+    mark = "{Char.of(u32(code)) else panic("these are all characters")}"
+    if mark == "\n" or mark == ";" { continue }
+    expect is_read("scene a; choice Go -> b; {line}{mark}on -> b; ending b") == not breaks.has(mark)
+  }
+}
+
 table Piece | text: Str {
   word      | "s5"
   space     | " "
@@ -166,8 +201,6 @@ test "a choice is what follows its only arrow, or else is refused" (
     },
   ]
 }
-
-fn is_read(lines: Str) -> Bool { mistake_in(lines) == "no mistake" }
 
 // The reader says what's an `if` or a change, by whether it takes the same text after the scene.
 test "what could be a choice's `if` or change is never taken for its label, and all else is" {
