@@ -22,7 +22,9 @@
    A limit never makes a story pass that would fail without it.
 6. Rounding is only blamed for a dead scene or choice that could be reached or taken without it, and
    only cleared of one that couldn't.
-7. A story with a loop or another mistake is refused, with the line at fault.
+7. A story with a loop or another mistake is refused, with the line at fault. So is one with a line
+   that looks like two, because a carriage return, a vertical tab, a form feed, U+0085, U+2028 or
+   U+2029 has text on both sides.
 8. A choice's line with a second `->` is refused, with its line. So is one whose label has an `if` or
    a change that names one of the story's traits, even an ignored one.
 9. In a story of up to 100 scenes and 400 choices, a dead scene or choice is told its cause if its

@@ -50,7 +50,9 @@ Give `-` as the file to read standard input.
 
 ## Writing a story
 A story is a UTF-8 text file, whose lines end with LF or CR LF. Indentation is optional, and a line
-that begins with `#` is a comment.
+that begins with `#` is a comment. Any other line break with text on both sides is a mistake, even in
+a comment or a label, since an editor may show it as two lines. Those are a lone carriage return, a
+vertical tab, a form feed, U+0085, U+2028 and U+2029. At either end of a line they're blank space.
 
 ```text
 rounding down
@@ -79,7 +81,7 @@ ending road
 - **`choice`** has a label, then `->` and a scene. `trust +20%` adds 20% of the distance left to
   the maximum, and `-20%` takes away 20% of the distance to the minimum. Percentages are whole.
   A label may have `#`, `:`, `-` and `>`, but a choice with a second `->` is a mistake. A comment
-  goes on a line of its own, where it may have anything.
+  goes on a line of its own, where it may have arrows too.
 - **A label can't have an `if` or a change,** since those go after the scene. It's a mistake if it
   has the whole word `if`, a trait's name and a comparison's sign, as in `Bribe him if gold >= 20`,
   or `:`, a trait's name, `+`, `-` or `=` and a number, as in `Tell the truth: trust +20%`. Spacing

@@ -1,5 +1,6 @@
 // Turns a story file into a Story: it looks up the names, and puts the scenes in playing order.
 import graph
+import unicode
 import ./stats { Change, Rounding, Stat, max_stats }
 import ./story { Choice, Condition, Scene, StatIndex, Story }
 import ./syntax { ChoiceLine, Mistake, Requirement, SceneLine }
@@ -59,6 +60,13 @@ fn Draft.add_line(edit self, text: Str, line: Int) {
     }
   }
 
+  if unicode.trim(text).chars.first_where(is_line_break) is some(mark) {
+    code = Int(mark).hex(4).upper_ascii()
+    fail Mistake {
+      message: "this line has a line break (U+{code}) in it, so delete it or start a new line there",
+    }
+  }
+
   match syntax.parse_line(text) {
     :blank => {}
     :rounding(rounding) => @set_rounding(rounding)
@@ -67,6 +75,9 @@ fn Draft.add_line(edit self, text: Str, line: Int) {
     :choice(choice) => @add_choice(choice, line)
   }
 }
+
+// Unicode's line breaks, other than LF and CR.
+fn is_line_break(c: Char) -> Bool { c is '\u{b}' | '\u{c}' | '\u{85}' | '\u{2028}' | '\u{2029}' }
 
 fn Draft.set_rounding(edit self, rounding: Rounding) {
   if not @scenes.is_empty() {
