@@ -398,6 +398,12 @@ test "an ending that needs two traded traits is told why it's dead" {
     == Report { text: example("{name}.report"), outcome: :has_problems }
 }
 
+test "so is one whose price a player meets exactly, or just misses" {
+  name = each("price", "short")
+  expect report_on(example("{name}.story"))
+    == Report { text: example("{name}.report"), outcome: :has_problems }
+}
+
 table words_for(answer: Answer) -> Str {
   :blamed    => "Rounding is the cause: without it, a player could get here."
   :cleared   => "It would be dead without rounding too."
