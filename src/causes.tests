@@ -27,6 +27,17 @@ test "a goal that needs two traits gets a true answer, unless it hangs on a thou
   for name, answers in saga.fair_answers() { expect answers.has(answer_for(verdicts[name])) }
 }
 
+test "a trait that no percentage changes never leaves an answer hanging" (seed: u64) {
+  money: List<Str> = each(["trust"], ["honour"], ["trust", "honour"])
+  ranges = [(0, 60), (-3, 7), (0, 7001), (-32_768, 32_767)]
+  saga = Saga.draw(seed, max_scenes: 24, ranges, money)
+  verdicts = verdicts_on(reading.read_story(saga.file()))
+  for name, answers in saga.fair_answers() {
+    expect answers.has(answer_for(verdicts[name]))
+    if money.size == 2 { expect verdicts[name] != :undecided }
+  }
+}
+
 test "a scene's answer is the same whichever others are dead" (seed: u64, place: u8) {
   story = reading.read_story(Saga.draw(seed, max_scenes: 14, ranges: [(0, 100)]).file())
   goal = Goal { scene: Size(story.scenes.size - 1 - Int(place) % 8) }

@@ -46,6 +46,13 @@ pub spec fn is_reachable_unrounded(story: Story, goal: Goal) -> Bool {
   }
 }
 
+// Whether any percentage in the story changes the trait. Nothing else is ever rounded.
+pub spec fn is_ever_rounded(story: Story, at: StatIndex) -> Bool {
+  any scene in story.scenes {
+    any choice in scene.entrances { choice.changes[at] is :percent(_) }
+  }
+}
+
 // Whether a value meets a floor that's lowered, or a ceiling that's raised, by some thousandths of
 // its trait's range. A negative ease tightens it.
 pub spec fn meets_eased(value: Fraction, stat: Stat, condition: Condition, ease: Int) -> Bool {
@@ -55,6 +62,7 @@ pub spec fn meets_eased(value: Fraction, stat: Stat, condition: Condition, ease:
   compares(value.numerator * 1000, condition.comparison, bound * value.denominator)
 }
 
+// A trait that's never rounded has its conditions neither eased nor tightened.
 pub spec fn meets_all_eased(
   story: Story,
   conditions: [Condition],
@@ -62,8 +70,13 @@ pub spec fn meets_all_eased(
   ease: Int,
 ) -> Bool {
   every condition in conditions {
+    value = value_after(story, choices, condition.stat)
     story.stats.get(condition.stat) is some(stat)
-      and meets_eased(value_after(story, choices, condition.stat), stat, condition, ease)
+      and if is_ever_rounded(story, condition.stat) {
+        meets_eased(value, stat, condition, ease)
+      } else {
+        meets(value, condition)
+      }
   }
 }
 
@@ -84,8 +97,8 @@ pub spec fn is_reachable_eased(story: Story, goal: Goal, ease: Int) -> Bool {
   }
 }
 
-// Whether a player gets to the goal with every requirement and `if` eased by a thousandth of its
-// trait's range, and none does with them all tightened by as much.
+// Whether a player gets to the goal with every requirement and `if` on a rounded trait eased by a
+// thousandth of its range, and none does with them all tightened by as much.
 pub spec fn hangs_on_a_thousandth(story: Story, goal: Goal) -> Bool {
   is_reachable_eased(story, goal, 1) and not is_reachable_eased(story, goal, -1)
 }

@@ -1,9 +1,11 @@
 // Long random stories that trade two traits, and a slow player that plays them without rounding.
 // It's written from README.md, and uses none of the program's code.
+import arrays
 import random { Rng }
 
-// A trait that scenes ask to be high, by floors, or else to be low, by ceilings.
-data Virtue { name: Text, min: Int, max: Int, start: Int, has_floors: Bool }
+// A trait that scenes ask to be high, by floors, or else to be low, by ceilings. Money is only
+// changed by points and set values.
+data Virtue { name: Text, min: Int, max: Int, start: Int, has_floors: Bool, is_money: Bool }
 
 data Need { virtue: Int, is_strict: Bool, bound: Int }
 type Effect = percent(Int) | points(Int) | set(Int)
@@ -20,11 +22,12 @@ type Player = [F64; 2]
 const ending_count = 8
 
 // Each ending asks for about as much as one of the best players has.
-pub fn Saga.draw(seed: u64, max_scenes: Int, ranges: [(Int, Int)]) -> Saga {
+pub fn Saga.draw(seed: u64, max_scenes: Int, ranges: [(Int, Int)], money: [Str] = []) -> Saga {
   var rng = random.new(seed)
   virtues = ["trust", "honour"].map(name => {
     (min, max) = ranges[rng.below(ranges.size)]
-    Virtue { name, min, max, start: rng.between(min, max), has_floors: rng.chance(0.5) }
+    (start, has_floors) = (rng.between(min, max), rng.chance(0.5))
+    Virtue { name, min, max, start, has_floors, is_money: money.has(name) }
   })
 
   var saga = Saga { virtues, stages: [Stage { needs: [], turns: [] }] }
@@ -32,7 +35,7 @@ pub fn Saga.draw(seed: u64, max_scenes: Int, ranges: [(Int, Int)]) -> Saga {
   has_shops = rng.chance(0.5)  // Without them there are no points, set values or `if`s.
   for at in 1..=last { saga.add_scene(edit rng, at, has_shops) }
 
-  best = saga.best_players(0.0)[last]
+  best = saga.best_players([0.0, 0.0])[last]
   for _ in 0..ending_count {
     player = rng.choice(best) else [0.0, 0.0]
     needs = [0, 1].map(virtue => saga.need_near(edit rng, virtue, player[virtue]))
@@ -70,6 +73,10 @@ fn Saga.add_scene(edit self, edit rng: Rng, at: Int, has_shops: Bool) {
       if has_shops and rng.chance(0.25) {
         turn.effects[n] = virtue.price(edit rng, turn.effects[n])
       }
+
+      if virtue.is_money and turn.effects[n] is :percent(percent) {
+        turn.effects[n] = virtue.points_for(percent)
+      }
     }
   }
 
@@ -83,7 +90,8 @@ fn Saga.add_scene(edit self, edit rng: Rng, at: Int, has_shops: Bool) {
 }
 
 fn Saga.need_near(self, edit rng: Rng, virtue: Int, value: F64) -> Need {
-  offset = (rng.float() - 0.5) * 6.0 * @virtues[virtue].thousandth()
+  spread = if @virtues[virtue].is_money { 3.0 } else { 6.0 * @virtues[virtue].thousandth() }
+  offset = (rng.float() - 0.5) * spread
   bound = (value + offset).round().to_int_clamped(-32_768, 32_767)
   Need { virtue, is_strict: rng.chance(0.5), bound }
 }
@@ -94,12 +102,14 @@ fn Virtue.sign(self) -> Int {
 
 fn Virtue.thousandth(self) -> F64 { F64(@max - @min) / 1000.0 }
 
-// Points that do about as much as a percentage, or now and then a set value.
-fn Virtue.price(self, edit rng: Rng, effect: Effect) -> Effect {
-  if effect is :percent(percent) and rng.chance(0.9) {
-    return :points(percent.sign() * (percent.abs() * (@max - @min)).ceil_div(200))
-  }
+// Points that do about as much as a percentage.
+fn Virtue.points_for(self, percent: Int) -> Effect {
+  :points(percent.sign() * (percent.abs() * (@max - @min)).ceil_div(200))
+}
 
+// The same, or now and then a set value.
+fn Virtue.price(self, edit rng: Rng, effect: Effect) -> Effect {
+  if effect is :percent(percent) and rng.chance(0.9) { return @points_for(percent) }
   :set(rng.between(@min, @max))
 }
 
@@ -158,9 +168,20 @@ pub fn Saga.file(self) -> Text {
   "{file}ending aside requires mood = 1 and trust != 3 and honour > 1 and honour < 90\n"
 }
 
-// The players in each scene whom no other beats on both traits, if every requirement is eased by
-// some thousandths of its trait's range.
-fn Saga.best_players(self, ease: F64) -> List<List<Player>> {
+// How many points each trait's requirements are eased by.
+type Ease = [F64; 2]
+
+// Some thousandths of a trait's range, or nothing if no percentage changes it.
+fn Saga.ease(self, thousandths: F64) -> Ease {
+  turns = @stages.flat_map(stage => stage.turns)
+  arrays.map([0, 1], virtue => {
+    is_rounded = turns.any(turn => turn.effects[virtue] is :percent(percent) and percent != 0)
+    if is_rounded { thousandths * @virtues[virtue].thousandth() } else { 0.0 }
+  })
+}
+
+// The players in each scene whom no other beats on both traits.
+fn Saga.best_players(self, ease: Ease) -> List<List<Player>> {
   (x, y) = (F64(@virtues[0].sign()), F64(@virtues[1].sign()))
   var best: List<List<Player>> = [[[F64(@virtues[0].start), F64(@virtues[1].start)]]]
   for stage in @stages[1..] {
@@ -178,7 +199,7 @@ fn Saga.best_players(self, ease: F64) -> List<List<Player>> {
 }
 
 // What a turn makes of those of the players who can take it.
-fn Saga.arrivals(self, stage: Stage, turn: Turn, players: [Player], ease: F64) -> List<Player> {
+fn Saga.arrivals(self, stage: Stage, turn: Turn, players: [Player], ease: Ease) -> List<Player> {
   players.filter_map(before => {
     if not turn.needs.all(need => @meets(before, need, ease)) { return none }
     player: Player = [
@@ -189,16 +210,16 @@ fn Saga.arrivals(self, stage: Stage, turn: Turn, players: [Player], ease: F64) -
   })
 }
 
-fn Saga.meets(self, player: Player, need: Need, ease: F64) -> Bool {
+fn Saga.meets(self, player: Player, need: Need, ease: Ease) -> Bool {
   virtue = @virtues[need.virtue]
-  lead = F64(virtue.sign()) * (player[need.virtue] - F64(need.bound)) + ease * virtue.thousandth()
+  lead = F64(virtue.sign()) * (player[need.virtue] - F64(need.bound)) + ease[need.virtue]
   if need.is_strict { lead > 0.0 } else { lead >= 0.0 }
 }
 
 pub type Answer = blamed | cleared | undecided
 
 // Whether anyone gets to each scene, by its name, and takes each choice, by its label.
-fn Saga.reached(self, ease: F64) -> Map<Text, Bool> {
+fn Saga.reached(self, ease: Ease) -> Map<Text, Bool> {
   best = @best_players(ease)
   var reached = Map<Text, Bool>()
   for at, stage in @stages {
@@ -215,7 +236,7 @@ fn Saga.reached(self, ease: F64) -> Map<Text, Bool> {
 pub fn Saga.fair_answers(self) -> Map<Text, List<Answer>> {
   noise = 0.000_001  // In thousandths of a range, this is far more than floats lose.
   [tightened, surely, maybe, eased] =
-    [-1.0, -noise, noise, 1.0].map(ease => @reached(ease)) else panic("four")
+    [-1.0, -noise, noise, 1.0].map(thousandths => @reached(@ease(thousandths))) else panic("four")
 
   Map.of(eased.keys(), name => {
     fair = Answer.all.filter(answer => match answer {
