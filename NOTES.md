@@ -31,7 +31,8 @@
    requirements name at most two traits, each with only floors or only ceilings. Those are the
    requirements of every scene and the `if` of every choice that can lead there, with a scene's own
    requirements, or a choice's own `if` and its target's requirements. The one exception is an answer
-   that hangs on a thousandth of a trait's range.
+   that hangs on a thousandth of a trait's range, and only a trait that some percentage in the story
+   changes can leave it undecided.
 10. If a player can get stuck in a scene, it's listed or marked undecided, whatever the limit. A route
     that's shown there leaves me with no choice to take.
 11. An ignored trait never uses up any of the state limit, and the rules above still hold of the story

@@ -204,10 +204,9 @@ The one exception is an answer that hangs on a thousandth of a trait's range, wh
 point in 0..100. That means that an unrounded player gets there with all those requirements eased by
 that much, and none does with them all tightened by that much.
 
-**A price or a key that can only be met exactly falls under that exception,** even though it's never
-rounded. If the only way there has just 40 gold at `gold >= 40`, the cause may be undecided. For a
-trait that no percentage changes, `gold > 39` means the same, and avoids this in a range of under
-1,000 points.
+**A trait that no percentage in the story changes is never rounded,** so the exception doesn't apply
+to it. Its requirements are neither eased nor tightened, whatever its range, and a price or a key that
+can only be met exactly doesn't hide the cause.
 
 Causes take up to about 0.3 seconds for each pair of traits. The slowest story that we could make, with
 56 dead choices that each set a different pair against each other, took about 15 seconds.
@@ -253,8 +252,7 @@ These are proved, for every story once it has been read:
 - If rounding is called the cause of a dead scene or choice, some way of playing gets there, or takes
   it, with exact fractions. If it "would be dead without rounding too", none does.
 - In a story that has traits, a dead scene or choice that meets the two conditions above is told its
-  cause, unless that hangs on a thousandth of a range, as it does when a price or a key can only be
-  met exactly.
+  cause, unless that hangs on a thousandth of the range of a trait that some percentage changes.
 - Without `--ignore`, the story is checked as it was read. With it, the cut story has the same scenes,
   choices, lines, requirements and `if`s as the whole one. The same routes can be played in both, with
   the same values for the traits that are left, and a player is stuck in both or in neither. The rules

@@ -10,7 +10,7 @@ import ./unrounded { is_true_verdict }
 const max_grid_scenes = grid.max_scenes
 const max_grid_choices = 400
 
-// Whether a goal has to be told its cause, unless that hangs on a thousandth of a range.
+// Whether a goal has to be told its cause, unless that hangs on a thousandth of a rounded trait.
 spec fn is_owed_a_cause(story: Story, goal: Goal) -> Bool {
   story.scenes.size <= 100
     and story.scenes.sum(scene => scene.entrances.size) <= 400

@@ -63,21 +63,20 @@ pub spec fn meets_eased(value: Fraction, stat: Stat, condition: Condition, ease:
 }
 
 // A trait that's never rounded has its conditions neither eased nor tightened.
+pub spec fn is_met_eased(story: Story, condition: Condition, choices: [Choice], ease: Int) -> Bool {
+  stat = story.stats.get(condition.stat) else return false
+  value = value_after(story, choices, condition.stat)
+  if not is_ever_rounded(story, condition.stat) { return meets(value, condition) }
+  meets_eased(value, stat, condition, ease)
+}
+
 pub spec fn meets_all_eased(
   story: Story,
   conditions: [Condition],
   choices: [Choice],
   ease: Int,
 ) -> Bool {
-  every condition in conditions {
-    value = value_after(story, choices, condition.stat)
-    story.stats.get(condition.stat) is some(stat)
-      and if is_ever_rounded(story, condition.stat) {
-        meets_eased(value, stat, condition, ease)
-      } else {
-        meets(value, condition)
-      }
-  }
+  every condition in conditions { is_met_eased(story, condition, choices, ease) }
 }
 
 pub spec fn leads_to_eased(story: Story, choices: [Choice], at: Int, ease: Int) -> Bool {

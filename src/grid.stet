@@ -3,11 +3,13 @@
 // If a story only asks each trait to be high, or only to be low, a player who's no better than
 // another on either trait can be forgotten. That leaves at most one player for each level. Levels
 // have to be rounded too, so the story is played twice: always in the player's favour, and always
-// against.
+// against. A trait that no percentage changes is always whole, so it gets one level for each point,
+// and is exact in both plays.
 import ./aims { Aim, ask_for_either, asks_for, goal_asks_only_for }
 import ./exact {
-  Playthrough, ends_as_asked, hangs_on_a_thousandth, is_reachable_eased, is_reachable_unrounded,
-  leads_to, leads_to_eased, meets_all, meets_all_eased, meets_eased, value_after,
+  Playthrough, ends_as_asked, hangs_on_a_thousandth, is_ever_rounded, is_met_eased,
+  is_reachable_eased, is_reachable_unrounded, leads_to, leads_to_eased, meets_all, meets_all_eased,
+  meets_eased, value_after,
 }
 import ./search { Verdict }
 import ./spans { Fraction, exactly_after, exactly_changed, meets, whole }
@@ -29,12 +31,13 @@ type Height = i32 where -1 <= it <= top  // A level, or -1 for nobody.
 type Lean = generous | harsh
 
 // How one trait is turned into levels.
-data Axis { aim: Aim, stat: Stat, lean: Lean }
+data Axis { aim: Aim, stat: Stat, lean: Lean, is_rounded: Bool }
 
 data Player { x: Level, y: Level }
 
-// What a choice does to a level: it keeps a percentage of it, and then adds some levels.
-data Shift { kept: Share, added: Levels }
+// What a choice does to a level: it keeps a percentage of it, and then adds some levels, up to
+// a limit.
+data Shift { kept: Share, added: Levels, limit: Level = top }
 
 type Share = Int where 0 <= it <= 100
 type Levels = Int where -65_535 * top <= it <= 65_535 * top
@@ -71,7 +74,13 @@ pub fn verdicts(story: Story, goals: [Goal], first: Aim, second: Aim) -> List<Ve
 }
 
 fn axis(story: Story, aim: Aim, lean: Lean) -> Axis {
-  Axis { aim, stat: story.stats[aim.stat], lean }
+  claim result.is_rounded == is_ever_rounded(story, aim.stat)
+
+  is_rounded = story.scenes.any(scene => {
+    scene.entrances.any(choice => choice.changes[aim.stat] is :percent(_))
+  })
+
+  Axis { aim, stat: story.stats[aim.stat], lean, is_rounded }
 }
 
 fn goals_reached(story: Story, goals: [Goal], x: Axis, y: Axis) -> List<Bool> {
@@ -215,6 +224,11 @@ fn unbeaten(highest: [Height], least_x: Size, least_y: Size) -> List<Player> {
 
 fn Axis.range(self) -> Int { Int(@stat.max) - @stat.min }
 
+// How many points all the levels stand for. Even the widest range has fewer than `top`.
+fn Axis.extent(self) -> Int {
+  if @is_rounded { @range() } else { top }
+}
+
 // How many points a value is from the worse end of the range.
 fn Axis.points(self, value: Value) -> Int {
   if @aim.is_high { Int(value) - @stat.min } else { Int(@stat.max) - value }
@@ -225,7 +239,7 @@ fn Axis.levels(self, points: Int) -> Levels {
   require -65_535 <= points <= 65_535
 
   scaled = points * top
-  if @lean == :generous { scaled.ceil_div(@range()) } else { scaled.floor_div(@range()) }
+  if @lean == :generous { scaled.ceil_div(@extent()) } else { scaled.floor_div(@extent()) }
 }
 
 fn Axis.start(self) -> Level {
@@ -244,13 +258,17 @@ fn Axis.shift(self, choice: Choice) -> Shift {
       kept: 100 - percent.abs(),
       added: top / 100 * max(sign * percent, 0),
     }
-    :points(points) => Shift { kept: 100, added: @levels(sign * Int(points)) }
+    :points(points) => Shift {
+      kept: 100,
+      added: @levels(sign * Int(points)),
+      limit: Level(@levels(@range())),
+    }
     :set(value) => Shift { kept: 0, added: @levels(@points(value)) }
   }
 }
 
 // Whether it keeps every level in range by itself, as a percentage does.
-fn Shift.fits(self) -> Bool { 0 <= @added <= top - top / 100 * @kept }
+fn Shift.fits(self) -> Bool { @limit == top and 0 <= @added <= top - top / 100 * @kept }
 
 fn shifted(level: Level, shift: Shift, lean: Lean) -> Int {
   claim never panics
@@ -264,7 +282,7 @@ fn shifted(level: Level, shift: Shift, lean: Lean) -> Int {
 fn moved(level: Level, shift: Shift, lean: Lean) -> Level {
   claim never panics
 
-  Level(shifted(level, shift, lean).clamp(0, top))
+  Level(shifted(level, shift, lean).clamp(0, shift.limit))
 }
 
 // The lowest level that meets all that these conditions ask of this aim. It may be above the top.
@@ -291,5 +309,5 @@ fn Axis.threshold(self, condition: Condition) -> Int {
   }
 
   is_strict = condition.comparison is :above | :below
-  (@points(condition.bound) * top + Int(is_strict)).ceil_div(@range())
+  (@points(condition.bound) * top + Int(is_strict)).ceil_div(@extent())
 }

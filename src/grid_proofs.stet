@@ -5,7 +5,7 @@ part of grid
 
 // Whether a level meets a condition. One that asks for another aim is ignored.
 spec fn passes(axis: Axis, level: Level, condition: Condition) -> Bool {
-  lead = level * axis.range() - axis.points(condition.bound) * top
+  lead = level * axis.extent() - axis.points(condition.bound) * top
   if asks_for(condition, axis.aim) {
     if condition.comparison is :above | :below { lead > 0 } else { lead >= 0 }
   }
@@ -302,10 +302,13 @@ proof fn goal_is_shown_by(story: Story, x: Axis, y: Axis, goal: Goal, play: Play
   claim is_reachable_on_grid(story, x, y, goal)
 }
 
-// Third, a level stays within a thousandth of the range of the exact value.
+// Third, a level stays within a thousandth of the range of the exact value, and is that value if
+// its trait is never rounded.
 
 spec fn is_axis_of(story: Story, axis: Axis) -> Bool {
-  story.stats.get(axis.aim.stat) is some(stat) and stat == axis.stat
+  story.stats.get(axis.aim.stat) is some(stat)
+    and stat == axis.stat
+    and axis.is_rounded == is_ever_rounded(story, axis.aim.stat)
 }
 
 // The level that an exact value would have if levels weren't whole.
@@ -401,14 +404,14 @@ proof fn raise_stays_close(
 }
 
 proof fn points_slip_by_a_level(axis: Axis, gain: Int, unit: Int) {
-  require unit > 0, -65_535 <= gain <= 65_535
+  require axis.is_rounded, unit > 0, -65_535 <= gain <= 65_535
 
   spec slip = axis.levels(gain) * (axis.range() * unit) - gain * top * unit
   claim 0 <= (if axis.lean == :generous { slip } else { -slip }) < axis.range() * unit
 }
 
 proof fn set_value_is_close(axis: Axis, level: Level, chosen: Value, margin: Int) {
-  require axis.stat.min <= chosen <= axis.stat.max, margin >= 1
+  require axis.is_rounded, axis.stat.min <= chosen <= axis.stat.max, margin >= 1
 
   spec added = axis.levels(axis.points(chosen))
   claim is_close(
@@ -420,7 +423,7 @@ proof fn set_value_is_close(axis: Axis, level: Level, chosen: Value, margin: Int
 }
 
 proof fn move_stays_close(axis: Axis, level: Level, value: Fraction, choice: Choice, margin: Int) {
-  require value.denominator > 0, axis.stat.accepts(choice.changes[axis.aim.stat])
+  require axis.is_rounded, value.denominator > 0, axis.stat.accepts(choice.changes[axis.aim.stat])
   require is_close(level, exact_level(axis, value), axis.lean, margin)
 
   spec next = exactly_after(value, axis.stat, choice.changes[axis.aim.stat])
@@ -469,7 +472,7 @@ spec fn is_way_to(story: Story, choices: [Choice], at: Int) -> Bool {
 }
 
 proof fn level_stays_close(story: Story, axis: Axis, at: Size, choices: [Choice]) {
-  require is_axis_of(story, axis), is_way_to(story, choices, at)
+  require is_axis_of(story, axis), axis.is_rounded, is_way_to(story, choices, at)
 
   spec value = value_after(story, choices, axis.aim.stat)
   claim choices.size <= at and value.denominator > 0
@@ -490,6 +493,44 @@ proof fn level_stays_close(story: Story, axis: Axis, at: Size, choices: [Choice]
   }
 }
 
+// Whether the value is whole, and the level is how many points it is from the worse end.
+spec fn is_exact(axis: Axis, level: Level, value: Fraction) -> Bool {
+  value.denominator == 1
+    and value.numerator
+      == if axis.aim.is_high { axis.stat.min + level } else { axis.stat.max - level }
+}
+
+proof fn move_stays_exact(axis: Axis, level: Level, value: Fraction, choice: Choice) {
+  spec change = choice.changes[axis.aim.stat]
+
+  require not axis.is_rounded, change is not :percent(_), axis.stat.accepts(change)
+  require is_exact(axis, level, value)
+
+  claim is_exact(
+    axis,
+    moved(level, axis.shift(choice), axis.lean),
+    exactly_after(value, axis.stat, change),
+  )
+}
+
+proof fn level_stays_exact(story: Story, axis: Axis, at: Size, choices: [Choice]) {
+  require is_axis_of(story, axis), not axis.is_rounded, is_way_to(story, choices, at)
+  claim is_exact(axis, level_after(axis, choices), value_after(story, choices, axis.aim.stat))
+
+  decreases choices.size
+
+  if choices.last() is some(last) {
+    spec before = choices[..choices.size - 1]
+    level_stays_exact(story, axis, last.from, before)
+    move_stays_exact(
+      axis,
+      level_after(axis, before),
+      value_after(story, before, axis.aim.stat),
+      last,
+    )
+  }
+}
+
 // Whether the grid's answer lies between the exact one and the one that's eased, if it's generous,
 // or tightened.
 spec fn is_between(lean: Lean, on_grid: Bool, tightened: Bool, exact: Bool, eased: Bool) -> Bool {
@@ -499,7 +540,7 @@ spec fn is_between(lean: Lean, on_grid: Bool, tightened: Bool, exact: Bool, ease
 
 proof fn condition_is_close(axis: Axis, level: Level, value: Fraction, condition: Condition) {
   require value.denominator > 0, is_close(level, exact_level(axis, value), axis.lean, 100)
-  require asks_for(condition, axis.aim)
+  require axis.is_rounded, asks_for(condition, axis.aim)
   claim is_between(
     axis.lean,
     passes(axis, level, condition),
@@ -507,6 +548,36 @@ proof fn condition_is_close(axis: Axis, level: Level, value: Fraction, condition
     meets(value, condition),
     meets_eased(value, axis.stat, condition, 1),
   )
+}
+
+proof fn answer_is_close(
+  story: Story,
+  axis: Axis,
+  at: Size,
+  choices: [Choice],
+  condition: Condition,
+) {
+  require story.scenes.size <= max_scenes, is_axis_of(story, axis), is_way_to(story, choices, at)
+  require asks_for(condition, axis.aim)
+  claim is_between(
+    axis.lean,
+    passes(axis, level_after(axis, choices), condition),
+    is_met_eased(story, condition, choices, -1),
+    meets(value_after(story, choices, condition.stat), condition),
+    is_met_eased(story, condition, choices, 1),
+  )
+
+  if axis.is_rounded {
+    level_stays_close(story, axis, at, choices)
+    condition_is_close(
+      axis,
+      level_after(axis, choices),
+      value_after(story, choices, condition.stat),
+      condition,
+    )
+  } else {
+    level_stays_exact(story, axis, at, choices)
+  }
 }
 
 // Whether these axes are the story's and lean the same way, and the story isn't too long for them.
@@ -535,27 +606,18 @@ proof fn admission_is_close(
     meets_all_eased(story, conditions, choices, 1),
   )
 
-  level_stays_close(story, x, at, choices)
-  level_stays_close(story, y, at, choices)
   prove every condition in conditions {
-    story.stats.get(condition.stat) is some(stat)
-      and is_between(
-        x.lean,
-        passes(x, level_after(x, choices), condition)
-          and passes(y, level_after(y, choices), condition),
-        meets_eased(value_after(story, choices, condition.stat), stat, condition, -1),
-        meets(value_after(story, choices, condition.stat), condition),
-        meets_eased(value_after(story, choices, condition.stat), stat, condition, 1),
-      )
+    is_between(
+      x.lean,
+      passes(x, level_after(x, choices), condition)
+        and passes(y, level_after(y, choices), condition),
+      is_met_eased(story, condition, choices, -1),
+      meets(value_after(story, choices, condition.stat), condition),
+      is_met_eased(story, condition, choices, 1),
+    )
   } by {
-    spec value = value_after(story, choices, condition.stat)
-    if asks_for(condition, x.aim) {
-      condition_is_close(x, level_after(x, choices), value, condition)
-    }
-
-    if asks_for(condition, y.aim) {
-      condition_is_close(y, level_after(y, choices), value, condition)
-    }
+    if asks_for(condition, x.aim) { answer_is_close(story, x, at, choices, condition) }
+    if asks_for(condition, y.aim) { answer_is_close(story, y, at, choices, condition) }
   }
 }
 
