@@ -44,6 +44,8 @@
   the default is nearest.
 - Lowering mirrors raising: `-20%` takes away a fifth of the distance left to the minimum.
 - There are up to 8 traits, of 16 bits each.
+- The line that suggests `--ignore` comes whenever the limit is hit, even if nothing is undecided. It
+  names an untested trait even if no choice changes it.
 - The state limit is for each scene. A change that couldn't be checked within it gives exit 3.
 - Each change of a choice is judged by itself, so a choice is listed even if its other changes work.
 - A choice's percentages are judged on the players who can take it, or if nobody can, on those who

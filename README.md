@@ -163,7 +163,18 @@ route is found, and is otherwise undecided. A change is undecided too if the pla
 out could make it one that does nothing for everyone.
 
 If a story hits the limit, try [leaving a trait out](#leaving-a-trait-out) with `--ignore` before you
-raise it. Each trait multiplies the states, so that often decides everything at once.
+raise it. Each trait multiplies the states, so that often decides everything at once. The report
+names the traits that you could still leave out, if there are any:
+
+```text
+Some findings may be missing. Raise the limit with --max-states.
+Or leave out a trait that nothing tests, with --ignore: mood, fear.
+```
+
+**One choice can fill a scene, so the order of choices can matter under the limit.** A scene keeps
+the first states that it finds. If the players who `Leave it` fill it, none is kept who chose
+`Take it` on the next line, and a door that needs that key is undecided. Swapping the two lines can
+decide it, where even a far higher limit doesn't.
 
 By default the limit is 50 million divided by the number of scenes, which took up to 2 GB in our
 trials. The time grows with the changes that each scene offers. It was about 20 seconds with four

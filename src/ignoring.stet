@@ -31,6 +31,12 @@ pub fn leave_out(take story: Story, names: [Text]) -> Abridged {
   }
 }
 
+// The names of the traits that `leave_out` would accept, in the story's order.
+pub fn ignorable_names(story: Story) -> List<Text> {
+  positions = List.filled_by(story.stats.size, at => StatIndex(at))
+  positions.filter(at => first_test(story, at) is none).map(at => story.stats[at].name)
+}
+
 fn find_ignorable(story: Story, name: Str) -> StatIndex {
   claim if succeeds { not is_tested(story, result) }
 

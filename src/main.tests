@@ -553,6 +553,56 @@ test "the lines about the state limit come after the ignored traits" with scenar
   })
 }
 
+test "at the limit, the other traits that could be ignored are named" with scenarios {
+  with_tool(() => {
+    file = """
+      trait mood 0..100 starts 50
+      trait key 0..1 starts 0
+      trait luck 0..10 starts 5
+      trait fear 0..20 starts 5
+      scene hall
+        choice Sing -> stair: mood +10
+        choice Sulk -> stair: mood -10, fear +5, luck +1
+      scene stair
+        choice Leave it -> door
+        choice Take it -> door: key = 1
+      scene door
+        choice Go -> road
+        choice Unlock -> vault if key > 0
+      ending road
+      ending vault
+      """
+    expect run_command("- --max-states 2 --ignore luck", input: file) == CommandResult {
+      exit_code: 3,
+      stdout: """
+        5 scenes: 4 reachable, 0 unreachable, 1 undecided.
+        Found 7 states, with rounding nearest.
+        Ignoring luck.
+        The state limit of 2 was hit in door (line 11).
+        Some findings may be missing. Raise the limit with --max-states.
+        Or leave out a trait that nothing tests, with --ignore: mood, fear.
+
+        Undecided scenes
+          vault (line 15)
+
+        Undecided choices
+          "Unlock" (line 13)
+
+        Routes to endings
+          road (line 14)
+            start in hall: mood 50, key 0, fear 5
+            "Sing" (line 6) -> stair: mood 60, key 0, fear 5
+            "Leave it" (line 9) -> door: mood 60, key 0, fear 5
+            "Go" (line 12) -> road: mood 60, key 0, fear 5
+
+        """,
+    }
+
+    advised = run_command("- --max-states 2 --ignore luck --ignore mood --ignore fear", input: file)
+    expect advised.exit_code == 0
+  })
+}
+
 test "a name that can't be ignored exits with 2, and says why" with scenarios {
   with_tool(() => {
     (name, message) = each(

@@ -1,6 +1,7 @@
 // Puts what the search found into words for a writer.
 import ./causes
 import ./choices
+import ./ignoring
 import ./obstacles
 import ./search { Search, Verdict }
 import ./stalls { Extent, Stall }
@@ -64,6 +65,11 @@ fn summary(search: Search, ignored: [Text]) -> Text {
     text.add("The state limit of {limit} was hit in {title(story.scenes[first])}")
     if crowded.size > 1 { text.add(" and {others}") }
     text.add(".\nSome findings may be missing. Raise the limit with --max-states.\n")
+
+    names = ignoring.ignorable_names(story)
+    if not names.is_empty() {
+      text.add("Or leave out a trait that nothing tests, with --ignore: {names.join(", ")}.\n")
+    }
   }
 
   text

@@ -609,6 +609,21 @@ test "the counts and the outcome agree with what's listed" (plan: Plan, limit: S
             }
 }
 
+test "--ignore is suggested just at the limit, for the traits that nothing tests" (
+  plan: Plan,
+  limit: SmallLimit,
+) {
+  needs = plan.gates.map(gate => gate.need) + plan.locks.map(lock => lock.need)
+  untested = ["x", "y"].filter(name => needs.all(need => need.is_on_x != (name == "x")))
+  text = report_on(plan.file(), limit).text
+  if plan.first_crowded(limit) == model.scene_count or untested.is_empty() {
+    expect not text.contains("--ignore")
+  } else {
+    advice = "Or leave out a trait that nothing tests, with --ignore: {untested.join(", ")}."
+    expect text.contains("Raise the limit with --max-states.\n{advice}\n")
+  }
+}
+
 test "the summary names the first crowded scene in the file, and counts the others" {
   lines = """
     trait x 0..100 starts 0
