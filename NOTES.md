@@ -1,12 +1,7 @@
 # Notes
 
 ## Open questions about the spec
-- **What should `--ignore` do with a trait that a `requires` or an `if` tests?** The ticket doesn't
-  say. Without the trait's values, the test can't be answered. Letting everyone pass would print
-  routes that can't be played and hide stuck players (rules 1 and 10), letting nobody pass would call
-  live scenes dead (rule 2), and following the trait anyway would use up the limit (rule 11). So the
-  option is refused for such a trait, with exit 2 and the first line that tests it. That goes for any
-  test, even one that no player gets to or that every value passes.
+None.
 
 ## Rules that must always hold
 1. If I follow a printed route, I meet the `if` of each choice and get into each scene on it, with

@@ -47,6 +47,7 @@ Give `-` as the file to read standard input.
 | 1 | There's a dead scene, a dead choice, a stuck player, or a change that rounds to nothing for every player. |
 | 2 | The story, the command line or the output failed. A mistake in the story is given with its line. |
 | 3 | Nothing is known to be wrong, but the state limit left something undecided. |
+| 102 | Memory ran out. A lower `--max-states` needs less. |
 
 ## Writing a story
 A story is a UTF-8 text file, whose lines end with LF or CR LF. Indentation is optional, and a line
@@ -160,7 +161,8 @@ A state is one combination of trait values in one scene. `--max-states N` is the
 keeps. When a scene has more, the search goes on with those it kept. That scene is *behind the
 limit*, and so is each one that choices lead to from there. Such a scene is still reachable if a
 route is found, and is otherwise undecided. A change is undecided too if the players who were left
-out could make it one that does nothing for everyone.
+out could make it one that does nothing for everyone. A change that does nothing for only some players
+may not be listed at all.
 
 If a story hits the limit, try [leaving a trait out](#leaving-a-trait-out) with `--ignore` before you
 raise it. Each trait multiplies the states, so that often decides everything at once. The report
@@ -191,10 +193,12 @@ they do in the story, and naming a trait twice is the same as naming it once.
 - Its values aren't shown. Its changes aren't listed as rounding to no effect, and don't count toward
   the exit code. A choice's other changes are judged as before.
 - The line after `Found … states` says `Ignoring strach, honor.`, in the story's order.
+- It still counts as one of the story's 8 traits.
 
 **A trait that any `requires` or `if` tests can't be ignored.** It decides where players can go, so
-without it the report could show a route that can't be played, or miss a stuck player. Such a trait,
-or a name that isn't a trait's, gives no report and exit 2:
+without it the report could show a route that can't be played, or miss a stuck player. That goes for
+any test, even one that every value passes. Such a trait, or a name that isn't a trait's, gives no
+report and exit 2:
 
 ```text
 storystat: can't ignore `strach`: line 23 tests it, so it decides where players can go
@@ -276,15 +280,17 @@ The rest is only tested:
 - That any other dead scene or choice is told its cause, if the story has no traits or the sample's
   two cases don't apply.
 - Reading the file, and the line that a mistake or a loop is blamed on, by examples and by random
-  stories of any shape. That includes refusing a second `->`.
+  stories of any shape. That includes refusing a second `->`, an `if` or a change in a label, and a
+  line break inside a line.
 - The report's words and which findings go under each heading, the closest values for a dead scene or
   choice, and whether the outcome is a problem. That includes that a limit never makes a whole story
   pass. These are compared with a separate player that tries every route through small random
   stories, with and without a state limit. The causes are also compared with a separate player's, on
-  random stories of up to 40 scenes that trade two traits.
+  random stories of up to 40 scenes that trade two traits, by percentages or only by points.
 - That `--ignore` cuts just the traits that it names, and refuses only unknown or tested ones. That it
   gives the same causes, and uses as much of the limit, as a copy that's cut by hand. Random stories
-  and large ones are compared with such copies.
+  and large ones are compared with such copies. Which traits the report suggests for it is tested on
+  random stories too.
 - The exit codes, the default limit, and that a label or a mistake can't control the terminal.
 - Large stories, which the scripts in test/ run through the built program. slow/memory.sh measures
   the memory that a dead scene adds, and is run by hand.

@@ -1,4 +1,5 @@
 # Reviews
+The owner has answered questions 1 to 11 below. README.md and NOTES.md say what holds now.
 
 ## 2027-01-07, of b4e603d
 **No bug found.**
