@@ -500,19 +500,6 @@ spec fn is_exact(axis: Axis, level: Level, value: Fraction) -> Bool {
       == if axis.aim.is_high { axis.stat.min + level } else { axis.stat.max - level }
 }
 
-proof fn move_stays_exact(axis: Axis, level: Level, value: Fraction, choice: Choice) {
-  spec change = choice.changes[axis.aim.stat]
-
-  require not axis.is_rounded, change is not :percent(_), axis.stat.accepts(change)
-  require is_exact(axis, level, value)
-
-  claim is_exact(
-    axis,
-    moved(level, axis.shift(choice), axis.lean),
-    exactly_after(value, axis.stat, change),
-  )
-}
-
 proof fn level_stays_exact(story: Story, axis: Axis, at: Size, choices: [Choice]) {
   require is_axis_of(story, axis), not axis.is_rounded, is_way_to(story, choices, at)
   claim is_exact(axis, level_after(axis, choices), value_after(story, choices, axis.aim.stat))
@@ -520,14 +507,7 @@ proof fn level_stays_exact(story: Story, axis: Axis, at: Size, choices: [Choice]
   decreases choices.size
 
   if choices.last() is some(last) {
-    spec before = choices[..choices.size - 1]
-    level_stays_exact(story, axis, last.from, before)
-    move_stays_exact(
-      axis,
-      level_after(axis, before),
-      value_after(story, before, axis.aim.stat),
-      last,
-    )
+    level_stays_exact(story, axis, last.from, choices[..choices.size - 1])
   }
 }
 
