@@ -1,6 +1,5 @@
 // Long random stories that trade two traits, and a slow player that plays them without rounding.
 // It's written from README.md, and uses none of the program's code.
-import arrays
 import random { Rng }
 
 // A trait that scenes ask to be high, by floors, or else to be low, by ceilings. Money is only
@@ -174,10 +173,12 @@ type Ease = [F64; 2]
 // Some thousandths of a trait's range, or nothing if no percentage changes it.
 fn Saga.ease(self, thousandths: F64) -> Ease {
   turns = @stages.flat_map(stage => stage.turns)
-  arrays.map([0, 1], virtue => {
+  points = [0, 1].map(virtue => {
     is_rounded = turns.any(turn => turn.effects[virtue] is :percent(percent) and percent != 0)
     if is_rounded { thousandths * @virtues[virtue].thousandth() } else { 0.0 }
   })
+
+  [points[0], points[1]]
 }
 
 // The players in each scene whom no other beats on both traits.
