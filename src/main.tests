@@ -136,6 +136,67 @@ test "a problem that the limit hides doesn't exit with 0" with scenarios {
   })
 }
 
+test "a file saved on Windows is read, with either spelling of a Polish letter" with scenarios {
+  with_tool(() => {
+    file = """
+      \u{feff}trait żal 0..10 starts 5
+      scene brama
+        choice Wejdź -> wiez\u{307}a: z\u{307}al +50%
+      ending dach requires żal >= 9
+      scene wieża
+        choice Wyżej -> dach: żal +25%
+
+      """
+    write_file("windows.story", file.replace("\n", "\r\n"))
+    expect run_command("windows.story") == CommandResult {
+      stdout: """
+        3 scenes: 3 reachable, 0 unreachable, 0 undecided.
+        Found 3 states, with rounding nearest.
+
+        Routes to endings
+          dach (line 4)
+            start in brama: żal 5
+            "Wejdź" (line 3) -> wieża: żal 8
+            "Wyżej" (line 6) -> dach: żal 9
+
+        """,
+    }
+  })
+}
+
+test "a loop that no player gets to is refused, with its line" with scenarios {
+  with_tool(() => {
+    write_file(
+      "loop.story",
+      """
+        scene gate
+          choice Leave -> road
+        scene cellar
+          choice Up -> attic
+        scene attic
+          choice Out -> road
+          choice Down -> cellar
+        ending road
+        """,
+    )
+    expect run_command("loop.story") == CommandResult {
+      exit_code: 2,
+      stderr: "loop.story:7: this choice makes a loop: attic -> cellar -> attic\n",
+    }
+  })
+}
+
+test "a carriage return is refused if a vertical tab parts it from the line's end" with scenarios {
+  with_tool(() => {
+    write_file("return.story", "scene gate\n  choice Go -> yard\r\u{b}\nending yard\n")
+    advice = "so save the file with LF or CR LF line ends\n"
+    expect run_command("return.story") == CommandResult {
+      exit_code: 2,
+      stderr: "return.story:2: this line has a carriage return in it, {advice}",
+    }
+  })
+}
+
 test "a story that can't be checked exits with 2" with scenarios {
   with_tool(() => {
     expect run_command("loop")
@@ -613,6 +674,22 @@ test "a name that can't be ignored exits with 2, and says why" with scenarios {
     expect run_command("- --ignore humor --ignore {name}", input: harbor)
       == CommandResult { exit_code: 2, stderr: "storystat: can't ignore {message}\n" }
     expect run_command("sound --ignore").exit_code == 2
+  })
+}
+
+test "a trait can't be ignored even if every value passes its test" with scenarios {
+  with_tool(() => {
+    file = """
+      trait mood 0..10 starts 5
+      trait gold 0..30 starts 10
+      scene gate
+        choice Wait -> yard: mood -1
+        choice Pay -> yard if gold >= 0: gold -10
+      ending yard
+      """
+    reason = "line 5 tests it, so it decides where players can go"
+    expect run_command("- --ignore mood --ignore gold", input: file)
+      == CommandResult { exit_code: 2, stderr: "storystat: can't ignore `gold`: {reason}\n" }
   })
 }
 

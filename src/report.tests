@@ -356,6 +356,26 @@ test "a story with prices, a pass and an `if` on each way out is sound" {
     == Report { text: example("market.report"), outcome: :clean }
 }
 
+test "a half goes to the even number, in a range that has negative values" {
+  expect report_on(example("even.story"))
+    == Report { text: example("even.report"), outcome: :clean }
+}
+
+test "a start that lets nobody in leaves every scene dead" {
+  expect report_on(example("shut.story"))
+    == Report { text: example("shut.report"), outcome: :has_problems }
+}
+
+test "the limit leaves one change undecided and another unchecked" {
+  expect report_on(example("hug.story"), limit: 1)
+    == Report { text: example("hug.report"), outcome: :undecided }
+}
+
+test "a scene is dead, and players are stuck before it, even if its cause can't be told" {
+  expect report_on(example("brink.story"))
+    == Report { text: example("brink.report"), outcome: :has_problems }
+}
+
 test "a dead choice is told what it needs, and its cause" {
   name = each("toll", "vault", "inn", "court")
   expect report_on(example("{name}.story"), limit: 1_000_000)
