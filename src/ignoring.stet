@@ -2,7 +2,7 @@
 import printf
 import unicode
 import ./stats { Change, max_stats }
-import ./story { Choice, Condition, Scene, StatIndex, Step, Story, Values, replays }
+import ./story { Choice, ChoiceId, Condition, Scene, StatIndex, Step, Story, Values, replays }
 
 part ignoring_proofs
 

@@ -61,20 +61,19 @@ pub proof fn same_choices_are_open(
   whole: Story,
   left: Story,
   kept: [StatIndex],
-  at: Size,
-  entrance: Size,
+  id: ChoiceId,
   values: Values,
   shown: Values,
 ) {
   require is_abridgment(whole, left, kept), agree(values, shown, kept)
-  require at < whole.scenes.size, entrance < whole.scenes[at].entrances.size
+  require whole.has_choice(id)
 
-  spec choice = whole.scenes[at].entrances[entrance]
-  spec abridged = left.scenes[at].entrances[entrance]
+  spec choice = whole.choice(id)
+  spec abridged = left.choice(id)
   claim choice.is_offered(values) == abridged.is_offered(shown)
   claim agree(whole.after(choice, values), left.after(abridged, shown), kept)
-  claim whole.can_take(whole.scenes[at], choice, values)
-    == left.can_take(left.scenes[at], abridged, shown)
+  claim whole.can_take(whole.scenes[id.target], choice, values)
+    == left.can_take(left.scenes[id.target], abridged, shown)
 }
 
 // The steps that a route's choices give in a story, whether or not it allows them.
@@ -112,8 +111,7 @@ pub proof fn no_route_is_invented(whole: Story, left: Story, kept: [StatIndex], 
       whole,
       left,
       kept,
-      end.scene,
-      entrance,
+      ChoiceId { target: end.scene, entrance },
       followed(whole, before)[before.size - 1].values,
       before[before.size - 1].values,
     )
@@ -134,8 +132,7 @@ pub proof fn no_route_is_lost(whole: Story, left: Story, kept: [StatIndex], rout
       whole,
       left,
       kept,
-      end.scene,
-      entrance,
+      ChoiceId { target: end.scene, entrance },
       before[before.size - 1].values,
       followed(left, before)[before.size - 1].values,
     )

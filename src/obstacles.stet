@@ -1,6 +1,6 @@
 // Explains what keeps players out of a dead scene, or from taking a dead choice.
 import ./search { Search }
-import ./story { Choice, Condition, Scene, Values }
+import ./story { ChoiceId, Condition, Values }
 
 pub type Obstacle =
   | no_entrance
@@ -20,7 +20,8 @@ pub fn obstacle(search: Search, at: Size) -> Obstacle {
     return :dead_entrances
   }
 
-  nearest_misses = scene.entrances.filter_map(choice => closest_arrival(search, scene, choice))
+  ids = List.filled_by(scene.entrances.size, entrance => ChoiceId { target: at, entrance })
+  nearest_misses = ids.filter_map(id => closest_arrival(search, id))
   closest =
     nearest_misses.min_by(values => shortfall(scene.conditions, values)) else return :dead_choices
   :requirements(closest)
@@ -31,18 +32,15 @@ pub type ChoiceObstacle = condition(closest: Values) | requirements(closest: Val
 
 // Nobody can take the choice, though its scene is reachable. Returns none if it's only kept from
 // them by a scene that's dead, since that's explained already.
-pub fn choice_obstacle(search: Search, at: Size, choice: Choice) -> ChoiceObstacle? {
-  require search.verdict(choice.from) == :reachable
-  claim if result is none { search.verdict(at) == :unreachable }
+pub fn choice_obstacle(search: Search, id: ChoiceId) -> ChoiceObstacle? {
+  require search.story.has_choice(id), search.verdict(search.story.choice(id).from) == :reachable
+  claim if result is none { search.verdict(id.target) == :unreachable }
 
+  choice = search.story.choice(id)
   states = search.reaches[choice.from].states
-  if search.verdict(at) == :unreachable and states.any(state => choice.is_offered(state.values)) {
-    return none
-  }
-
-  if closest_arrival(search, search.story.scenes[at], choice) is some(closest) {
-    return :requirements(closest)
-  }
+  is_target_dead = search.verdict(id.target) == :unreachable
+  if is_target_dead and states.any(state => choice.is_offered(state.values)) { return none }
+  if closest_arrival(search, id) is some(closest) { return :requirements(closest) }
 
   closest = states.min_by(state => shortfall(choice.conditions, state.values))
     else panic("a reachable scene has a state")
@@ -51,7 +49,9 @@ pub fn choice_obstacle(search: Search, at: Size, choice: Choice) -> ChoiceObstac
 
 // The values, after its changes, of the player who meets a choice's `if` and misses its target's
 // requirements by the least.
-fn closest_arrival(search: Search, target: Scene, choice: Choice) -> Values? {
+fn closest_arrival(search: Search, id: ChoiceId) -> Values? {
+  target = search.story.scenes[id.target]
+  choice = search.story.choice(id)
   var closest: Values? = none, least = Int.max_value()
   for state in search.reaches[choice.from].states {
     if not choice.is_offered(state.values) { continue }

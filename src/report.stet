@@ -5,7 +5,7 @@ import ./ignoring
 import ./obstacles
 import ./search { Search, Verdict }
 import ./stalls { Extent, Stall }
-import ./story { Choice, Condition, Goal, Scene, StatIndex, Step, Story, Values }
+import ./story { Choice, ChoiceId, Condition, Goal, Scene, StatIndex, Step, Story, Values }
 import ./stuck { Trap }
 
 pub type Outcome = clean | has_problems | undecided
@@ -127,14 +127,13 @@ fn dead_scene(search: Search, at: Size) -> DeadEntry {
 // Returns the dead and the undecided choices of the reachable scenes, in the file's order.
 fn untaken_choices(search: Search) -> (List<DeadEntry>, List<Text>) {
   var dead = List<(Int, DeadEntry)>(), undecided = List<(Int, Text)>()
-  for at, target in search.story.scenes {
-    for entrance, choice in target.entrances {
-      if search.verdict(choice.from) != :reachable { continue }
-      match choices.verdict(search, at, entrance) {
-        :reachable => {}
-        :undecided => undecided.push((choice.line, quote(choice)))
-        :unreachable => dead.push((choice.line, dead_choice(search, at, entrance) else continue))
-      }
+  for id in search.story.choice_ids() {
+    choice = search.story.choice(id)
+    if search.verdict(choice.from) != :reachable { continue }
+    match choices.verdict(search, id) {
+      :reachable => {}
+      :undecided => undecided.push((choice.line, quote(choice)))
+      :unreachable => dead.push((choice.line, dead_choice(search, id) else continue))
     }
   }
 
@@ -145,17 +144,20 @@ fn by_line<T: Copy>(entries: [(Int, T)]) -> List<T> {
   entries.sorted_by(entry => entry.0).map(entry => entry.1)
 }
 
-fn dead_choice(search: Search, at: Size, entrance: Size) -> DeadEntry? {
+fn dead_choice(search: Search, id: ChoiceId) -> DeadEntry? {
   story = search.story
-  target = story.scenes[at]
-  choice = target.entrances[entrance]
-  reason = match try obstacles.choice_obstacle(search, at, choice) {
+  target = story.scenes[id.target]
+  choice = story.choice(id)
+  reason = match try obstacles.choice_obstacle(search, id) {
     :condition(closest) => "It needs {near_miss(story, choice.conditions, closest)}"
     :requirements(closest) =>
       "{target.name} requires {near_miss(story, target.conditions, closest)}"
   }
 
-  DeadEntry { goal: Goal { scene: at, entrance }, text: "{quote(choice)}\n{reason}" }
+  DeadEntry {
+    goal: Goal { scene: id.target, entrance: id.entrance },
+    text: "{quote(choice)}\n{reason}",
+  }
 }
 
 fn near_miss(story: Story, conditions: [Condition], closest: Values) -> Text {
@@ -185,13 +187,12 @@ data StalledChange { choice: Choice, stat: StatIndex, stall: Stall }
 
 fn stalled_changes(search: Search) -> List<StalledChange> {
   var changes = List<StalledChange>()
-  for target in search.story.scenes {
-    for choice in target.entrances {
-      for stat in 0..search.story.stats.size {
-        if choice.percent(stat) == 0 { continue }
-        stall = stalls.find_stall(search, target, choice, stat) else continue
-        changes.push(StalledChange { choice, stat, stall })
-      }
+  for id in search.story.choice_ids() {
+    choice = search.story.choice(id)
+    for stat in 0..search.story.stats.size {
+      if choice.percent(stat) == 0 { continue }
+      stall = stalls.find_stall(search, id, stat) else continue
+      changes.push(StalledChange { choice, stat, stall })
     }
   }
 

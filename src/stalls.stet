@@ -1,7 +1,7 @@
 // Finds the percentages that stall, which means there's distance left but they round to nothing.
 import ./search { Search, State, has_all_of, no_state_is_missed }
 import ./stats { Value }
-import ./story { Choice, Scene, StatIndex, Step, Story, Values, replays }
+import ./story { Choice, ChoiceId, Scene, StatIndex, Step, Story, Values, ends_by_taking }
 
 // For which players a change does nothing. It's undecided if that's all those who were found, but
 // the state limit may have hidden one for whom it works. It's unchecked if those who were found
@@ -13,63 +13,60 @@ pub data Stall { extent: Extent, range: (Value, Value)? }
 
 // A choice is judged on the players who can take it. If nobody can, a stall may be the very reason,
 // so it's judged on all the players who meet its `if`.
-spec fn counts(
-  story: Story,
-  target: Scene,
-  choice: Choice,
-  sources: [State],
-  state: State,
-) -> Bool {
-  story.can_take(target, choice, state.values)
-    or (choice.is_offered(state.values)
-      and every other in sources { not story.can_take(target, choice, other.values) })
+spec fn counts(story: Story, id: ChoiceId, sources: [State], state: State) -> Bool {
+  is_taken_by(story, id, state)
+    or (story.has_choice(id)
+      and story.choice(id).is_offered(state.values)
+      and every other in sources { not is_taken_by(story, id, other) })
 }
 
-spec fn moves(story: Story, choice: Choice, stat: StatIndex, values: Values) -> Bool {
-  story.after(choice, values)[stat] != values[stat]
+spec fn is_taken_by(story: Story, id: ChoiceId, state: State) -> Bool {
+  story.has_choice(id) and story.can_take(story.scenes[id.target], story.choice(id), state.values)
+}
+
+spec fn moves(story: Story, id: ChoiceId, stat: StatIndex, values: Values) -> Bool {
+  story.has_choice(id) and story.after(story.choice(id), values)[stat] != values[stat]
 }
 
 // A player who's at the end of the range already has lost nothing to rounding.
-spec fn is_stalled(story: Story, choice: Choice, stat: StatIndex, values: Values) -> Bool {
-  story.stats.get(stat) is some(range)
-    and not moves(story, choice, stat, values)
-    and values[stat] != if choice.percent(stat) > 0 { range.max } else { range.min }
+spec fn is_stalled(story: Story, id: ChoiceId, stat: StatIndex, values: Values) -> Bool {
+  story.has_choice(id)
+    and story.stats.get(stat) is some(range)
+    and not moves(story, id, stat, values)
+    and values[stat] != if story.choice(id).percent(stat) > 0 { range.max } else { range.min }
 }
 
 spec fn stalls_at(
   story: Story,
-  target: Scene,
-  choice: Choice,
+  id: ChoiceId,
   stat: StatIndex,
   sources: [State],
   value: Value,
 ) -> Bool {
   any state in sources {
     state.values[stat] == value
-      and counts(story, target, choice, sources, state)
-      and is_stalled(story, choice, stat, state.values)
+      and counts(story, id, sources, state)
+      and is_stalled(story, id, stat, state.values)
   }
 }
 
 // Returns none if there's nothing to report about the choice's change to this trait.
-pub fn find_stall(search: Search, target: Scene, choice: Choice, stat: StatIndex) -> Stall? {
-  require choice.from < search.reaches.size, stat < search.story.stats.size
-  require choice.percent(stat) != 0
-  spec sources = search.reaches[choice.from].states
-  spec is_complete = search.reaches[choice.from].is_complete
+pub fn find_stall(search: Search, id: ChoiceId, stat: StatIndex) -> Stall? {
+  require search.story.has_choice(id), stat < search.story.stats.size
+  require search.story.choice(id).percent(stat) != 0
+  spec sources = search.reaches[search.story.choice(id).from].states
+  spec is_complete = search.reaches[search.story.choice(id).from].is_complete
   spec works = any state in sources {
-    counts(search.story, target, choice, sources, state)
-      and moves(search.story, choice, stat, state.values)
+    counts(search.story, id, sources, state) and moves(search.story, id, stat, state.values)
   }
 
   spec stalls = any state in sources {
-    counts(search.story, target, choice, sources, state)
-      and is_stalled(search.story, choice, stat, state.values)
+    counts(search.story, id, sources, state) and is_stalled(search.story, id, stat, state.values)
   }
 
   // If no player that was found can take the choice, the limit may hide one who can.
   spec knows_who_counts = is_complete
-    or any state in sources { search.story.can_take(target, choice, state.values) }
+    or any state in sources { is_taken_by(search.story, id, state) }
 
   // A change is said to stall just when it does nothing for a player who has distance left, unless
   // it works for others and they may be the wrong players to judge it on.
@@ -79,7 +76,10 @@ pub fn find_stall(search: Search, target: Scene, choice: Choice, stat: StatIndex
   spec is_in_doubt = not is_complete
     and not sources.is_empty()
     and not (works and knows_who_counts)
-    and search.story.stats[stat].can_stall(choice.percent(stat), search.story.rounding)
+    and search.story.stats[stat].can_stall(
+      search.story.choice(id).percent(stat),
+      search.story.rounding,
+    )
 
   claim (result is not none) == (is_shown or is_in_doubt)
 
@@ -93,39 +93,40 @@ pub fn find_stall(search: Search, target: Scene, choice: Choice, stat: StatIndex
   // The values that are shown are the lowest and the highest at which it stalls.
   claim if result is some(stall) and stall.range is some((lowest, highest)) {
     every state in sources {
-      if counts(search.story, target, choice, sources, state)
-          and is_stalled(search.story, choice, stat, state.values) {
+      if counts(search.story, id, sources, state)
+          and is_stalled(search.story, id, stat, state.values) {
         lowest <= state.values[stat] <= highest
       }
     }
   }
 
   claim if result is some(stall) and stall.range is some((lowest, highest)) {
-    stalls_at(search.story, target, choice, stat, sources, lowest)
-      and stalls_at(search.story, target, choice, stat, sources, highest)
+    stalls_at(search.story, id, stat, sources, lowest)
+      and stalls_at(search.story, id, stat, sources, highest)
   }
 
+  target = search.story.scenes[id.target]
+  choice = search.story.choice(id)
   reach = search.reaches[choice.from]
   goal = search.story.stats[stat].goal(choice.percent(stat))
   is_open = reach.states.any(state => search.story.can_take(target, choice, state.values))
   var has_worked = false, stalled: (Value, Value)? = none
   for at, state in reach.states {
     invariant every done in sources[..at] {
-      if counts(search.story, target, choice, sources, done)
-          and is_stalled(search.story, choice, stat, done.values) {
+      if counts(search.story, id, sources, done)
+          and is_stalled(search.story, id, stat, done.values) {
         stalled is some((lowest, highest)) and lowest <= done.values[stat] <= highest
       }
     }
 
     // The prover can find this one, but takes much longer.
     invariant has_worked == any done in sources[..at] {
-      counts(search.story, target, choice, sources, done)
-        and moves(search.story, choice, stat, done.values)
+      counts(search.story, id, sources, done) and moves(search.story, id, stat, done.values)
     }
 
     invariant if stalled is some((lowest, highest)) {
-      stalls_at(search.story, target, choice, stat, sources, lowest)
-        and stalls_at(search.story, target, choice, stat, sources, highest)
+      stalls_at(search.story, id, stat, sources, lowest)
+        and stalls_at(search.story, id, stat, sources, highest)
     }
 
     if not choice.is_offered(state.values) { continue }
@@ -155,17 +156,11 @@ pub fn find_stall(search: Search, target: Scene, choice: Choice, stat: StatIndex
 }
 
 // If a change is said to do nothing for everyone, there's no way of playing in which it works.
-pub proof fn never_works(search: Search, route: [Step], entrance: Size, stat: StatIndex) {
-  require replays(search.story, route), route.size > 1, route[route.size - 1].entrance == entrance
-
-  spec end = route[route.size - 1]
-  spec target = search.story.scenes[end.scene]
-  spec choice = target.entrances[entrance]
-
-  require stat < search.story.stats.size, choice.percent(stat) != 0
-
-  claim if find_stall(search, target, choice, stat) is some(stall) and stall.extent == :everyone {
-    end.values[stat] == route[route.size - 2].values[stat]
+pub proof fn never_works(search: Search, route: [Step], id: ChoiceId, stat: StatIndex) {
+  require ends_by_taking(search.story, route, id)
+  require stat < search.story.stats.size, search.story.choice(id).percent(stat) != 0
+  claim if find_stall(search, id, stat) is some(stall) and stall.extent == :everyone {
+    route[route.size - 1].values[stat] == route[route.size - 2].values[stat]
   }
 
   no_state_is_missed(search, route[..route.size - 1])
@@ -173,20 +168,15 @@ pub proof fn never_works(search: Search, route: [Step], entrance: Size, stat: St
 
 // If there's any way to take a choice, even one that the limit hid, then the values that are shown
 // for it are those of players who can take it, unless it's marked undecided.
-pub proof fn only_takers_are_shown(search: Search, route: [Step], entrance: Size, stat: StatIndex) {
-  require replays(search.story, route), route.size > 1, route[route.size - 1].entrance == entrance
-
-  spec target = search.story.scenes[route[route.size - 1].scene]
-  spec choice = target.entrances[entrance]
-
-  require stat < search.story.stats.size, choice.percent(stat) != 0
-
-  claim if find_stall(search, target, choice, stat) is some(stall)
+pub proof fn only_takers_are_shown(search: Search, route: [Step], id: ChoiceId, stat: StatIndex) {
+  require ends_by_taking(search.story, route, id)
+  require stat < search.story.stats.size, search.story.choice(id).percent(stat) != 0
+  claim if find_stall(search, id, stat) is some(stall)
       and stall.extent != :undecided
       and stall.range is some((lowest, highest)) {
     every value in [lowest, highest] {
-      any state in search.reaches[choice.from].states {
-        state.values[stat] == value and search.story.can_take(target, choice, state.values)
+      any state in search.reaches[search.story.choice(id).from].states {
+        state.values[stat] == value and is_taken_by(search.story, id, state)
       }
     }
   }
@@ -196,19 +186,15 @@ pub proof fn only_takers_are_shown(search: Search, route: [Step], entrance: Size
 
 // A limit never hides a problem. If one search finds that a change does nothing for everyone, then
 // with any other limit it's listed as that, undecided or unchecked, or else its scene is undecided.
-pub proof fn no_problem_is_hidden(
-  full: Search,
-  limited: Search,
-  target: Scene,
-  choice: Choice,
-  stat: StatIndex,
-) {
-  require identical(full.story, limited.story)
-  require choice.from < full.reaches.size, stat < full.story.stats.size, choice.percent(stat) != 0
-  require find_stall(full, target, choice, stat) is some(problem) and problem.extent == :everyone
-  claim limited.verdict(choice.from) == :undecided
-    or (find_stall(limited, target, choice, stat) is some(stall) and stall.extent != :some_players)
+pub proof fn no_problem_is_hidden(full: Search, limited: Search, id: ChoiceId, stat: StatIndex) {
+  require identical(full.story, limited.story), full.story.has_choice(id)
+  require stat < full.story.stats.size, full.story.choice(id).percent(stat) != 0
+  require find_stall(full, id, stat) is some(problem) and problem.extent == :everyone
 
-  has_all_of(full, limited, choice.from)
-  if limited.reaches[choice.from].is_complete { has_all_of(limited, full, choice.from) }
+  spec from = full.story.choice(id).from
+  claim limited.verdict(from) == :undecided
+    or (find_stall(limited, id, stat) is some(stall) and stall.extent != :some_players)
+
+  has_all_of(full, limited, from)
+  if limited.reaches[from].is_complete { has_all_of(limited, full, from) }
 }

@@ -174,6 +174,31 @@ pub fn Story.can_take(self, target: Scene, choice: Choice, before: Values) -> Bo
   choice.is_offered(before) and target.admits(@after(choice, before))
 }
 
+// Points at one of a story's choices, which are kept by the scene that they lead to.
+pub data ChoiceId {
+  target: Size,    // The position of that scene in the story.
+  entrance: Size,  // The position of the choice in its entrances.
+}
+
+pub fn Story.has_choice(self, id: ChoiceId) -> Bool {
+  @scenes.get(id.target) is some(target) and id.entrance < target.entrances.size
+}
+
+pub fn Story.choice(self, id: ChoiceId) -> read Choice {
+  require @has_choice(id)
+
+  @scenes[id.target].entrances[id.entrance]
+}
+
+pub fn Story.choice_ids(self) -> List<ChoiceId> {
+  var ids = List<ChoiceId>()
+  for target, scene in @scenes {
+    for entrance in 0..scene.entrances.size { ids.push(ChoiceId { target, entrance }) }
+  }
+
+  ids
+}
+
 // A scene to get into, or with an `entrance`, a choice to take. That's its position in the
 // entrances of the scene that it leads to.
 pub data Goal { scene: Size, entrance: Size? = none }
@@ -211,6 +236,14 @@ pub spec fn replays(story: Story, route: [Step]) -> Bool {
   route.size > 0
     and can_start(story, route[0])
     and every at in 1..route.size { can_follow(story, route[at - 1], route[at]) }
+}
+
+// Whether this is a way of playing whose last step is to take the choice.
+pub spec fn ends_by_taking(story: Story, route: [Step], id: ChoiceId) -> Bool {
+  replays(story, route)
+    and route.size > 1
+    and route[route.size - 1].scene == id.target
+    and route[route.size - 1].entrance == id.entrance
 }
 
 // No way of playing takes a trait past its minimum or maximum.

@@ -1,12 +1,9 @@
 // Finds the scenes in which a player can be left with no choice to take.
 import ./search { Search, no_state_is_invented, no_state_is_missed }
-import ./story { Step, Story, Values, can_follow, can_have, replays }
+import ./story { ChoiceId, Step, Story, Values, can_follow, can_have, replays }
 
 // Who gets stuck in a scene. It's undecided if the state limit may have hidden someone who does.
 pub type Trap = everyone | someone(route: List<Step>) | undecided
-
-// A choice, by the scene that it leads to and its position in that scene's entrances.
-data Exit { target: Size, entrance: Size }
 
 // Whether a player who's in this scene can take any of its choices.
 spec fn has_way_out(story: Story, at: Int, values: Values) -> Bool {
@@ -63,33 +60,34 @@ pub fn find_traps(search: Search) -> List<Trap?> {
 }
 
 // Whether these are all of a scene's choices, and no others.
-spec fn are_exits_of(story: Story, at: Int, exits: [Exit]) -> Bool {
+spec fn are_exits_of(story: Story, at: Int, exits: [ChoiceId]) -> Bool {
   (every exit in exits { leaves(story, at, exit) }) and every target, scene in story.scenes {
     every entrance, choice in scene.entrances {
-      if choice.from == at { exits.has(Exit { target, entrance }) }
+      if choice.from == at { exits.has(ChoiceId { target, entrance }) }
     }
   }
 }
 
-spec fn leaves(story: Story, at: Int, exit: Exit) -> Bool {
-  story.scenes.get(exit.target) is some(target)
-    and target.entrances.get(exit.entrance) is some(choice)
-    and choice.from == at
+spec fn leaves(story: Story, at: Int, exit: ChoiceId) -> Bool {
+  story.has_choice(exit) and story.choice(exit).from == at
 }
 
-fn exits_of(story: Story) -> List<List<Exit>> {
+// Returns the choices that each scene offers.
+fn exits_of(story: Story) -> List<List<ChoiceId>> {
   claim result.size == story.scenes.size
   claim every at, exits in result { are_exits_of(story, at, exits) }
 
-  var exits = List.filled(story.scenes.size, List<Exit>())
+  var exits = List.filled(story.scenes.size, List<ChoiceId>())
   for target, scene in story.scenes {
-    for entrance, choice in scene.entrances { exits[choice.from].push(Exit { target, entrance }) }
+    for entrance, choice in scene.entrances {
+      exits[choice.from].push(ChoiceId { target, entrance })
+    }
   }
 
   exits
 }
 
-fn find_trap(search: Search, at: Size, exits: [Exit]) -> Trap? {
+fn find_trap(search: Search, at: Size, exits: [ChoiceId]) -> Trap? {
   require at < search.reaches.size
   proved require are_exits_of(search.story, at, exits)
   claim is_right(search, at, result)
@@ -97,7 +95,7 @@ fn find_trap(search: Search, at: Size, exits: [Exit]) -> Trap? {
   story = search.story
   reach = search.reaches[at]
   if reach.states.is_empty() or story.scenes[at].is_ending { return none }
-  if exits.any(exit => exit.is_free(story)) { return none }
+  if exits.any(exit => is_free(story, exit)) { return none }
 
   // Trying the busiest targets first lets most players go after a try or two.
   likeliest = exits.sorted_by(exit => -search.reaches[exit.target].states.size)
@@ -111,19 +109,16 @@ fn find_trap(search: Search, at: Size, exits: [Exit]) -> Trap? {
   :someone(search.route_to_state(at, first))
 }
 
-fn Exit.is_free(self, story: Story) -> Bool {
-  target = story.scenes[@target]
-  target.conditions.is_empty() and target.entrances[@entrance].conditions.is_empty()
+// Whether anyone at all can take the choice.
+fn is_free(story: Story, exit: ChoiceId) -> Bool {
+  story.choice(exit).conditions.is_empty() and story.scenes[exit.target].conditions.is_empty()
 }
 
-fn can_leave(story: Story, at: Size, exits: [Exit], values: Values) -> Bool {
+fn can_leave(story: Story, at: Size, exits: [ChoiceId], values: Values) -> Bool {
   proved require are_exits_of(story, at, exits)
   claim result == has_way_out(story, at, values)
 
-  exits.any(exit => {
-    target = story.scenes[exit.target]
-    story.can_take(target, target.entrances[exit.entrance], values)
-  })
+  exits.any(exit => story.can_take(story.scenes[exit.target], story.choice(exit), values))
 }
 
 proof fn stuck_means_no_step(story: Story, end: Step) {
