@@ -38,12 +38,13 @@ pub spec fn asks_only_for(story: Story, at: Size, first: Aim, second: Aim) -> Bo
 
 // The same for a goal. Other choices that lead to a choice's target make no difference to it.
 pub spec fn goal_asks_only_for(story: Story, goal: Goal, first: Aim, second: Aim) -> Bool {
-  entrance = goal.entrance else return asks_only_for(story, goal.scene, first, second)
-  story.scenes.get(goal.scene) is some(target)
-    and target.entrances.get(entrance) is some(choice)
-    and ask_for_either(target.conditions, first, second)
-    and ask_for_either(choice.conditions, first, second)
-    and asks_only_for(story, choice.from, first, second)
+  match goal {
+    :scene(at) => asks_only_for(story, at, first, second)
+    :choice(id) => story.has_choice(id)
+      and ask_for_either(story.scenes[id.target].conditions, first, second)
+      and ask_for_either(story.choice(id).conditions, first, second)
+      and asks_only_for(story, story.choice(id).from, first, second)
+  }
 }
 
 pub fn Aim.is_asked_by(self, condition: Condition) -> Bool {
@@ -96,19 +97,17 @@ fn aims_of(story: Story) -> List<Aim> {
 
 // Returns those of the goals that ask only for these aims.
 pub fn goals_asking_only_for(story: Story, goals: [Goal], first: Aim, second: Aim) -> List<Goal> {
-  require every goal in goals { story.has(goal) }
+  require every goal in goals { story.has_goal(goal) }
   claim every goal: Goal {
     result.has(goal) == (goals.has(goal) and goal_asks_only_for(story, goal, first, second))
   }
 
   is_suited = scenes_asking_only_for(story, first, second)
-  goals.filter(goal => {
-    entrance = goal.entrance else return is_suited[goal.scene]
-    target = story.scenes[goal.scene]
-    choice = target.entrances[entrance]
-    is_suited[choice.from]
-      and are_all_for(choice.conditions, first, second)
-      and are_all_for(target.conditions, first, second)
+  goals.filter(goal => match goal {
+    :scene(at) => is_suited[at]
+    :choice(id) => is_suited[story.choice(id).from]
+      and are_all_for(story.choice(id).conditions, first, second)
+      and are_all_for(story.scenes[id.target].conditions, first, second)
   })
 }
 

@@ -28,7 +28,7 @@ spec fn is_settled(story: Story, goal: Goal, verdict: Verdict?) -> Bool {
 // Returns what the verdict on each of the dead goals would be without rounding. A sample of the
 // players usually tells, and the grid is played for those where it doesn't.
 pub fn without_rounding(story: Story, dead: [Goal]) -> Map<Goal, Verdict> {
-  require every goal in dead { story.has(goal) }
+  require every goal in dead { story.has_goal(goal) }
   claim every goal in dead { result.has(goal) }
   claim every goal, verdict in result { is_true_verdict(story, goal, verdict) }
   claim every goal in dead {
@@ -82,11 +82,9 @@ fn sampled_verdicts(story: Story, goals: [Goal]) -> Map<Goal, Verdict> {
 
   sampled = unrounded.verdicts(story)
   for goal in goals {
-    found = sampled[goal.scene]
-    verdicts[goal] = if goal.entrance is some(entrance) {
-      found.entrances[entrance]
-    } else {
-      found.scene
+    verdicts[goal] = match goal {
+      :scene(at) => sampled[at].scene
+      :choice(id) => sampled[id.target].entrances[id.entrance]
     }
   }
 

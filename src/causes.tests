@@ -10,10 +10,8 @@ table answer_for(verdict: Verdict) -> Answer {
 // The verdict on each scene, by its name, and on each choice, by its label.
 fn verdicts_on(story: Story) -> Map<Text, Verdict> {
   var goals = Map<Text, Goal>()
-  for at, scene in story.scenes {
-    goals[scene.name] = Goal { scene: at }
-    for entrance, choice in scene.entrances { goals[choice.label] = Goal { scene: at, entrance } }
-  }
+  for at, scene in story.scenes { goals[scene.name] = :scene(at) }
+  for id in story.choice_ids() { goals[story.choice(id).label] = :choice(id) }
 
   verdicts = without_rounding(story, goals.values())
   Map.of(goals.keys(), name => (name, verdicts[goals[name]]))
@@ -40,8 +38,9 @@ test "a trait that no percentage changes never leaves an answer hanging" (seed: 
 
 test "a scene's answer is the same whichever others are dead" (seed: u64, place: u8) {
   story = reading.read_story(Saga.draw(seed, max_scenes: 14, ranges: [(0, 100)]).file())
-  goal = Goal { scene: Size(story.scenes.size - 1 - Int(place) % 8) }
-  expect without_rounding(story, [goal])[goal] == verdicts_on(story)[story.scenes[goal.scene].name]
+  at = Size(story.scenes.size - 1 - Int(place) % 8)
+  goal = Goal.scene(at)
+  expect without_rounding(story, [goal])[goal] == verdicts_on(story)[story.scenes[at].name]
 }
 
 // Scenes that lead to s12, in which trust and honour always add up to 100.

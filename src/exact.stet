@@ -33,16 +33,13 @@ pub spec fn leads_to(story: Story, choices: [Choice], at: Int) -> Bool {
 
 // Whether the last of these choices is the goal's, if it has one.
 pub spec fn ends_as_asked(story: Story, choices: [Choice], goal: Goal) -> Bool {
-  entrance = goal.entrance else return true
-  story.scenes.get(goal.scene) is some(scene)
-    and scene.entrances.get(entrance) is some(choice)
-    and choices.last() is some(last)
-    and last == choice
+  :choice(id) = goal else return true
+  story.has_choice(id) and choices.last() is some(last) and last == story.choice(id)
 }
 
 pub spec fn is_reachable_unrounded(story: Story, goal: Goal) -> Bool {
   any play: Playthrough {
-    leads_to(story, play.choices, goal.scene) and ends_as_asked(story, play.choices, goal)
+    leads_to(story, play.choices, goal.destination()) and ends_as_asked(story, play.choices, goal)
   }
 }
 
@@ -91,7 +88,7 @@ pub spec fn leads_to_eased(story: Story, choices: [Choice], at: Int, ease: Int) 
 
 pub spec fn is_reachable_eased(story: Story, goal: Goal, ease: Int) -> Bool {
   any play: Playthrough {
-    leads_to_eased(story, play.choices, goal.scene, ease)
+    leads_to_eased(story, play.choices, goal.destination(), ease)
       and ends_as_asked(story, play.choices, goal)
   }
 }

@@ -14,7 +14,7 @@ import ./exact {
 import ./search { Verdict }
 import ./spans { Fraction, exactly_after, exactly_changed, meets, whole }
 import ./stats { Percent, Points, Stat, Value }
-import ./story { Choice, Condition, Goal, Scene, Story }
+import ./story { Choice, ChoiceId, Condition, Goal, Scene, Story }
 import ./unrounded { is_true_verdict }
 
 part grid_proofs
@@ -101,18 +101,18 @@ fn goals_reached(story: Story, goals: [Goal], x: Axis, y: Axis) -> List<Bool> {
 }
 
 fn is_reached(story: Story, x: Axis, y: Axis, best: [List<Player>], goal: Goal) -> Bool {
-  require best.size == story.scenes.size, story.has(goal)
+  require best.size == story.scenes.size, story.has_goal(goal)
   proved require every at, players in best { are_the_best(story, x, y, at, players) }
   claim result == is_reachable_on_grid(story, x, y, goal)
 
-  target = story.scenes[goal.scene]
-  if goal.entrance is some(entrance) {
-    choice = target.entrances[entrance]
-    proof best_show_choice(story, x, y, goal.scene, entrance, best[choice.from])
-    return can_anyone_take(x, y, target, choice, best[choice.from])
+  match goal {
+    :scene(at) => not best[at].is_empty()
+    :choice(id) => {
+      choice = story.choice(id)
+      proof best_show_choice(story, x, y, id, best[choice.from])
+      can_anyone_take(x, y, story.scenes[id.target], choice, best[choice.from])
+    }
   }
-
-  not best[goal.scene].is_empty()
 }
 
 fn can_anyone_take(x: Axis, y: Axis, target: Scene, choice: Choice, players: [Player]) -> Bool {

@@ -43,7 +43,7 @@ spec fn leads_on_grid(story: Story, x: Axis, y: Axis, choices: [Choice], at: Int
 
 spec fn is_reachable_on_grid(story: Story, x: Axis, y: Axis, goal: Goal) -> Bool {
   any play: Playthrough {
-    leads_on_grid(story, x, y, play.choices, goal.scene)
+    leads_on_grid(story, x, y, play.choices, goal.destination())
       and ends_as_asked(story, play.choices, goal)
   }
 }
@@ -261,19 +261,12 @@ spec fn can_take(x: Axis, y: Axis, target: Scene, choice: Choice, before: Player
     and is_admitted(target.conditions, x, y, after(x, y, choice, before))
 }
 
-proof fn best_show_choice(
-  story: Story,
-  x: Axis,
-  y: Axis,
-  at: Size,
-  entrance: Size,
-  players: [Player],
-) {
-  require at < story.scenes.size, entrance < story.scenes[at].entrances.size
+proof fn best_show_choice(story: Story, x: Axis, y: Axis, id: ChoiceId, players: [Player]) {
+  require story.has_choice(id)
 
-  spec target = story.scenes[at]
-  spec choice = target.entrances[entrance]
-  spec goal = Goal { scene: at, entrance }
+  spec target = story.scenes[id.target]
+  spec choice = story.choice(id)
+  spec goal = Goal.choice(id)
 
   require are_the_best(story, x, y, choice.from, players)
 
@@ -297,7 +290,7 @@ proof fn best_show_choice(
 }
 
 proof fn goal_is_shown_by(story: Story, x: Axis, y: Axis, goal: Goal, play: Playthrough) {
-  require leads_on_grid(story, x, y, play.choices, goal.scene),
+  require leads_on_grid(story, x, y, play.choices, goal.destination()),
     ends_as_asked(story, play.choices, goal)
   claim is_reachable_on_grid(story, x, y, goal)
 }
@@ -605,7 +598,7 @@ proof fn route_is_close(story: Story, x: Axis, y: Axis, goal: Goal, choices: [Ch
   require is_game_for(story, x, y), goal_asks_only_for(story, goal, x.aim, y.aim)
   require ends_as_asked(story, choices, goal)
 
-  spec at = goal.scene
+  spec at = goal.destination()
   claim is_between(
     x.lean,
     leads_on_grid(story, x, y, choices, at),
@@ -629,7 +622,7 @@ proof fn route_is_close(story: Story, x: Axis, y: Axis, goal: Goal, choices: [Ch
 
   if choices.last() is some(last) and story.scenes[at].entrances.has(last) {
     spec before = choices[..choices.size - 1]
-    route_is_close(story, x, y, Goal { scene: last.from }, before)
+    route_is_close(story, x, y, :scene(last.from), before)
     if is_way_to(story, before, last.from) {
       admission_is_close(story, x, y, last.from, before, last.conditions)
     }
@@ -650,10 +643,10 @@ proof fn reach_is_close(story: Story, x: Axis, y: Axis, goal: Goal) {
     if ends_as_asked(story, play.choices, goal) {
       is_between(
         x.lean,
-        leads_on_grid(story, x, y, play.choices, goal.scene),
-        leads_to_eased(story, play.choices, goal.scene, -1),
-        leads_to(story, play.choices, goal.scene),
-        leads_to_eased(story, play.choices, goal.scene, 1),
+        leads_on_grid(story, x, y, play.choices, goal.destination()),
+        leads_to_eased(story, play.choices, goal.destination(), -1),
+        leads_to(story, play.choices, goal.destination()),
+        leads_to_eased(story, play.choices, goal.destination(), 1),
       )
     }
   } by {

@@ -100,16 +100,14 @@ fn titles(story: Story, scenes: [Size]) -> List<Text> { scenes.map(at => title(s
 data DeadEntry { goal: Goal, text: Text }
 
 fn with_causes(entries: [DeadEntry], without_rounding: Map<Goal, Verdict>) -> List<Text> {
-  entries.map(
-    entry => "{entry.text}\n{blame(without_rounding[entry.goal], entry.goal.entrance is not none)}"
-  )
+  entries.map(entry => "{entry.text}\n{blame(without_rounding[entry.goal], entry.goal)}")
 }
 
-table blame(without_rounding: Verdict, is_choice: Bool) -> Str {
-  :reachable   | false => "Rounding is the cause: without it, a player could get here."
-  :reachable   | true  => "Rounding is the cause: without it, a player could take it."
-  :unreachable | _     => "It would be dead without rounding too."
-  :undecided   | _     => "Whether rounding is the cause couldn't be decided."
+table blame(without_rounding: Verdict, goal: Goal) -> Str {
+  :reachable   | :scene(_)  => "Rounding is the cause: without it, a player could get here."
+  :reachable   | :choice(_) => "Rounding is the cause: without it, a player could take it."
+  :unreachable | _          => "It would be dead without rounding too."
+  :undecided   | _          => "Whether rounding is the cause couldn't be decided."
 }
 
 fn dead_scene(search: Search, at: Size) -> DeadEntry {
@@ -121,7 +119,7 @@ fn dead_scene(search: Search, at: Size) -> DeadEntry {
     :requirements(closest) => "It requires {near_miss(search.story, scene.conditions, closest)}"
   }
 
-  DeadEntry { goal: Goal { scene: at }, text: "{title(scene)}\n{reason}" }
+  DeadEntry { goal: :scene(at), text: "{title(scene)}\n{reason}" }
 }
 
 // Returns the dead and the undecided choices of the reachable scenes, in the file's order.
@@ -154,10 +152,7 @@ fn dead_choice(search: Search, id: ChoiceId) -> DeadEntry? {
       "{target.name} requires {near_miss(story, target.conditions, closest)}"
   }
 
-  DeadEntry {
-    goal: Goal { scene: id.target, entrance: id.entrance },
-    text: "{quote(choice)}\n{reason}",
-  }
+  DeadEntry { goal: :choice(id), text: "{quote(choice)}\n{reason}" }
 }
 
 fn near_miss(story: Story, conditions: [Condition], closest: Values) -> Text {

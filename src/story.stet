@@ -199,13 +199,22 @@ pub fn Story.choice_ids(self) -> List<ChoiceId> {
   ids
 }
 
-// A scene to get into, or with an `entrance`, a choice to take. That's its position in the
-// entrances of the scene that it leads to.
-pub data Goal { scene: Size, entrance: Size? = none }
+// A scene to get into, or a choice to take.
+pub type Goal = scene(Size) | choice(ChoiceId)
 
-pub fn Story.has(self, goal: Goal) -> Bool {
-  @scenes.get(goal.scene) is some(scene)
-    and if goal.entrance is some(entrance) { entrance < scene.entrances.size } else { true }
+// The scene that a player is in once he has reached the goal.
+pub fn Goal.destination(self) -> Size {
+  match self {
+    :scene(at) => at
+    :choice(id) => id.target
+  }
+}
+
+pub fn Story.has_goal(self, goal: Goal) -> Bool {
+  match goal {
+    :scene(at) => at < @scenes.size
+    :choice(id) => @has_choice(id)
+  }
 }
 
 // One scene on a route, with the values that the player has there. `entrance` is the choice that

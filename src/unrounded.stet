@@ -9,7 +9,7 @@ import ./exact {
 import ./search { Verdict }
 import ./spans { Fit, Span, encloses, is_within }
 import ./stats { max_stats }
-import ./story { Choice, Condition, Goal, Scene, Story }
+import ./story { Choice, ChoiceId, Condition, Goal, Scene, Story }
 
 part unrounded_proofs
 
@@ -38,9 +38,9 @@ pub data Verdicts { scene: Verdict, entrances: List<Verdict> }
 pub spec fn are_true_verdicts(story: Story, at: Size, found: Verdicts) -> Bool {
   story.scenes.get(at) is some(scene)
     and found.entrances.size == scene.entrances.size
-    and is_true_verdict(story, Goal { scene: at }, found.scene)
+    and is_true_verdict(story, :scene(at), found.scene)
     and every entrance, verdict in found.entrances {
-      is_true_verdict(story, Goal { scene: at, entrance }, verdict)
+      is_true_verdict(story, :choice(ChoiceId { target: at, entrance }), verdict)
     }
 }
 
@@ -70,9 +70,9 @@ pub fn verdicts(story: Story, max_sample_size: Size = 256) -> List<Verdicts> {
     proof crowd_is_true(story, crowds, crowd)
     entrances = scene.entrances.map(choice => crowds[choice.from].verdict_on(story, scene, choice))
     prove every entrance, choice in scene.entrances {
-      is_true_verdict(story, Goal { scene: at, entrance }, entrances[entrance])
+      is_true_verdict(story, :choice(ChoiceId { target: at, entrance }), entrances[entrance])
     } by {
-      choice_verdict_is_true(story, at, entrance, crowds[choice.from])
+      choice_verdict_is_true(story, ChoiceId { target: at, entrance }, crowds[choice.from])
     }
 
     found.push(Verdicts { scene: crowd.verdict(), entrances })

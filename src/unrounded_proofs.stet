@@ -119,12 +119,12 @@ proof fn crowd_is_true(story: Story, earlier: [Crowd], crowd: Crowd) {
   }
 }
 
-proof fn choice_verdict_is_true(story: Story, at: Size, entrance: Size, source: Crowd) {
-  require at < story.scenes.size, entrance < story.scenes[at].entrances.size
+proof fn choice_verdict_is_true(story: Story, id: ChoiceId, source: Crowd) {
+  require story.has_choice(id)
 
-  spec target = story.scenes[at]
-  spec choice = target.entrances[entrance]
-  spec goal = Goal { scene: at, entrance }
+  spec target = story.scenes[id.target]
+  spec choice = story.choice(id)
+  spec goal = Goal.choice(id)
 
   require is_true_crowd(story, choice.from, source)
 
@@ -141,12 +141,12 @@ proof fn choice_verdict_is_true(story: Story, at: Size, entrance: Size, source: 
   } by {
     spec choices = play.choices + [choice]
     prove choices[..choices.size - 1] == play.choices
-    choice_fit_is_true(story, at, choice, before, choices)
+    choice_fit_is_true(story, id.target, choice, before, choices)
     goal_is_shown_by(story, goal, Playthrough { choices })
   }
 
   prove every play: Playthrough {
-    if leads_to(story, play.choices, at) and ends_as_asked(story, play.choices, goal) {
+    if leads_to(story, play.choices, id.target) and ends_as_asked(story, play.choices, goal) {
       source.verdict_on(story, target, choice) != :unreachable
     }
   } by {
@@ -157,7 +157,7 @@ proof fn choice_verdict_is_true(story: Story, at: Size, entrance: Size, source: 
         choice_fit(story, target, choice, before) != :fails_it
       }
     } by {
-      choice_fit_is_true(story, at, choice, before, play.choices)
+      choice_fit_is_true(story, id.target, choice, before, play.choices)
     }
   }
 }
@@ -188,6 +188,7 @@ proof fn choice_fit_is_true(
 }
 
 proof fn goal_is_shown_by(story: Story, goal: Goal, play: Playthrough) {
-  require leads_to(story, play.choices, goal.scene), ends_as_asked(story, play.choices, goal)
+  require leads_to(story, play.choices, goal.destination()),
+    ends_as_asked(story, play.choices, goal)
   claim is_reachable_unrounded(story, goal)
 }
