@@ -252,9 +252,8 @@ test "a story is refused if any choice's arrow comes too late" (plan: Plan, plac
 const room_count = 6
 
 type Room = Int where 0 <= it < room_count
-type Share = Percent where it != 0
 
-data Door { from: Room, to: Room, stat: StatIndex, percent: Share, latch: Condition? }
+data Door { from: Room, to: Room, stat: StatIndex, percent: Percent, latch: Condition? }
 
 // A story of any shape, with eight traits. Unlike a Plan, it may have loops, several endings, and
 // scenes that nothing leads to.

@@ -185,7 +185,6 @@ fn stalled_changes(search: Search) -> List<StalledChange> {
   for id in search.story.choice_ids() {
     choice = search.story.choice(id)
     for stat in 0..search.story.stats.size {
-      if choice.percent(stat) == 0 { continue }
       stall = stalls.find_stall(search, id, stat) else continue
       changes.push(StalledChange { choice, stat, stall })
     }
@@ -209,7 +208,7 @@ table stall_outcome(extent: Extent) -> Outcome {
 
 fn StalledChange.describe(self, story: Story) -> Text {
   name = story.stats[@stat].name
-  percent = @choice.percent(@stat)
+  percent = @stall.percent
   change = "{quote(@choice)}: {name} {if percent > 0 { "+" } else { "" }}{percent}%"
   (lowest, highest) = @stall.range else return change
   upper = if highest == lowest { "" } else { " to {highest}" }

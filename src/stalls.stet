@@ -1,7 +1,7 @@
 // Finds the percentages that stall, which means there's distance left but they round to nothing.
 import ./search { Search, State, has_all_of, no_state_is_missed }
-import ./stats { Value }
-import ./story { Choice, ChoiceId, Scene, StatIndex, Step, Story, Values, ends_by_taking }
+import ./stats { Percent, Value }
+import ./story { ChoiceId, StatIndex, Step, Story, Values, ends_by_taking }
 
 // For which players a change does nothing. It's undecided if that's all those who were found, but
 // the state limit may have hidden one for whom it works. It's unchecked if those who were found
@@ -9,7 +9,7 @@ import ./story { Choice, ChoiceId, Scene, StatIndex, Step, Story, Values, ends_b
 pub type Extent = everyone | some_players | undecided | unchecked
 
 // `range` is the lowest and the highest value of the trait that were seen to stall.
-pub data Stall { extent: Extent, range: (Value, Value)? }
+pub data Stall { percent: Percent, extent: Extent, range: (Value, Value)? }
 
 // A choice is judged on the players who can take it. If nobody can, a stall may be the very reason,
 // so it's judged on all the players who meet its `if`.
@@ -31,9 +31,10 @@ spec fn moves(story: Story, id: ChoiceId, stat: StatIndex, values: Values) -> Bo
 // A player who's at the end of the range already has lost nothing to rounding.
 spec fn is_stalled(story: Story, id: ChoiceId, stat: StatIndex, values: Values) -> Bool {
   story.has_choice(id)
+    and story.choice(id).changes[stat] is :percent(percent)
     and story.stats.get(stat) is some(range)
     and not moves(story, id, stat, values)
-    and values[stat] != if story.choice(id).percent(stat) > 0 { range.max } else { range.min }
+    and values[stat] != if percent > 0 { range.max } else { range.min }
 }
 
 spec fn stalls_at(
@@ -50,10 +51,10 @@ spec fn stalls_at(
   }
 }
 
-// Returns none if there's nothing to report about the choice's change to this trait.
+// Returns none if there's nothing to report about the choice's change to this trait, as for any
+// change that isn't a percentage.
 pub fn find_stall(search: Search, id: ChoiceId, stat: StatIndex) -> Stall? {
   require search.story.has_choice(id), stat < search.story.stats.size
-  require search.story.choice(id).percent(stat) != 0
   spec sources = search.reaches[search.story.choice(id).from].states
   spec is_complete = search.reaches[search.story.choice(id).from].is_complete
   spec works = any state in sources {
@@ -76,15 +77,14 @@ pub fn find_stall(search: Search, id: ChoiceId, stat: StatIndex) -> Stall? {
   spec is_in_doubt = not is_complete
     and not sources.is_empty()
     and not (works and knows_who_counts)
-    and search.story.stats[stat].can_stall(
-      search.story.choice(id).percent(stat),
-      search.story.rounding,
-    )
+    and search.story.choice(id).changes[stat] is :percent(share)
+    and search.story.stats[stat].can_stall(share, search.story.rounding)
 
   claim (result is not none) == (is_shown or is_in_doubt)
 
   claim if result is some(stall) {
-    (stall.extent != :unchecked) == is_shown
+    search.story.choice(id).changes[stat] == :percent(stall.percent)
+      and (stall.extent != :unchecked) == is_shown
       and (stall.range is not none) == is_shown
       and (stall.extent == :some_players) == (is_shown and works)
       and (stall.extent == :everyone) == (not works and is_complete)
@@ -107,8 +107,9 @@ pub fn find_stall(search: Search, id: ChoiceId, stat: StatIndex) -> Stall? {
 
   target = search.story.scenes[id.target]
   choice = search.story.choice(id)
+  :percent(percent) = choice.changes[stat] else return none
   reach = search.reaches[choice.from]
-  goal = search.story.stats[stat].goal(choice.percent(stat))
+  goal = search.story.stats[stat].goal(percent)
   is_open = reach.states.any(state => search.story.can_take(target, choice, state.values))
   var has_worked = false, stalled: (Value, Value)? = none
   for at, state in reach.states {
@@ -145,20 +146,26 @@ pub fn find_stall(search: Search, id: ChoiceId, stat: StatIndex) -> Stall? {
   // Nobody that the limit hid could undo its having worked for a player who can take it.
   if reach.is_complete or (has_worked and is_open) {
     if stalled is none { return none }
-    return Stall { extent: if has_worked { :some_players } else { :everyone }, range: stalled }
+    return Stall {
+      percent,
+      extent: if has_worked { :some_players } else { :everyone },
+      range: stalled,
+    }
   }
 
-  if stalled is not none and not has_worked { return Stall { extent: :undecided, range: stalled } }
+  if stalled is not none and not has_worked {
+    return Stall { percent, extent: :undecided, range: stalled }
+  }
 
-  can_stall = search.story.stats[stat].can_stall(choice.percent(stat), search.story.rounding)
+  can_stall = search.story.stats[stat].can_stall(percent, search.story.rounding)
   if reach.states.is_empty() or not can_stall { return none }
-  Stall { extent: :unchecked, range: none }
+  Stall { percent, extent: :unchecked, range: none }
 }
 
 // If a change is said to do nothing for everyone, there's no way of playing in which it works.
 pub proof fn never_works(search: Search, route: [Step], id: ChoiceId, stat: StatIndex) {
   require ends_by_taking(search.story, route, id)
-  require stat < search.story.stats.size, search.story.choice(id).percent(stat) != 0
+  require stat < search.story.stats.size
   claim if find_stall(search, id, stat) is some(stall) and stall.extent == :everyone {
     route[route.size - 1].values[stat] == route[route.size - 2].values[stat]
   }
@@ -170,7 +177,7 @@ pub proof fn never_works(search: Search, route: [Step], id: ChoiceId, stat: Stat
 // for it are those of players who can take it, unless it's marked undecided.
 pub proof fn only_takers_are_shown(search: Search, route: [Step], id: ChoiceId, stat: StatIndex) {
   require ends_by_taking(search.story, route, id)
-  require stat < search.story.stats.size, search.story.choice(id).percent(stat) != 0
+  require stat < search.story.stats.size
   claim if find_stall(search, id, stat) is some(stall)
       and stall.extent != :undecided
       and stall.range is some((lowest, highest)) {
@@ -188,7 +195,7 @@ pub proof fn only_takers_are_shown(search: Search, route: [Step], id: ChoiceId, 
 // with any other limit it's listed as that, undecided or unchecked, or else its scene is undecided.
 pub proof fn no_problem_is_hidden(full: Search, limited: Search, id: ChoiceId, stat: StatIndex) {
   require identical(full.story, limited.story), full.story.has_choice(id)
-  require stat < full.story.stats.size, full.story.choice(id).percent(stat) != 0
+  require stat < full.story.stats.size
   require find_stall(full, id, stat) is some(problem) and problem.extent == :everyone
 
   spec from = full.story.choice(id).from

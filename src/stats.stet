@@ -6,11 +6,11 @@ pub const max_stats = 8  // The spec's "a few small traits" are up to eight, of 
 pub type Value = i16
 
 // A share of the distance left to the maximum, or if it's negative, to the minimum.
-pub type Percent = Int where -100 <= it <= 100
+pub type Percent = Int where -100 <= it <= 100 and it != 0
 
-pub type Points = i32 where -65_535 <= it <= 65_535
+pub type Points = i32 where -65_535 <= it <= 65_535 and it != 0
 
-// What a choice does to one trait.
+// What a choice does to one trait. Only `keep` stands for no change, so no amount is ever 0.
 pub type Change = keep | percent(Percent) | points(Points) | set(Value)
 
 pub data Stat { name: Text, min: Value, max: Value, start: Value }
@@ -49,11 +49,11 @@ pub fn Stat.changed(self, value: Value, percent: Percent, rounding: Rounding) ->
   claim never panics
 
   // A trait moves by its percentage of the distance left, rounded once.
-  claim if percent >= 0 and value <= @max {
+  claim if percent > 0 and value <= @max {
     rounds_to((@max - value) * percent, rounding, result - value)
   }
 
-  claim if percent <= 0 and value >= @min {
+  claim if percent < 0 and value >= @min {
     rounds_to((value - @min) * -percent, rounding, value - result)
   }
 
@@ -94,7 +94,6 @@ pub fn Stat.after(self, change: Change, value: Value, rounding: Rounding) -> Val
 // Whether a percentage can round to nothing while there's distance left. If it can anywhere, it
 // does so one point from the end.
 pub fn Stat.can_stall(self, percent: Percent, rounding: Rounding) -> Bool {
-  require percent != 0
   claim result == any value in @min..=@max {
     value != @goal(percent) and @changed(Value(value), percent, rounding) == value
   }

@@ -1,5 +1,5 @@
 // A story without loops, and what it means to play one.
-import ./stats { Change, Percent, Rounding, Stat, Value, max_stats }
+import ./stats { Change, Rounding, Stat, Value, max_stats }
 
 pub type Stats = List<Stat> where it.size <= max_stats
 pub type StatIndex = Int where 0 <= it < max_stats
@@ -24,11 +24,6 @@ pub data Choice {
   from: Size,                   // The scene that offers it.
   conditions: List<Condition>,  // Its `if`.
   changes: [Change; max_stats],
-}
-
-// Returns 0 unless the choice changes this trait by a percentage.
-pub fn Choice.percent(self, stat: StatIndex) -> Percent {
-  if @changes[stat] is :percent(percent) { percent } else { 0 }
 }
 
 pub fn Choice.suits(self, stats: [Stat]) -> Bool {

@@ -1,9 +1,9 @@
 fn values(trust: Value, fear: Value) -> Values { [trust, fear, 0, 0, 0, 0, 0, 0] }
 
-fn choice(from: Size, trust: Percent = 0, fear: Percent = 0) -> Choice {
+fn choice(from: Size, trust: Change = :keep, fear: Change = :keep) -> Choice {
   var changes: [Change; max_stats] = [:keep; max_stats]
-  changes[0] = :percent(trust)
-  changes[1] = :percent(fear)
+  changes[0] = trust
+  changes[1] = fear
   Choice { label: "Go", line: 0, from, conditions: [], changes }
 }
 
@@ -20,8 +20,8 @@ fn story_of(take scenes: List<Scene>, start: Size = 0) -> Story? {
 test "a choice changes each trait within its own range" {
   story = story_of([scene()]) else panic("one scene is a story")
   expect story.start_values() == values(50, 5)
-  expect story.after(choice(0, 25, -50), values(50, 5)) == values(62, -2)
-  expect story.after(choice(0, fear: 50), values(50, 5)) == values(50, 7)
+  expect story.after(choice(0, :percent(25), :percent(-50)), values(50, 5)) == values(62, -2)
+  expect story.after(choice(0, fear: :percent(50)), values(50, 5)) == values(50, 7)
 }
 
 // Which of 4, 5 and 6 pass a comparison with 5.
@@ -49,7 +49,7 @@ test "an `if` is tested before the changes, and the target's requirements after 
   story = story_of([scene()]) else panic("one scene is a story")
   low = Condition { stat: 0, comparison: :at_most, bound: 50 }
   high = Condition { stat: 0, comparison: :at_least, bound: 75 }
-  boast = Choice { ..choice(0, trust: 50), conditions: [low] }
+  boast = Choice { ..choice(0, trust: :percent(50)), conditions: [low] }
   around: List<Value> = [49, 50, 51]
   expect around.filter(trust => story.can_take(scene(conditions: [high]), boast, values(trust, 0)))
     == [50]
@@ -64,7 +64,6 @@ test "a story has a start, and only leads forward" {
 
 test "a story only sets a trait within its range" {
   (fear, is_in_range) = each((-11, false), (-10, true), (10, true), (11, false))
-  var scare = choice(0)
-  scare.changes[1] = :set(Value(fear))
+  scare = choice(0, fear: :set(Value(fear)))
   expect (story_of([scene(), scene([scare])]) is not none) == is_in_range
 }

@@ -174,12 +174,11 @@ fn read_points(edit input: scan.Scanner) -> Points {
   Points.of(read_signed(edit input) else fail problem) else fail problem
 }
 
-// Reads a number other than 0. The sign is required, since `trust 20` could be read as setting the
+// Reads a number. The sign is required, since `trust 20` could be read as setting the
 // trait.
 fn read_signed(edit input: scan.Scanner) -> Int? {
   sign = if input.eat("+") { 1 } else if input.eat("-") { -1 } else { return none }
-  size = try input.eat_while(digits).to_int()
-  if size == 0 { none } else { sign * size }
+  sign * (try input.eat_while(digits).to_int())
 }
 
 fn read_value(edit input: scan.Scanner) -> Value {
