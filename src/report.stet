@@ -1,5 +1,5 @@
 // Puts what the search found into words for a writer.
-import ./causes
+import ./causes/causes
 import ./choices
 import ./ignoring
 import ./obstacles

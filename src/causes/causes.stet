@@ -2,9 +2,9 @@
 import ./aims { Aim, goal_asks_only_for, is_pair }
 import ./exact { hangs_on_a_thousandth }
 import ./grid
-import ./search { Verdict }
-import ./story { Goal, Story }
-import ./unrounded { is_true_verdict }
+import ../search { Verdict }
+import ../story { Goal, Story }
+import ./sample { is_true_verdict }
 
 // A larger story isn't played on the grid, which would cost it time and memory.
 const max_grid_scenes = grid.max_scenes
@@ -80,7 +80,7 @@ fn sampled_verdicts(story: Story, goals: [Goal]) -> Map<Goal, Verdict> {
   var verdicts = Map<Goal, Verdict>()
   if goals.is_empty() { return verdicts }
 
-  sampled = unrounded.verdicts(story)
+  sampled = sample.verdicts(story)
   for goal in goals {
     verdicts[goal] = match goal {
       :scene(at) => sampled[at].scene

@@ -7,15 +7,14 @@
 // and is exact in both plays.
 import ./aims { Aim, ask_for_either, asks_for, goal_asks_only_for }
 import ./exact {
-  Playthrough, ends_as_asked, hangs_on_a_thousandth, is_ever_rounded, is_met_eased,
-  is_reachable_eased, is_reachable_unrounded, leads_to, leads_to_eased, meets_all, meets_all_eased,
-  meets_eased, value_after,
+  Fraction, Playthrough, ends_as_asked, exactly_after, exactly_changed, hangs_on_a_thousandth,
+  is_ever_rounded, is_met_eased, is_reachable_eased, is_reachable_unrounded, leads_to,
+  leads_to_eased, meets, meets_all, meets_all_eased, meets_eased, value_after, whole,
 }
-import ./search { Verdict }
-import ./spans { Fraction, exactly_after, exactly_changed, meets, whole }
-import ./stats { Percent, Points, Stat, Value }
-import ./story { Choice, ChoiceId, Condition, Goal, Scene, Story }
-import ./unrounded { is_true_verdict }
+import ../search { Verdict }
+import ../stats { Percent, Points, Stat, Value }
+import ../story { Choice, ChoiceId, Condition, Goal, Scene, Story }
+import ./sample { is_true_verdict }
 
 part grid_proofs
 

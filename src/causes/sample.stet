@@ -1,4 +1,4 @@
-// Plays a story without rounding, to tell whether rounding is what made a scene or a choice dead.
+// Tells causes by playing a story without rounding, with a sample of its players.
 //
 // Unrounded values seldom coincide, so there are far too many to keep. Each scene keeps a sample of
 // its players, which can show that a later scene is reachable, and bounds on all the others, which
@@ -6,12 +6,12 @@
 import ./exact {
   Playthrough, ends_as_asked, is_reachable_unrounded, leads_to, meets_all, value_after,
 }
-import ./search { Verdict }
+import ../search { Verdict }
 import ./spans { Fit, Span, encloses, is_within }
-import ./stats { max_stats }
-import ./story { Choice, ChoiceId, Condition, Goal, Scene, Story }
+import ../stats { max_stats }
+import ../story { Choice, ChoiceId, Condition, Goal, Scene, Story }
 
-part unrounded_proofs
+part sample_proofs
 
 // The scenes whose samples are held at once share this many players, of 128 bytes each.
 const total_sample_size = 500_000

@@ -1,45 +1,14 @@
 // A trait's value as it would be if nothing were rounded. Each percentage would add two decimal
 // places to that, so it's kept as a pair of bounds, which are equal while twelve places will do.
-import ./stats { Change, Percent, Points, Stat, Value }
-import ./story { Condition, compares }
+import ./exact { Fraction, exactly_after, exactly_changed, meets, whole }
+import ../stats { Change, Percent, Points, Stat, Value }
+import ../story { Condition }
 
 const unit = 1_000_000_000_000
 
 type Trillionths = Int where -32_768 * unit <= it <= 32_767 * unit
 
 pub data Span { low: Trillionths, high: Trillionths }
-
-// The exact value that a span stands for, with as many decimal places as it needs.
-pub spec data Fraction { numerator: Int, denominator: Int }
-
-pub spec fn whole(value: Int) -> Fraction { Fraction { numerator: value, denominator: 1 } }
-
-// What a percentage makes of a value if nothing is rounded: value + (goal - value) * percent / 100.
-pub spec fn exactly_changed(value: Fraction, stat: Stat, percent: Percent) -> Fraction {
-  goal = Int(if percent > 0 { stat.max } else { stat.min })
-  distance = goal * value.denominator - value.numerator
-  Fraction {
-    numerator: value.numerator * 100 + distance * percent.abs(),
-    denominator: value.denominator * 100,
-  }
-}
-
-pub spec fn exactly_after(value: Fraction, stat: Stat, change: Change) -> Fraction {
-  match change {
-    :keep => value
-    :percent(percent) => exactly_changed(value, stat, percent)
-    :points(points) => {
-      one = value.denominator
-      numerator = max(min(value.numerator + points * one, stat.max * one), stat.min * one)
-      Fraction { numerator, denominator: one }
-    }
-    :set(chosen) => whole(chosen)
-  }
-}
-
-pub spec fn meets(value: Fraction, condition: Condition) -> Bool {
-  compares(value.numerator, condition.comparison, condition.bound * value.denominator)
-}
 
 pub spec fn is_within(value: Fraction, span: Span) -> Bool {
   value.denominator > 0

@@ -1,5 +1,5 @@
 // Which traits the way to a scene or a choice asks for, and in which direction.
-import ./story { Condition, Goal, StatIndex, Story }
+import ../story { Condition, Goal, StatIndex, Story }
 
 // A trait that's asked to be high, by floors, or else to be low, by ceilings.
 pub data Aim { stat: StatIndex, is_high: Bool }

@@ -1,8 +1,39 @@
 // What it means to play a story without rounding. Only claims use this, so its fractions are exact
 // however long the story is.
-import ./spans { Fraction, exactly_after, meets, whole }
-import ./stats { Stat }
-import ./story { Choice, Condition, Goal, StatIndex, Story, compares }
+import ../stats { Change, Percent, Stat }
+import ../story { Choice, Condition, Goal, StatIndex, Story, compares }
+
+// A trait's exact value, with as many decimal places as it needs.
+pub spec data Fraction { numerator: Int, denominator: Int }
+
+pub spec fn whole(value: Int) -> Fraction { Fraction { numerator: value, denominator: 1 } }
+
+// What a percentage makes of a value if nothing is rounded: value + (goal - value) * percent / 100.
+pub spec fn exactly_changed(value: Fraction, stat: Stat, percent: Percent) -> Fraction {
+  goal = Int(if percent > 0 { stat.max } else { stat.min })
+  distance = goal * value.denominator - value.numerator
+  Fraction {
+    numerator: value.numerator * 100 + distance * percent.abs(),
+    denominator: value.denominator * 100,
+  }
+}
+
+pub spec fn exactly_after(value: Fraction, stat: Stat, change: Change) -> Fraction {
+  match change {
+    :keep => value
+    :percent(percent) => exactly_changed(value, stat, percent)
+    :points(points) => {
+      one = value.denominator
+      numerator = max(min(value.numerator + points * one, stat.max * one), stat.min * one)
+      Fraction { numerator, denominator: one }
+    }
+    :set(chosen) => whole(chosen)
+  }
+}
+
+pub spec fn meets(value: Fraction, condition: Condition) -> Bool {
+  compares(value.numerator, condition.comparison, condition.bound * value.denominator)
+}
 
 pub spec data Playthrough { choices: List<Choice> }
 

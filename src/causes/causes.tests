@@ -1,5 +1,5 @@
-import ./reading
-import ./sagas { Answer, Saga }
+import ../reading
+import ../sagas { Answer, Saga }
 
 table answer_for(verdict: Verdict) -> Answer {
   :reachable   => :blamed

@@ -1,6 +1,6 @@
-// Why the verdicts of unrounded.stet are true. `gather` only claims how a scene's spans come from
+// Why the verdicts of sample.stet are true. `gather` only claims how a scene's spans come from
 // those of the scenes before it, and these lemmas carry that over to the players themselves.
-part of unrounded
+part of sample
 
 // Whether the exact values of the player who made these choices are within the spans.
 spec fn stands_for(story: Story, values: Spans, choices: [Choice]) -> Bool {

@@ -1,4 +1,4 @@
-import ./story { Comparison }
+import ../story { Comparison }
 
 type Percents = List<Percent> where it.size <= 15
 type Small = Int where 0 <= it <= 4

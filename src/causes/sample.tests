@@ -1,5 +1,5 @@
-import ./model { Plan }
-import ./reading
+import ../model { Plan }
+import ../reading
 
 type SmallSample = Int where 0 <= it <= 8
 
