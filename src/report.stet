@@ -1,5 +1,6 @@
 // Puts what the search found into words for a writer.
 import ./causes/causes
+import ./causes/exact { Cause }
 import ./choices
 import ./ignoring
 import ./obstacles
@@ -18,7 +19,7 @@ pub fn report(search: Search, ignored: [Text]) -> Report {
   dead = scenes_that_are(search, :unreachable).map(at => dead_scene(search, at))
   undecided = scenes_that_are(search, :undecided)
   (dead_choices, undecided_choices) = untaken_choices(search)
-  blamed = causes.without_rounding(story, (dead + dead_choices).map(entry => entry.goal))
+  blamed = causes.find_causes(story, (dead + dead_choices).map(entry => entry.goal))
   traps = stuck.find_traps(search)
   undecided_traps = in_file_order(story).filter(at => traps[at] is some(:undecided))
   changes = stalled_changes(search)
@@ -99,15 +100,15 @@ fn titles(story: Story, scenes: [Size]) -> List<Text> { scenes.map(at => title(s
 // The entry for a dead scene or choice, up to its cause.
 data DeadEntry { goal: Goal, text: Text }
 
-fn with_causes(entries: [DeadEntry], without_rounding: Map<Goal, Verdict>) -> List<Text> {
-  entries.map(entry => "{entry.text}\n{blame(without_rounding[entry.goal], entry.goal)}")
+fn with_causes(entries: [DeadEntry], blamed: Map<Goal, Cause>) -> List<Text> {
+  entries.map(entry => "{entry.text}\n{blame(blamed[entry.goal], entry.goal)}")
 }
 
-table blame(without_rounding: Verdict, goal: Goal) -> Str {
-  :reachable   | :scene(_)  => "Rounding is the cause: without it, a player could get here."
-  :reachable   | :choice(_) => "Rounding is the cause: without it, a player could take it."
-  :unreachable | _          => "It would be dead without rounding too."
-  :undecided   | _          => "Whether rounding is the cause couldn't be decided."
+table blame(cause: Cause, goal: Goal) -> Str {
+  :rounding     | :scene(_)  => "Rounding is the cause: without it, a player could get here."
+  :rounding     | :choice(_) => "Rounding is the cause: without it, a player could take it."
+  :not_rounding | _          => "It would be dead without rounding too."
+  :undecided    | _          => "Whether rounding is the cause couldn't be decided."
 }
 
 fn dead_scene(search: Search, at: Size) -> DeadEntry {

@@ -1,38 +1,38 @@
 import ../reading
 import ../sagas { Answer, Saga }
 
-table answer_for(verdict: Verdict) -> Answer {
-  :reachable   => :blamed
-  :unreachable => :cleared
-  :undecided   => :undecided
+table answer_for(cause: Cause) -> Answer {
+  :rounding     => :blamed
+  :not_rounding => :cleared
+  :undecided    => :undecided
 }
 
-// The verdict on each scene, by its name, and on each choice, by its label.
-fn verdicts_on(story: Story) -> Map<Text, Verdict> {
+// The cause for each scene, by its name, and for each choice, by its label.
+fn causes_in(story: Story) -> Map<Text, Cause> {
   var goals = Map<Text, Goal>()
   for at, scene in story.scenes { goals[scene.name] = :scene(at) }
   for id in story.choice_ids() { goals[story.choice(id).label] = :choice(id) }
 
-  verdicts = without_rounding(story, goals.values())
-  Map.of(goals.keys(), name => (name, verdicts[goals[name]]))
+  causes = find_causes(story, goals.values())
+  Map.of(goals.keys(), name => (name, causes[goals[name]]))
 }
 
 test "a goal that needs two traits gets a true answer, unless it hangs on a thousandth" (
   seed: u64,
 ) {
   saga = Saga.draw(seed, max_scenes: 40, ranges: [(0, 100), (-3, 7), (0, 5000), (-32_768, 32_767)])
-  verdicts = verdicts_on(reading.read_story(saga.file()))
-  for name, answers in saga.fair_answers() { expect answers.has(answer_for(verdicts[name])) }
+  causes = causes_in(reading.read_story(saga.file()))
+  for name, answers in saga.fair_answers() { expect answers.has(answer_for(causes[name])) }
 }
 
 test "a trait that no percentage changes never leaves an answer hanging" (seed: u64) {
   money: List<Str> = each(["trust"], ["honour"], ["trust", "honour"])
   ranges = [(0, 60), (-3, 7), (0, 7001), (-32_768, 32_767)]
   saga = Saga.draw(seed, max_scenes: 24, ranges, money)
-  verdicts = verdicts_on(reading.read_story(saga.file()))
+  causes = causes_in(reading.read_story(saga.file()))
   for name, answers in saga.fair_answers() {
-    expect answers.has(answer_for(verdicts[name]))
-    if money.size == 2 { expect verdicts[name] != :undecided }
+    expect answers.has(answer_for(causes[name]))
+    if money.size == 2 { expect causes[name] != :undecided }
   }
 }
 
@@ -40,7 +40,7 @@ test "a scene's answer is the same whichever others are dead" (seed: u64, place:
   story = reading.read_story(Saga.draw(seed, max_scenes: 14, ranges: [(0, 100)]).file())
   at = Size(story.scenes.size - 1 - Int(place) % 8)
   goal = Goal.scene(at)
-  expect without_rounding(story, [goal])[goal] == verdicts_on(story)[story.scenes[at].name]
+  expect find_causes(story, [goal])[goal] == causes_in(story)[story.scenes[at].name]
 }
 
 // Scenes that lead to s12, in which trust and honour always add up to 100.
@@ -56,23 +56,21 @@ fn seesaw() -> Text {
 
 // Nobody gets to `crown`. The other endings, and the choices that lead to them, only make the story
 // larger.
-fn verdict_on_seesaw(scene_count: Int, choice_count: Int) -> Verdict {
+fn cause_in_seesaw(scene_count: Int, choice_count: Int) -> Cause {
   var file = seesaw()
   file.add("scene s12\nchoice Kneel -> crown\n{"choice Leave -> e14\n".repeat(choice_count - 25)}")
   for n in 14..scene_count { file.add("ending e{n}\n") }
 
-  verdicts_on(
-    reading.read_story("{file}ending crown requires trust >= 51 and honour >= 50")
-  )["crown"]
+  causes_in(reading.read_story("{file}ending crown requires trust >= 51 and honour >= 50"))["crown"]
 }
 
 test "the grid is for stories of up to 100 scenes and 400 choices" {
-  expect verdict_on_seesaw(100, 400) == :unreachable
-  expect verdict_on_seesaw(101, 400) == :undecided and verdict_on_seesaw(100, 401) == :undecided
+  expect cause_in_seesaw(100, 400) == :not_rounding
+  expect cause_in_seesaw(101, 400) == :undecided and cause_in_seesaw(100, 401) == :undecided
 }
 
 test "a choice is told its cause, whatever the others that lead to its target ask for" {
-  verdicts = verdicts_on(
+  causes = causes_in(
     reading.read_story(
       seesaw() + """
         scene s12
@@ -83,7 +81,7 @@ test "a choice is told its cause, whatever the others that lead to its target as
         """
     )
   )
-  expect verdicts["Kneel"] == :unreachable and verdicts["Bow"] == :reachable
+  expect causes["Kneel"] == :not_rounding and causes["Bow"] == :rounding
 }
 
 // A point is 6.67 levels, so the grid rounds at every step. The traits always add up to 15,000.
@@ -94,7 +92,7 @@ test "the grid's error stays under a thousandth through 100 scenes of points" {
     file.add("choice Haggle -> s{n + 1}: x +{4 + n % 7 * 3}, y -{4 + n % 7 * 3}\n")
   }
 
-  verdicts = verdicts_on(
+  causes = causes_in(
     reading.read_story(
       file + """
         scene s98
@@ -104,12 +102,12 @@ test "the grid's error stays under a thousandth through 100 scenes of points" {
         """
     )
   )
-  expect verdicts["Near"] == :reachable and verdicts["Far"] == :unreachable
+  expect causes["Near"] == :rounding and causes["Far"] == :not_rounding
 }
 
 test "a story with no traits is decided, however many ways there are to play it" {
   scenes = List.filled_by(20, n => "scene s{n}\n{"choice On -> s{n + 1}\n".repeat(3)}").join("")
   story = reading.read_story("{scenes}ending s20\nending lost")
-  verdicts = verdicts_on(story).values()
-  expect verdicts.count(verdict => verdict == :unreachable) == 1 and not verdicts.has(:undecided)
+  causes = causes_in(story).values()
+  expect causes.count(cause => cause == :not_rounding) == 1 and not causes.has(:undecided)
 }

@@ -1,7 +1,21 @@
-// What it means to play a story without rounding. Only claims use this, so its fractions are exact
-// however long the story is.
+// What it means to play a story without rounding, and so what makes a cause true. Only claims use
+// the definitions here, so their fractions are exact however long the story is.
 import ../stats { Change, Percent, Stat }
 import ../story { Choice, Condition, Goal, StatIndex, Story, compares }
+
+// Why a scene or a choice is dead.
+pub type Cause =
+  | rounding      // Without rounding, a player could get there or take it.
+  | not_rounding  // It would be dead without rounding too.
+  | undecided
+
+pub spec fn is_true_cause(story: Story, goal: Goal, cause: Cause) -> Bool {
+  match cause {
+    :rounding => is_reachable_unrounded(story, goal)
+    :not_rounding => not is_reachable_unrounded(story, goal)
+    :undecided => true
+  }
+}
 
 // A trait's exact value, with as many decimal places as it needs.
 pub spec data Fraction { numerator: Int, denominator: Int }

@@ -7,14 +7,13 @@
 // and is exact in both plays.
 import ./aims { Aim, ask_for_either, asks_for, goal_asks_only_for }
 import ./exact {
-  Fraction, Playthrough, ends_as_asked, exactly_after, exactly_changed, hangs_on_a_thousandth,
-  is_ever_rounded, is_met_eased, is_reachable_eased, is_reachable_unrounded, leads_to,
-  leads_to_eased, meets, meets_all, meets_all_eased, meets_eased, value_after, whole,
+  Cause, Fraction, Playthrough, ends_as_asked, exactly_after, exactly_changed,
+  hangs_on_a_thousandth, is_ever_rounded, is_met_eased, is_reachable_eased, is_reachable_unrounded,
+  is_true_cause, leads_to, leads_to_eased, meets, meets_all, meets_all_eased, meets_eased,
+  value_after, whole,
 }
-import ../search { Verdict }
 import ../stats { Percent, Points, Stat, Value }
 import ../story { Choice, ChoiceId, Condition, Goal, Scene, Story }
-import ./sample { is_true_verdict }
 
 part grid_proofs
 
@@ -41,16 +40,15 @@ data Shift { kept: Share, added: Levels, limit: Level = top }
 type Share = Int where 0 <= it <= 100
 type Levels = Int where -65_535 * top <= it <= 65_535 * top
 
-// Returns what each goal's verdict would be without rounding. They have to ask for nothing but
-// these aims.
-pub fn verdicts(story: Story, goals: [Goal], first: Aim, second: Aim) -> List<Verdict> {
+// Returns the cause for each goal. They have to ask for nothing but these aims.
+pub fn causes(story: Story, goals: [Goal], first: Aim, second: Aim) -> List<Cause> {
   require first.stat < story.stats.size, second.stat < story.stats.size
   require story.scenes.size <= max_scenes
   proved require every goal in goals { goal_asks_only_for(story, goal, first, second) }
   claim result.size == goals.size
-  claim every n, verdict in result {
-    is_true_verdict(story, goals[n], verdict)
-      and (verdict != :undecided or hangs_on_a_thousandth(story, goals[n]))
+  claim every n, cause in result {
+    is_true_cause(story, goals[n], cause)
+      and (cause != :undecided or hangs_on_a_thousandth(story, goals[n]))
   }
 
   maybe = goals_reached(story, goals, axis(story, first, :generous), axis(story, second, :generous))
@@ -68,7 +66,7 @@ pub fn verdicts(story: Story, goals: [Goal], first: Aim, second: Aim) -> List<Ve
   }
 
   List.filled_by(goals.size, n => {
-    if surely[n] { :reachable } else if maybe[n] { :undecided } else { :unreachable }
+    if surely[n] { :rounding } else if maybe[n] { :undecided } else { :not_rounding }
   })
 }
 

@@ -1,4 +1,4 @@
-// Why the verdicts of grid.stet are true, and when they're undecided.
+// Why the causes of grid.stet are true, and when they're undecided.
 part of grid
 
 // First, what it means to play on the grid.

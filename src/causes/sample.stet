@@ -4,9 +4,9 @@
 // its players, which can show that a later scene is reachable, and bounds on all the others, which
 // can show that it isn't.
 import ./exact {
-  Playthrough, ends_as_asked, is_reachable_unrounded, leads_to, meets_all, value_after,
+  Cause, Playthrough, ends_as_asked, is_reachable_unrounded, is_true_cause, leads_to, meets_all,
+  value_after,
 }
-import ../search { Verdict }
 import ./spans { Fit, Span, encloses, is_within }
 import ../stats { max_stats }
 import ../story { Choice, ChoiceId, Condition, Goal, Scene, Story }
@@ -24,30 +24,22 @@ type Crowd {
   others: Spans? = none,     // Anyone else who does is within these bounds.
 }
 
-pub spec fn is_true_verdict(story: Story, goal: Goal, verdict: Verdict) -> Bool {
-  match verdict {
-    :reachable => is_reachable_unrounded(story, goal)
-    :unreachable => not is_reachable_unrounded(story, goal)
-    :undecided => true
-  }
-}
+// The cause to give for a scene if it's dead, and for each choice that leads to it.
+pub data Causes { scene: Cause, entrances: List<Cause> }
 
-// The verdicts on a scene, and on each choice that leads to it.
-pub data Verdicts { scene: Verdict, entrances: List<Verdict> }
-
-pub spec fn are_true_verdicts(story: Story, at: Size, found: Verdicts) -> Bool {
+pub spec fn are_true_causes(story: Story, at: Size, found: Causes) -> Bool {
   story.scenes.get(at) is some(scene)
     and found.entrances.size == scene.entrances.size
-    and is_true_verdict(story, :scene(at), found.scene)
-    and every entrance, verdict in found.entrances {
-      is_true_verdict(story, :choice(ChoiceId { target: at, entrance }), verdict)
+    and is_true_cause(story, :scene(at), found.scene)
+    and every entrance, cause in found.entrances {
+      is_true_cause(story, :choice(ChoiceId { target: at, entrance }), cause)
     }
 }
 
-// Returns what each scene's verdicts would be without rounding.
-pub fn verdicts(story: Story, max_sample_size: Size = 256) -> List<Verdicts> {
+// Returns the causes for every scene, in one pass through the story.
+pub fn causes(story: Story, max_sample_size: Size = 256) -> List<Causes> {
   claim result.size == story.scenes.size
-  claim every at, found in result { are_true_verdicts(story, at, found) }
+  claim every at, found in result { are_true_causes(story, at, found) }
 
   var last_use = List.filled_by(story.scenes.size, at => at)
   for at, scene in story.scenes {
@@ -59,7 +51,7 @@ pub fn verdicts(story: Story, max_sample_size: Size = 256) -> List<Verdicts> {
   }
 
   sample_size = min(max_sample_size, share_of_players(last_use))
-  var crowds = List<Crowd>(), found = List<Verdicts>()
+  var crowds = List<Crowd>(), found = List<Causes>()
   for at, scene in story.scenes {
     invariant crowds.size == at and found.size == at
     invariant every done, kept in crowds {
@@ -68,14 +60,14 @@ pub fn verdicts(story: Story, max_sample_size: Size = 256) -> List<Verdicts> {
 
     crowd = gather(story, crowds, sample_size)
     proof crowd_is_true(story, crowds, crowd)
-    entrances = scene.entrances.map(choice => crowds[choice.from].verdict_on(story, scene, choice))
+    entrances = scene.entrances.map(choice => crowds[choice.from].cause_for(story, scene, choice))
     prove every entrance, choice in scene.entrances {
-      is_true_verdict(story, :choice(ChoiceId { target: at, entrance }), entrances[entrance])
+      is_true_cause(story, :choice(ChoiceId { target: at, entrance }), entrances[entrance])
     } by {
-      choice_verdict_is_true(story, ChoiceId { target: at, entrance }, crowds[choice.from])
+      choice_cause_is_true(story, ChoiceId { target: at, entrance }, crowds[choice.from])
     }
 
-    found.push(Verdicts { scene: crowd.verdict(), entrances })
+    found.push(Causes { scene: crowd.cause(), entrances })
 
     // A crowd is dropped once no later scene needs it, or a long story would hold them all.
     crowds.push(if last_use[at] == at { Crowd {} } else { crowd })
@@ -312,25 +304,26 @@ fn Crowd.thin_out(edit self, stat_count: Size, sample_size: Size) {
   }
 }
 
-fn Crowd.verdict(self) -> Verdict {
-  if not @sample.is_empty() { return :reachable }
-  if @others is none { :unreachable } else { :undecided }
+// The cause for the crowd's own scene.
+fn Crowd.cause(self) -> Cause {
+  if not @sample.is_empty() { return :rounding }
+  if @others is none { :not_rounding } else { :undecided }
 }
 
-// Whether anyone in the crowd can take a choice, which leads to `target`.
-fn Crowd.verdict_on(self, story: Story, target: Scene, choice: Choice) -> Verdict {
+// The cause for a choice, which is offered to the crowd and leads to `target`.
+fn Crowd.cause_for(self, story: Story, target: Scene, choice: Choice) -> Cause {
   claim never panics
-  claim (result == :reachable)
+  claim (result == :rounding)
     == any before in @sample { choice_fit(story, target, choice, before) == :meets_it }
-  claim (result == :unreachable)
+  claim (result == :not_rounding)
     == ((every before in @sample { choice_fit(story, target, choice, before) == :fails_it })
       and if @others is some(before) { choice_fit(story, target, choice, before) == :fails_it })
 
-  var verdict: Verdict = :unreachable
+  var cause: Cause = :not_rounding
   for before in @sample {
     match choice_fit(story, target, choice, before) {
-      :meets_it => return :reachable
-      :unclear => verdict = :undecided
+      :meets_it => return :rounding
+      :unclear => cause = :undecided
       :fails_it => {}
     }
   }
@@ -339,7 +332,7 @@ fn Crowd.verdict_on(self, story: Story, target: Scene, choice: Choice) -> Verdic
     return :undecided
   }
 
-  verdict
+  cause
 }
 
 // Whether a player meets a choice's `if`, and then its target's requirements.

@@ -3,12 +3,12 @@ import ../reading
 
 type SmallSample = Int where 0 <= it <= 8
 
-// Each verdict on a scene or a choice, with whether the slow player gets there.
-fn verdicts_and_truths(plan: Plan, sample_size: Size) -> List<(Verdict, Bool)> {
+// The cause for each scene or a choice, and whether the slow player gets there.
+fn causes_and_truths(plan: Plan, sample_size: Size) -> List<(Cause, Bool)> {
   story = reading.read_story(plan.file())
   (reached, taken) = (plan.reached_without_rounding(), plan.taken_without_rounding())
-  found = verdicts(story, sample_size)
-  var pairs = List<(Verdict, Bool)>()
+  found = causes(story, sample_size)
+  var pairs = List<(Cause, Bool)>()
   for at, scene in story.scenes {
     pairs.push((found[at].scene, reached[at]))
     for n, choice in scene.entrances {
@@ -20,14 +20,14 @@ fn verdicts_and_truths(plan: Plan, sample_size: Size) -> List<(Verdict, Bool)> {
 }
 
 test "agrees with trying every way to play, when all fit in the sample" (plan: Plan) {
-  for (verdict, is_reached) in verdicts_and_truths(plan, 256) {
-    expect verdict == if is_reached { :reachable } else { :unreachable }
+  for (cause, is_reached) in causes_and_truths(plan, 256) {
+    expect cause == if is_reached { :rounding } else { :not_rounding }
   }
 }
 
 test "a small sample never gives a wrong answer" (plan: Plan, sample_size: SmallSample) {
-  for (verdict, is_reached) in verdicts_and_truths(plan, sample_size) {
-    expect verdict == :undecided or (verdict == :reachable) == is_reached
+  for (cause, is_reached) in causes_and_truths(plan, sample_size) {
+    expect cause == :undecided or (cause == :rounding) == is_reached
   }
 }
 
@@ -39,41 +39,40 @@ test "each of 256 ways to play is remembered" {
     for size in 1..=4 { file.add("choice Up -> s{n + 1}: t{n} +{size}%\n") }
   }
 
-  (last, expected) = each((2, Verdict.reachable), (0, :unreachable))
+  (last, expected) = each((2, Cause.rounding), (0, :not_rounding))
   gate = "t0 = 2 and t1 = 3 and t2 = 2 and t3 = {last}"
   story = reading.read_story("{file}scene s4\nchoice On -> s5\nending s5 requires {gate}")
-  expect verdicts(story)[5].scene == expected
+  expect causes(story)[5].scene == expected
 }
 
 // Forty scenes of two choices each. The best player ends with 100 - 50 * 0.9^40, or about 99.26.
-fn last_verdict(requirement: Str) -> Verdict {
+fn last_cause(requirement: Str) -> Cause {
   var file = "trait x 0..100 starts 50\n"
   for n in 0..40 {
     file.add("scene s{n}\nchoice Up -> s{n + 1}: x +10%\nchoice Down -> s{n + 1}: x -7%\n")
   }
 
-  verdicts(reading.read_story("{file}ending s40 requires {requirement}"))[40].scene
+  causes(reading.read_story("{file}ending s40 requires {requirement}"))[40].scene
 }
 
 test "a threshold is decided even with a trillion routes" {
-  expect last_verdict("x >= 99") == :reachable and last_verdict("x >= 100") == :unreachable
-  expect last_verdict("x <= 3") == :reachable and last_verdict("x <= 2") == :unreachable
-  expect last_verdict("x = 50") == :undecided
+  expect last_cause("x >= 99") == :rounding and last_cause("x >= 100") == :not_rounding
+  expect last_cause("x <= 3") == :rounding and last_cause("x <= 2") == :not_rounding
+  expect last_cause("x = 50") == :undecided
 }
 
 test "a value too close to its bound for twelve places is undecided" {
   var file = "trait x 0..100 starts 50\n"
   for n in 0..8 { file.add("scene s{n}\nchoice Up -> s{n + 1}: x +99%\n") }
-  expect verdicts(reading.read_story("{file}ending s8 requires x < 100"))[8].scene == :undecided
+  expect causes(reading.read_story("{file}ending s8 requires x < 100"))[8].scene == :undecided
 }
 
 test "so is one that's too close to an `if`, which is tested before the changes" {
   var file = "trait x 0..100 starts 50\n"
   for n in 0..8 { file.add("scene s{n}\nchoice Up -> s{n + 1}: x +99%\n") }
-  (needed, expected) =
-    each(("< 100", Verdict.undecided), ("> 99", :reachable), ("= 0", :unreachable))
+  (needed, expected) = each(("< 100", Cause.undecided), ("> 99", :rounding), ("= 0", :not_rounding))
   story = reading.read_story("{file}scene s8\nchoice On -> s9 if x {needed}: x = 0\nending s9")
-  expect verdicts(story)[9] == Verdicts { scene: expected, entrances: [expected] }
+  expect causes(story)[9] == Causes { scene: expected, entrances: [expected] }
 }
 
 test "scenes share the players only while they're held at once" {

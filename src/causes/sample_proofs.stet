@@ -1,4 +1,4 @@
-// Why the verdicts of sample.stet are true. `gather` only claims how a scene's spans come from
+// Why the causes of sample.stet are true. `gather` only claims how a scene's spans come from
 // those of the scenes before it, and these lemmas carry that over to the players themselves.
 part of sample
 
@@ -119,7 +119,7 @@ proof fn crowd_is_true(story: Story, earlier: [Crowd], crowd: Crowd) {
   }
 }
 
-proof fn choice_verdict_is_true(story: Story, id: ChoiceId, source: Crowd) {
+proof fn choice_cause_is_true(story: Story, id: ChoiceId, source: Crowd) {
   require story.has_choice(id)
 
   spec target = story.scenes[id.target]
@@ -128,7 +128,7 @@ proof fn choice_verdict_is_true(story: Story, id: ChoiceId, source: Crowd) {
 
   require is_true_crowd(story, choice.from, source)
 
-  claim is_true_verdict(story, goal, source.verdict_on(story, target, choice))
+  claim is_true_cause(story, goal, source.cause_for(story, target, choice))
 
   prove every before in source.sample {
     every play: Playthrough {
@@ -147,7 +147,7 @@ proof fn choice_verdict_is_true(story: Story, id: ChoiceId, source: Crowd) {
 
   prove every play: Playthrough {
     if leads_to(story, play.choices, id.target) and ends_as_asked(story, play.choices, goal) {
-      source.verdict_on(story, target, choice) != :unreachable
+      source.cause_for(story, target, choice) != :not_rounding
     }
   } by {
     spec earlier = Playthrough { choices: play.choices[..play.choices.size - 1] }
