@@ -28,16 +28,28 @@ type Height = i32 where -1 <= it <= top  // A level, or -1 for nobody.
 
 type Lean = generous | harsh
 
-// How one trait is turned into levels.
-data Axis { aim: Aim, stat: Stat, lean: Lean, is_rounded: Bool }
+// How one trait is turned into levels. If it's ever rounded, its range is cut into `top` of them.
+// Otherwise it's always whole, and a level is a point. Even the widest range has fewer than `top`.
+data Axis {
+  aim: Aim,
+  stat: Stat,
+  lean: Lean,
+  is_rounded: Bool,
+  best_level: Level,  // The better end of the range.
+} where best_level == if is_rounded { top } else { Int(stat.max) - stat.min }
 
 data Player { x: Level, y: Level }
 
-// What a choice does to a level: it keeps a percentage of it, and then adds some levels, up to
-// a limit.
-data Shift { kept: Share, added: Levels, limit: Level = top }
+// What a choice does to a level. Each kind keeps it in range in a way of its own.
+type Shift =
+  | blend(Blend)  // The result lies between two levels, so it can't leave the range.
+  | step(Levels)  // This stops at either end of the range.
 
-type Share = Int where 0 <= it <= 100
+// A weighted mean of the old level, which counts for `kept` percent, and another. A percentage
+// blends in an end of the range, and a set value keeps nothing of the old level.
+data Blend { kept: Share, toward: Level }
+
+type Share = u32 where 0 <= it <= 100
 type Levels = Int where -65_535 * top <= it <= 65_535 * top
 
 // Returns the cause for each goal. They have to ask for nothing but these aims.
@@ -77,7 +89,9 @@ fn axis(story: Story, aim: Aim, lean: Lean) -> Axis {
     scene.entrances.any(choice => choice.changes[aim.stat] is :percent(_))
   })
 
-  Axis { aim, stat: story.stats[aim.stat], lean, is_rounded }
+  stat = story.stats[aim.stat]
+  best_level: Level = if is_rounded { top } else { Level(Int(stat.max) - stat.min) }
+  Axis { aim, stat, lean, is_rounded, best_level }
 }
 
 fn goals_reached(story: Story, goals: [Goal], x: Axis, y: Axis) -> List<Bool> {
@@ -121,8 +135,8 @@ fn can_anyone_take(x: Axis, y: Axis, target: Scene, choice: Choice, players: [Pl
   players.any(player => {
     player.x >= x_before
       and player.y >= y_before
-      and moved(player.x, x_shift, x.lean) >= x_after
-      and moved(player.y, y_shift, y.lean) >= y_after
+      and x.moved(player.x, x_shift) >= x_after
+      and y.moved(player.y, y_shift) >= y_after
   })
 }
 
@@ -175,10 +189,10 @@ fn add_arrivals(edit highest: [Height], x: Axis, y: Axis, choice: Choice, source
   (x_shift, y_shift) = (x.shift(choice), y.shift(choice))
 
   // The usual choice has a loop of its own, which is about twice as fast.
-  if choice.conditions.is_empty() and x_shift.fits() and y_shift.fits() {
+  if choice.conditions.is_empty() and x_shift is :blend(x_blend) and y_shift is :blend(y_blend) {
     for before in source {
-      level = shifted(before.x, x_shift, x.lean)
-      highest[level] = max(highest[level], Height(shifted(before.y, y_shift, y.lean)))
+      level = x.blended(before.x, x_blend)
+      highest[level] = max(highest[level], Height(y.blended(before.y, y_blend)))
     }
 
     return
@@ -187,8 +201,8 @@ fn add_arrivals(edit highest: [Height], x: Axis, y: Axis, choice: Choice, source
   (least_x, least_y) = (x.needed(choice.conditions), y.needed(choice.conditions))
   for before in source {
     if before.x < least_x or before.y < least_y { continue }
-    level = moved(before.x, x_shift, x.lean)
-    highest[level] = max(highest[level], Height(moved(before.y, y_shift, y.lean)))
+    level = x.moved(before.x, x_shift)
+    highest[level] = max(highest[level], Height(y.moved(before.y, y_shift)))
   }
 }
 
@@ -221,11 +235,6 @@ fn unbeaten(highest: [Height], least_x: Size, least_y: Size) -> List<Player> {
 
 fn Axis.range(self) -> Int { Int(@stat.max) - @stat.min }
 
-// How many points all the levels stand for. Even the widest range has fewer than `top`.
-fn Axis.extent(self) -> Int {
-  if @is_rounded { @range() } else { top }
-}
-
 // How many points a value is from the worse end of the range.
 fn Axis.points(self, value: Value) -> Int {
   if @aim.is_high { Int(value) - @stat.min } else { Int(@stat.max) - value }
@@ -235,9 +244,16 @@ fn Axis.points(self, value: Value) -> Int {
 fn Axis.levels(self, points: Int) -> Levels {
   require -65_535 <= points <= 65_535
 
+  if not @is_rounded { return points }
   scaled = points * top
-  if @lean == :generous { scaled.ceil_div(@extent()) } else { scaled.floor_div(@extent()) }
+  if @lean == :generous { scaled.ceil_div(@range()) } else { scaled.floor_div(@range()) }
 }
+
+// Stops a level at either end of the range.
+fn Axis.stopped(self, level: Int) -> Level { Level(level.clamp(0, @best_level)) }
+
+// A story only has values that are in range, but the claims need a level for any value.
+fn Axis.level_of(self, value: Value) -> Level { @stopped(@levels(@points(value))) }
 
 fn Axis.start(self) -> Level {
   claim never panics
@@ -250,36 +266,32 @@ fn Axis.shift(self, choice: Choice) -> Shift {
 
   sign = if @aim.is_high { 1 } else { -1 }
   match choice.changes[@aim.stat] {
-    :keep => Shift { kept: 100, added: 0 }
-    :percent(percent) => Shift {
-      kept: 100 - percent.abs(),
-      added: top / 100 * max(sign * percent, 0),
-    }
-    :points(points) => Shift {
-      kept: 100,
-      added: @levels(sign * Int(points)),
-      limit: Level(@levels(@range())),
-    }
-    :set(value) => Shift { kept: 0, added: @levels(@points(value)) }
+    :keep => :blend(Blend { kept: 100, toward: 0 })
+    :percent(percent) => :blend(Blend {
+      kept: Share(100 - percent.abs()),
+      toward: if sign * percent > 0 { top } else { 0 },
+    })
+    :points(points) => :step(@levels(sign * Int(points)))
+    :set(value) => :blend(Blend { kept: 0, toward: @level_of(value) })
   }
 }
 
-// Whether it keeps every level in range by itself, as a percentage does.
-fn Shift.fits(self) -> Bool { @limit == top and 0 <= @added <= top - top / 100 * @kept }
-
-fn shifted(level: Level, shift: Shift, lean: Lean) -> Int {
+fn Axis.moved(self, level: Level, shift: Shift) -> Level {
   claim never panics
-  claim if shift.fits() { 0 <= result <= top }
 
-  kept = (level * u32(shift.kept) + if lean == :generous { 99 } else { 0 }) / 100
-  shift.added + kept
+  match shift {
+    :blend(blend) => @blended(level, blend)
+    :step(levels) => @stopped(levels + level)
+  }
 }
 
-// Points stop at the end of the range.
-fn moved(level: Level, shift: Shift, lean: Lean) -> Level {
+fn Axis.blended(self, level: Level, blend: Blend) -> Level {
   claim never panics
+  claim min(level, blend.toward) <= result <= max(level, blend.toward)
 
-  Level(shifted(level, shift, lean).clamp(0, shift.limit))
+  // This part is the same for every player, so it's kept apart for a loop to work out once.
+  pull = blend.toward * (100 - blend.kept) + if @lean == :generous { 99 } else { 0 }
+  (level * blend.kept + pull) / 100
 }
 
 // The lowest level that meets all that these conditions ask of this aim. It may be above the top.
@@ -306,5 +318,6 @@ fn Axis.threshold(self, condition: Condition) -> Int {
   }
 
   is_strict = condition.comparison is :above | :below
-  (@points(condition.bound) * top + Int(is_strict)).ceil_div(@extent())
+  if not @is_rounded { return @points(condition.bound) + Int(is_strict) }
+  (@points(condition.bound) * top + Int(is_strict)).ceil_div(@range())
 }

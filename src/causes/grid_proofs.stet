@@ -5,7 +5,7 @@ part of grid
 
 // Whether a level meets a condition. One that asks for another aim is ignored.
 spec fn passes(axis: Axis, level: Level, condition: Condition) -> Bool {
-  lead = level * axis.extent() - axis.points(condition.bound) * top
+  lead = level * axis.range() - axis.points(condition.bound) * axis.best_level
   if asks_for(condition, axis.aim) {
     if condition.comparison is :above | :below { lead > 0 } else { lead >= 0 }
   }
@@ -17,14 +17,11 @@ spec fn is_admitted(conditions: [Condition], x: Axis, y: Axis, player: Player) -
 
 spec fn level_after(axis: Axis, choices: [Choice]) -> Level {
   last = choices.last() else return axis.start()
-  moved(level_after(axis, choices[..choices.size - 1]), axis.shift(last), axis.lean)
+  axis.moved(level_after(axis, choices[..choices.size - 1]), axis.shift(last))
 }
 
 spec fn after(x: Axis, y: Axis, choice: Choice, before: Player) -> Player {
-  Player {
-    x: moved(before.x, x.shift(choice), x.lean),
-    y: moved(before.y, y.shift(choice), y.lean),
-  }
+  Player { x: x.moved(before.x, x.shift(choice)), y: y.moved(before.y, y.shift(choice)) }
 }
 
 spec fn player_after(x: Axis, y: Axis, choices: [Choice]) -> Player {
@@ -194,9 +191,9 @@ proof fn nobody_is_invented(
   }
 }
 
-proof fn a_lead_is_kept(low: Level, high: Level, shift: Shift, lean: Lean) {
+proof fn a_lead_is_kept(axis: Axis, low: Level, high: Level, shift: Shift) {
   require low <= high
-  claim moved(low, shift, lean) <= moved(high, shift, lean)
+  claim axis.moved(low, shift) <= axis.moved(high, shift)
 }
 
 proof fn nobody_is_lost(
@@ -220,8 +217,8 @@ proof fn nobody_is_lost(
         is_matched(players, player_after(x, y, choices))
       }
     } by {
-      a_lead_is_kept(before.x, rival.x, x.shift(choice), x.lean)
-      a_lead_is_kept(before.y, rival.y, y.shift(choice), y.lean)
+      a_lead_is_kept(x, before.x, rival.x, x.shift(choice))
+      a_lead_is_kept(y, before.y, rival.y, y.shift(choice))
       prove arrives(story, x, y, earlier, after(x, y, choice, rival))
     }
   }
@@ -335,17 +332,18 @@ proof fn error_is_bounded(error: Int, slip: Int, kept: Int, unit: Int, margin: I
 }
 
 proof fn percent_stays_close(
+  axis: Axis,
   level: Level,
   exact: Fraction,
   gain: Percent,
-  lean: Lean,
   margin: Int,
 ) {
-  require is_close(level, exact, lean, margin)
+  require axis.is_rounded, is_close(level, exact, axis.lean, margin)
 
   spec kept = 100 - gain.abs()
-  spec next = moved(level, Shift { kept, added: top / 100 * max(gain, 0) }, lean)
-  claim is_close(next, exactly_moved(exact, gain), lean, margin + 1)
+  spec next =
+    axis.moved(level, :blend(Blend { kept: Share(kept), toward: if gain > 0 { top } else { 0 } }))
+  claim is_close(next, exactly_moved(exact, gain), axis.lean, margin + 1)
 
   spec error = level * exact.denominator - exact.numerator
   spec slip = next * 100 - level * kept - top * max(gain, 0)
@@ -355,7 +353,7 @@ proof fn percent_stays_close(
   prove next * exact_next.denominator - exact_next.numerator
     == error * kept + slip * exact.denominator
 
-  if lean == :generous {
+  if axis.lean == :generous {
     error_is_bounded(error, slip, kept, exact.denominator, margin)
   } else {
     error_is_bounded(-error, -slip, kept, exact.denominator, margin)
@@ -375,23 +373,23 @@ spec fn exactly_raised(exact: Fraction, amount: Int) -> Fraction {
 
 // Stopping at the end of the range can only shrink the error.
 proof fn raise_stays_close(
+  axis: Axis,
   level: Level,
   exact: Fraction,
   added: Levels,
   amount: Int,
-  lean: Lean,
   margin: Int,
 ) {
-  require is_close(level, exact, lean, margin)
+  require axis.is_rounded, is_close(level, exact, axis.lean, margin)
 
   spec slip = added * exact.denominator - amount
 
-  require 0 <= (if lean == :generous { slip } else { -slip }) < exact.denominator
+  require 0 <= (if axis.lean == :generous { slip } else { -slip }) < exact.denominator
 
   claim is_close(
-    moved(level, Shift { kept: 100, added }, lean),
+    axis.moved(level, :step(added)),
     exactly_raised(exact, amount),
-    lean,
+    axis.lean,
     margin + 1,
   )
 }
@@ -406,9 +404,9 @@ proof fn points_slip_by_a_level(axis: Axis, gain: Int, unit: Int) {
 proof fn set_value_is_close(axis: Axis, level: Level, chosen: Value, margin: Int) {
   require axis.is_rounded, axis.stat.min <= chosen <= axis.stat.max, margin >= 1
 
-  spec added = axis.levels(axis.points(chosen))
+  spec toward = axis.level_of(chosen)
   claim is_close(
-    moved(level, Shift { kept: 0, added }, axis.lean),
+    axis.moved(level, :blend(Blend { kept: 0, toward })),
     exact_level(axis, whole(chosen)),
     axis.lean,
     margin,
@@ -422,7 +420,7 @@ proof fn move_stays_close(axis: Axis, level: Level, value: Fraction, choice: Cho
   spec next = exactly_after(value, axis.stat, choice.changes[axis.aim.stat])
   claim next.denominator > 0
   claim is_close(
-    moved(level, axis.shift(choice), axis.lean),
+    axis.moved(level, axis.shift(choice)),
     exact_level(axis, next),
     axis.lean,
     margin + 1,
@@ -430,14 +428,14 @@ proof fn move_stays_close(axis: Axis, level: Level, value: Fraction, choice: Cho
 
   spec exact = exact_level(axis, value)
   match choice.changes[axis.aim.stat] {
-    :keep => { prove moved(level, axis.shift(choice), axis.lean) == level }
+    :keep => { prove axis.moved(level, axis.shift(choice)) == level }
     :percent(percent) => {
       a_percent_moves_the_level(axis, value, percent)
       percent_stays_close(
+        axis,
         level,
         exact,
         if axis.aim.is_high { percent } else { -percent },
-        axis.lean,
         margin,
       )
     }
@@ -445,11 +443,11 @@ proof fn move_stays_close(axis: Axis, level: Level, value: Fraction, choice: Cho
       spec gain = if axis.aim.is_high { Int(points) } else { -Int(points) }
       points_slip_by_a_level(axis, gain, value.denominator)
       raise_stays_close(
+        axis,
         level,
         exact,
         axis.levels(gain),
         gain * top * value.denominator,
-        axis.lean,
         margin,
       )
     }
