@@ -4,15 +4,16 @@
 // - sample.stet plays any story that way, with some of its players, and usually tells the cause. It
 //   keeps their values as the bounds in spans.stet.
 // - grid.stet tells the causes that the sample leaves, in a small story whose goals ask for at most
-//   two traits. aims.stet finds those goals.
+//   two traits. aims.stet finds those goals, and axes.stet turns values into levels for them.
 import ./aims { Aim, goal_asks_only_for, is_pair }
+import ./axes
 import ./exact { Cause, hangs_on_a_thousandth, is_true_cause }
 import ./grid
 import ../story { Goal, Story }
 import ./sample
 
 // A larger story isn't played on the grid, which would cost it time and memory.
-const max_grid_scenes = grid.max_scenes
+const max_grid_scenes = axes.max_scenes
 const max_grid_choices = 400
 
 // Whether a goal has to be told its cause, unless that hangs on a thousandth of a rounded trait.

@@ -1,56 +1,83 @@
-// Plays a story for two traits alone, with each one's range cut into 100,000 levels.
+// Tells causes by playing a story for two traits alone, each on an axis of up to 100,000 levels.
 //
 // If a story only asks each trait to be high, or only to be low, a player who's no better than
 // another on either trait can be forgotten. That leaves at most one player for each level. Levels
 // have to be rounded too, so the story is played twice: always in the player's favour, and always
-// against. A trait that no percentage changes is always whole, so it gets one level for each point,
-// and is exact in both plays.
+// against. A trait that no percentage changes is exact in both plays.
 import ./aims { Aim, ask_for_either, asks_for, goal_asks_only_for }
-import ./exact {
-  Cause, Fraction, Playthrough, ends_as_asked, exactly_after, exactly_changed,
-  hangs_on_a_thousandth, is_ever_rounded, is_met_eased, is_reachable_eased, is_reachable_unrounded,
-  is_true_cause, leads_to, leads_to_eased, meets, meets_all, meets_all_eased, meets_eased,
-  value_after, whole,
+import ./axes {
+  Axis, Level, a_lead_is_kept, answer_is_close, is_axis_of, is_between, is_way_to, level_after,
+  max_scenes, passes, top,
 }
-import ../stats { Percent, Points, Stat, Value }
+import ./exact {
+  Cause, Playthrough, ends_as_asked, hangs_on_a_thousandth, is_met_eased, is_reachable_eased,
+  is_reachable_unrounded, is_true_cause, leads_to, leads_to_eased, meets, meets_all,
+  meets_all_eased, value_after,
+}
 import ../story { Choice, ChoiceId, Condition, Goal, Scene, Story }
 
-part grid_proofs
+part grid_best_proofs, grid_error_proofs
 
-// Rounding adds less than one level of error at the start and in each choice. So in a story of up
-// to 100 scenes, the error stays under 100 levels, which is a thousandth of the range.
-pub const max_scenes = 100
-const top = 100_000
-
-// How far a trait is from the worse end of its range.
-type Level = u32 where 0 <= it <= top
 type Height = i32 where -1 <= it <= top  // A level, or -1 for nobody.
-
-type Lean = generous | harsh
-
-// How one trait is turned into levels. If it's ever rounded, its range is cut into `top` of them.
-// Otherwise it's always whole, and a level is a point. Even the widest range has fewer than `top`.
-data Axis {
-  aim: Aim,
-  stat: Stat,
-  lean: Lean,
-  is_rounded: Bool,
-  best_level: Level,  // The better end of the range.
-} where best_level == if is_rounded { top } else { Int(stat.max) - stat.min }
 
 data Player { x: Level, y: Level }
 
-// What a choice does to a level. Each kind keeps it in range in a way of its own.
-type Shift =
-  | blend(Blend)  // The result lies between two levels, so it can't leave the range.
-  | step(Levels)  // This stops at either end of the range.
+// Whether a player's levels meet all the conditions.
+spec fn is_admitted(conditions: [Condition], x: Axis, y: Axis, player: Player) -> Bool {
+  player.x >= x.needed(conditions) and player.y >= y.needed(conditions)
+}
 
-// A weighted mean of the old level, which counts for `kept` percent, and another. A percentage
-// blends in an end of the range, and a set value keeps nothing of the old level.
-data Blend { kept: Share, toward: Level }
+spec fn after(x: Axis, y: Axis, choice: Choice, before: Player) -> Player {
+  Player { x: x.moved(before.x, x.shift(choice)), y: y.moved(before.y, y.shift(choice)) }
+}
 
-type Share = u32 where 0 <= it <= 100
-type Levels = Int where -65_535 * top <= it <= 65_535 * top
+spec fn can_take(x: Axis, y: Axis, target: Scene, choice: Choice, before: Player) -> Bool {
+  is_admitted(choice.conditions, x, y, before)
+    and is_admitted(target.conditions, x, y, after(x, y, choice, before))
+}
+
+spec fn player_after(x: Axis, y: Axis, choices: [Choice]) -> Player {
+  Player { x: level_after(x, choices), y: level_after(y, choices) }
+}
+
+// Whether these choices lead from the start to a scene, when the story is played with levels.
+spec fn leads_on_grid(story: Story, x: Axis, y: Axis, choices: [Choice], at: Int) -> Bool {
+  scene = story.scenes.get(at) else return false
+  if not is_admitted(scene.conditions, x, y, player_after(x, y, choices)) { return false }
+  last = choices.last() else return at == story.start
+  before = choices[..choices.size - 1]
+  scene.entrances.has(last)
+    and is_admitted(last.conditions, x, y, player_after(x, y, before))
+    and leads_on_grid(story, x, y, before, last.from)
+}
+
+spec fn is_reachable_on_grid(story: Story, x: Axis, y: Axis, goal: Goal) -> Bool {
+  any play: Playthrough {
+    leads_on_grid(story, x, y, play.choices, goal.destination())
+      and ends_as_asked(story, play.choices, goal)
+  }
+}
+
+// Whether one of these is at least as good as the player on both traits.
+spec fn is_matched(players: [Player], player: Player) -> Bool {
+  any rival in players { rival.x >= player.x and rival.y >= player.y }
+}
+
+spec fn is_someone(story: Story, x: Axis, y: Axis, at: Int, player: Player) -> Bool {
+  any play: Playthrough {
+    leads_on_grid(story, x, y, play.choices, at) and player == player_after(x, y, play.choices)
+  }
+}
+
+// Whether these players all get to the scene, and one of them matches anyone who does.
+spec fn are_the_best(story: Story, x: Axis, y: Axis, at: Int, players: [Player]) -> Bool {
+  opaque
+  (every player in players { is_someone(story, x, y, at, player) }) and every play: Playthrough {
+    if leads_on_grid(story, x, y, play.choices, at) {
+      is_matched(players, player_after(x, y, play.choices))
+    }
+  }
+}
 
 // Returns the cause for each goal. They have to ask for nothing but these aims.
 pub fn causes(story: Story, goals: [Goal], first: Aim, second: Aim) -> List<Cause> {
@@ -63,8 +90,10 @@ pub fn causes(story: Story, goals: [Goal], first: Aim, second: Aim) -> List<Caus
       and (cause != :undecided or hangs_on_a_thousandth(story, goals[n]))
   }
 
-  maybe = goals_reached(story, goals, axis(story, first, :generous), axis(story, second, :generous))
-  surely = goals_reached(story, goals, axis(story, first, :harsh), axis(story, second, :harsh))
+  (x_generous, y_generous) = (Axis.of(story, first, :generous), Axis.of(story, second, :generous))
+  (x_harsh, y_harsh) = (Axis.of(story, first, :harsh), Axis.of(story, second, :harsh))
+  maybe = goals_reached(story, goals, x_generous, y_generous)
+  surely = goals_reached(story, goals, x_harsh, y_harsh)
 
   // Each of these implies the next: tightened, harsh, exact, generous and eased.
   prove every n, goal in goals {
@@ -73,25 +102,13 @@ pub fn causes(story: Story, goals: [Goal], first: Aim, second: Aim) -> List<Caus
       and (not is_reachable_eased(story, goal, -1) or surely[n])
       and (not surely[n] or is_reachable_unrounded(story, goal))
   } by {
-    reach_is_close(story, axis(story, first, :generous), axis(story, second, :generous), goal)
-    reach_is_close(story, axis(story, first, :harsh), axis(story, second, :harsh), goal)
+    reach_is_close(story, x_generous, y_generous, goal)
+    reach_is_close(story, x_harsh, y_harsh, goal)
   }
 
   List.filled_by(goals.size, n => {
     if surely[n] { :rounding } else if maybe[n] { :undecided } else { :not_rounding }
   })
-}
-
-fn axis(story: Story, aim: Aim, lean: Lean) -> Axis {
-  claim result.is_rounded == is_ever_rounded(story, aim.stat)
-
-  is_rounded = story.scenes.any(scene => {
-    scene.entrances.any(choice => choice.changes[aim.stat] is :percent(_))
-  })
-
-  stat = story.stats[aim.stat]
-  best_level: Level = if is_rounded { top } else { Level(Int(stat.max) - stat.min) }
-  Axis { aim, stat, lean, is_rounded, best_level }
 }
 
 fn goals_reached(story: Story, goals: [Goal], x: Axis, y: Axis) -> List<Bool> {
@@ -138,6 +155,61 @@ fn can_anyone_take(x: Axis, y: Axis, target: Scene, choice: Choice, players: [Pl
       and x.moved(player.x, x_shift) >= x_after
       and y.moved(player.y, y_shift) >= y_after
   })
+}
+
+// Whether a player comes to the scene after `earlier`, from the start or from one of their best.
+spec fn arrives(story: Story, x: Axis, y: Axis, earlier: [List<Player>], player: Player) -> Bool {
+  scene = story.scenes.get(earlier.size) else return false
+  if earlier.size == story.start and player.x == x.start() and player.y == y.start() { return true }
+  any choice in scene.entrances {
+    earlier.get(choice.from) is some(source) and any before in source {
+      is_admitted(choice.conditions, x, y, before) and player == after(x, y, choice, before)
+    }
+  }
+}
+
+spec fn has_only_arrivals(
+  story: Story,
+  x: Axis,
+  y: Axis,
+  earlier: [List<Player>],
+  highest: [Height],
+) -> Bool {
+  every player: Player {
+    if highest.get(player.x) is some(height) and height == player.y {
+      arrives(story, x, y, earlier, player)
+    }
+  }
+}
+
+spec fn has_arrivals(
+  x: Axis,
+  y: Axis,
+  choice: Choice,
+  source: [Player],
+  highest: [Height],
+) -> Bool {
+  every before in source {
+    player = after(x, y, choice, before)
+    if is_admitted(choice.conditions, x, y, before) {
+      highest.get(player.x) is some(height) and height >= player.y
+    }
+  }
+}
+
+// Whether a choice takes one of the source's players to these levels.
+spec fn is_brought(
+  x: Axis,
+  y: Axis,
+  choice: Choice,
+  source: [Player],
+  level: Int,
+  height: Int,
+) -> Bool {
+  any before in source {
+    player = after(x, y, choice, before)
+    is_admitted(choice.conditions, x, y, before) and player.x == level and player.y == height
+  }
 }
 
 // Works out the next scene's best players from those of the scenes before it.
@@ -231,93 +303,4 @@ fn unbeaten(highest: [Height], least_x: Size, least_y: Size) -> List<Player> {
   }
 
   best
-}
-
-fn Axis.range(self) -> Int { Int(@stat.max) - @stat.min }
-
-// How many points a value is from the worse end of the range.
-fn Axis.points(self, value: Value) -> Int {
-  if @aim.is_high { Int(value) - @stat.min } else { Int(@stat.max) - value }
-}
-
-// How many levels there are in some points.
-fn Axis.levels(self, points: Int) -> Levels {
-  require -65_535 <= points <= 65_535
-
-  if not @is_rounded { return points }
-  scaled = points * top
-  if @lean == :generous { scaled.ceil_div(@range()) } else { scaled.floor_div(@range()) }
-}
-
-// Stops a level at either end of the range.
-fn Axis.stopped(self, level: Int) -> Level { Level(level.clamp(0, @best_level)) }
-
-// A story only has values that are in range, but the claims need a level for any value.
-fn Axis.level_of(self, value: Value) -> Level { @stopped(@levels(@points(value))) }
-
-fn Axis.start(self) -> Level {
-  claim never panics
-
-  Level(@levels(@points(@stat.start)))
-}
-
-fn Axis.shift(self, choice: Choice) -> Shift {
-  claim never panics
-
-  sign = if @aim.is_high { 1 } else { -1 }
-  match choice.changes[@aim.stat] {
-    :keep => :blend(Blend { kept: 100, toward: 0 })
-    :percent(percent) => :blend(Blend {
-      kept: Share(100 - percent.abs()),
-      toward: if sign * percent > 0 { top } else { 0 },
-    })
-    :points(points) => :step(@levels(sign * Int(points)))
-    :set(value) => :blend(Blend { kept: 0, toward: @level_of(value) })
-  }
-}
-
-fn Axis.moved(self, level: Level, shift: Shift) -> Level {
-  claim never panics
-
-  match shift {
-    :blend(blend) => @blended(level, blend)
-    :step(levels) => @stopped(levels + level)
-  }
-}
-
-fn Axis.blended(self, level: Level, blend: Blend) -> Level {
-  claim never panics
-  claim min(level, blend.toward) <= result <= max(level, blend.toward)
-
-  // This part is the same for every player, so it's kept apart for a loop to work out once.
-  pull = blend.toward * (100 - blend.kept) + if @lean == :generous { 99 } else { 0 }
-  (level * blend.kept + pull) / 100
-}
-
-// The lowest level that meets all that these conditions ask of this aim. It may be above the top.
-fn Axis.needed(self, conditions: [Condition]) -> Size {
-  claim never panics
-  claim every level: Level {
-    (level >= result) == every condition in conditions { passes(self, level, condition) }
-  }
-
-  var needed: Size = 0
-  for condition in conditions {
-    if @aim.is_asked_by(condition) { needed = max(needed, @threshold(condition)) }
-  }
-
-  needed
-}
-
-// The lowest level that meets a condition, which asks for this aim.
-fn Axis.threshold(self, condition: Condition) -> Int {
-  claim never panics
-  claim result <= 65_536 * top
-  claim every level: Level {
-    if asks_for(condition, @aim) { (level >= result) == passes(self, level, condition) }
-  }
-
-  is_strict = condition.comparison is :above | :below
-  if not @is_rounded { return @points(condition.bound) + Int(is_strict) }
-  (@points(condition.bound) * top + Int(is_strict)).ceil_div(@range())
 }
