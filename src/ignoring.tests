@@ -1,5 +1,5 @@
+import ./fixtures { read_lines }
 import ./model { Plan }
-import ./reading
 
 const inn = """
   trait żal 0..100 starts 30
@@ -13,7 +13,7 @@ const inn = """
     choice Stay -> home if gold >= 5: trust +20%, luck -1
   """
 
-fn ignore(file: Str, names: [Text]) -> Abridged { leave_out(reading.read_story(file), names) }
+fn ignore(file: Str, names: [Text]) -> Abridged { leave_out(read_lines(file), names) }
 
 test "the ignored traits are named once each, in the story's order and spelling" {
   abridged = ignore(inn, ["luck", "z\u{307}al", "luck", "żal"])
@@ -38,7 +38,7 @@ test "that goes for an `if`, for the start, and for a scene that nobody gets to"
     ("ending a requires x = 0", 2),
     ("ending a; ending b requires x >= 0", 3),
   )
-  expect ignore("trait x 0..9 starts 0; {lines}".replace(";", "\n"), ["x"]) fails Refusal {
+  expect ignore("trait x 0..9 starts 0; {lines}", ["x"]) fails Refusal {
     name: "x",
     reason: "line {line} tests it, so it decides where players can go",
   }
@@ -74,7 +74,7 @@ fn with_extras(plan: Plan, is_used: Bool) -> Text {
 
 test "what's left is the story that a writer would get by cutting them out" (plan: Plan) {
   left = ignore(with_extras(plan, is_used: true), ["i1", "i2", "i0"]).story
-  by_hand = reading.read_story(with_extras(plan, is_used: false))
+  by_hand = read_lines(with_extras(plan, is_used: false))
   expect left.stats == by_hand.stats and left.scenes == by_hand.scenes
   expect left.rounding == by_hand.rounding and left.start == by_hand.start
 }

@@ -216,8 +216,9 @@ pub fn Plan.states_in(self, scene: Int) -> Set<(Int, Int)> {
 }
 
 // The first scene that has more states than the limit, or `scene_count` if they all fit.
-pub fn Plan.first_crowded(self, limit: Int) -> Int {
-  List.filled_by(scene_count, scene => @states_in(scene).size).find_where(size => size > limit)
+pub fn Plan.first_crowded(self, limit: Int?) -> Int {
+  most = limit else return scene_count
+  List.filled_by(scene_count, scene => @states_in(scene).size).find_where(size => size > most)
     else scene_count
 }
 

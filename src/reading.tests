@@ -1,8 +1,6 @@
+import ./fixtures { read_lines }
 import ./model { Plan }
 import ./stats { Percent, Value }
-
-// Reads a story whose lines are separated by semicolons.
-fn read_lines(lines: Str) -> Story { read_story(lines.replace(";", "\n")) }
 
 fn mistake_in(lines: Str) -> Text {
   _ = read_lines(lines) catch e { return "{e.line}: {e.message}" }

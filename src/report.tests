@@ -1,11 +1,9 @@
+import ./fixtures { SmallLimit, example, no_limit, read_lines }
 import ./model { Fork, Gate, Move, Need, Plan, Player, Sign }
-import ./reading
 import ./sagas { Answer, Saga }
 
-type SmallLimit = Int where 1 <= it <= 6
-
-fn report_on(file: Str, limit: Int = 1000) -> Report {
-  report(Search.run(reading.read_story(file), limit), ignored: [])
+fn report_on(file: Str, limit: Int? = none) -> Report {
+  report(Search.run(read_lines(file), limit else no_limit), ignored: [])
 }
 
 // The lines below a heading, without their indentation.
@@ -33,7 +31,7 @@ fn line_of(file: Str, move: Move) -> Int {
 }
 
 test "a printed route replays to the printed values" (plan: Plan, limit: SmallLimit?) {
-  found = report_on(plan.file(), limit else 1000)
+  found = report_on(plan.file(), limit)
   printed = found.section("Routes to endings")
   unreached = found.section("Dead scenes") + found.section("Undecided scenes")
   expect printed.is_empty() == unreached.has(title_of(plan, 5))
@@ -71,14 +69,14 @@ test "each reachable ending has a route, in the file's order" {
 }
 
 // Players get to `hall` with x at 96 or 50, and y at 0.
-fn report_on_hall(choice: Str, limit: Int = 1000) -> Report {
+fn report_on_hall(choice: Str, limit: Int? = none) -> Report {
   lines = """
     trait x 0..100 starts 0; trait y 0..100 starts 0
     scene a; choice High -> hall: x +96%; choice Half -> hall: x +50%
     scene hall; choice On -> close; choice On -> open; {choice}
     ending open; ending close requires x > 90
     """
-  report_on(lines.replace(";", "\n"), limit)
+  report_on(lines, limit)
 }
 
 test "a change that does nothing for every player is a problem" {
@@ -146,7 +144,8 @@ test "a trait at the end of its range has lost nothing to rounding" {
 }
 
 test "points and set values are never listed as doing nothing, or put in doubt" {
-  found = report_on_hall("choice Pay -> open: {each("y -10", "y = 0", "x = 96")}", each(1, 1000))
+  found =
+    report_on_hall("choice Pay -> open: {each("y -10", "y = 0", "x = 96")}", each(1, no_limit))
   expect not found.text.contains("no effect") and not found.text.contains("couldn't be checked")
   expect found.outcome == :clean
 }
@@ -334,23 +333,6 @@ test "rounding is blamed for a scene that exact values would reach, and for thos
   ]
 }
 
-test "rounding is neither blamed nor cleared when twelve places can't tell" {
-  var file = "trait x 0..100 starts 50\n"
-  for n in 0..8 { file.add("scene s{n}\nchoice Up -> s{n + 1}: x +99%\n") }
-  expect report_on("{file}ending s8 requires x < 100").section("Dead scenes") == [
-    "s8 (line 18)",
-    "It requires x < 100. The closest a player comes is x 100.",
-    "Whether rounding is the cause couldn't be decided.",
-  ]
-}
-
-const examples = embed "../examples/"
-
-fn example(name: Str) -> Text {
-  (_, bytes) = examples.first_where(file => file.0 == name) else panic("there's such an example")
-  bytes.utf8_lossy()
-}
-
 test "a story with prices, a pass and an `if` on each way out is sound" {
   expect report_on(example("market.story"))
     == Report { text: example("market.report"), outcome: :clean }
@@ -371,14 +353,14 @@ test "the limit leaves one change undecided and another unchecked" {
     == Report { text: example("hug.report"), outcome: :undecided }
 }
 
-test "a scene is dead, and players are stuck before it, even if its cause can't be told" {
+test "rounding is neither blamed nor cleared when twelve places can't tell" {
   expect report_on(example("brink.story"))
     == Report { text: example("brink.report"), outcome: :has_problems }
 }
 
 test "a dead choice is told what it needs, and its cause" {
   name = each("toll", "vault", "inn", "court")
-  expect report_on(example("{name}.story"), limit: 1_000_000)
+  expect report_on(example("{name}.story"))
     == Report { text: example("{name}.report"), outcome: :has_problems }
 }
 
@@ -401,7 +383,7 @@ test "a choice is dead even if the limit leaves its target undecided" {
       scene a; choice Low -> b: x +1; choice High -> b: x +2; choice Skip -> c
       scene b; choice On -> c
       ending c requires x = 2
-      """.replace(";", "\n"),
+      """,
     limit: 1,
   )
   expect found.section("Undecided scenes") == ["c (line 8)"]
@@ -414,7 +396,7 @@ test "a choice is dead even if the limit leaves its target undecided" {
 
 test "an ending that needs two traded traits is told why it's dead" {
   name = each("crown", "crown-lost", "voyage", "seesaw")
-  expect report_on(example("{name}.story"), limit: 1_000_000)
+  expect report_on(example("{name}.story"))
     == Report { text: example("{name}.report"), outcome: :has_problems }
 }
 
@@ -433,7 +415,7 @@ table words_for(answer: Answer) -> Str {
 test "so is one in a drawn story, unless that hangs on a thousandth of a range" (seed: u64) {
   saga = Saga.draw(seed, max_scenes: 14, ranges: [(0, 100)])
   fair = saga.fair_answers()
-  found = report_on(saga.file(), limit: 1_000_000)
+  found = report_on(saga.file())
   for entry in found.entries("Dead choices") {
     answers = fair.get(entry[0].cut(' ').0.trim_chars(ascii_set("\""))) else continue
     expect answers.any(answer => entry[2] == words_for(answer).replace("get here", "take it"))
@@ -479,11 +461,11 @@ fn title_of(plan: Plan, scene: Int) -> Text {
 }
 
 test "explains the same dead scenes as trying every way to play" (plan: Plan, limit: SmallLimit?) {
-  first_crowded = plan.first_crowded(limit else 1000)
+  first_crowded = plan.first_crowded(limit)
   could_be_reached = plan.reached_without_rounding()
   dead =
     model.file_order.filter(scene => scene < first_crowded and plan.states_in(scene).is_empty())
-  printed = report_on(plan.file(), limit else 1000).section("Dead scenes")
+  printed = report_on(plan.file(), limit).section("Dead scenes")
   expect printed.size == 3 * dead.size
   for n, scene in dead {
     expect printed[3 * n] == title_of(plan, scene)
@@ -498,9 +480,9 @@ test "explains the same dead scenes as trying every way to play" (plan: Plan, li
 }
 
 test "explains the same dead choices as trying every way to play" (plan: Plan, limit: SmallLimit?) {
-  found = report_on(plan.file(), limit else 1000)
+  found = report_on(plan.file(), limit)
   (listed, doubted) = (found.entries("Dead choices"), found.section("Undecided choices"))
-  first_crowded = plan.first_crowded(limit else 1000)
+  first_crowded = plan.first_crowded(limit)
   (players, could_be_taken) = (plan.players(), plan.taken_without_rounding())
   var dead = List<Text>(), in_doubt = List<Text>()
   for move in plan.moves().sorted_by(move => line_of(plan.file(), move)) {
@@ -552,17 +534,17 @@ test "behind the limit, a stuck player gets a route even if all who were found a
     scene a; choice Low -> b: x +1; choice High -> b: x +2
     scene b; choice On -> c if x > 5
     ending c
-    """.replace(";", "\n")
+    """
   expect report_on(file).section(gets_stuck) == ["b (line 5)", "Every player is stuck here."]
   expect report_on(file, limit: 1).section(gets_stuck)
     == ["b (line 5)", "start in a: x 0", "\"Low\" (line 3) -> b: x 1"]
 }
 
 test "finds the same stuck players as trying every way to play" (plan: Plan, limit: SmallLimit?) {
-  found = report_on(plan.file(), limit else 1000)
+  found = report_on(plan.file(), limit)
   (listed, doubted) = (found.entries(gets_stuck), found.section(may_get_stuck))
   players = plan.players()
-  first_crowded = plan.first_crowded(limit else 1000)
+  first_crowded = plan.first_crowded(limit)
   var titles = List<Text>(), in_doubt = List<Text>()
   for scene in model.file_order {
     title = title_of(plan, scene)
@@ -589,7 +571,7 @@ test "finds the same stuck players as trying every way to play" (plan: Plan, lim
 }
 
 test "the counts and the outcome agree with what's listed" (plan: Plan, limit: SmallLimit?) {
-  found = report_on(plan.file(), limit else 1000)
+  found = report_on(plan.file(), limit)
   dead = found.section("Dead scenes").size / 3
   undecided = found.section("Undecided scenes")
   reached = model.scene_count - dead - undecided.size
@@ -597,7 +579,7 @@ test "the counts and the outcome agree with what's listed" (plan: Plan, limit: S
     "6 scenes: {reached} reachable, {dead} unreachable, {undecided.size} undecided.\n"
   )
 
-  first_crowded = plan.first_crowded(limit else 1000)
+  first_crowded = plan.first_crowded(limit)
   expect found.text.contains("state limit") == (first_crowded < model.scene_count)
   if first_crowded == model.scene_count {
     states = model.file_order.sum(scene => plan.states_in(scene).size)
@@ -651,7 +633,7 @@ test "the summary names the first crowded scene in the file, and counts the othe
     ending c
     scene b; choice 1 -> c: x +10%; choice 2 -> c: x +20%
     """
-  found = report_on(lines.replace(";", "\n"), limit: 1)
+  found = report_on(lines, limit: 1)
   expect found.text.contains("The state limit of 1 was hit in c (line 5) and 1 other scene.\n")
   expect found.section("Routes to endings").first() == "c (line 5)"
 }

@@ -1,10 +1,8 @@
+import ./fixtures { SmallLimit, no_limit, read_lines }
 import ./model { Plan }
-import ./reading
 
-type SmallLimit = Int where 1 <= it <= 6
-
-fn search_lines(lines: Str, limit: Limit = 1000) -> Search {
-  Search.run(reading.read_story(lines.replace(";", "\n")), limit)
+fn search_lines(lines: Str, limit: Limit = no_limit) -> Search {
+  Search.run(read_lines(lines), limit)
 }
 
 fn Search.verdict_of(self, name: Str) -> Verdict {

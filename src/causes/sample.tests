@@ -1,3 +1,4 @@
+import ../fixtures { example }
 import ../model { Plan }
 import ../reading
 
@@ -61,17 +62,16 @@ test "a threshold is decided even with a trillion routes" {
   expect last_cause("x = 50") == :undecided
 }
 
+// Eight times +99% leaves trust short of 100 by less than a trillionth.
 test "a value too close to its bound for twelve places is undecided" {
-  var file = "trait x 0..100 starts 50\n"
-  for n in 0..8 { file.add("scene s{n}\nchoice Up -> s{n + 1}: x +99%\n") }
-  expect causes(reading.read_story("{file}ending s8 requires x < 100"))[8].scene == :undecided
+  expect causes(reading.read_story(example("brink.story")))[8].scene == :undecided
 }
 
 test "so is one that's too close to an `if`, which is tested before the changes" {
-  var file = "trait x 0..100 starts 50\n"
-  for n in 0..8 { file.add("scene s{n}\nchoice Up -> s{n + 1}: x +99%\n") }
+  (file, _) = example("brink.story").cut_text("ending s8")
   (needed, expected) = each(("< 100", Cause.undecided), ("> 99", :rounding), ("= 0", :not_rounding))
-  story = reading.read_story("{file}scene s8\nchoice On -> s9 if x {needed}: x = 0\nending s9")
+  story =
+    reading.read_story("{file}scene s8\nchoice On -> s9 if trust {needed}: trust = 0\nending s9")
   expect causes(story)[9] == Causes { scene: expected, entrances: [expected] }
 }
 

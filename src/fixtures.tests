@@ -1,0 +1,19 @@
+// The stories and the state limits that several files of tests share.
+import ./reading
+import ./search { Limit }
+import ./story { Story }
+
+// Drawn stories often have more states than this in a scene.
+pub type SmallLimit = Int where 1 <= it <= 6
+
+pub const no_limit: Limit = 4_000_000_000
+
+// Reads a story in which a semicolon also ends a line.
+pub fn read_lines(lines: Str) -> Story { reading.read_story(lines.replace(";", "\n")) }
+
+const examples = embed "../examples/"
+
+pub fn example(name: Str) -> Text {
+  (_, bytes) = examples.first_where(file => file.0 == name) else panic("there's such an example")
+  bytes.utf8_lossy()
+}
