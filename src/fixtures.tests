@@ -11,6 +11,16 @@ pub const no_limit: Limit = 4_000_000_000
 // Reads a story in which a semicolon also ends a line.
 pub fn read_lines(lines: Str) -> Story { reading.read_story(lines.replace(";", "\n")) }
 
+// Players get to `hall` with x at 96 or 50, and y at 0. The choice is on line 9.
+pub fn hall_with(choice: Str) -> Text {
+  """
+    trait x 0..100 starts 0; trait y 0..100 starts 0
+    scene a; choice High -> hall: x +96%; choice Half -> hall: x +50%
+    scene hall; choice On -> close; choice On -> open; {choice}
+    ending open; ending close requires x > 90
+    """
+}
+
 const examples = embed "../examples/"
 
 pub fn example(name: Str) -> Text {

@@ -45,9 +45,8 @@ test "that goes for an `if`, for the start, and for a scene that nobody gets to"
 }
 
 test "a drawn story's trait is refused just when it's tested" (plan: Plan, is_x: Bool) {
-  needs = plan.gates.map(gate => gate.need) + plan.locks.map(lock => lock.need)
   (name, other) = if is_x { ("x", "y") } else { ("y", "x") }
-  if needs.any(need => need.is_on_x == is_x) {
+  if plan.tests(name) {
     expect ignore(plan.file(), [name]) fails Refusal { .. }
   } else {
     expect ignore(plan.file(), [name]).story.stats.map(stat => stat.name) == [other]

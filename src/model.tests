@@ -1,5 +1,5 @@
-// Small random stories, and a slow player that tries every way through them. It's written from
-// README.md, and uses none of the program's code.
+// Small random stories, and a slow player that tries every way through them and works out what
+// the report should say. It's written from README.md, and uses none of the program's code.
 
 type SceneNumber = Int where 0 <= it <= 4
 type Level = Int where 0 <= it <= 12
@@ -89,7 +89,7 @@ fn change_text(stat: Str, effect: Effect) -> List<Text> {
   }
 }
 
-pub fn needs_text(needs: [Need]) -> Text {
+fn needs_text(needs: [Need]) -> Text {
   needs
     .map(need => "{if need.is_on_x { "x" } else { "y" }} {need.sign.text} {need.bound}")
     .join(" and ")
@@ -162,7 +162,7 @@ fn Need.passes(self, x: Int, y: Int, one: Int = 1) -> Bool {
 }
 
 // How far the trait would have to move to pass, found by trying each distance in turn.
-pub fn Need.points_missing(self, x: Int, y: Int) -> Int {
+fn Need.points_missing(self, x: Int, y: Int) -> Int {
   var points = 0
   while not @passes(x + points, y + points) and not @passes(x - points, y - points) { points += 1 }
   points
@@ -211,8 +211,18 @@ pub fn Plan.players(self) -> List<Player> {
   players
 }
 
+pub fn Plan.players_in(self, scene: Int) -> List<Player> {
+  @players().filter(player => player.scene == scene)
+}
+
+// Whether any requirement or `if` names the trait x, or the trait y.
+pub fn Plan.tests(self, name: Str) -> Bool {
+  needs = @gates.map(gate => gate.need) + @locks.map(lock => lock.need)
+  needs.any(need => need.is_on_x == (name == "x"))
+}
+
 pub fn Plan.states_in(self, scene: Int) -> Set<(Int, Int)> {
-  Set.of(@players().filter(player => player.scene == scene).map(player => (player.x, player.y)))
+  Set.of(@players_in(scene).map(player => (player.x, player.y)))
 }
 
 // The first scene that has more states than the limit, or `scene_count` if they all fit.
@@ -253,4 +263,99 @@ pub fn Plan.reached_without_rounding(self) -> List<Bool> {
     scene_count,
     scene => scene == 0 or @moves().any(move => move.to == scene and taken.has(move.label)),
   )
+}
+
+fn Plan.line_of(self, move: Move) -> Int {
+  at = @file().lines().find_where(line => line.starts_with("choice {move.label} "))
+    else panic("the file has each choice")
+  at + 1
+}
+
+pub fn Plan.moves_in_file_order(self) -> List<Move> { @moves().sorted_by(move => @line_of(move)) }
+
+// How the report names a choice.
+pub fn Plan.quote(self, move: Move) -> Text { "\"{move.label}\" (line {@line_of(move)})" }
+
+// How the report names a scene.
+pub fn Plan.title_of(self, scene: Int) -> Text {
+  at = @file().lines().find_where(line => line.words().get(1) == "s{scene}")
+    else panic("the file has each scene")
+  "s{scene} (line {at + 1})"
+}
+
+// Follows a printed route, checks each of its steps, and returns the player at its end.
+pub fn Plan.replay(self, steps: [Text]) -> Player {
+  var player: Player = @first_player()
+  expect steps[0] == "start in s0: x {player.x}, y {player.y}"
+  for step in steps[1..] {
+    move = @moves().first_where(move => step.starts_with("\"{move.label}\""))
+      else panic("a step begins with its choice")
+    player = @play(player, move) else panic("a printed choice can be taken")
+    expect step == "{@quote(move)} -> s{player.scene}: x {player.x}, y {player.y}"
+  }
+
+  player
+}
+
+// What the slow player makes of one of a choice's changes, for some of the players in its scene.
+pub data Trial {
+  words: Text,       // The report's entry, up to its values.
+  stuck: List<Int>,  // The values, in order, at which it does nothing though there's distance left.
+  has_worked: Bool,
+}
+
+pub fn Plan.try_change(self, move: Move, name: Str, players: [Player]) -> Trial {
+  (effect, low, high) = if name == "x" { (move.x, 0, 12) } else { (move.y, -3, 20) }
+  percent = if effect is :percent(share) { share } else { 0 }
+  goal = if percent > 0 { high } else { low }
+  turns = players.map(player => (player, @attempt(player, move)))
+  pairs = turns.map(((was, now)) => if name == "x" { (was.x, now.x) } else { (was.y, now.y) })
+  stuck = pairs.filter(((was, now)) => percent != 0 and was == now and was != goal)
+  change = "{name} {if percent > 0 { "+" } else { "-" }}{percent.abs()}%"
+  Trial {
+    words: "{@quote(move)}: {change} does nothing at {name} ",
+    stuck: stuck.map(pair => pair.0).sorted(),
+    has_worked: pairs.any(((was, now)) => was != now),
+  }
+}
+
+// The players that a choice is judged on.
+pub fn Plan.judged_on(self, move: Move, present: [Player]) -> List<Player> {
+  able = present.filter(player => @play(player, move) is not none)
+  if able.is_empty() { present.filter(player => move.is_offered_to(player)) } else { able }
+}
+
+pub fn Trial.entry(self) -> Text? {
+  (lowest, highest) = (try @stuck.first(), try @stuck.last())
+  if lowest == highest { "{@words}{lowest}" } else { "{@words}{lowest} to {highest}" }
+}
+
+// Whether the values in an entry are ones at which the change really does nothing.
+pub fn Trial.confirms(self, entry: Str) -> Bool {
+  values = entry.trim_prefix(@words).split_text(" to ")
+  values.all(value => value.to_int() is some(number) and @stuck.has(number))
+}
+
+// Each way to name these needs and the player who's closest to them. Several may be closest.
+pub fn near_misses(start: Str, needs: [Need], players: [Player]) -> List<Text> {
+  misses =
+    players.map(player => (player, needs.sum(need => need.points_missing(player.x, player.y))))
+  fewest = misses.map(miss => miss.1).min() else return []
+  misses.filter(miss => miss.1 == fewest).map(((player, _)) => {
+    "{start} {needs_text(needs)}. The closest a player comes is x {player.x}, y {player.y}."
+  })
+}
+
+// Where a choice would put each player who meets its `if`.
+pub fn Plan.arrivals_by(self, move: Move) -> List<Player> {
+  @players().filter(player => move.is_offered_to(player)).map(player => @attempt(player, move))
+}
+
+// Each reason that the slow player would accept for a dead scene.
+pub fn Plan.reasons_for(self, scene: Int) -> List<Text> {
+  moves = @moves().filter(move => move.to == scene and not @states_in(move.from).is_empty())
+  if moves.is_empty() { return ["Only dead scenes lead here."] }
+  arrivals = moves.flat_map(move => @arrivals_by(move))
+  if arrivals.is_empty() { return ["Only dead choices lead here."] }
+  near_misses("It requires", @gates_of(scene), arrivals)
 }

@@ -1,5 +1,55 @@
+import ../printed { choice_cause, expect_example, report_on, scene_cause }
 import ../reading
 import ../sagas { Answer, Saga }
+
+test "rounding is blamed for a scene that exact values would reach, and for those behind it" {
+  found = report_on("""
+    rounding down
+    trait x 0..100 starts 91
+    scene a
+      choice On -> b: x +10%
+    scene b
+      choice On -> c: x +10%
+    scene c requires x >= 92
+      choice On -> d
+    ending d
+    """)
+  expect found.section("Dead scenes") == [
+    "c (line 7)",
+    "It requires x >= 92. The closest a player comes is x 91.",
+    scene_cause(:blamed),
+    "d (line 9)",
+    "Only dead scenes lead here.",
+    scene_cause(:blamed),
+  ]
+}
+
+test "rounding is neither blamed nor cleared when twelve places can't tell" {
+  expect_example("brink", :has_problems)
+}
+
+test "an ending that needs two traded traits is told why it's dead" {
+  expect_example(each("crown", "crown-lost", "voyage", "seesaw"), :has_problems)
+}
+
+test "an ending whose price a player meets exactly, or just misses, is told why it's dead" {
+  expect_example(each("price", "short"), :has_problems)
+}
+
+test "a drawn story's report tells each cause, unless that hangs on a thousandth" (seed: u64) {
+  saga = Saga.draw(seed, max_scenes: 14, ranges: [(0, 100)])
+  fair = saga.fair_answers()
+  found = report_on(saga.file())
+  for entry in found.entries("Dead choices") {
+    answers = fair.get(entry[0].cut(' ').0.trim_chars(ascii_set("\""))) else continue
+    expect answers.any(answer => entry[2] == choice_cause(answer))
+  }
+
+  for entry in found.entries("Dead scenes") {
+    answers = fair.get(entry[0].cut(' ').0) else continue
+    expect answers.any(answer => entry[2..] == [scene_cause(answer)])
+  }
+}
 
 table answer_for(cause: Cause) -> Answer {
   :rounding     => :blamed
