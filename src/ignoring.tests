@@ -21,7 +21,7 @@ test "the ignored traits are named once each, in the story's order and spelling"
   expect abridged.story.stats.map(stat => stat.name) == ["gold", "trust"]
 }
 
-test "a name has to be a trait's" {
+test "a name can only be ignored if it's a trait's" {
   name: Text = each("Luck", "zal", "luc", "luck ", "luck,żal", "yard", "")
   expect ignore(inn, ["luck", name]) fails Refusal { name, reason: "the story has no such trait" }
 }
@@ -32,7 +32,7 @@ test "a tested trait is refused, with the first line in the file that tests it" 
   expect ignore(inn, ["trust"]) fails Refusal { name: "trust", reason }
 }
 
-test "that goes for an `if`, for the start, and for a scene that nobody gets to" {
+test "a trait counts as tested in an `if`, at the start, or in a scene that nobody gets to" {
   (lines, line) = each(
     ("scene a; choice Go -> b if x = 1; ending b", 3),
     ("ending a requires x = 0", 2),
@@ -71,7 +71,7 @@ fn with_extras(plan: Plan, is_used: Bool) -> Text {
   file
 }
 
-test "what's left is the story that a writer would get by cutting them out" (plan: Plan) {
+test "ignoring traits leaves the story that a writer would get by cutting them out" (plan: Plan) {
   left = ignore(with_extras(plan, is_used: true), ["i1", "i2", "i0"]).story
   by_hand = read_lines(with_extras(plan, is_used: false))
   expect left.stats == by_hand.stats and left.scenes == by_hand.scenes

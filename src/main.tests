@@ -26,6 +26,8 @@ fn with_tool(scene: fn()) {
   scenarios.run(main, autostart: false, files: files, scene)
 }
 
+// The exit codes.
+
 test "a sound story exits with 0, from a file or standard input" with scenarios {
   with_tool(() => {
     expected = CommandResult {
@@ -75,7 +77,7 @@ test "a player who gets stuck exits with 1" with scenarios {
   })
 }
 
-test "the example gets its report" with scenarios {
+test "a story with every kind of line gets its report, and exits with 1" with scenarios {
   with_tool(() => {
     write_file("example", example)
     result = run_command("example")
@@ -136,6 +138,27 @@ test "a problem that the limit hides doesn't exit with 0" with scenarios {
   })
 }
 
+test "a story that can't be checked exits with 2" with scenarios {
+  with_tool(() => {
+    expect run_command("loop")
+      == CommandResult { exit_code: 2, stderr: "loop:2: this choice makes a loop: a -> a\n" }
+    expect run_command("none")
+      == CommandResult { exit_code: 2, stderr: "storystat: \"none\": no such file or folder\n" }
+    expect run_command("fork --max-states 0").exit_code == 2
+    expect run_command("").exit_code == 2
+  })
+}
+
+test "a report that can't be written exits with 2" with scenarios {
+  with_tool(() => {
+    process = start_command("fork")
+    process.close_output()
+    expect process.wait_for_exit(1m) == 2
+  })
+}
+
+// What the reader accepts and refuses.
+
 test "a file saved on Windows is read, with either spelling of a Polish letter" with scenarios {
   with_tool(() => {
     file = """
@@ -183,28 +206,6 @@ test "a loop that no player gets to is refused, with its line" with scenarios {
       exit_code: 2,
       stderr: "loop.story:7: this choice makes a loop: attic -> cellar -> attic\n",
     }
-  })
-}
-
-test "a carriage return is refused if a vertical tab parts it from the line's end" with scenarios {
-  with_tool(() => {
-    write_file("return.story", "scene gate\n  choice Go -> yard\r\u{b}\nending yard\n")
-    advice = "so save the file with LF or CR LF line ends\n"
-    expect run_command("return.story") == CommandResult {
-      exit_code: 2,
-      stderr: "return.story:2: this line has a carriage return in it, {advice}",
-    }
-  })
-}
-
-test "a story that can't be checked exits with 2" with scenarios {
-  with_tool(() => {
-    expect run_command("loop")
-      == CommandResult { exit_code: 2, stderr: "loop:2: this choice makes a loop: a -> a\n" }
-    expect run_command("none")
-      == CommandResult { exit_code: 2, stderr: "storystat: \"none\": no such file or folder\n" }
-    expect run_command("fork --max-states 0").exit_code == 2
-    expect run_command("").exit_code == 2
   })
 }
 
@@ -356,6 +357,17 @@ test "a pasted line break is refused, even in a comment or a label" with scenari
   })
 }
 
+test "a carriage return is refused if a vertical tab parts it from the line's end" with scenarios {
+  with_tool(() => {
+    write_file("return.story", "scene gate\n  choice Go -> yard\r\u{b}\nending yard\n")
+    advice = "so save the file with LF or CR LF line ends\n"
+    expect run_command("return.story") == CommandResult {
+      exit_code: 2,
+      stderr: "return.story:2: this line has a carriage return in it, {advice}",
+    }
+  })
+}
+
 test "a value outside its range, or a second change to a trait, is refused" with scenarios {
   with_tool(() => {
     write_file(
@@ -396,13 +408,7 @@ test "neither a mistake nor its file's name can control the terminal" with scena
   })
 }
 
-test "a report that can't be written exits with 2" with scenarios {
-  with_tool(() => {
-    process = start_command("fork")
-    process.close_output()
-    expect process.wait_for_exit(1m) == 2
-  })
-}
+// Leaving traits out with --ignore.
 
 const harbor = """
   rounding down
@@ -442,8 +448,7 @@ test "an ignored trait isn't followed, shown or judged" with scenarios {
   })
 }
 
-test "the other traits are judged as before, and the ignored ones are named in the story's order"
-    with scenarios {
+test "ignored traits are named in the story's order, and the rest are still judged" with scenarios {
   with_tool(() => {
     file = """
       rounding down
@@ -614,7 +619,7 @@ test "the lines about the state limit come after the ignored traits" with scenar
   })
 }
 
-test "at the limit, the other traits that could be ignored are named" with scenarios {
+test "at the limit, the traits that could still be ignored are named" with scenarios {
   with_tool(() => {
     file = """
       trait mood 0..100 starts 50

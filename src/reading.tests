@@ -150,7 +150,7 @@ test "any line break is refused between text, and is blank space at a line's end
   }
 }
 
-test "no other character is refused in a comment or a label" {
+test "a comment or a label can have any character that isn't a line break" {
   line = each("# A", "choice Go")
   for code in 0..0x3001 {
     mark = "{Char.of(u32(code)) else panic("these are all characters")}"

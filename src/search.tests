@@ -14,7 +14,7 @@ fn Search.pairs_in(self, scene: Size) -> Set<(Int, Int)> {
   Set.of(@reaches[scene].states.map(state => (Int(state.values[0]), Int(state.values[1]))))
 }
 
-test "finds the same states as trying every way to play" (plan: Plan) {
+test "the search finds the same states as trying every way to play" (plan: Plan) {
   search = search_lines(plan.file())
   for scene in 0..model.scene_count {
     expected = plan.states_in(scene)

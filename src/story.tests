@@ -30,7 +30,7 @@ fn allowed(comparison: Comparison) -> List<Value> {
   around.filter(value => Condition { stat: 0, comparison, bound: 5 }.allows(value))
 }
 
-test "each comparison at its boundary" {
+test "each comparison is right at its boundary" {
   expect allowed(:at_least) == [5, 6] and allowed(:above) == [6]
   expect allowed(:at_most) == [4, 5] and allowed(:below) == [4]
   expect allowed(:equal) == [5] and allowed(:unequal) == [4, 6]

@@ -3,14 +3,14 @@ fn mistake_in(line: Str) -> Text {
   "no mistake"
 }
 
-test "blank lines, comments and settings" {
+test "blank lines, comments, the rounding and a trait are read" {
   expect parse_line(" \t") == :blank and parse_line("  # scene a") == :blank
   expect parse_line("rounding even") == :rounding(:even)
   expect parse_line("trait złość -10..10 starts -3")
     == :stat(Stat { name: "złość", min: -10, max: 10, start: -3 })
 }
 
-test "a scene and its requirements" {
+test "a scene is read with its requirements" {
   expect parse_line("scene akt-1.brama")
     == :scene(SceneLine { name: "akt-1.brama", is_ending: false, requirements: [] })
   expect parse_line("ending home requires trust>=60 and fear == -2") == :scene(SceneLine {
@@ -105,7 +105,7 @@ test "a percentage is whole, signed and from 1 to 100" {
     == "expected a whole percentage from 1 to 100 with its sign, such as +20%, but found `{percent}`"
 }
 
-test "points and set values, beside a percentage" {
+test "points and set values are read beside a percentage" {
   expect parse_line("choice Go -> a: gold -10, pass=-1, age+65535, trust +5 %") is :choice(choice)
     and choice.effects.map(effect => effect.change)
       == [:points(-10), :set(-1), :points(65_535), :percent(5)]
@@ -119,7 +119,7 @@ test "points are whole, signed and from 1 to 65535" {
   expect mistake_in("choice Go -> a: x = 5%") == "expected the end of the line, but found `%`"
 }
 
-test "no line makes it panic, or give a message that's unsafe to print" (rest: Text) {
+test "no line makes the parser panic, or give a message that's unsafe to print" (rest: Text) {
   start =
     each("", "trait a ", "scene a requires ", "choice ", "choice a -> b if ", "choice a -> b: c")
   expect not mistake_in("{start}{rest}").chars.any(c => c.is_unsafe_to_print())

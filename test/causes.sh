@@ -1,58 +1,20 @@
 #!/bin/sh
-# Runs the built program on the slowest story known in which every cause has to be told. It has 100
-# scenes and 400 choices. Its eight traits are always equal, so no player beats another, and each of
-# its 56 dead endings sets a different two against each other.
+# Runs the built program on large stories in which every dead ending has to be told its cause.
 set -eu
+. "$(dirname "$0")/helpers.sh"
 
-awk 'BEGIN {
-  print "rounding down"
-  for (t = 0; t < 8; t++) print "trait t" t " 0..100 starts 50"
-  for (s = 0; s < 43; s++) {
-    print "scene s" s
-    for (c = 0; c < 8; c++) {
-      line = "choice on -> s" (s + 1) ":"
-      change = (c % 2 ? "+" : "-") (1 + (s * 7 + c * 13) % 60) "%"
-      for (t = 0; t < 8; t++) line = line (t ? "," : "") " t" t " " change
-      print line
-    }
-  }
-  print "scene s43"
-  for (a = 0; a < 8; a++) for (b = 0; b < 8; b++) if (a != b) {
-    print "choice end -> e" a b
-    endings = endings "ending e" a b " requires t" a " >= 61 and t" b " <= 60\n"
-  }
-  printf "%s", endings
-}' > story
+cleared='It would be dead without rounding too'
 
-code=0
-"$PROGRAM" story > out || code=$?
-[ "$code" = 1 ]
+# Every change is a percentage.
+write_rivals range=0..100 start=50 percents=8 goals=endings ceiling=60
+expect_exit 1 story
 grep -q '^100 scenes: 44 reachable, 56 unreachable' out
-[ "$(grep -c 'It would be dead without rounding too' out)" = 56 ]
+[ "$(grep -c "$cleared" out)" = 56 ]
 
-# The same with points in the widest range, where no percentage changes any trait. Each dead ending
-# is missed by one point, and each live one is met exactly.
-awk 'BEGIN {
-  for (t = 0; t < 8; t++) print "trait t" t " -32768..32767 starts 0"
-  for (s = 0; s < 43; s++) {
-    print "scene s" s
-    for (c = 0; c < 8; c++) {
-      line = "choice on -> s" (s + 1) ":"
-      change = (c % 2 ? "+" : "-") (67 * (1 + (s * 7 + c * 13) % 60) + s)
-      for (t = 0; t < 8; t++) line = line (t ? "," : "") " t" t " " change
-      print line
-    }
-  }
-  print "scene s43"
-  for (a = 0; a < 8; a++) for (b = 0; b < 8; b++) if (a != b) {
-    print "choice end -> e" a b
-    endings = endings "ending e" a b " requires t" a " >= " (6000 + (a < b)) " and t" b " <= 6000\n"
-  }
-  printf "%s", endings
-}' > story
-
-code=0
-"$PROGRAM" story > out || code=$?
-[ "$code" = 1 ]
+# No percentage changes any trait, in the widest range. Each dead ending is missed by one point, and
+# each live one is met exactly.
+write_rivals range=-32768..32767 start=0 percents=0 scale=67 drift=1 \
+  goals=endings ceiling=6000 exact=1
+expect_exit 1 story
 grep -q '^100 scenes: 72 reachable, 28 unreachable' out
-[ "$(grep -c 'It would be dead without rounding too' out)" = 28 ]
+[ "$(grep -c "$cleared" out)" = 28 ]

@@ -1,35 +1,12 @@
 #!/bin/sh
 # Runs the built program on large stories with points, locks, dead choices and stuck players.
 set -eu
+. "$(dirname "$0")/helpers.sh"
 
-check() {
-  code=0
-  "$PROGRAM" story "$@" > out || code=$?
-  [ "$code" = 1 ] || { echo "expected 1, but exited with $code"; exit 1; }
-}
-
-# The slowest story known in which every cause has to be told. It's like the one in causes.sh, but
-# most of its choices have points, and its 56 dead choices each set a different two traits
-# against each other.
-awk 'BEGIN {
-  print "rounding down"
-  for (t = 0; t < 8; t++) print "trait t" t " 0..300 starts 150"
-  for (s = 0; s < 43; s++) {
-    print "scene s" s
-    for (c = 0; c < 8; c++) {
-      line = "choice on -> s" (s + 1) ":"
-      change = (c % 2 ? "+" : "-") (1 + (s * 7 + c * 13) % 60) (c < 2 ? "%" : "")
-      for (t = 0; t < 8; t++) line = line (t ? "," : "") " t" t " " change
-      print line
-    }
-  }
-  print "scene s43"
-  for (a = 0; a < 8; a++) for (b = 0; b < 8; b++) if (a != b) {
-    print "choice end -> end if t" a " >= 181 and t" b " <= 180"
-  }
-  print "ending end"
-}' > story
-check
+# Points are mixed with percentages, and the goals are choices. This is the slowest story known in
+# which every cause has to be told.
+write_rivals range=0..300 start=150 percents=2 goals=choices ceiling=180
+expect_exit 1 story
 grep -q '^    Only dead choices lead here' out
 [ "$(grep -A2 '^  "end"' out | grep -c 'It would be dead without rounding too')" = 56 ]
 grep -q '^    Every player is stuck here' out
@@ -45,7 +22,7 @@ awk 'BEGIN {
   }
   print "scene s100000\nchoice sail -> home if gold >= 1\nending home"
 }' > story
-check
+expect_exit 1 story
 [ "$(grep -c '^    It needs gold > 5\. ' out)" = 100000 ]
 sed -n '/^Scenes where a player gets stuck/,/^$/p' out > stuck
 [ "$(grep -c ' -> s' stuck)" = 100000 ]

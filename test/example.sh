@@ -1,15 +1,14 @@
 #!/bin/sh
-# Runs the built program on the example in README.md, from a file and from a pipe.
+# Runs the built program on an example in Polish, from a file and from a pipe.
 set -eu
+. "$(dirname "$0")/helpers.sh"
 examples=$(dirname "$0")/../examples
 
-code=0
-"$PROGRAM" "$examples/latarnia.story" > out || code=$?
-[ "$code" = 1 ]
+expect_exit 1 "$examples/latarnia.story"
 diff "$examples/latarnia.report" out
 
 # With the other usual rounding, the secret can be told. Nobody is stuck either, once anyone can be
 # her friend.
 sed 's/rounding down/rounding nearest/; s/ requires zaufanie >= 80.*//' "$examples/latarnia.story" |
-  "$PROGRAM" - > out
+  expect_exit 0 -
 grep -q '^7 scenes: 7 reachable' out

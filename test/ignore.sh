@@ -1,6 +1,7 @@
 #!/bin/sh
 # Runs --ignore on large stories, and compares each report with that of a copy cut by hand.
 set -eu
+. "$(dirname "$0")/helpers.sh"
 
 # Writes a story of $1 scenes that tests only t1 and t3. Of its $2 traits, the others are cut if $3
 # is 1, and leave comments so that the lines keep their numbers.
@@ -36,14 +37,11 @@ compare() {
   expected_code=$3 ignored=$4
   shift 4
 
-  code=0
-  "$PROGRAM" cut "$@" > by_hand || code=$?
-  [ "$code" = "$expected_code" ] || { echo "the cut copy exited with $code"; exit 1; }
+  expect_exit "$expected_code" cut "$@"
+  mv out by_hand
 
   for name in $ignored; do set -- --ignore "$name" "$@"; done
-  code=0
-  "$PROGRAM" "$@" story > out || code=$?
-  [ "$code" = "$expected_code" ] || { echo "expected $expected_code, but exited with $code"; exit 1; }
+  expect_exit "$expected_code" "$@" story
   [ "$(sed -n 3p out)" = "Ignoring $(echo "$ignored" | sed 's/ /, /g')." ]
   sed 3d out | cmp - by_hand
 }

@@ -1,6 +1,7 @@
 #!/bin/sh
-# Runs the built program on a story that's crowded and on one that's long, and replays their routes.
+# Runs the built program on stories that are crowded or long, and replays their routes.
 set -eu
+. "$(dirname "$0")/helpers.sh"
 
 # Writes a story of $1 scenes and $2 traits. Rounding down stops a trait at 97, so `best` is dead.
 write_story() {
@@ -16,14 +17,6 @@ write_story() {
     print "scene s" scenes "\nchoice a -> good\nchoice b -> best"
     print "ending good\nending best requires t0 >= 98"
   }' > story
-}
-
-check() {
-  expected_code=$1
-  shift
-  code=0
-  "$PROGRAM" story "$@" > out || code=$?
-  [ "$code" = "$expected_code" ] || { echo "expected $expected_code, but exited with $code"; exit 1; }
 }
 
 # Plays the route in the report by the story's own lines, and compares each step with what's printed.
@@ -56,25 +49,25 @@ replay() {
 }
 
 write_story 30 3
-check 1
+expect_exit 1 story
 grep -q '^33 scenes: 32 reachable, 1 unreachable, 0 undecided' out
 grep -q 'The closest a player comes is t0 97,' out
 grep -q 'Rounding is the cause' out
 replay
 
 write_story 200 8
-check 3 --max-states 20000
+expect_exit 3 story --max-states 20000
 grep -q '^203 scenes: 202 reachable, 0 unreachable, 1 undecided' out
 replay
 
 write_story 100000 2
-check 3 --max-states 20
+expect_exit 3 story --max-states 20
 grep -q '^100,003 scenes: 100,002 reachable, 0 unreachable, 1 undecided' out
 replay
 
 # By default, 100,000 scenes get 500 states each. Only the first 33 of these can be reached.
 write_story 30 3
 awk 'BEGIN { for (n = 33; n < 100000; n++) print "ending spare" n }' >> story
-check 1
+expect_exit 1 story
 grep -q '^The state limit of 500 was hit' out
 replay

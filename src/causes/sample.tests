@@ -20,7 +20,7 @@ fn causes_and_truths(plan: Plan, sample_size: Size) -> List<(Cause, Bool)> {
   pairs
 }
 
-test "agrees with trying every way to play, when all fit in the sample" (plan: Plan) {
+test "the sample agrees with trying every way to play, when all fit in it" (plan: Plan) {
   for (cause, is_reached) in causes_and_truths(plan, 256) {
     expect cause == if is_reached { :rounding } else { :not_rounding }
   }
@@ -67,7 +67,7 @@ test "a value too close to its bound for twelve places is undecided" {
   expect causes(reading.read_story(example("brink.story")))[8].scene == :undecided
 }
 
-test "so is one that's too close to an `if`, which is tested before the changes" {
+test "a value too close to an `if` is undecided, since that's tested before the changes" {
   (file, _) = example("brink.story").cut_text("ending s8")
   (needed, expected) = each(("< 100", Cause.undecided), ("> 99", :rounding), ("= 0", :not_rounding))
   story =
