@@ -1,9 +1,10 @@
 import cli
 import io
 import printf
+import ./findings { Findings, Outcome }
 import ./ignoring
 import ./reading
-import ./report { Outcome }
+import ./report
 import ./search { Limit, Search }
 
 // Without --max-states, the scenes share this many states equally, which bounds the memory needed.
@@ -46,10 +47,11 @@ fn main() -> u8 {
   }
 
   limit = options.max_states else default_total_states.ceil_div(abridged.story.scenes.size)
-  findings = report.report(Search.run(abridged.story, limit), abridged.ignored)
-  io.write_stdout(findings.text) catch e {
+  search = Search.run(abridged.story, limit)
+  found = Findings.of(search)
+  io.write_stdout(report.describe(search, found, abridged.ignored)) catch e {
     return io.report(cant_check, "storystat: the report is incomplete: {e}")
   }
 
-  exit_code(findings.outcome)
+  exit_code(found.outcome())
 }

@@ -2,13 +2,13 @@
 import ./search { Search }
 import ./story { ChoiceId, Condition, Values }
 
-pub type Obstacle =
+pub type SceneObstacle =
   | no_entrance
   | dead_entrances
   | dead_choices  // Players come to a choice that leads here, but none meets its `if`.
   | requirements(closest: Values)  // The values of the arrival that misses them by the least.
 
-pub fn obstacle(search: Search, at: Size) -> Obstacle {
+pub fn scene_obstacle(search: Search, at: Size) -> SceneObstacle {
   require search.verdict(at) == :unreachable
 
   story = search.story

@@ -1,14 +1,16 @@
 // Gets the report on a story, and takes its text apart as a reader would.
+import ./findings { Findings, Outcome }
 import ./fixtures { example, no_limit, read_lines }
-import ./report { Outcome }
+import ./report
 import ./sagas { Answer }
 import ./search { Search }
 
 pub data Printed { text: Text, outcome: Outcome }
 
 pub fn report_on(file: Str, limit: Int? = none) -> Printed {
-  found = report.report(Search.run(read_lines(file), limit else no_limit), ignored: [])
-  Printed { text: found.text, outcome: found.outcome }
+  search = Search.run(read_lines(file), limit else no_limit)
+  found = Findings.of(search)
+  Printed { text: report.describe(search, found, ignored: []), outcome: found.outcome() }
 }
 
 // Compares the whole report on a story in examples/ with the one that's beside it.

@@ -1,159 +1,103 @@
-// Puts what the search found into words for a writer.
-import ./causes/causes
+// Puts the findings into words for a writer.
 import ./causes/exact { Cause }
-import ./choices
-import ./ignoring
-import ./obstacles
-import ./search { Search, Verdict }
-import ./stalls { Extent, Stall }
-import ./story { Choice, ChoiceId, Condition, Goal, Scene, StatIndex, Step, Story, Values }
-import ./stuck { Trap }
-
-pub type Outcome = clean | has_problems | undecided
-
-pub data Report { text: Text, outcome: Outcome }
+import ./findings { Crowding, DeadChoice, DeadScene, Findings, StalledChange, TrappingScene }
+import ./search { Search }
+import ./stalls { Extent }
+import ./story { ChoiceId, Condition, Goal, Step, Story, Values }
 
 // `ignored` names the traits that were cut out of the story before it was searched.
-pub fn report(search: Search, ignored: [Text]) -> Report {
+pub fn describe(search: Search, found: Findings, ignored: [Text]) -> Text {
   story = search.story
-  dead = scenes_that_are(search, :unreachable).map(at => dead_scene(search, at))
-  undecided = scenes_that_are(search, :undecided)
-  (dead_choices, undecided_choices) = untaken_choices(search)
-  blamed = causes.find_causes(story, (dead + dead_choices).map(entry => entry.goal))
-  traps = stuck.find_traps(search)
-  undecided_traps = in_file_order(story).filter(at => traps[at] is some(:undecided))
-  changes = stalled_changes(search)
+  var report = Report { text: describe_counts(story, found) }
+  if not ignored.is_empty() { report.text.add("Ignoring {ignored.join(", ")}.\n") }
+  if found.crowding is some(crowding) {
+    report.text.add(describe_crowding(story, crowding))
+    report.text.add(advice_on(crowding))
+  }
 
-  var found = Report { text: summary(search, ignored), outcome: :clean }
-  found.add("Dead scenes", :has_problems, with_causes(dead, blamed))
-  found.add("Undecided scenes", :undecided, titles(story, undecided))
-  found.add("Dead choices", :has_problems, with_causes(dead_choices, blamed))
-  found.add("Undecided choices", :undecided, undecided_choices)
-  found.add("Scenes where a player gets stuck", :has_problems, trap_entries(story, traps))
-  found.add(
+  report.add("Dead scenes", found.dead_scenes, dead => dead_scene_entry(story, dead, found.causes))
+  report.add("Undecided scenes", found.undecided_scenes, at => title(story, at))
+  report.add(
+    "Dead choices",
+    found.dead_choices,
+    dead => dead_choice_entry(story, dead, found.causes),
+  )
+  report.add("Undecided choices", found.undecided_choices, id => quote(story, id))
+  report.add("Scenes where a player gets stuck", found.traps, trap => trap_entry(story, trap))
+  report.add(
     "Scenes where a player may get stuck (undecided)",
-    :undecided,
-    titles(story, undecided_traps),
+    found.undecided_traps,
+    at => title(story, at),
   )
   for extent in Extent.all {
-    entries = changes.filter(change => change.stall.extent == extent)
-    found.add(
-      stall_heading(extent),
-      stall_outcome(extent),
-      entries.map(change => change.describe(story)),
-    )
+    changes = found.stalls.filter(change => change.stall.extent == extent)
+    report.add(stall_heading(extent), changes, change => stall_entry(story, change))
   }
 
-  found.add("Routes to endings", :clean, ending_routes(search))
-  found
+  report.add("Routes to endings", found.endings, at => ending_entry(search, at))
+  take report.text
 }
 
-fn summary(search: Search, ignored: [Text]) -> Text {
-  story = search.story
-  counts = Verdict.all.map(verdict => {
-    "{scenes_that_are(search, verdict).size.with_commas()} {verdict.name}"
-  })
+type Report { text: Text }
 
-  states = search.reaches.sum(reach => reach.states.size)
-  var text = "{story.scenes.size.with_noun("scene", "scenes")}: {counts.join(", ")}.\n"
-  text.add("Found {states.with_noun("state", "states")}, with rounding {story.rounding.name}.\n")
-  if not ignored.is_empty() { text.add("Ignoring {ignored.join(", ")}.\n") }
-
-  crowded = in_file_order(story).filter(at => search.reaches[at].hit_limit)
-  if crowded.first() is some(first) {
-    limit = search.reaches[first].states.size.with_commas()
-    others = (crowded.size - 1).with_noun("other scene", "other scenes")
-    text.add("The state limit of {limit} was hit in {title(story.scenes[first])}")
-    if crowded.size > 1 { text.add(" and {others}") }
-    text.add(".\nSome findings may be missing. Raise the limit with --max-states.\n")
-
-    names = ignoring.ignorable_names(story)
-    if not names.is_empty() {
-      text.add("Or leave out a trait that nothing tests, with --ignore: {names.join(", ")}.\n")
-    }
-  }
-
-  text
-}
-
-// Adds a section, whose entries may have several lines. One with no entries is left out, and
-// doesn't count toward the outcome.
-fn Report.add(edit self, heading: Str, outcome: Outcome, entries: [Text]) {
-  if entries.is_empty() { return }
-  if outcome == :has_problems or @outcome == :clean { @outcome = outcome }
+// Adds a section with an entry for each item, unless there are none. An entry may have several
+// lines.
+fn Report.add<T>(edit self, heading: Str, items: [T], entry: fn(T) -> Text) {
+  if items.is_empty() { return }
   @text.add("\n{heading}\n")
-  for entry in entries { @text.add("  {entry.replace("\n", "\n    ")}\n") }
+  for item in items { @text.add("  {entry(item).replace("\n", "\n    ")}\n") }
 }
 
-fn in_file_order(story: Story) -> List<Size> {
-  List.filled_by(story.scenes.size, at => Size(at)).sorted_by(at => story.scenes[at].line)
+fn describe_counts(story: Story, found: Findings) -> Text {
+  (dead, undecided) = (found.dead_scenes.size, found.undecided_scenes.size)
+  reachable = story.scenes.size - dead - undecided
+  scenes = story.scenes.size.with_noun("scene", "scenes")
+  states = found.state_count.with_noun("state", "states")
+  "{scenes}: {reachable.with_commas()} reachable, {dead.with_commas()} unreachable, "
+    + "{undecided.with_commas()} undecided.\n"
+    + "Found {states}, with rounding {story.rounding.name}.\n"
 }
 
-fn scenes_that_are(search: Search, verdict: Verdict) -> List<Size> {
-  in_file_order(search.story).filter(at => search.verdict(at) == verdict)
+fn describe_crowding(story: Story, crowding: Crowding) -> Text {
+  var places = title(story, crowding.first_scene)
+  if crowding.other_count > 0 {
+    places.add(" and {crowding.other_count.with_noun("other scene", "other scenes")}")
+  }
+
+  "The state limit of {crowding.limit.with_commas()} was hit in {places}.\n"
 }
 
-fn title(scene: Scene) -> Text { "{scene.name} (line {scene.line})" }
-
-fn titles(story: Story, scenes: [Size]) -> List<Text> { scenes.map(at => title(story.scenes[at])) }
-
-// The entry for a dead scene or choice, up to its cause.
-data DeadEntry { goal: Goal, text: Text }
-
-fn with_causes(entries: [DeadEntry], blamed: Map<Goal, Cause>) -> List<Text> {
-  entries.map(entry => "{entry.text}\n{blame(blamed[entry.goal], entry.goal)}")
+fn advice_on(crowding: Crowding) -> Text {
+  advice = "Some findings may be missing. Raise the limit with --max-states.\n"
+  if crowding.ignorable.is_empty() { return advice }
+  names = crowding.ignorable.join(", ")
+  "{advice}Or leave out a trait that nothing tests, with --ignore: {names}.\n"
 }
 
-table blame(cause: Cause, goal: Goal) -> Str {
-  :rounding     | :scene(_)  => "Rounding is the cause: without it, a player could get here."
-  :rounding     | :choice(_) => "Rounding is the cause: without it, a player could take it."
-  :not_rounding | _          => "It would be dead without rounding too."
-  :undecided    | _          => "Whether rounding is the cause couldn't be decided."
-}
-
-fn dead_scene(search: Search, at: Size) -> DeadEntry {
-  scene = search.story.scenes[at]
-  reason: Text = match obstacles.obstacle(search, at) {
+fn dead_scene_entry(story: Story, dead: DeadScene, causes: Map<Goal, Cause>) -> Text {
+  conditions = story.scenes[dead.scene].conditions
+  reason: Text = match dead.obstacle {
     :no_entrance => "No choice leads here."
     :dead_entrances => "Only dead scenes lead here."
     :dead_choices => "Only dead choices lead here."
-    :requirements(closest) => "It requires {near_miss(search.story, scene.conditions, closest)}"
+    :requirements(closest) => "It requires {near_miss(story, conditions, closest)}"
   }
 
-  DeadEntry { goal: :scene(at), text: "{title(scene)}\n{reason}" }
+  goal = Goal.scene(dead.scene)
+  "{title(story, dead.scene)}\n{reason}\n{blame(causes[goal], goal)}"
 }
 
-// Returns the dead and the undecided choices of the reachable scenes, in the file's order.
-fn untaken_choices(search: Search) -> (List<DeadEntry>, List<Text>) {
-  var dead = List<(Int, DeadEntry)>(), undecided = List<(Int, Text)>()
-  for id in search.story.choice_ids() {
-    choice = search.story.choice(id)
-    if search.verdict(choice.from) != :reachable { continue }
-    match choices.verdict(search, id) {
-      :reachable => {}
-      :undecided => undecided.push((choice.line, quote(choice)))
-      :unreachable => dead.push((choice.line, dead_choice(search, id) else continue))
-    }
-  }
-
-  (by_line(dead), by_line(undecided))
-}
-
-fn by_line<T: Copy>(entries: [(Int, T)]) -> List<T> {
-  entries.sorted_by(entry => entry.0).map(entry => entry.1)
-}
-
-fn dead_choice(search: Search, id: ChoiceId) -> DeadEntry? {
-  story = search.story
-  target = story.scenes[id.target]
-  choice = story.choice(id)
-  reason = match try obstacles.choice_obstacle(search, id) {
+fn dead_choice_entry(story: Story, dead: DeadChoice, causes: Map<Goal, Cause>) -> Text {
+  choice = story.choice(dead.choice)
+  target = story.scenes[dead.choice.target]
+  reason = match dead.obstacle {
     :condition(closest) => "It needs {near_miss(story, choice.conditions, closest)}"
     :requirements(closest) =>
       "{target.name} requires {near_miss(story, target.conditions, closest)}"
   }
 
-  DeadEntry { goal: :choice(id), text: "{quote(choice)}\n{reason}" }
+  goal = Goal.choice(dead.choice)
+  "{quote(story, dead.choice)}\n{reason}\n{blame(causes[goal], goal)}"
 }
 
 fn near_miss(story: Story, conditions: [Condition], closest: Values) -> Text {
@@ -164,34 +108,16 @@ fn near_miss(story: Story, conditions: [Condition], closest: Values) -> Text {
   "{needs.join(" and ")}. The closest a player comes is {describe_values(story, closest)}."
 }
 
-// A choice is shown with its line, since two in one scene may have the same label.
-fn quote(choice: Choice) -> Text { "\"{choice.label}\" (line {choice.line})" }
-
-fn trap_entries(story: Story, traps: [Trap?]) -> List<Text> {
-  in_file_order(story).filter_map(at => {
-    who: Text = match try traps[at] {
-      :everyone => "Every player is stuck here."
-      :someone(route) => describe_route(story, route)
-      :undecided => return none
-    }
-
-    "{title(story.scenes[at])}\n{who}"
-  })
+table blame(cause: Cause, goal: Goal) -> Str {
+  :rounding     | :scene(_)  => "Rounding is the cause: without it, a player could get here."
+  :rounding     | :choice(_) => "Rounding is the cause: without it, a player could take it."
+  :not_rounding | _          => "It would be dead without rounding too."
+  :undecided    | _          => "Whether rounding is the cause couldn't be decided."
 }
 
-data StalledChange { choice: Choice, stat: StatIndex, stall: Stall }
-
-fn stalled_changes(search: Search) -> List<StalledChange> {
-  var changes = List<StalledChange>()
-  for id in search.story.choice_ids() {
-    choice = search.story.choice(id)
-    for stat in 0..search.story.stats.size {
-      stall = stalls.find_stall(search, id, stat) else continue
-      changes.push(StalledChange { choice, stat, stall })
-    }
-  }
-
-  changes.sorted_by(change => change.choice.line)
+fn trap_entry(story: Story, trap: TrappingScene) -> Text {
+  who = trap.route.map(route => describe_route(story, route)) else "Every player is stuck here."
+  "{title(story, trap.scene)}\n{who}"
 }
 
 table stall_heading(extent: Extent) -> Str {
@@ -201,27 +127,28 @@ table stall_heading(extent: Extent) -> Str {
   :unchecked    => "Choices that couldn't be checked within the state limit (undecided)"
 }
 
-table stall_outcome(extent: Extent) -> Outcome {
-  :everyone                => :has_problems
-  :some_players            => :clean
-  :undecided or :unchecked => :undecided
-}
-
-fn StalledChange.describe(self, story: Story) -> Text {
-  name = story.stats[@stat].name
-  percent = @stall.percent
-  change = "{quote(@choice)}: {name} {if percent > 0 { "+" } else { "" }}{percent}%"
-  (lowest, highest) = @stall.range else return change
+fn stall_entry(story: Story, change: StalledChange) -> Text {
+  name = story.stats[change.stat].name
+  percent = change.stall.percent
+  entry = "{quote(story, change.choice)}: {name} {if percent > 0 { "+" } else { "" }}{percent}%"
+  (lowest, highest) = change.stall.range else return entry
   upper = if highest == lowest { "" } else { " to {highest}" }
-  "{change} does nothing at {name} {lowest}{upper}"
+  "{entry} does nothing at {name} {lowest}{upper}"
 }
 
-fn ending_routes(search: Search) -> List<Text> {
-  story = search.story
-  in_file_order(story).filter(at => story.scenes[at].is_ending).filter_map(at => {
-    route = try search.route_to(at)
-    "{title(story.scenes[at])}\n{describe_route(story, route)}"
-  })
+fn ending_entry(search: Search, at: Size) -> Text {
+  route = search.route_to(at) else panic("only reachable endings are listed")
+  "{title(search.story, at)}\n{describe_route(search.story, route)}"
+}
+
+fn title(story: Story, at: Size) -> Text {
+  "{story.scenes[at].name} (line {story.scenes[at].line})"
+}
+
+// A choice is shown with its line, since two in one scene may have the same label.
+fn quote(story: Story, id: ChoiceId) -> Text {
+  choice = story.choice(id)
+  "\"{choice.label}\" (line {choice.line})"
 }
 
 fn describe_route(story: Story, route: [Step]) -> Text {
@@ -232,7 +159,7 @@ fn describe_step(story: Story, step: Step) -> Text {
   scene = story.scenes[step.scene]
   values = if story.stats.is_empty() { "" } else { ": {describe_values(story, step.values)}" }
   entrance = step.entrance else return "start in {scene.name}{values}"
-  "{quote(scene.entrances[entrance])} -> {scene.name}{values}"
+  "{quote(story, ChoiceId { target: step.scene, entrance })} -> {scene.name}{values}"
 }
 
 fn describe_values(story: Story, values: Values) -> Text {
