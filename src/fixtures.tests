@@ -11,6 +11,13 @@ pub const no_limit: Limit = 4_000_000_000
 // Reads a story in which a semicolon also ends a line.
 pub fn read_lines(lines: Str) -> Story { reading.read_story(lines.replace(";", "\n")) }
 
+pub fn mistake_in(lines: Str) -> Text {
+  _ = read_lines(lines) catch e { return "{e.line}: {e.message}" }
+  "no mistake"
+}
+
+pub fn is_read(lines: Str) -> Bool { mistake_in(lines) == "no mistake" }
+
 // Players get to `hall` with x at 96 or 50, and y at 0. The choice is on line 9.
 pub fn hall_with(choice: Str) -> Text {
   """

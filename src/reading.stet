@@ -1,6 +1,7 @@
 // Turns a story file into a Story: it looks up the names, and puts the scenes in playing order.
 import graph
 import unicode
+import ./labels
 import ./stats { Change, Rounding, Stat, max_stats }
 import ./story { Choice, Condition, Scene, StatIndex, Story }
 import ./syntax { ChoiceLine, Mistake, Requirement, SceneLine }
@@ -148,14 +149,9 @@ fn Draft.add_choice(edit self, choice: ChoiceLine, line: Int) {
     changes[at] = effect.change
   }
 
-  if choice.misplaced.first_where(name => @stats.any(stat => stat.name == name)) is some(name) {
-    fail Mistake {
-      message: "this label tests or changes {name}, but an `if` and changes go after the scene",
-    }
-  }
-
+  label = labels.read_label(choice.label, @stats)
   @links.push(Link {
-    choice: Choice { label: choice.label, line, from, conditions, changes },
+    choice: Choice { label, line, from, conditions, changes },
     target: choice.target,
   })
 }

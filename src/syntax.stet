@@ -11,8 +11,7 @@ pub data SceneLine { name: Text, is_ending: Bool, requirements: List<Requirement
 pub data Requirement { stat: Text, comparison: Comparison, bound: Value }
 
 pub data ChoiceLine {
-  label: Text,
-  misplaced: List<Text>,  // The names that the label seems to test or change.
+  label: Text,  // As it was written. labels.stet has the rules for it.
   target: Text,
   requirements: List<Requirement>,
   effects: List<Effect>,
@@ -21,6 +20,15 @@ pub data ChoiceLine {
 pub data Effect { stat: Text, change: Change }
 
 pub data Mistake { message: Text }
+
+// A number as it's written, however large.
+pub data Numeral {
+  text: Str,  // This is empty if there's no number.
+  rest: Str,  // The line from where the number belongs, for a mistake to quote.
+}
+
+// A change, as far as the end of its number: `+20`, `-5` or `= -1`.
+pub data Amount { is_set: Bool, numeral: Numeral }
 
 const digits = ascii_set("0123456789")
 
@@ -54,9 +62,12 @@ fn read_rounding(edit input: scan.Scanner) -> Rounding {
 fn read_stat(edit input: scan.Scanner) -> Stat {
   name = read_name(edit input, "a trait's name")
   min = read_value(edit input)
-  if not input.eat_token("..") { fail expected(input, "a range such as 0..100") }
+  if not input.eat_token("..") { fail expected(input.rest, "a range such as 0..100") }
   max = read_value(edit input)
-  if not eat_keyword(edit input, "starts") { fail expected(input, "`starts` and a first value") }
+  if not eat_keyword(edit input, "starts") {
+    fail expected(input.rest, "`starts` and a first value")
+  }
+
   start = read_value(edit input)
 
   if min >= max {
@@ -82,14 +93,14 @@ fn read_requirements(edit input: scan.Scanner, keyword: Str) -> List<Requirement
   while eat_keyword(edit input, if requirements.is_empty() { keyword } else { "and" }) {
     stat = read_name(edit input, "a trait's name")
     comparison =
-      read_comparison(edit input) else fail expected(input, "one of >=, <=, >, <, = and !=")
+      read_comparison(edit input) else fail expected(input.rest, "one of >=, <=, >, <, = and !=")
     requirements.push(Requirement { stat, comparison, bound: read_value(edit input) })
   }
 
   requirements
 }
 
-fn read_comparison(edit input: scan.Scanner) -> Comparison? {
+pub fn read_comparison(edit input: scan.Scanner) -> Comparison? {
   if input.eat_token("==") { return :equal }
 
   // The table lists >= before >, so the longer symbol wins.
@@ -108,7 +119,7 @@ fn parse_choice(text: Str) -> ChoiceLine {
     fail Mistake { message: "a choice has exactly one `->`, but this line has more" }
   }
 
-  label = printf.replace_control_chars(unicode.trim(words))
+  label = unicode.trim(words)
   if label.is_empty() {
     fail Mistake { message: "a choice needs some words before `->`" }
   }
@@ -122,82 +133,65 @@ fn parse_choice(text: Str) -> ChoiceLine {
   }
 
   expect_end(edit input)
-  ChoiceLine { label, misplaced: misplaced_names(words), target, requirements, effects }
-}
-
-// Finds the names in what would begin an `if` or a change, if it came after the scene.
-fn misplaced_names(label: Str) -> List<Text> {
-  var input = scan.new(label), names = List<Text>()
-  while not input.is_at_end() {
-    word = read_word(edit input)
-    is_colon = word.is_empty() and input.next() == ':'
-    if word != "if" and not is_colon { continue }
-
-    var ahead = copy input
-    name = read_word(edit ahead)
-    if is_colon and eat_change_start(edit ahead) { names.push(name) }
-    if not is_colon and read_comparison(edit ahead) is not none { names.push(name) }
-  }
-
-  names
-}
-
-// Whether a change's sign and number come next, however large the number is.
-fn eat_change_start(edit input: scan.Scanner) -> Bool {
-  if input.eat_token("=") {
-    _ = input.skip_to_token()
-    _ = input.eat("-")
-  } else if not input.eat_token("+") and not input.eat_token("-") {
-    return false
-  }
-
-  not input.eat_while(digits).is_empty()
+  ChoiceLine { label, target, requirements, effects }
 }
 
 fn read_change(edit input: scan.Scanner) -> Change {
-  if input.eat_token("=") { return :set(read_value(edit input)) }
-  is_percentage = input.rest.cut(',').0.contains("%")
-  if is_percentage { :percent(read_percent(edit input)) } else { :points(read_points(edit input)) }
+  Amount { is_set, numeral } = read_amount(edit input)
+  if is_set { return :set(numeral.to_value()) }
+
+  // A `%` anywhere in the change shows that a percentage was meant. So the writer of `+2.5%` is
+  // told what a percentage can be, and not that `.5%` is left over after two points.
+  is_percentage = numeral.rest.cut(',').0.contains("%")
+  if not is_percentage { return :points(numeral.to_points()) }
+  if not input.eat_token("%") { fail expected(numeral.rest, a_percentage) }
+  :percent(numeral.to_percent())
 }
 
-fn read_percent(edit input: scan.Scanner) -> Percent {
-  _ = input.skip_to_token()
-  problem = expected(input, "a whole percentage from 1 to 100 with its sign, such as +20%")
-  percent = Percent.of(read_signed(edit input) else fail problem) else fail problem
-  if not input.eat_token("%") { fail problem }
-  percent
-}
-
-fn read_points(edit input: scan.Scanner) -> Points {
-  _ = input.skip_to_token()
-  problem = expected(input, "a change such as +20%, = 1 or -10, of 1 to 65535 points")
-  Points.of(read_signed(edit input) else fail problem) else fail problem
-}
-
-// Reads a number. The sign is required, since `trust 20` could be read as setting the
-// trait.
-fn read_signed(edit input: scan.Scanner) -> Int? {
-  sign = if input.eat("+") { 1 } else if input.eat("-") { -1 } else { return none }
-  sign * (try input.eat_while(digits).to_int())
+// Only a set value goes without a sign, since `trust 20` could be read as setting the trait.
+pub fn read_amount(edit input: scan.Scanner) -> Amount {
+  is_set = input.eat_token("=")
+  Amount { is_set, numeral: read_numeral(edit input, needs_sign: not is_set) }
 }
 
 fn read_value(edit input: scan.Scanner) -> Value {
+  read_numeral(edit input, needs_sign: false).to_value()
+}
+
+// A number that doesn't need a sign may still have a `-`, but not a `+`.
+fn read_numeral(edit input: scan.Scanner, needs_sign: Bool) -> Numeral {
   _ = input.skip_to_token()
-  problem = expected(input, "a whole number from -32768 to 32767")
-  start = input.offset()
-  _ = input.eat("-")
-  input.skip_while(digits)
-  number = input.text_since(start).to_int() else fail problem
-  Value.of(number) else fail problem
+  (start, rest) = (input.offset(), input.rest)
+  has_sign = input.eat("-") or (needs_sign and input.eat("+"))
+  has_digits = not input.eat_while(digits).is_empty()
+  is_number = has_digits and (has_sign or not needs_sign)
+  Numeral { text: if is_number { input.text_since(start) } else { "" }, rest }
+}
+
+fn Numeral.to_value(self) -> Value {
+  if @text.to_int() is some(number) and Value.of(number) is some(value) { return value }
+  fail expected(@rest, "a whole number from -32768 to 32767")
+}
+
+fn Numeral.to_points(self) -> Points {
+  if @text.to_int() is some(number) and Points.of(number) is some(points) { return points }
+  fail expected(@rest, "a change such as +20%, = 1 or -10, of 1 to 65535 points")
+}
+
+const a_percentage = "a whole percentage from 1 to 100 with its sign, such as +20%"
+
+fn Numeral.to_percent(self) -> Percent {
+  if @text.to_int() is some(number) and Percent.of(number) is some(percent) { return percent }
+  fail expected(@rest, a_percentage)
 }
 
 fn read_name(edit input: scan.Scanner, what: Str) -> Text {
   name = read_word(edit input)
-  if name.is_empty() { fail expected(input, what) }
+  if name.is_empty() { fail expected(input.rest, what) }
   name
 }
 
-fn read_word(edit input: scan.Scanner) -> Text {
+pub fn read_word(edit input: scan.Scanner) -> Text {
   _ = input.skip_to_token()
   input.eat_chars_while(c => unicode.is_letter(c) or c.is_digit() or c is '_' | '-' | '.')
 }
@@ -210,11 +204,11 @@ fn eat_keyword(edit input: scan.Scanner, keyword: Str) -> Bool {
 }
 
 fn expect_end(edit input: scan.Scanner) {
-  if input.skip_to_token() is not none { fail expected(input, "the end of the line") }
+  if input.skip_to_token() is not none { fail expected(input.rest, "the end of the line") }
 }
 
-fn expected(input: scan.Scanner, what: Str) -> Mistake {
-  found = printf.replace_control_chars(input.rest.trim())
+fn expected(rest: Str, what: Str) -> Mistake {
+  found = printf.replace_control_chars(rest.trim())
   if found.is_empty() { return Mistake { message: "expected {what}" } }
   Mistake { message: "expected {what}, but found `{unicode.truncate(found, 30)}`" }
 }

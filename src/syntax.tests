@@ -32,7 +32,6 @@ test "a label can hold any punctuation but an arrow" {
   expect parse_line("choice „Tak”: #1 - > 2, 5% -> sala: trust +20%, fear -100%")
     == :choice(ChoiceLine {
       label: "„Tak”: #1 - > 2, 5%",
-      misplaced: [],
       target: "sala",
       requirements: [],
       effects: [
@@ -53,10 +52,6 @@ test "a choice's `if` comes after its target, with or without changes" {
       Requirement { stat: "gold", comparison: :at_least, bound: 10 },
       Requirement { stat: "if", comparison: :unequal, bound: -2 },
     ]
-}
-
-test "a label can't control the terminal" {
-  expect parse_line("choice a\u{1b}[2J -> b") is :choice(choice) and choice.label == "a\u{fffd}[2J"
 }
 
 test "the text that a mistake quotes can't control the terminal" {
