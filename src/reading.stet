@@ -1,7 +1,7 @@
-// Turns a story file into a Story: it looks up the names, and puts the scenes in playing order.
-import graph
+// Turns a story file into a Story: it looks up the names, and links each choice to its scene.
 import unicode
 import ./labels
+import ./ordering
 import ./stats { Change, Rounding, Stat, max_stats }
 import ./story { Choice, Condition, Scene, StatIndex, Story }
 import ./syntax { ChoiceLine, Mistake, Requirement, SceneLine }
@@ -33,47 +33,43 @@ pub fn read_story(file: [u8]) -> Story {
     fail BadStory { line: 1, message: "the story has no scenes" }
   }
 
-  var scenes = draft.linked_scenes()
-  order = playing_order(scenes)
-
-  var positions = List.filled(scenes.size, Size(0))
-  for position, scene in order { positions[scene] = position }
-
-  // The choices are moved, since a copy would be much of a long story's memory.
-  var ordered = order.map(at => {
-    entrances = replace(edit scenes[at].entrances, [])
-    Scene { ..scenes[at], entrances }
-  })
-
-  for edit scene in ordered {
-    for edit choice in scene.entrances { choice.from = positions[choice.from] }
+  linked = draft.linked_scenes()
+  (scenes, start) = ordering.in_playing_order(linked) catch e {
+    fail BadStory { line: e.line, message: "this choice makes a loop: {e.names.join(" -> ")}" }
   }
 
-  Story.of(draft.stats, draft.rounding else :nearest, ordered, start: positions[0])
+  Story.of(draft.stats, draft.rounding else :nearest, scenes, start)
     else panic("the scenes are in playing order, and each set value was checked")
 }
 
 fn Draft.add_line(edit self, text: Str, line: Int) {
-  // An editor would show two lines, and the second would be lost in a comment or a label.
-  if text.trim().has('\r') {
-    fail Mistake {
-      message: "this line has a carriage return in it, so save the file with LF or CR LF line ends",
-    }
-  }
-
-  if unicode.trim(text).chars.first_where(is_line_break) is some(mark) {
-    code = Int(mark).hex(4).upper_ascii()
-    fail Mistake {
-      message: "this line has a line break (U+{code}) in it, so delete it or start a new line there",
-    }
-  }
-
+  refuse_line_breaks(text)
   match syntax.parse_line(text) {
     :blank => {}
     :rounding(rounding) => @set_rounding(rounding)
     :stat(stat) => @add_stat(stat)
     :scene(scene) => @add_scene(scene, line)
     :choice(choice) => @add_choice(choice, line)
+  }
+}
+
+// An editor would show two lines, and the second would be lost in a comment or a label. At a line's
+// ends nothing can be lost, so they're trimmed first, but not in the same way for the two checks.
+fn refuse_line_breaks(text: Str) {
+  // This trims only spaces, tabs, form feeds and carriage returns. So one that's parted from the
+  // line's end by other blank space, such as a vertical tab or a no-break space, is refused too.
+  if text.trim().has('\r') {
+    fail Mistake {
+      message: "this line has a carriage return in it, so save the file with LF or CR LF line ends",
+    }
+  }
+
+  // This trims all of Unicode's blank space, which includes every line break.
+  if unicode.trim(text).chars.first_where(is_line_break) is some(mark) {
+    code = Int(mark).hex(4).upper_ascii()
+    fail Mistake {
+      message: "this line has a line break (U+{code}) in it, so delete it or start a new line there",
+    }
   }
 }
 
@@ -177,24 +173,4 @@ fn Draft.linked_scenes(self) -> List<Scene> {
   }
 
   scenes
-}
-
-// Orders the scenes so that each comes after all those that lead to it.
-fn playing_order(scenes: [Scene]) -> List<u32> {
-  sources = graph.Graph.of(scenes, (edit edges, scene) => {
-    for choice in scene.entrances { edges.add(choice.from) }
-  })
-
-  sources.reverse_toposort() catch cycle { fail loop_through(scenes, cycle.nodes.reversed()) }
-}
-
-// Describes a loop in which each scene leads to the next. It blames the choice that's furthest down
-// the file, since that one has to lead back up.
-fn loop_through(scenes: [Scene], ring: [u32]) -> BadStory {
-  last = ring.find_max_by(scene => scene) else panic("a loop has a scene")
-  path = ring[last..] + ring[..=last]
-  choice = scenes[path[1]].entrances.first_where(entrance => entrance.from == path[0])
-    else panic("each scene in a loop leads to the next")
-  names = path.map(scene => scenes[scene].name).join(" -> ")
-  BadStory { line: choice.line, message: "this choice makes a loop: {names}" }
 }

@@ -143,6 +143,16 @@ test "any line break is refused between text, and is blank space at a line's end
   }
 }
 
+test "only spaces, tabs and form feeds may part a carriage return from a line's end" {
+  blank = each(" ", "\t", "\u{c}", "\u{b}", "\u{85}", "\u{a0}", "\u{2028}", "\u{3000}")
+  mistake = mistake_in(each("ending a\r{blank}", "{blank}\rending a"))
+  if blank is " " | "\t" | "\u{c}" {
+    expect mistake == "no mistake"
+  } else {
+    expect mistake.starts_with("1: this line has a carriage return in it")
+  }
+}
+
 test "a comment or a label can have any character that isn't a line break" {
   line = each("# A", "choice Go")
   for code in 0..0x3001 {
