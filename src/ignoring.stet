@@ -2,7 +2,9 @@
 import printf
 import unicode
 import ./stats { Change, max_stats }
-import ./story { Choice, ChoiceId, Condition, Scene, StatIndex, Step, Story, Values, replays }
+import ./story {
+  Choice, ChoiceId, Condition, Scene, StatIndex, Step, Story, Values, are_met, replays,
+}
 
 part ignoring_proofs
 

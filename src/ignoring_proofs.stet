@@ -70,7 +70,7 @@ pub proof fn same_choices_are_open(
 
   spec choice = whole.choice(id)
   spec abridged = left.choice(id)
-  claim choice.is_offered(values) == abridged.is_offered(shown)
+  claim are_met(choice.conditions, values) == are_met(abridged.conditions, shown)
   claim agree(whole.after(choice, values), left.after(abridged, shown), kept)
   claim whole.can_take(whole.scenes[id.target], choice, values)
     == left.can_take(left.scenes[id.target], abridged, shown)

@@ -1,6 +1,6 @@
 // Explains what keeps players out of a dead scene, or from taking a dead choice.
 import ./search { Search }
-import ./story { ChoiceId, Condition, Values }
+import ./story { ChoiceId, Condition, Values, are_met }
 
 pub type SceneObstacle =
   | no_entrance
@@ -39,7 +39,10 @@ pub fn choice_obstacle(search: Search, id: ChoiceId) -> ChoiceObstacle? {
   choice = search.story.choice(id)
   states = search.reaches[choice.from].states
   is_target_dead = search.verdict(id.target) == :unreachable
-  if is_target_dead and states.any(state => choice.is_offered(state.values)) { return none }
+  if is_target_dead and states.any(state => are_met(choice.conditions, state.values)) {
+    return none
+  }
+
   if closest_arrival(search, id) is some(closest) { return :requirements(closest) }
 
   closest = states.min_by(state => shortfall(choice.conditions, state.values))
@@ -54,7 +57,7 @@ fn closest_arrival(search: Search, id: ChoiceId) -> Values? {
   choice = search.story.choice(id)
   var closest: Values? = none, least = Int.max_value()
   for state in search.reaches[choice.from].states {
-    if not choice.is_offered(state.values) { continue }
+    if not are_met(choice.conditions, state.values) { continue }
     values = search.story.after(choice, state.values)
     missing = shortfall(target.conditions, values)
     if missing < least {

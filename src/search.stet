@@ -1,7 +1,7 @@
 // Finds each combination of trait values, or state, that a player can have in each scene.
 import ./story {
-  Choice, Route, Scene, Step, Story, Values, can_follow, can_have, can_start, ends_in, is_in_range,
-  is_shown_by, one_step_on, replays,
+  Choice, Route, Scene, Step, Story, Values, are_met, can_follow, can_have, can_start, ends_in,
+  is_in_range, is_shown_by, one_step_on, replays,
 }
 
 // The most states that are kept for one scene.
@@ -81,7 +81,7 @@ spec fn has_arrivals(
 }
 
 spec fn has_start(story: Story, at: Int, scene: Scene, states: [State]) -> Bool {
-  if at == story.start and scene.admits(story.start_values()) {
+  if at == story.start and are_met(scene.conditions, story.start_values()) {
     holds(states, story.start_values())
   }
 }
@@ -145,7 +145,7 @@ fn gather(story: Story, earlier: [Reach], limit: Limit) -> Reach {
 
   scene = story.scenes[earlier.size]
   var states = List<State>(), seen = Set<Values>()
-  if earlier.size == story.start and scene.admits(story.start_values()) {
+  if earlier.size == story.start and are_met(scene.conditions, story.start_values()) {
     states.push(State { values: story.start_values(), source: none })
     seen.add(story.start_values())
   }
@@ -163,9 +163,9 @@ fn gather(story: Story, earlier: [Reach], limit: Limit) -> Reach {
       invariant are_distinct(states) and every kept in states { seen.has(kept.values) }
       invariant has_arrivals(story, scene, choice, earlier[choice.from].states[..state], states)
 
-      if not choice.is_offered(before.values) { continue }
+      if not are_met(choice.conditions, before.values) { continue }
       values = story.after(choice, before.values)
-      if not scene.admits(values) or not seen.add(values) { continue }
+      if not are_met(scene.conditions, values) or not seen.add(values) { continue }
       if states.size == limit { return Reach { states, hit_limit: true, is_complete: false } }
       states.push(State { values, source: Source { entrance: u32(entrance), state: u32(state) } })
     }

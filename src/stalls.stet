@@ -1,7 +1,7 @@
 // Finds the percentages that stall, which means there's distance left but they round to nothing.
 import ./search { Search, State, has_all_of, no_state_is_missed }
 import ./stats { Percent, Value }
-import ./story { ChoiceId, StatIndex, Step, Story, Values, ends_by_taking }
+import ./story { ChoiceId, StatIndex, Step, Story, Values, are_met, ends_by_taking }
 
 // For which players a change does nothing. It's undecided if that's all those who were found, but
 // the state limit may have hidden one for whom it works. It's unchecked if those who were found
@@ -16,7 +16,7 @@ pub data Stall { percent: Percent, extent: Extent, range: (Value, Value)? }
 spec fn counts(story: Story, id: ChoiceId, sources: [State], state: State) -> Bool {
   is_taken_by(story, id, state)
     or (story.has_choice(id)
-      and story.choice(id).is_offered(state.values)
+      and are_met(story.choice(id).conditions, state.values)
       and every other in sources { not is_taken_by(story, id, other) })
 }
 
@@ -130,9 +130,9 @@ pub fn find_stall(search: Search, id: ChoiceId, stat: StatIndex) -> Stall? {
         and stalls_at(search.story, id, stat, sources, highest)
     }
 
-    if not choice.is_offered(state.values) { continue }
+    if not are_met(choice.conditions, state.values) { continue }
     after = search.story.after(choice, state.values)
-    if is_open and not target.admits(after) { continue }
+    if is_open and not are_met(target.conditions, after) { continue }
 
     value = state.values[stat]
     if after[stat] != value {

@@ -22,7 +22,7 @@ pub data Choice {
   label: Text,
   line: Int,
   from: Size,                   // The scene that offers it.
-  conditions: List<Condition>,  // Its `if`.
+  conditions: List<Condition>,  // Its `if`, which is tested before the changes.
   changes: [Change; max_stats],
 }
 
@@ -34,8 +34,8 @@ pub data Scene {
   name: Text,
   line: Int,
   is_ending: Bool,
-  conditions: List<Condition>,
-  entrances: List<Choice>,  // The choices that lead here.
+  conditions: List<Condition>,  // Its requirements, which are tested on arrival.
+  entrances: List<Choice>,      // The choices that lead here.
 }
 
 pub type Story {
@@ -103,24 +103,14 @@ pub fn Condition.allows(self, value: Value) -> Bool {
   }
 }
 
-// Whether a player who arrives with these values is let in.
-pub fn Scene.admits(self, values: Values) -> Bool {
+// Whether a player with these values meets a scene's requirements, or a choice's `if`.
+pub fn are_met(conditions: [Condition], values: Values) -> Bool {
   claim never panics
-  claim result == every condition in @conditions {
+  claim result == every condition in conditions {
     compares(values[condition.stat], condition.comparison, condition.bound)
   }
 
-  @conditions.all(condition => condition.allows(values[condition.stat]))
-}
-
-// Whether a player meets the choice's `if`, with the values that he has before its changes.
-pub fn Choice.is_offered(self, before: Values) -> Bool {
-  claim never panics
-  claim result == every condition in @conditions {
-    compares(before[condition.stat], condition.comparison, condition.bound)
-  }
-
-  @conditions.all(condition => condition.allows(before[condition.stat]))
+  conditions.all(condition => condition.allows(values[condition.stat]))
 }
 
 // Whether each trait is within its range. The places that no trait uses have to be 0, or two states
@@ -166,7 +156,7 @@ pub fn Story.after(self, choice: Choice, before: Values) -> Values {
 pub fn Story.can_take(self, target: Scene, choice: Choice, before: Values) -> Bool {
   claim never panics
 
-  choice.is_offered(before) and target.admits(@after(choice, before))
+  are_met(choice.conditions, before) and are_met(target.conditions, @after(choice, before))
 }
 
 // Points at one of a story's choices, which are kept by the scene that they lead to.
@@ -221,7 +211,7 @@ pub spec fn can_start(story: Story, step: Step) -> Bool {
   step.scene == story.start
     and step.entrance is none
     and step.values == story.start_values()
-    and story.scenes[step.scene].admits(step.values)
+    and are_met(story.scenes[step.scene].conditions, step.values)
 }
 
 // Whether one choice takes a player from `before` to `step`.
@@ -230,9 +220,9 @@ pub spec fn can_follow(story: Story, before: Step, step: Step) -> Bool {
     and step.entrance is some(entrance)
     and scene.entrances.get(entrance) is some(choice)
     and choice.from == before.scene
-    and choice.is_offered(before.values)
+    and are_met(choice.conditions, before.values)
     and step.values == story.after(choice, before.values)
-    and scene.admits(step.values)
+    and are_met(scene.conditions, step.values)
 }
 
 // Whether playing the story from its start, by these choices, gives exactly these steps.

@@ -41,8 +41,9 @@ test "a scene needs all of its conditions" {
     Condition { stat: 0, comparison: :at_least, bound: 60 },
     Condition { stat: 1, comparison: :below, bound: 0 },
   ])
-  expect guarded.admits(values(60, -1))
-  expect not guarded.admits(values(59, -1)) and not guarded.admits(values(60, 0))
+  expect are_met(guarded.conditions, values(60, -1))
+  expect not are_met(guarded.conditions, values(59, -1))
+    and not are_met(guarded.conditions, values(60, 0))
 }
 
 test "an `if` is tested before the changes, and the target's requirements after them" {
