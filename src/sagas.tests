@@ -31,7 +31,9 @@ pub fn Saga.draw(seed: u64, max_scenes: Int, ranges: [(Int, Int)], money: [Str] 
 
   var saga = Saga { virtues, stages: [Stage { needs: [], turns: [] }] }
   last = rng.between(8, max_scenes) - 1
-  has_shops = rng.chance(0.5)  // Without them there are no points, set values or `if`s.
+
+  // Without them there's no `if` or set value, and only money has points.
+  has_shops = rng.chance(0.5)
   for at in 1..=last { saga.add_scene(edit rng, at, has_shops) }
 
   best = saga.best_players([0.0, 0.0])[last]

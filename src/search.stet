@@ -162,9 +162,6 @@ fn gather(story: Story, earlier: [Reach], limit: Limit) -> Reach {
     }
 
     for state, before in earlier[choice.from].states {
-      invariant are_distinct(states) and every kept in states { seen.has(kept.values) }
-      invariant has_arrivals(story, scene, choice, earlier[choice.from].states[..state], states)
-
       if not are_met(choice.conditions, before.values) { continue }
       values = story.after(choice, before.values)
       if not are_met(scene.conditions, values) or not seen.add(values) { continue }

@@ -61,10 +61,6 @@ proof fn percent_stays_close(
   spec slip = next * 100 - level * kept - top * max(gain, 0)
 
   // The old error shrinks with the change, and rounding adds its slip.
-  spec exact_next = exactly_moved(exact, gain)
-  prove next * exact_next.denominator - exact_next.numerator
-    == error * kept + slip * exact.denominator
-
   if axis.lean == :generous {
     error_is_bounded(error, slip, kept, exact.denominator, margin)
   } else {

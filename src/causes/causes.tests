@@ -134,7 +134,8 @@ test "a choice is told its cause, whatever the others that lead to its target as
   expect causes["Kneel"] == :not_rounding and causes["Bow"] == :rounding
 }
 
-// A point is 6.67 levels, so the grid rounds at every step. The traits always add up to 15,000.
+// The traits add up to 15,000 until the last choice. If that can be a percentage, a point is 6.67
+// levels, so the grid rounds at every step. Otherwise it's exact.
 test "the grid's error stays under a thousandth through 100 scenes of points" {
   var file = "trait x 0..15000 starts 1\ntrait y 0..15000 starts 14999\n"
   for n in 0..98 {
@@ -142,12 +143,14 @@ test "the grid's error stays under a thousandth through 100 scenes of points" {
     file.add("choice Haggle -> s{n + 1}: x +{4 + n % 7 * 3}, y -{4 + n % 7 * 3}\n")
   }
 
+  shrug = each("choice Shrug -> end: x +1%, y +1%", "")
   causes = causes_in(
     reading.read_story(
       file + """
         scene s98
           choice Near -> end if x >= 684 and y >= 14284
           choice Far -> end if x >= 716 and y >= 14316
+          {shrug}
         ending end
         """
     )

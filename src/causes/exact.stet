@@ -1,5 +1,5 @@
 // What it means to play a story without rounding, and so what makes a cause true. Only claims use
-// the definitions here, so their fractions are exact however long the story is.
+// the functions here, so their fractions are exact however long the story is.
 import ../stats { Change, Percent, Stat }
 import ../story { Choice, Condition, Goal, StatIndex, Story, compares }
 
@@ -76,7 +76,7 @@ pub spec fn leads_to(story: Story, choices: [Choice], at: Int) -> Bool {
     and leads_to(story, before, last.from)
 }
 
-// Whether the last of these choices is the goal's, if it has one.
+// Whether the last of these choices is the goal, if that's a choice.
 pub spec fn ends_as_asked(story: Story, choices: [Choice], goal: Goal) -> Bool {
   :choice(id) = goal else return true
   story.has_choice(id) and choices.last() is some(last) and last == story.choice(id)

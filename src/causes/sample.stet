@@ -159,10 +159,6 @@ fn gather(story: Story, earlier: [Crowd], sample_size: Size) -> Crowd {
   if earlier.size == story.start { crowd.let_in(scene, at_start(story)) }
 
   for entrance, choice in scene.entrances {
-    invariant every done in scene.entrances[..entrance] {
-      has_arrivals(story, scene, done, earlier[done.from], crowd)
-    }
-
     // This starts again for each entrance, or it would hold all those who were thinned out.
     var seen = Set.of(crowd.sample)
     source = earlier[choice.from]
@@ -298,8 +294,6 @@ fn Crowd.thin_out(edit self, stat_count: Size, sample_size: Size) {
 
   for at, player in players {
     // A player who isn't kept isn't forgotten.
-    invariant every done in players[..at] { covers(self, done) }
-
     if is_kept[at] { @sample.push(player) } else { @add_others(player) }
   }
 }

@@ -4,7 +4,7 @@ import ../reading
 
 type SmallSample = Int where 0 <= it <= 8
 
-// The cause for each scene or a choice, and whether the slow player gets there.
+// The cause for each scene and choice, and whether the slow player gets there.
 fn causes_and_truths(plan: Plan, sample_size: Size) -> List<(Cause, Bool)> {
   story = reading.read_story(plan.file())
   (reached, taken) = (plan.reached_without_rounding(), plan.taken_without_rounding())
