@@ -39,7 +39,6 @@ None.
   `gold-10` is one name. `: gold + 10` is no change, there or after the arrow, so a label may have it.
   A label's change is refused even if its number is out of range.
 - Names are case-sensitive, but the two Unicode spellings of a letter such as "ż" are the same.
-- Traits and `rounding` come before the first scene, and a percentage is from 1 to 100.
 - The start scene's requirements apply to the first values.
 
 ### The report
@@ -49,13 +48,11 @@ None.
 - The closest player is the one with the fewest points missing, added up over the requirements, or
   over the `if` that nobody meets.
 - Each change of a choice is judged by itself, so a choice is listed even if its other changes work.
-  It's judged on the players who can take the choice, if there are any. A trait that's at its maximum
-  or minimum already hasn't been "rounded to no effect". Choices in dead or undecided scenes aren't
-  listed.
+  It's judged on the players who can take the choice, if there are any.
 - Behind the state limit, a percentage is undecided until it's seen to work for a player who can take
   the choice, unless it can't round to nothing at any value. It's shown with values if it does nothing
   for all who were found and judged, and some have distance left, and otherwise as one that
-  "couldn't be checked". Both count toward exit 3.
+  "couldn't be checked".
 - The line that suggests `--ignore` comes whenever the limit is hit, even if nothing is undecided. It
   names an untested trait even if no choice changes it.
 - The sample that tells a cause has up to 256 players for each scene. That's cut, to as few as 16,

@@ -1,6 +1,13 @@
-import ./fixtures { SmallLimit }
+import ./fixtures { SmallLimit, example }
 import ./model { Plan }
 import ./printed { expect_example, gets_stuck, report_on }
+
+const readme: [u8] = embed "../README.md"
+
+test "README.md shows its story and the whole report on it" {
+  expect_example("keeper", :has_problems)
+  expect readme.contains("```text\n{example(each("keeper.story", "keeper.report"))}```")
+}
 
 test "a story with prices, a pass and an `if` on each way out is sound" {
   expect_example("market", :clean)
